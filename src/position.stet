@@ -1,0 +1,149 @@
+// A target's place on the sky, and how its coordinates are read and written.
+//
+// Angles are whole numbers of nanoarcseconds, so that a range is checked exactly.
+import scan
+
+const billion = 1_000_000_000
+pub const arcsecond = billion
+pub const degree = 3600 * arcsecond
+pub const hour = 15 * degree
+
+pub type RightAscension = Int where 0 <= it <= 24 * hour
+pub type Declination = Int where -90 * degree <= it <= 90 * degree
+
+// Coordinates for the equinox J2000.
+pub data Position { right_ascension: RightAscension, declination: Declination }
+
+pub type AngleError = unreadable | no_unit | out_of_range
+
+// An angle as it was written. `seconds` counts billionths of a second of its unit.
+data Reading { seconds: Int, unit: Unit }
+
+// `sexagesimal` is two or three numbers with no unit, and `bare` is one.
+type Unit = hours | degrees | sexagesimal | bare
+
+pub fn parse_right_ascension(text: Str) -> RightAscension { to_right_ascension(read_angle(text)) }
+
+pub fn parse_declination(text: Str) -> Declination { to_declination(read_angle(text)) }
+
+fn to_right_ascension(reading: Reading) -> RightAscension {
+  claim succeeds == match reading.unit {
+    :hours | :sexagesimal => 0 <= reading.seconds <= 24 * 3600 * billion
+    :degrees => 0 <= reading.seconds <= 360 * 3600 * billion
+    :bare => false
+  }
+
+  // What's in range is never wrapped or clamped.
+  claim if succeeds {
+    result == reading.seconds * if reading.unit is :degrees { 1 } else { 15 }
+  }
+
+  scale = match reading.unit {
+    :hours | :sexagesimal => 15
+    :degrees => 1
+    :bare => fail AngleError.no_unit
+  }
+
+  angle = reading.seconds.checked_mul(scale) else fail AngleError.out_of_range
+  RightAscension.of(angle) else fail AngleError.out_of_range
+}
+
+fn to_declination(reading: Reading) -> Declination {
+  claim succeeds == (reading.unit is not :hours and reading.seconds.abs() <= 90 * 3600 * billion)
+  claim if succeeds { result == reading.seconds }
+
+  if reading.unit is :hours { fail AngleError.unreadable }
+  Declination.of(reading.seconds) else fail AngleError.out_of_range
+}
+
+const digits = ascii_set("0123456789")
+const blank = ascii_set(" \t")
+const hour_marks: List<Text> = ["hours", "hrs", "hr", "h"]
+const degree_marks: List<Text> = ["degrees", "deg", "d", "°", "º"]
+const minute_marks: List<Text> = ["m", "'", "′", "’"]
+const second_marks: List<Text> = ["\"", "''", "\u{2033}", "”"]
+const minus_signs: List<Text> = ["-", "−", "–"]
+
+// Reads forms such as 05:34:31.9, 5 34 31.9, 5h34m31.9s, -22°00'52", 5.575h and 83.63 deg.
+fn read_angle(text: Str) -> Reading {
+  lowered = text.trim().lower_ascii()
+  var scanner = scan.new(lowered)
+  is_negative = eat_mark(edit scanner, minus_signs)
+  if not is_negative { _ = scanner.eat("+") }
+  scanner.skip_while(blank)
+
+  var seconds = 0, unit = Unit.bare
+  for place, weight in [3600, 60, 1] {
+    number = read_number(edit scanner)
+    if place > 0 and number.whole >= 60 { fail AngleError.unreadable }
+    seconds += (number.whole * billion + (number.billionths else 0)) * weight
+
+    // Only in 22d00m52s does an s mean seconds. In 22:00:52 S it means south, and isn't read.
+    if place == 2 and lowered.has('m') { _ = scanner.eat("s") }
+    scanner.skip_while(blank)
+    if place > 0 {
+      _ = eat_mark(edit scanner, if place == 1 { minute_marks } else { second_marks })
+      if unit is :bare { unit = :sexagesimal }
+    } else if eat_mark(edit scanner, hour_marks) {
+      unit = :hours
+    } else if eat_mark(edit scanner, degree_marks) {
+      unit = :degrees
+    }
+
+    if scanner.is_at_end() {
+      return Reading { seconds: if is_negative { -seconds } else { seconds }, unit }
+    }
+
+    if number.billionths is not none { break }  // Only the last number may have a fraction.
+    _ = scanner.eat(":")
+    scanner.skip_while(blank)
+  }
+
+  fail AngleError.unreadable
+}
+
+fn eat_mark(edit scanner: scan.Scanner, marks: [Text]) -> Bool {
+  for mark in marks {
+    if scanner.eat(mark) { return true }
+  }
+
+  false
+}
+
+// No coordinate has a number above 360 in it, in any unit.
+type Whole = Int where 0 <= it <= 360
+data Number { whole: Whole, billionths: Int? }
+
+fn read_number(edit scanner: scan.Scanner) -> Number {
+  written = scanner.eat_while(digits)
+  if written.is_empty() { fail AngleError.unreadable }
+  value = written.to_int() else fail AngleError.out_of_range
+  whole = Whole.of(value) else fail AngleError.out_of_range
+  if not scanner.eat(".") { return Number { whole, billionths: none } }
+
+  fraction = scanner.eat_while(digits)
+  if fraction.is_empty() { fail AngleError.unreadable }
+  kept = fraction.first_bytes(9)
+  billionths = kept.pad_end(9, '0').to_int() else panic("nine digits are a number")
+
+  // Rounding up keeps a value that's only just out of range from landing on the limit.
+  has_more = fraction.bytes[kept.size..].any(digit => digit != '0')
+  Number { whole, billionths: if has_more { billionths + 1 } else { billionths } }
+}
+
+// Prints as 05:34:31.94 +22:00:52.2.
+pub Position is Shown {
+  fn text(self) -> Text {
+    sign = if @declination < 0 { "-" } else { "+" }
+    "{sexagesimal(@right_ascension / 15, 2)} {sign}{sexagesimal(@declination.abs(), 1)}"
+  }
+}
+
+fn sexagesimal(billionths: Int, places: Int) -> Text {
+  per_second = 10.pow(places)
+  step = billion / per_second
+  steps = (billionths + step / 2) / step
+  seconds = steps / per_second
+  parts = [seconds / 3600, seconds / 60 % 60, seconds % 60].map(part => part.zero_pad(2))
+  "{parts.join(":")}.{(steps % per_second).zero_pad(places)}"
+}
