@@ -1,0 +1,108 @@
+// Decides whether a target can be observed tonight, and when.
+import ./moon
+import ./night { Night, View }
+import ./position { Position }
+import ./sky
+
+// From one minute to another, including both.
+pub data Span { first: Moment, last: Moment }
+
+pub type Verdict = accepted(best: View, usable: List<Span>) | refused(Obstacle)
+
+pub type Obstacle =
+  | expired                  // before the window opens
+  | too_low(highest: View?)  // which is none if it never rises
+  | too_late(first_high: View)
+  | near_moon(clearest: View)
+
+// The rule in the spec's words. Only the claims use it.
+spec fn can_observe(view: View, expiry: Moment) -> Bool {
+  view.at < expiry
+    and view.airmass is some(millionths)
+    and millionths < 2_000_000
+    and view.separation >= moon.required_separation(view.lit)
+}
+
+pub fn decide(night: Night, position: Position, expiry: Moment) -> Verdict {
+  spec views = night.views(position)
+  claim (result is :accepted(_, _)) == any view in views { can_observe(view, expiry) }
+  claim if result is :accepted(best, _) {
+    views.has(best) and can_observe(best, expiry) and every view in views {
+      if can_observe(view, expiry) { (best.airmass else 0) <= (view.airmass else 0) }
+    }
+  }
+
+  // Nobody is sent to the telescope outside the window, after the expiry or at a bad minute.
+  claim if result is :accepted(best, _) { night.window.start <= best.at <= night.window.end }
+  claim if result is :accepted(_, usable) {
+    every span in usable {
+      night.window.start <= span.first <= span.last <= night.window.end and span.last < expiry
+    }
+  }
+
+  claim if result is :accepted(_, usable) { only_usable(usable, views, expiry) }
+
+  seen = night.views(position)
+  if expiry <= night.window.start { return :refused(:expired) }
+  best = seen.filter(view => is_usable(view, expiry)).min_by(height_order)
+    else return :refused(obstacle(seen, expiry))
+
+  :accepted(best, usable_spans(seen, expiry))
+}
+
+const airmass_limit = 2 * sky.zenith_airmass
+
+fn is_high(view: View) -> Bool { view.airmass is some(airmass) and airmass < airmass_limit }
+fn moon_margin(view: View) -> Int { view.separation - moon.required_separation(view.lit) }
+
+fn is_usable(view: View, expiry: Moment) -> Bool {
+  view.at < expiry and is_high(view) and moon_margin(view) >= 0
+}
+
+// Sorts the highest view first, and those below the horizon last.
+fn height_order(view: View) -> Int { view.airmass else Int.max_value() }
+
+// Says why none of the views is usable.
+fn obstacle(views: [View], expiry: Moment) -> Obstacle {
+  first_high = views.first_where(is_high)
+    else return :too_low(views.filter(view => view.airmass is not none).min_by(height_order))
+
+  clearest = views.filter(view => view.at < expiry and is_high(view)).max_by(moon_margin)
+    else return :too_late(first_high)
+
+  :near_moon(clearest)
+}
+
+spec fn only_usable(spans: [Span], views: [View], expiry: Moment) -> Bool {
+  every span in spans {
+    every view in views {
+      if span.first <= view.at <= span.last { can_observe(view, expiry) }
+    }
+  }
+}
+
+// There can be several, as when a target dips and climbs again during a long night.
+fn usable_spans(views: [View], expiry: Moment) -> List<Span> {
+  proved require every i in 0..views.size {
+    every j in 0..i { views[j].at < views[i].at }
+  }
+
+  claim only_usable(result, views, expiry)
+  claim every span in result {
+    views[0].at <= span.first <= span.last <= views[views.size - 1].at and span.last < expiry
+  }
+
+  var spans = List<Span>(), first = 0
+  for index, view in views {
+    invariant 0 <= first <= index and every i in first..index { can_observe(views[i], expiry) }
+    invariant only_usable(spans, views, expiry)
+
+    if not is_usable(view, expiry) {
+      first = index + 1
+    } else if index + 1 == views.size or not is_usable(views[index + 1], expiry) {
+      spans.push(Span { first: views[first].at, last: view.at })
+    }
+  }
+
+  spans
+}
