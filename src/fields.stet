@@ -1,0 +1,101 @@
+// Finds the labeled lines, such as "RA: 05:34:31.9", in a mail's text.
+import unicode
+
+pub table Field   | title: Str {
+  target          | "target"
+  right_ascension | "right ascension"
+  declination     | "declination"
+  expiry          | "expiry"
+  priority        | "priority"
+}
+
+// A mail's place in the mailbox, counting from 1.
+pub type MailNumber = Int
+
+// A line keeps its mail's date, since an expiry such as "6 hours" counts from then.
+pub data Line { field: Field, value: Text, sent: Moment? }
+
+// What one mail says about one target. It may be incomplete or wrong.
+pub data Draft { mail: MailNumber, lines: List<Line> }
+
+pub fn Draft.has(self, field: Field) -> Bool { @lines.any(line => line.field == field) }
+
+pub fn Draft.lines_for(self, field: Field) -> List<Line> {
+  @lines.filter(line => line.field == field)
+}
+
+// Each target line after the first begins another draft.
+pub fn drafts(mail: MailNumber, sent: Moment?, text: Str) -> List<Draft> {
+  var found = List<Draft>(), current = Draft { mail, lines: [] }
+  for written in text.lines() {
+    for (field, value) in read_line(written) {
+      if field is :target and current.has(:target) {
+        found.push(replace(edit current, Draft { mail, lines: [] }))
+      }
+
+      current.lines.push(Line { field, value, sent })
+    }
+  }
+
+  if not current.lines.is_empty() { found.push(current) }
+  found
+}
+
+// Names are the same if they differ only in case and spacing, as "AT 2027abc" and "at2027ABC" do.
+pub fn name_key(name: Str) -> Text { unicode.name_key(unicode.words(name).join("")) }
+
+fn read_line(line: Str) -> List<(Field, Text)> {
+  at = line.find_in(ascii_set(":=")) else return []
+  (label, remark) = split_label(line[..at])
+  written = unicode.words(line[at + 1..]).join(" ")
+  if written.is_empty() { return [] }
+
+  if label is "coordinates" | "coords" | "position" | "ra/dec" | "ra,dec" {
+    (first, second) = split_pair(written) else (written[..], written[..0])
+    return [
+      (:right_ascension, with_remark(first, remark)),
+      (:declination, with_remark(second, remark)),
+    ]
+  }
+
+  field = field_labeled(label) else return []
+  [(field, if field is :target { written } else { with_remark(written, remark) })]
+}
+
+table field_labeled(label: Str) -> Field? {
+  "target" or "targetname" or "transient" or "object" => :target
+  "ra" or "rightascension"         => :right_ascension
+  "dec" or "decl" or "declination" => :declination
+  "expires" or "expiry" or "expiration" or "deadline" or "validuntil" => :expiry
+  "priority"                       => :priority
+  else                             => none
+}
+
+// Splits "* R.A. (deg)" into "ra" and "deg".
+fn split_label(written: Str) -> (Text, Text) {
+  (label, remark) = written.cut('(')
+  plain = unicode.words(label).join("").trim_chars(ascii_set("-*_")).replace(".", "").lower_ascii()
+  (plain, (remark else "").trim_chars(ascii_set(") \t*_")))
+}
+
+// A label's remark is read as part of the value. So "(deg)" or "(UTC)" takes effect, and one that
+// isn't understood, such as "(B1950)", makes the value unreadable instead of being ignored.
+fn with_remark(value: Str, remark: Str) -> Text {
+  words = unicode.words(value) + unicode.words(remark).map(word => word.trim_chars(","))
+  words.filter(word => not names_j2000(word)).join(" ")
+}
+
+fn names_j2000(word: Str) -> Bool {
+  word.trim_chars(ascii_set("()")).upper_ascii() is "J2000" | "J2000.0" | "ICRS"
+}
+
+// Splits two coordinates at a comma, at the declination's sign, or between two words.
+fn split_pair(text: Str) -> (Str, Str)? {
+  if text.cut(',') is (first, some(second)) { return (first.trim(), second.trim()) }
+  for sign in [" +", " -", " −", " –"] {
+    if text.find_bytes(sign) is some(at) { return (text[..at], text[at + 1..]) }
+  }
+
+  [first, second] = unicode.words(text) else return none
+  (first, second)
+}
