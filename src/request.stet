@@ -1,0 +1,66 @@
+// Turns a draft into a request, or says what's wrong with it.
+import ./fields { Draft, Field, Line, MailNumber }
+import ./position { AngleError, Position }
+import ./times
+
+pub data Request {
+  mail: MailNumber,
+  name: Text,
+  position: Position,
+  expiry: Moment,
+  priority: Text?,
+}
+
+pub type Flaw =
+  | missing(Field)
+  | conflicting(Field)
+  | bad_angle(Field, written: Text, AngleError)
+  | bad_expiry(written: Text)
+  | undated(written: Text)  // The expiry is a length of time, and there's no date to count from.
+
+pub fn read(draft: Draft) -> Request {
+  // The coordinates come first, so that one that's out of range is refused for that.
+  position = Position {
+    right_ascension: read_angle(draft, :right_ascension, position.parse_right_ascension),
+    declination: read_angle(draft, :declination, position.parse_declination),
+  }
+
+  Request {
+    mail: draft.mail,
+    name: only_line(draft, :target).value,
+    position,
+    expiry: read_expiry(only_line(draft, :expiry)),
+    priority: draft.lines_for(:priority).map(line => line.value).min_by(word => rank(word)),
+  }
+}
+
+fn only_line(draft: Draft, field: Field) -> Line {
+  lines = draft.lines_for(field)
+  first = lines.first() else fail Flaw.missing(field)
+  if lines.any(line => line.value != first.value) { fail Flaw.conflicting(field) }
+  first
+}
+
+fn read_angle<T: Owned>(draft: Draft, field: Field, parse: fn(Str) -> T fails AngleError) -> T {
+  written = only_line(draft, field).value
+  parse(written) catch error { fail Flaw.bad_angle(field, written, error) }
+}
+
+fn read_expiry(line: Line) -> Moment {
+  if times.parse(line.value) is some(at) { return at }
+  length = times.parse_length(line.value) else fail Flaw.bad_expiry(line.value)
+  sent = line.sent else fail Flaw.undated(line.value)
+  sent + length
+}
+
+// Orders priorities, the most urgent first. An unknown word counts as normal, since it's no reason
+// to refuse a request.
+pub fn rank(priority: Str) -> Int {
+  match priority.lower_ascii() {
+    "urgent" | "highest" | "0" => 0
+    "high" | "1" => 1
+    "low" | "3" => 3
+    "lowest" | "4" | "5" => 4
+    else => 2
+  }
+}

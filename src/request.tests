@@ -1,0 +1,43 @@
+import ./position { degree, hour }
+
+const noon = Moment.from_seconds(1_799_323_200)  // on 7 January 2027
+const complete = "Target: SN 2027a\nRA: 5h\nDec: +22\nExpires: 2027-01-07 18:00\n"
+
+fn read_text(text: Str, sent: Moment? = noon) -> Request { read(fields.drafts(3, sent, text)[0]) }
+
+test "a complete draft is a request" {
+  expect read_text(complete) == Request {
+    mail: 3,
+    name: "SN 2027a",
+    position: Position { right_ascension: 5 * hour, declination: 22 * degree },
+    expiry: noon + 6h,
+    priority: none,
+  }
+}
+
+test "every field but the priority is needed" {
+  expect read_text(complete.replace("Target", "Note")) fails :missing(:target)
+  expect read_text(complete.replace("RA", "Note")) fails :missing(:right_ascension)
+  expect read_text(complete.replace("Dec", "Note")) fails :missing(:declination)
+  expect read_text(complete.replace("Expires", "Note")) fails :missing(:expiry)
+}
+
+test "a field may be repeated, but not contradicted" {
+  expect read_text(complete + "Dec: +22") == read_text(complete)
+  expect read_text(complete + "Dec: -22") fails :conflicting(:declination)
+}
+
+test "a coordinate that's out of range is refused, whatever else is missing" {
+  expect read_text("RA: 24:00:01") fails :bad_angle(:right_ascension, "24:00:01", :out_of_range)
+  expect read_text("RA: 5h\nDec: -90.1") fails :bad_angle(:declination, "-90.1", :out_of_range)
+}
+
+test "a length of time counts from the mail's date" {
+  relative = complete.replace("2027-01-07 18:00", "in 6 hours")
+  expect read_text(relative).expiry == noon + 6h
+  expect read_text(relative, sent: none) fails :undated("in 6 hours")
+}
+
+expect read_text(complete.replace("2027-01-07 18:00", "soon")) fails :bad_expiry("soon")
+expect read_text(complete + "Priority: low\nPriority: High").priority == "High"
+expect read_text(complete + "Priority: B+").priority == "B+"
