@@ -1,0 +1,46 @@
+// Reads one message of the mailbox, and keeps only what it says about targets.
+import zone
+import extra/mime
+import ./fields { Draft, MailNumber }
+
+pub data Mail {
+  number: MailNumber,
+  subject: Text,
+  sent: Moment?,
+  drafts: List<Draft> = [],
+  damage: Text? = none,  // A damaged mail has no drafts, since a number may have lost its end.
+}
+
+pub fn read(number: MailNumber, bytes: [u8]) -> Mail {
+  (message, problems) = mime.parse(bytes, mime.Limits {})
+  mail = from_headers(number, message.headers)
+
+  // A stray line in a header is common, and costs the body nothing.
+  if problems.first_where(problem => problem is not :stray_line) is some(problem) {
+    return Mail { ..mail, damage: "{problem}" }
+  }
+
+  text = body_text(message) catch error { return Mail { ..mail, damage: "{error}" } }
+  Mail { ..mail, drafts: fields.drafts(number, mail.sent, text) }
+}
+
+fn from_headers(number: MailNumber, headers: mime.Headers) -> Mail {
+  Mail { number, subject: headers.get_text("subject") else "", sent: date_of(headers) }
+}
+
+fn date_of(headers: mime.Headers) -> Moment? {
+  written = try headers.get_text("date")
+  zone.parse_email_date(written)?.moment()
+}
+
+fn body_text(message: mime.Part) -> Text {
+  var text = ""
+  for part in message.body_parts("text/plain") {
+    // Bytes that are lost in transfer are damage. A wrong charset only leaves a U+FFFD, which no
+    // coordinate or time can be read through.
+    _ = part.decoded_body_strict()
+    text.add("{part.text_lossy()}\n")
+  }
+
+  text
+}
