@@ -1,0 +1,150 @@
+// Words the plan for the duty astronomer.
+import printf
+import ./fields { Field, MailNumber }
+import ./mail { Mail }
+import ./merge { Target, Tolerance }
+import ./moon
+import ./night { Night, View }
+import ./plan { Accepted, Flawed, Plan }
+import ./position { AngleError }
+import ./request { Flaw }
+import ./sky { Site }
+import ./times
+import ./verdict { Obstacle }
+
+// A heading, and the labeled lines below it.
+data Entry { heading: Text, details: List<(Text, Text)> }
+
+pub fn write(site: Site, night: Night, tolerance: Tolerance, mails: [Mail], plan: Plan) -> Text {
+  var out = """
+    Site   latitude {site.latitude}°, longitude {site.longitude}° east
+    Night  {times.format(night.window.start)} to {times.format(night.window.end)} (all times are UTC)
+    Mail   {mails.size.with_noun("message", "messages")}, merged by name within {tolerance} arcsec
+
+    """
+
+  unobservable = plan.unobservable.map(each => {
+    target_entry(each.target, [("reason", explain_obstacle(each.obstacle))])
+  })
+
+  add_section(edit out, "ACCEPTED", plan.accepted.map(accepted_entry))
+  add_section(
+    edit out,
+    "REFUSED",
+    unobservable + flawed_entries(plan.flawed) + mails.filter_map(damaged_entry),
+  )
+
+  silent = mails.filter(each => each.drafts.is_empty() and each.damage is none)
+  if not silent.is_empty() {
+    add_section(edit out, "NO REQUEST FOUND", silent.map(each => Entry {
+      heading: title(each),
+      details: [],
+    }))
+  }
+
+  out
+}
+
+// Everything that came from a mail is printed here, where it can't send codes to the terminal.
+fn add_section(edit out: Text, name: Str, entries: [Entry]) {
+  out.add("\n{name} ({entries.size})\n")
+  for entry in entries {
+    out.add("{printf.replace_control_chars(entry.heading)}\n")
+    for (label, detail) in entry.details {
+      out.add("  {label.pad_end(9)}{printf.replace_control_chars(detail)}\n")
+    }
+  }
+}
+
+fn accepted_entry(accepted: Accepted) -> Entry {
+  best: (Text, Text) = (
+    "best",
+    "{times.format(accepted.best.at)}, {airmass(accepted.best)}, {moon_distance(accepted.best)}",
+  )
+  usable = accepted.usable.map(
+    span => (Text("usable"), "{times.format(span.first)} to {times.format(span.last)}")
+  )
+  target_entry(accepted.target, [best] + usable)
+}
+
+fn target_entry(target: Target, take details: List<(Text, Text)>) -> Entry {
+  var heading = "{target.newest().name}  {target.newest().position}"
+  if target.priority() is some(priority) { heading.add("  priority {priority}") }
+  details.push(("expires", expiry(target)))
+  details.push(("mail", numbers(target.mails())))
+  Entry { heading, details }
+}
+
+// If the parts disagree, it says which mail to look at.
+fn expiry(target: Target) -> Text {
+  earliest = times.format(target.expiry)
+  latest = target.parts.max_by(part => part.expiry) else panic("a target has a part")
+  if latest.expiry == target.expiry { return earliest }
+  "{earliest}, the earliest given (mail {latest.mail} has {times.format(latest.expiry)})"
+}
+
+// The copies of a flawed alert share an entry.
+fn flawed_entries(flawed: [Flawed]) -> List<Entry> {
+  var mails = Map<(Text, Text), List<MailNumber>>()
+  for each in flawed {
+    name = each.draft.lines_for(:target).first()?.value else "(no name)"
+    mails.get_or_insert((name, explain_flaw(each.flaw)), []).push(each.draft.mail)
+  }
+
+  mails.map(((name, reason), found) => {
+    Entry { heading: name, details: [("reason", reason), ("mail", numbers(found))] }
+  })
+}
+
+fn damaged_entry(mail: Mail) -> Entry? {
+  Entry { heading: title(mail), details: [("reason", "it's damaged: {try mail.damage}")] }
+}
+
+fn title(mail: Mail) -> Text {
+  "mail {mail.number}: {if mail.subject.is_blank() { "(no subject)" } else { mail.subject }}"
+}
+
+fn numbers(mails: [MailNumber]) -> Text {
+  Set.of(mails).keys().sorted().map(number => "{number}").join(", ")
+}
+
+fn explain_obstacle(obstacle: Obstacle) -> Text {
+  match obstacle {
+    :expired => "it expires before the window opens"
+    :too_low(none) => "it's below the horizon for the whole window"
+    :too_low(some(view)) =>
+      "it's never below airmass 2: at best {airmass(view)}, at {times.format(view.at)}"
+    :too_late(view) => "it expires before it gets below airmass 2, at {times.format(view.at)}"
+    :near_moon(view) => "it's too near the moon: at best {moon_distance(view)}"
+  }
+}
+
+fn explain_flaw(flaw: Flaw) -> Text {
+  match flaw {
+    :missing(field) => "no {field.title} is given"
+    :conflicting(field) => "more than one {field.title} is given"
+    :bad_angle(field, written, error) => "{field.title} \"{written}\" {explain_angle(field, error)}"
+    :bad_expiry(written) => "expiry \"{written}\" can't be read"
+    :undated(written) => "expiry \"{written}\" has no date to count from"
+  }
+}
+
+table explain_angle(field: Field, error: AngleError) -> Str {
+  _            | :unreadable   => "can't be read"
+  _            | :no_unit      => "doesn't say whether it's in hours or degrees"
+  :declination | :out_of_range => "is outside -90 to +90 degrees"
+  _            | :out_of_range => "is outside 0 to 24 hours"
+}
+
+// It's rounded down, so that an accepted target never shows 2.00.
+fn airmass(view: View) -> Text {
+  hundredths = (view.airmass else panic("the view is above the horizon")) / 10_000
+  "airmass {hundredths / 100}.{(hundredths % 100).zero_pad(2)}"
+}
+
+fn moon_distance(view: View) -> Text {
+  needed = degrees(moon.required_separation(view.lit))
+  "{degrees(view.separation)} from a {(view.lit + 5) / 10}% moon (needs {needed})"
+}
+
+fn degrees(separation: moon.Separation) -> Text { "{separation / 1000}.{separation / 100 % 10}°" }
