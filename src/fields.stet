@@ -24,6 +24,9 @@ pub fn Draft.lines_for(self, field: Field) -> List<Line> {
   @lines.filter(line => line.field == field)
 }
 
+pub fn Draft.values(self, field: Field) -> List<Text> { @lines_for(field).map(line => line.value) }
+pub fn Draft.name(self) -> Text? { @values(:target).first() }
+
 // Each target line after the first begins another draft.
 pub fn drafts(mail: MailNumber, sent: Moment?, text: Str) -> List<Draft> {
   var found = List<Draft>(), current = Draft { mail, lines: [] }

@@ -7,6 +7,7 @@ pub data Mail {
   number: MailNumber,
   subject: Text,
   sent: Moment?,
+  ids: List<Text>,  // its own, and those of the mails that it answers
   drafts: List<Draft> = [],
   damage: Text? = none,  // A damaged mail has no drafts, since a number may have lost its end.
 }
@@ -25,7 +26,10 @@ pub fn read(number: MailNumber, bytes: [u8]) -> Mail {
 }
 
 fn from_headers(number: MailNumber, headers: mime.Headers) -> Mail {
-  Mail { number, subject: headers.get_text("subject") else "", sent: date_of(headers) }
+  ids = ["message-id", "in-reply-to", "references"].flat_map(
+    name => mime.parse_message_ids(headers.get(name) else [])
+  )
+  Mail { number, subject: headers.get_text("subject") else "", sent: date_of(headers), ids }
 }
 
 fn date_of(headers: mime.Headers) -> Moment? {

@@ -76,6 +76,15 @@ test "each reason is put into words" with scenarios {
   })
 }
 
+test "a reply that shortens the expiry can get the alert refused" with scenarios {
+  mailbox = message(crab, "Message-ID: <1@a>\n")
+    + message("Expires: 2027-01-08 01:00", "References: <1@a>\n")
+  with_tool(() => {
+    expect lists(mailbox).starts_with("ACCEPTED (0)")
+    expect reasons(mailbox) == ["it expires before the window opens"]
+  })
+}
+
 test "--tolerance decides what's merged" with scenarios {
   mailbox = message(crab) + message(crab.replace("52.2", "59.2"))
   with_tool(() => {

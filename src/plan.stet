@@ -4,6 +4,7 @@ import ./mail { Mail }
 import ./merge { Target, Tolerance }
 import ./night { Night, View }
 import ./request { Flaw, Request }
+import ./threads
 import ./verdict { Obstacle, Span }
 
 pub data Accepted { target: Target, best: View, usable: List<Span> }
@@ -25,7 +26,7 @@ pub fn make(mails: [Mail], night: Night, tolerance: Tolerance) -> Plan {
   }
 
   var plan = Plan {}, requests = List<Request>()
-  for draft in oldest_first(mails) {
+  for draft in threads.complete(mails) {
     requests.push(request.read(draft) catch flaw {
       plan.flawed.push(Flawed { draft, flaw })
       continue
@@ -41,9 +42,4 @@ pub fn make(mails: [Mail], night: Night, tolerance: Tolerance) -> Plan {
 
   plan.accepted.sort_by(each => each.best.at)
   plan
-}
-
-// A mail with no date counts as the oldest, so that it overrides nothing.
-fn oldest_first(mails: [Mail]) -> List<Draft> {
-  mails.sorted_by(each => each.sent?.micros() else Int.min_value()).flat_map(each => each.drafts)
 }

@@ -87,7 +87,7 @@ fn expiry(target: Target) -> Text {
 fn flawed_entries(flawed: [Flawed]) -> List<Entry> {
   var mails = Map<(Text, Text), List<MailNumber>>()
   for each in flawed {
-    name = each.draft.lines_for(:target).first()?.value else "(no name)"
+    name = each.draft.name() else "(no name)"
     mails.get_or_insert((name, explain_flaw(each.flaw)), []).push(each.draft.mail)
   }
 

@@ -19,7 +19,10 @@ pub type Flaw =
   | undated(written: Text)  // The expiry is a length of time, and there's no date to count from.
 
 pub fn read(draft: Draft) -> Request {
-  // The coordinates come first, so that one that's out of range is refused for that.
+  // This is a reply that couldn't be matched to a target, so its other gaps are beside the point.
+  if not draft.has(:target) and not draft.has(:right_ascension) { fail Flaw.missing(:target) }
+
+  // Otherwise the coordinates come first, so that one that's out of range is refused for that.
   position = Position {
     right_ascension: read_angle(draft, :right_ascension, position.parse_right_ascension),
     declination: read_angle(draft, :declination, position.parse_declination),
@@ -30,7 +33,7 @@ pub fn read(draft: Draft) -> Request {
     name: only_line(draft, :target).value,
     position,
     expiry: read_expiry(only_line(draft, :expiry)),
-    priority: draft.lines_for(:priority).map(line => line.value).min_by(word => rank(word)),
+    priority: draft.values(:priority).min_by(word => rank(word)),
   }
 }
 

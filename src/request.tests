@@ -40,4 +40,5 @@ test "a length of time counts from the mail's date" {
 
 expect read_text(complete.replace("2027-01-07 18:00", "soon")) fails :bad_expiry("soon")
 expect read_text(complete + "Priority: low\nPriority: High").priority == "High"
+expect read_text("Priority: high") fails :missing(:target)
 expect read_text(complete + "Priority: B+").priority == "B+"

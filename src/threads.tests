@@ -1,0 +1,63 @@
+// Mail n is sent at n o'clock.
+fn sent(number: Int, body: Str, answers: Int? = none) -> Mail {
+  parent = if answers is some(other) { "In-Reply-To: <{other}@example.org>\n" } else { "" }
+  headers = "Message-ID: <{number}@example.org>\nDate: 7 Jan 2027 {number.zero_pad(2)}:00 +0000"
+  mail.read(number, "{parent}{headers}\n\n{body}")
+}
+
+// Each draft as its mail's number, and then its values in the order of the fields.
+fn completed(mails: [Mail]) -> List<Text> {
+  complete(mails).map(draft => {
+    "{draft.mail}: {Field.all.flat_map(field => draft.values(field)).join(" ")}"
+  })
+}
+
+const alert = "Target: A\nRA: 1h\nDec: +1"
+
+test "replies complete the alert and each other" {
+  mails = [sent(1, alert), sent(2, "Expires: 6h", answers: 1), sent(3, "Dec: +2", answers: 1)]
+  expected: List<Text> = ["1: A 1h +1 6h", "2: A 1h +1 6h", "3: A 1h +2 6h"]
+  expect completed(mails) == expected
+  expect completed(mails.reversed()) == expected
+}
+
+test "a borrowed length of time still counts from the mail that gave it" {
+  mails = [sent(1, "{alert}\nExpires: 6h"), sent(2, "Priority: high", answers: 1)]
+  expect complete(mails)[1].lines_for(:expiry)[0].sent == mails[0].sent
+}
+
+test "a thread holds together through a mail that says nothing, or is missing" {
+  expect completed([sent(1, alert), sent(2, "Thanks", answers: 1), sent(3, "RA: 2h", answers: 2)])
+    == ["1: A 1h +1", "3: A 2h +1"]
+  expect completed([sent(2, alert, answers: 1), sent(3, "RA: 2h", answers: 1)])
+    == ["2: A 1h +1", "3: A 2h +1"]
+}
+
+test "mails that answer each other are one thread" {
+  expect completed([sent(1, alert, answers: 2), sent(2, "RA: 2h", answers: 1)])
+    == ["1: A 1h +1", "2: A 2h +1"]
+}
+
+test "nothing is borrowed from another thread or another target" {
+  expect completed([sent(1, alert), sent(2, "Target: A")]) == ["1: A 1h +1", "2: A"]
+  expect completed([sent(1, alert), sent(2, "Target: B", answers: 1)]) == ["1: A 1h +1", "2: B"]
+}
+
+test "in a thread with two targets, a reply has to name one" {
+  both = sent(1, "{alert}\nTarget: B\nRA: 2h")
+  expect completed([
+    both,
+    sent(2, "Dec: +2", answers: 1),
+    sent(3, "Target: b\nDec: +3", answers: 1),
+  ]) == ["1: A 1h +1", "1: B 2h +3", "2: +2", "3: b 2h +3"]
+}
+
+test "a bad coordinate is never replaced by a good one" {
+  expect completed([sent(1, alert), sent(2, "RA: 25h", answers: 1), sent(3, "RA: 2h", answers: 2)])
+    == ["1: A 1h +1", "2: A 25h +1", "3: A 2h +1"]
+}
+
+test "half a position isn't completed from a later one that differs" {
+  expect completed([sent(1, "Target: A\nRA: 1h"), sent(2, "RA: 2h\nDec: +2", answers: 1)])
+    == ["1: A 1h", "2: A 2h +2"]
+}
