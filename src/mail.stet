@@ -2,6 +2,7 @@
 import zone
 import extra/mime
 import ./fields { Draft, MailNumber }
+import ./quotes
 
 pub data Mail {
   number: MailNumber,
@@ -9,7 +10,8 @@ pub data Mail {
   sent: Moment?,
   ids: List<Text>,  // its own, and those of the mails that it answers
   drafts: List<Draft> = [],
-  damage: Text? = none,  // A damaged mail has no drafts, since a number may have lost its end.
+  quoted: List<Draft> = [],  // from the older mail that it quotes or forwards
+  damage: Text? = none,      // A damaged mail has no drafts, since a number may have lost its end.
 }
 
 pub fn read(number: MailNumber, bytes: [u8]) -> Mail {
@@ -22,7 +24,16 @@ pub fn read(number: MailNumber, bytes: [u8]) -> Mail {
   }
 
   text = body_text(message) catch error { return Mail { ..mail, damage: "{error}" } }
-  Mail { ..mail, drafts: fields.drafts(number, mail.sent, text) }
+  layers = quotes.split(text)
+  Mail {
+    ..mail,
+    drafts: fields.drafts(number, mail.sent, layers.own),
+    quoted: layers.quoted.flat_map(older => fields.drafts(number, none, older)),
+  }
+}
+
+pub fn Mail.is_silent(self) -> Bool {
+  @drafts.is_empty() and @quoted.is_empty() and @damage is none
 }
 
 fn from_headers(number: MailNumber, headers: mime.Headers) -> Mail {

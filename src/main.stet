@@ -9,6 +9,7 @@ import ./night { Night, Window }
 import ./plan
 import ./report
 import ./sky { Site }
+import ./threads
 import ./times
 
 // Lists which urgent requests in an mbox file can be observed tonight, and when.
@@ -56,6 +57,7 @@ fn read_mailbox(file: cli.FileOrDash) -> List<Mail> {
     mails.push(mail.read(mails.size + 1, message.bytes))
   }
 
+  threads.drop_echoes(edit mails)
   mails
 }
 

@@ -85,6 +85,15 @@ test "a reply that shortens the expiry can get the alert refused" with scenarios
   })
 }
 
+test "a reply that only quotes the alert is listed as having no request" with scenarios {
+  quoted = crab.lines().map(line => "> {line}").join("\n")
+  mailbox =
+    message(crab, "Message-ID: <1@a>\n") + message("Never mind.\n{quoted}", "References: <1@a>\n")
+  with_tool(() => {
+    expect lists(mailbox).ends_with("NO REQUEST FOUND (1)\nmail 2: Alert\n")
+  })
+}
+
 test "--tolerance decides what's merged" with scenarios {
   mailbox = message(crab) + message(crab.replace("52.2", "59.2"))
   with_tool(() => {

@@ -34,7 +34,7 @@ pub fn write(site: Site, night: Night, tolerance: Tolerance, mails: [Mail], plan
     unobservable + flawed_entries(plan.flawed) + mails.filter_map(damaged_entry),
   )
 
-  silent = mails.filter(each => each.drafts.is_empty() and each.damage is none)
+  silent = mails.filter(each => each.is_silent())
   if not silent.is_empty() {
     add_section(edit out, "NO REQUEST FOUND", silent.map(each => Entry {
       heading: title(each),

@@ -4,17 +4,37 @@ import graph
 import ./fields { Draft, Field, name_key }
 import ./mail { Mail }
 
-// Returns the drafts of all the mails, oldest first.
+// Drops each quotation that only repeats what its thread says first hand. What's left stands in for
+// mail that isn't in the mailbox.
+pub fn drop_echoes(edit mails: List<Mail>) {
+  thread_of = find_threads(mails)
+  var said = Set<(Size, Field, Text)>()
+  for index, each in mails {
+    for draft in each.drafts {
+      for line in draft.lines { said.add((thread_of[index], line.field, line.value)) }
+    }
+  }
+
+  for index, edit each in mails {
+    each.quoted.retain(draft => {
+      draft.lines.any(line => not said.has((thread_of[index], line.field, line.value)))
+    })
+  }
+}
+
+// Returns the drafts of all the mails, oldest first. Quotations, and then mails with no date, count
+// as the oldest, so that they override nothing.
 pub fn complete(mails: [Mail]) -> List<Draft> {
-  // A mail with no date counts as the oldest, so that it overrides nothing.
   ordered = mails.sorted_by(each => each.sent?.micros() else Int.min_value())
   thread_of = find_threads(ordered)
 
   var drafts = List<Draft>(), threads = Map<Size, List<Size>>()
-  for index, each in ordered {
-    for draft in each.drafts {
-      threads.get_or_insert(thread_of[index], []).push(drafts.size)
-      drafts.push(draft)
+  for is_quoted in [true, false] {
+    for index, each in ordered {
+      for draft in if is_quoted { each.quoted } else { each.drafts } {
+        threads.get_or_insert(thread_of[index], []).push(drafts.size)
+        drafts.push(draft)
+      }
     }
   }
 

@@ -7,7 +7,9 @@ fn sent(number: Int, body: Str, answers: Int? = none) -> Mail {
 
 // Each draft as its mail's number, and then its values in the order of the fields.
 fn completed(mails: [Mail]) -> List<Text> {
-  complete(mails).map(draft => {
+  var kept = copy mails
+  drop_echoes(edit kept)
+  complete(kept).map(draft => {
     "{draft.mail}: {Field.all.flat_map(field => draft.values(field)).join(" ")}"
   })
 }
@@ -60,4 +62,23 @@ test "a bad coordinate is never replaced by a good one" {
 test "half a position isn't completed from a later one that differs" {
   expect completed([sent(1, "Target: A\nRA: 1h"), sent(2, "RA: 2h\nDec: +2", answers: 1)])
     == ["1: A 1h", "2: A 2h +2"]
+}
+
+const quoted_alert = "> Target: A\n> RA: 1h\n> Dec: +1"
+
+test "a quotation doesn't bring back what was corrected" {
+  mails = [
+    sent(1, alert),
+    sent(2, "RA: 2h", answers: 1),
+    sent(3, "{quoted_alert}\nPriority: 1", answers: 1),
+  ]
+  expect completed(mails) == ["1: A 1h +1 1", "2: A 2h +1 1", "3: A 2h +1 1"]
+}
+
+test "a quotation stands in for a mail that's missing" {
+  expect completed([sent(2, "Dec: +2\n{quoted_alert}", answers: 1)]) == ["2: A 1h +1", "2: A 1h +2"]
+}
+
+test "a quoted length of time doesn't count from the mail that quotes it" {
+  expect complete([sent(2, "> Expires: 6h")])[0].lines[0].sent is none
 }
