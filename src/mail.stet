@@ -2,6 +2,7 @@
 import zone
 import extra/mime
 import ./fields { Draft, MailNumber }
+import ./html_text
 import ./quotes
 
 pub data Mail {
@@ -54,7 +55,10 @@ fn body_text(message: mime.Part) -> Text {
     // Bytes that are lost in transfer are damage. A wrong charset only leaves a U+FFFD, which no
     // coordinate or time can be read through.
     _ = part.decoded_body_strict()
-    text.add("{part.text_lossy()}\n")
+    decoded = part.text_lossy()
+    is_html = part.headers.content_type() == "text/html"
+    text.add(if is_html { html_text.convert(decoded) } else { decoded })
+    text.add("\n")
   }
 
   text

@@ -30,6 +30,7 @@ test "the subject, the date and the plain text are decoded" {
 }
 
 expect values(read(1, "Content-Transfer-Encoding: base64\r\n\r\nUkE6IDVo\r\n")) == ["5h"]
+expect values(read(1, "Content-Type: text/html\n\n<p>RA: 5h<p>Dec: &minus;1")) == ["5h", "−1"]
 expect read(1, "Date: Thu, 7 Jan 2027 13:00:00\n\nNo zone").sent is none
 
 test "nothing is read from a mail that's cut short or badly encoded" {

@@ -1,0 +1,50 @@
+// Turns an HTML body into the plain text that a mail program would have sent beside it.
+import html
+
+pub fn convert(source: Str) -> Text {
+  var out = "", open = Nesting {}
+  for token in html.tokenizer(source) {
+    match token {
+      :start(tag) => {
+        open.count(tag.name, 1)
+        separate(edit out, tag.name, open)
+      }
+      :end(name) => {
+        open.count(name, -1)
+        separate(edit out, name, open)
+      }
+      :text(_) if open.hidden > 0 => {}
+      :text(text) =>
+        out.add(text.replace("\n", if open.preformatted > 0 { open.new_line() } else { " " }))
+      :comment(_) => {}
+    }
+  }
+
+  out
+}
+
+// How many elements of each kind are open.
+data Nesting { quotes: Int = 0, preformatted: Int = 0, hidden: Int = 0 }
+
+// An end tag that has no start is ignored, as it is by a browser.
+fn Nesting.count(edit self, tag: Str, change: Int) {
+  match tag {
+    "blockquote" => @quotes = max(@quotes + change, 0)
+    "pre" => @preformatted = max(@preformatted + change, 0)
+
+    // What's struck out has been withdrawn.
+    "style" | "script" | "title" | "s" | "strike" | "del" => @hidden = max(@hidden + change, 0)
+    else => {}
+  }
+}
+
+fn Nesting.new_line(self) -> Text { "\n" + ">".repeat(@quotes) }
+
+fn separate(edit out: Text, tag: Str, open: Nesting) {
+  match tag {
+    "br" | "p" | "div" | "pre" | "blockquote" | "hr" | "table" | "tr" | "ul" | "ol" | "li" | "dl"
+      | "dt" | "h1" | "h2" | "h3" | "h4" | "h5" | "h6" => out.add(open.new_line())
+    "td" | "th" | "dd" => out.add(" ")
+    else => {}
+  }
+}

@@ -1,0 +1,12 @@
+fn lines(source: Str) -> List<Text> {
+  convert(source).lines().map(line => Text(line.trim())).filter(line => not line.is_empty())
+}
+
+expect lines("<p><b>Dec:</b>\n+22&deg;<br>RA: 5<sup>h</sup></p>") == ["Dec: +22°", "RA: 5h"]
+expect lines("<tr><td>RA:<td>5h<tr><td>Dec:<td>1") == ["RA: 5h", "Dec: 1"]
+
+expect lines("<style>a \{ position: fixed }</style>Dec: <del>12</del>13<!-- RA: 1h -->")
+  == ["Dec: 13"]
+
+expect lines("a<blockquote><pre>b\nc</pre></blockquote></blockquote>d")
+  == ["a", ">", ">b", ">c", ">", "d"]
