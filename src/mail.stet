@@ -5,8 +5,15 @@ import ./fields { Draft, MailNumber }
 import ./html_text
 import ./quotes
 
+pub table Role | remark: Str {
+  whole        | ""
+  cover_note   | ", cover note"
+  attached     | ", attached"
+}
+
 pub data Mail {
   number: MailNumber,
+  role: Role = :whole,
   subject: Text,
   sent: Moment?,
   ids: List<Text>,  // its own, and those of the mails that it answers
@@ -15,12 +22,50 @@ pub data Mail {
   damage: Text? = none,      // A damaged mail has no drafts, since a number may have lost its end.
 }
 
-pub fn read(number: MailNumber, bytes: [u8]) -> Mail {
-  (message, problems) = mime.parse(bytes, mime.Limits {})
-  mail = from_headers(number, message.headers)
+// Mail that's nested deeper is reported as damaged. Each level costs another pass over its bytes.
+const max_nesting = 10
 
-  // A stray line in a header is common, and costs the body nothing.
-  if problems.first_where(problem => problem is not :stray_line) is some(problem) {
+// Returns the message, followed by the mails that are attached to it, as in a forward or a digest.
+pub fn read_all(number: MailNumber, bytes: [u8], nesting: Int = 0) -> List<Mail> {
+  (message, problems) = mime.parse(bytes, mime.Limits {})
+  var mail = read_message(number, message, problems), attached = List<Mail>()
+  enclosures = message.attachments().filter(is_mail)
+  if nesting > 0 { mail.role = :attached } else if enclosures.size > 0 { mail.role = :cover_note }
+  if nesting == max_nesting and enclosures.size > 0 { mail.mark_damaged("it's nested too deeply") }
+  if problems.any(is_damage) or nesting == max_nesting { return [mail] }
+
+  for enclosure in enclosures {
+    enclosed = enclosure.decoded_body_strict() catch error {
+      mail.mark_damaged("{error}")
+      continue
+    }
+
+    attached.append(read_all(number, enclosed, nesting + 1))
+  }
+
+  // A forward is in the thread of the mail that it carries, but a digest's mails are unrelated.
+  if enclosures.size == 1 and attached.first() is some(forwarded) { mail.ids.extend(forwarded.ids) }
+
+  attached.insert(0, mail)
+  attached
+}
+
+fn is_mail(part: mime.Part) -> Bool {
+  part.headers.content_type() is "message/rfc822" | "message/global"
+}
+
+// A stray line in a header is common, and costs the body nothing.
+fn is_damage(problem: mime.RecoverableError) -> Bool { problem is not :stray_line }
+
+fn Mail.mark_damaged(edit self, reason: Str) {
+  @damage = reason
+  @drafts.clear()
+  @quoted.clear()
+}
+
+fn read_message(number: MailNumber, message: mime.Part, problems: [mime.RecoverableError]) -> Mail {
+  mail = from_headers(number, message.headers)
+  if problems.first_where(is_damage) is some(problem) {
     return Mail { ..mail, damage: "{problem}" }
   }
 

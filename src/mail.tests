@@ -1,5 +1,7 @@
 import ./times
 
+fn read(number: MailNumber, bytes: [u8]) -> Mail { read_all(number, bytes)[0] }
+
 fn values(mail: Mail) -> List<Text> {
   mail.drafts.flat_map(draft => draft.lines.map(line => line.value))
 }
@@ -41,8 +43,43 @@ test "nothing is read from a mail that's cut short or badly encoded" {
 }
 
 test "no damage makes the reader panic" (position: u16, new_byte: u8?) {
-  var bytes = copy multipart.bytes
+  var bytes = with_attachments("> RA: 1h", ["\n{multipart}"]).into_bytes()
   index = Int(position) % bytes.size
   if new_byte is some(byte) { bytes[index] = byte } else { bytes.truncate(index) }
-  _ = read(1, bytes)
+  _ = read_all(1, bytes)
+}
+
+fn with_attachments(note: Str, attached: [Text]) -> Text {
+  parts = attached.map(each => "--m\nContent-Type: message/rfc822\n{each}\n").join("")
+  "Content-Type: multipart/mixed; boundary=m\n\n--m\n\n{note}\n{parts}--m--\n"
+}
+
+test "a forwarded mail keeps its own date, and shares a thread with its cover note" {
+  [cover, alert] = read_all(1, with_attachments("Priority: 1", [
+    "\nMessage-ID: <1@a>\n{multipart}",
+  ])) else panic("there are two")
+  expect cover.role == :cover_note and values(cover) == ["1"]
+  expect alert.role == :attached and values(alert) == ["+22°30'"]
+  expect alert.sent.map(times.format) == "2027-01-07 12:00"
+  expect cover.ids == ["1@a"]
+}
+
+test "a digest's mails are read, even if encoded, and don't share a thread" {
+  mails = read_all(1, with_attachments("", [
+    "\nMessage-ID: <1@a>\n\nRA: 1h",
+    "Content-Transfer-Encoding: base64\n\nClJBOiA1aA==",
+  ]))
+  expect mails.flat_map(values) == ["1h", "5h"]
+  expect mails[0].ids == []
+}
+
+expect read_all(
+  1,
+  "Content-Type: multipart/digest; boundary=d\n\n--d\n\nSubject: A\n\nRA: 1h\n--d--\n",
+).flat_map(values) == ["1h"]
+
+test "mail that's nested too deeply is reported" {
+  wrapper = "Content-Type: message/rfc822\n\n"
+  expect read_all(1, wrapper.repeat(10) + "\nRA: 1h").flat_map(values) == ["1h"]
+  expect read_all(1, wrapper.repeat(11) + "\nRA: 1h").any(each => each.damage is not none)
 }

@@ -53,8 +53,10 @@ fn read_time(option: Literal, text: Str) -> Moment {
 fn read_mailbox(file: cli.FileOrDash) -> List<Mail> {
   var input = io.reader_or_stdin(file.path()), messages = mbox.Reader.new(), mails = List<Mail>()
   messages.max_message_bytes = system.no_limit
+  var number = 0
   while messages.next(() => input.next()) is some(message) {
-    mails.push(mail.read(mails.size + 1, message.bytes))
+    number += 1
+    mails.append(mail.read_all(number, message.bytes))
   }
 
   threads.drop_echoes(edit mails)

@@ -16,10 +16,11 @@ import ./verdict { Obstacle }
 data Entry { heading: Text, details: List<(Text, Text)> }
 
 pub fn write(site: Site, night: Night, tolerance: Tolerance, mails: [Mail], plan: Plan) -> Text {
+  messages = mails.count(each => each.role is not :attached)
   var out = """
     Site   latitude {site.latitude}°, longitude {site.longitude}° east
     Night  {times.format(night.window.start)} to {times.format(night.window.end)} (all times are UTC)
-    Mail   {mails.size.with_noun("message", "messages")}, merged by name within {tolerance} arcsec
+    Mail   {messages.with_noun("message", "messages")}, merged by name within {tolerance} arcsec
 
     """
 
@@ -101,7 +102,8 @@ fn damaged_entry(mail: Mail) -> Entry? {
 }
 
 fn title(mail: Mail) -> Text {
-  "mail {mail.number}: {if mail.subject.is_blank() { "(no subject)" } else { mail.subject }}"
+  subject = if mail.subject.is_blank() { "(no subject)" } else { mail.subject }
+  "mail {mail.number}{mail.role.remark}: {subject}"
 }
 
 fn numbers(mails: [MailNumber]) -> Text {

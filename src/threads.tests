@@ -2,7 +2,7 @@
 fn sent(number: Int, body: Str, answers: Int? = none) -> Mail {
   parent = if answers is some(other) { "In-Reply-To: <{other}@example.org>\n" } else { "" }
   headers = "Message-ID: <{number}@example.org>\nDate: 7 Jan 2027 {number.zero_pad(2)}:00 +0000"
-  mail.read(number, "{parent}{headers}\n\n{body}")
+  mail.read_all(number, "{parent}{headers}\n\n{body}")[0]
 }
 
 // Each draft as its mail's number, and then its values in the order of the fields.
