@@ -102,6 +102,21 @@ test "--tolerance decides what's merged" with scenarios {
   })
 }
 
+test "a name that's listed at two positions is pointed out, even if one is refused" with scenarios {
+  with_tool(() => {
+    report = lists(message(crab) + message(crab.replace("+22", "-70")))
+    expect report.count("  note     this name is also listed at 1 other position\n") == 2
+  })
+}
+
+test "daylight in the window is pointed out" with scenarios {
+  with_tool(() => {
+    expect not run_command("- {kitt_peak} {dark_night}").stdout.contains("the sun is up")
+    wrong_sign = kitt_peak.replace("-111", "111")
+    expect run_command("- {wrong_sign} {dark_night}").stdout.contains("the sun is up")
+  })
+}
+
 test "an empty mailbox has empty lists" with scenarios {
   with_tool(() => { expect lists("") == "ACCEPTED (0)\n\nREFUSED (0)\n" })
 }

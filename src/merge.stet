@@ -17,7 +17,7 @@ pub fn arcseconds_between(a: Position, b: Position) -> F64 {
 pub type Target {
   pub readonly parts: List<Request>,
   pub readonly expiry: Moment,
-  key: Text,
+  pub readonly key: Text,  // the name, without case or spacing
   tolerance: Tolerance,
 }
   claim every part in @parts { name_key(part.name) == @key }

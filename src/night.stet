@@ -26,6 +26,8 @@ fn sky_at(site: Site, at: Moment) -> Sky {
   Sky { at, to_horizon: site.horizon(at).times(sky.precession(at)), lights: moon.lights(site, at) }
 }
 
+pub fn Night.has_daylight(self) -> Bool { @skies.any(each => each.lights.sun.z > 0.0) }
+
 // How one target looks at one moment.
 pub data View { at: Moment, airmass: Airmass?, separation: moon.Separation, lit: moon.Lit }
 

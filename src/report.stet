@@ -24,11 +24,17 @@ pub fn write(site: Site, night: Night, tolerance: Tolerance, mails: [Mail], plan
 
     """
 
+  // The window is the astronomer's to choose, but daylight in it usually means a slip.
+  if night.has_daylight() {
+    out.add("Check  the sun is up during this window. Are the times UTC, and is west negative?\n")
+  }
+
+  namesakes = count_names(plan)
   unobservable = plan.unobservable.map(each => {
-    target_entry(each.target, [("reason", explain_obstacle(each.obstacle))])
+    target_entry(each.target, namesakes, [("reason", explain_obstacle(each.obstacle))])
   })
 
-  add_section(edit out, "ACCEPTED", plan.accepted.map(accepted_entry))
+  add_section(edit out, "ACCEPTED", plan.accepted.map(each => accepted_entry(each, namesakes)))
   add_section(
     edit out,
     "REFUSED",
@@ -57,7 +63,18 @@ fn add_section(edit out: Text, name: Str, entries: [Entry]) {
   }
 }
 
-fn accepted_entry(accepted: Accepted) -> Entry {
+// How many targets have each name. There's more than one if a position has moved by more than the
+// tolerance, and then the astronomer has to choose.
+type Namesakes = Map<Text, Int>
+
+fn count_names(plan: Plan) -> Namesakes {
+  var counts = Map<Text, Int>()
+  for each in plan.accepted { counts.increment(each.target.key) }
+  for each in plan.unobservable { counts.increment(each.target.key) }
+  counts
+}
+
+fn accepted_entry(accepted: Accepted, namesakes: Namesakes) -> Entry {
   best: (Text, Text) = (
     "best",
     "{times.format(accepted.best.at)}, {airmass(accepted.best)}, {moon_distance(accepted.best)}",
@@ -65,14 +82,24 @@ fn accepted_entry(accepted: Accepted) -> Entry {
   usable = accepted.usable.map(
     span => (Text("usable"), "{times.format(span.first)} to {times.format(span.last)}")
   )
-  target_entry(accepted.target, [best] + usable)
+  target_entry(accepted.target, namesakes, [best] + usable)
 }
 
-fn target_entry(target: Target, take details: List<(Text, Text)>) -> Entry {
+fn target_entry(target: Target, namesakes: Namesakes, take details: List<(Text, Text)>) -> Entry {
   var heading = "{target.newest().name}  {target.newest().position}"
   if target.priority() is some(priority) { heading.add("  priority {priority}") }
   details.push(("expires", expiry(target)))
   details.push(("mail", numbers(target.mails())))
+  others = (namesakes.get(target.key) else panic("every target is counted")) - 1
+  if others > 0 {
+    details.push(
+      (
+        "note",
+        "this name is also listed at {others.with_noun("other position", "other positions")}",
+      )
+    )
+  }
+
   Entry { heading, details }
 }
 
