@@ -38,7 +38,10 @@ fn Nesting.count(edit self, tag: Str, change: Int) {
   }
 }
 
-fn Nesting.new_line(self) -> Text { "\n" + ">".repeat(@quotes) }
+// Deeper quotations are all marked alike. Otherwise a small mail of nested tags could fill memory.
+const max_quote_marks = 100
+
+fn Nesting.new_line(self) -> Text { "\n" + ">".repeat(min(@quotes, max_quote_marks)) }
 
 fn separate(edit out: Text, tag: Str, open: Nesting) {
   match tag {

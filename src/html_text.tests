@@ -10,3 +10,8 @@ expect lines("<style>a \{ position: fixed }</style>Dec: <del>12</del>13<!-- RA: 
 
 expect lines("a<blockquote><pre>b\nc</pre></blockquote></blockquote>d")
   == ["a", ">", ">b", ">c", ">", "d"]
+
+test "nested quotations don't take quadratic memory" {
+  source = "<blockquote>".repeat(30_000)
+  expect convert(source).size < 10 * source.size
+}
