@@ -53,7 +53,9 @@ fn read_line(line: Str) -> List<(Field, Text)> {
   written = unicode.words(line[at + 1..]).join(" ")
   if written.is_empty() { return [] }
 
-  if label is "coordinates" | "coords" | "position" | "ra/dec" | "ra,dec" {
+  // In a signature, "Position" is a job.
+  is_position = label == "position" and written.bytes.any(byte => byte.is_digit())
+  if is_position or label is "coordinates" | "coords" | "ra/dec" | "ra,dec" {
     (first, second) = split_pair(written) else (written[..], written[..0])
     return [
       (:right_ascension, with_remark(first, remark)),

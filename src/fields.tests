@@ -8,7 +8,7 @@ test "labeled lines are found among prose" {
   expect summary(text) == ["target=SN 2027a; right_ascension=5h; declination=+22:00; expiry=6h"]
 }
 
-expect summary("Thanks!\nName: Ann\n") == []
+expect summary("Thanks!\nName: Ann\nPosition: staff astronomer\n") == []
 expect summary("Target:\u{a0}SN\u{a0}2027a") == ["target=SN 2027a"]
 
 test "a second target begins another draft" {
