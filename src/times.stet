@@ -11,7 +11,9 @@ pub fn parse(text: Str) -> Moment? {
   in_utc(try (zone.parse_iso8601(text) else zone.parse_email_date(text)))
 }
 
-fn is_utc(word: Str) -> Bool { word.upper_ascii() is "UT" | "UTC" | "GMT" }
+fn is_utc(word: Str) -> Bool {
+  word.trim_chars(ascii_set("()")).upper_ascii() is "UT" | "UTC" | "GMT"
+}
 
 fn in_utc(parsed: zone.ParsedTime) -> Moment? {
   if parsed.has_unknown_zone { return none }

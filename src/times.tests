@@ -3,6 +3,7 @@ test "each way to write a time" {
     "2027-01-08T04:00:00Z",
     "2027-01-08T04:00",
     "2027-01-08 04:00 UT",
+    "2027-01-08 04:00 (UTC)",
     "2027-01-08 04:00:00 utc",
     "2027-01-07T21:00-07:00",
     "8 Jan 2027 04:00",
