@@ -144,3 +144,45 @@ test "a bad mailbox or option is an error" with scenarios {
     expect complaint("- {kitt_peak} --start 2027-01-08 --end 2028-01-08").contains("24 hours")
   })
 }
+
+table Body     | text: Str {
+  alert        | crab
+  other_target | "Target: B\nRA: 6h\nDec: +30\nExpires: 2027-01-08 09:00"
+  name_only    | "Target: SN 2027a"
+  priority     | "Priority: high"
+  sooner       | "Expires: 2027-01-08 03:00"
+  moved        | "RA: 7h"
+  out_of_range | "Dec: +95"
+  quotation    | "> Target: SN 2027a\n> RA: 05:34:31.94"
+  prose        | "Thanks!"
+}
+
+type Parent = Int where 0 <= it <= 4  // There's no mail 0.
+
+fn listed_mails(report: Str) -> Set<Int> {
+  var found = Set<Int>()
+  for line in report.lines() {
+    numbers = line.trim().strip_prefix("mail ") else continue
+    for number in numbers.cut(':').0.split(',') {
+      found.add(number.trim().to_int() else panic("a mail is listed by its number"))
+    }
+  }
+
+  found
+}
+
+test "every mail is in the report, and no bad coordinate is accepted" (mails: List<(Body, Parent)>)
+    with scenarios {
+  var mailbox = ""
+  for index, (body, parent) in mails {
+    mailbox.add(message(body.text, "Message-ID: <{index + 1}@a>\nIn-Reply-To: <{parent}@a>\n"))
+  }
+
+  with_tool(() => {
+    report = lists(mailbox)
+    expect listed_mails(report) == Set.of(List.filled_by(mails.size, index => index + 1))
+    for number in listed_mails(report.cut_text("REFUSED").0) {
+      expect mails[number - 1].0 is not :out_of_range
+    }
+  })
+}

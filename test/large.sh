@@ -1,0 +1,21 @@
+#!/bin/sh
+# Plans a night from 30,000 mails: 10,000 alerts, each with a copy and a reply.
+set -eu
+
+awk 'BEGIN {
+  from = "From alerts@example.org Thu Jan  7 12:00:00 2027"
+  for (n = 0; n < 10000; n++) {
+    alert = sprintf("Target: T%d\nRA: %.4fh\nDec: +40\nExpires: 2027-01-09", n, 4 + n / 2500)
+    printf "%s\nMessage-ID: <%d@one>\n\n%s\n\n", from, n, alert
+    printf "%s\nMessage-ID: <%d@two>\n\n%s\n\n", from, n, alert
+    printf "%s\nIn-Reply-To: <%d@one>\n\nExpires: 2027-01-0%d 12:00\n\n", from, n, 7 + n % 2
+  }
+}' > large.mbox
+
+"$PROGRAM" large.mbox --latitude 31.96 --longitude -111.6 \
+  --start 2027-01-08T02:00 --end 2027-01-08T13:00 > report
+
+# Every other reply moves the expiry to before the night.
+grep -qx 'ACCEPTED (5000)' report
+grep -qx 'REFUSED (5000)' report
+grep -qx '  mail     29998, 29999, 30000' report
