@@ -25,6 +25,17 @@ pub fn make(mails: [Mail], night: Night, tolerance: Tolerance) -> Plan {
       and every part in each.target.parts { each.best.at < part.expiry }
   }
 
+  // Each target is judged at the position that's printed, and by its merged expiry.
+  claim every each in result.accepted {
+    verdict.decide(night, each.target.newest().position, each.target.expiry)
+      == :accepted(each.best, each.usable)
+  }
+
+  claim every each in result.unobservable {
+    verdict.decide(night, each.target.newest().position, each.target.expiry)
+      == :refused(each.obstacle)
+  }
+
   var plan = Plan {}, requests = List<Request>()
   for draft in threads.complete(mails) {
     requests.push(request.read(draft) catch flaw {
