@@ -14,3 +14,19 @@
 5. A merged request expires when the earliest of its parts does.
 6. A right ascension outside 0 to 24 hours, or a declination outside -90° to +90°, is refused. It's never wrapped, clamped or read in another unit.
 7. No mail goes missing: each one is named somewhere in the report.
+
+## Other rules
+- The window includes both its ends, and is at most 24 hours, so that a mistyped date is caught. The sun isn't a reason to refuse, but the report says if it's up during the window.
+- The sky is checked once a minute from the window's start. A chance that falls between two minutes is missed, and the minute of the expiry itself is too late.
+- Airmass is the secant of the zenith angle, so 2 is an altitude of 30°. Airmass and the moon have to be good in the same minute.
+- Exactly 24 hours and exactly ±90° are in range. A right ascension in two or three parts is in hours unless it's marked as degrees.
+- A remark in a label counts as part of the value, as in `RA (deg)`. One that isn't understood, such as `(B1950)`, gets the request refused.
+- A request with no name, position or expiry is refused, and so is one that gives two different values for one of those.
+- An expiry that's only a date means the start of that day.
+- A merged request has the name and position of its newest mail, and the most urgent priority. An unknown priority is printed as written, and ranks as normal.
+- Requests are merged oldest first, each into the first target that it fits. If one name ends up at several positions, each is judged by itself, and has a note that says so.
+- A thread is found by Message-ID, In-Reply-To and References, and never by subject. A missing field comes from the thread's latest earlier mail about that target, or else from the next one.
+- A reply that names no target is about its thread's only target. If the thread has several, the reply is refused.
+- A reply can correct a refused request. The correction is judged as a request, and the faulty mail stays in the refused list.
+- Quoted and forwarded text counts as older than any mail, and is ignored if it only repeats its thread. An expiry such as `6 hours` is refused there, or in a mail whose Date has no known zone, since there's nothing to count from.
+- A mail that's cut short or badly encoded is refused whole, as is attached mail that's nested more than 10 deep. Attachments that aren't mail, and struck-out HTML, aren't read.
