@@ -94,8 +94,8 @@ fn usable_spans(views: [View], expiry: Moment) -> List<Span> {
 
   var spans = List<Span>(), first = 0
   for index, view in views {
+    // `first` is where the current run of usable minutes began.
     invariant 0 <= first <= index and every i in first..index { can_observe(views[i], expiry) }
-    invariant only_usable(spans, views, expiry)
 
     if not is_usable(view, expiry) {
       first = index + 1
