@@ -17,11 +17,15 @@ pub type Obstacle =
 
 // The rule in the spec's words. Only the claims use it.
 spec fn can_observe(view: View, expiry: Moment) -> Bool {
-  view.at < expiry
-    and view.airmass is some(millionths)
-    and millionths < 2_000_000
-    and view.separation >= moon.required_separation(view.lit)
+  view.at < expiry and is_below_airmass_two(view) and clearance(view) >= 0
 }
+
+spec fn is_below_airmass_two(view: View) -> Bool {
+  view.airmass is some(millionths) and millionths < 2_000_000
+}
+
+// How much farther the moon is than the README asks: 10° when it's new, rising evenly to 60°.
+spec fn clearance(view: View) -> Int { view.separation - (10_000 + 50 * view.lit) }
 
 pub fn decide(night: Night, position: Position, expiry: Moment) -> Verdict {
   spec views = night.views(position)
@@ -41,6 +45,9 @@ pub fn decide(night: Night, position: Position, expiry: Moment) -> Verdict {
   }
 
   claim if result is :accepted(_, usable) { only_usable(usable, views, expiry) }
+
+  // No chance to observe is kept from the astronomer, and none is listed twice.
+  claim if result is :accepted(_, usable) { all_usable(usable, views, expiry) and in_order(usable) }
 
   seen = night.views(position)
   if expiry <= night.window.start { return :refused(:expired) }
@@ -81,13 +88,27 @@ spec fn only_usable(spans: [Span], views: [View], expiry: Moment) -> Bool {
   }
 }
 
+spec fn all_usable(spans: [Span], views: [View], expiry: Moment) -> Bool {
+  every view in views {
+    if can_observe(view, expiry) {
+      any span in spans { span.first <= view.at <= span.last }
+    }
+  }
+}
+
+// Spans that touched would be one, so there's a minute between each and the next.
+spec fn in_order(spans: [Span]) -> Bool {
+  every later in 1..spans.size { spans[later].first - spans[later - 1].last >= 2m }
+}
+
 // There can be several, as when a target dips and climbs again during a long night.
 fn usable_spans(views: [View], expiry: Moment) -> List<Span> {
   proved require every i in 0..views.size {
-    every j in 0..i { views[j].at < views[i].at }
+    every j in 0..i { views[i].at - views[j].at >= 1m }
   }
 
-  claim only_usable(result, views, expiry)
+  claim only_usable(result, views, expiry) and all_usable(result, views, expiry)
+  claim in_order(result)
   claim every span in result {
     views[0].at <= span.first <= span.last <= views[views.size - 1].at and span.last < expiry
   }
@@ -96,6 +117,24 @@ fn usable_spans(views: [View], expiry: Moment) -> List<Span> {
   for index, view in views {
     // `first` is where the current run of usable minutes began.
     invariant 0 <= first <= index and every i in first..index { can_observe(views[i], expiry) }
+
+    // The spans cover all that's done, except a run that's still going on.
+    spec is_open = index < views.size and can_observe(views[index], expiry)
+
+    invariant every i in 0..(if is_open { first } else { index }) {
+      if can_observe(views[i], expiry) {
+        any span in spans { span.first <= views[i].at <= span.last }
+      }
+    }
+
+    invariant in_order(spans)
+    invariant if spans.last() is some(span) {
+      if is_open {
+        first > 0 and views[first - 1].at - span.last >= 1m
+      } else {
+        index > 0 and span.last <= views[index - 1].at
+      }
+    }
 
     if not is_usable(view, expiry) {
       first = index + 1

@@ -50,7 +50,13 @@ test "each obstacle" {
 test "a target that dips and climbs again has two spans" {
   window = Window { start: utc("2027-01-07T12:00"), end: utc("2027-01-08T12:00") }
   polar = Night(Site { latitude: 78.0, longitude: 0.0 }, window)
-  expect decide(polar, place("19h", "+35"), far_future) is :accepted(_, [_, _])
+  :accepted(_, [early, late]) =
+    decide(polar, place("19h", "+35"), far_future) else panic("it's accepted, with two spans")
+
+  // It transits at 11:54 and 11:50 UTC, and is above 30° for 7 hours 24 minutes on each side.
+  expect early.first == window.start and late.last == window.end
+  expect (early.last - utc("2027-01-07T19:17")).abs() <= 1m
+  expect (late.first - utc("2027-01-08T04:26")).abs() <= 1m
 }
 
 type Minutes = Int where 1 <= it <= 1440
