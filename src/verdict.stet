@@ -27,6 +27,35 @@ spec fn is_below_airmass_two(view: View) -> Bool {
 // How much farther the moon is than the README asks: 10° when it's new, rising evenly to 60°.
 spec fn clearance(view: View) -> Int { view.separation - (10_000 + 50 * view.lit) }
 
+// What the report says for each obstacle, other than an expiry before the window.
+spec fn explains(obstacle: Obstacle, views: [View], expiry: Moment) -> Bool {
+  match obstacle {
+    :expired => false
+    :too_low(none) => every view in views { view.airmass is none }
+    :too_low(some(highest)) => views.has(highest)
+      and highest.airmass is some(least)
+      and least >= 2_000_000
+      and every view in views {
+        if view.airmass is some(other) { least <= other }
+      }
+    :too_late(first_high) => views.has(first_high)
+      and is_below_airmass_two(first_high)
+      and expiry <= first_high.at
+      and every view in views {
+        if is_below_airmass_two(view) { first_high.at <= view.at }
+      }
+    :near_moon(clearest) => views.has(clearest)
+      and clearest.at < expiry
+      and is_below_airmass_two(clearest)
+      and clearance(clearest) < 0
+      and every view in views {
+        if view.at < expiry and is_below_airmass_two(view) {
+          clearance(view) <= clearance(clearest)
+        }
+      }
+  }
+}
+
 pub fn decide(night: Night, position: Position, expiry: Moment) -> Verdict {
   spec views = night.views(position)
   claim (result is :accepted(_, _)) == any view in views { can_observe(view, expiry) }
@@ -48,6 +77,10 @@ pub fn decide(night: Night, position: Position, expiry: Moment) -> Verdict {
 
   // No chance to observe is kept from the astronomer, and none is listed twice.
   claim if result is :accepted(_, usable) { all_usable(usable, views, expiry) and in_order(usable) }
+
+  // The reason for a refusal is true, and is the first of the four that applies.
+  claim (result is :refused(:expired)) == (expiry <= night.window.start)
+  claim if result is :refused(reason) and reason is not :expired { explains(reason, views, expiry) }
 
   seen = night.views(position)
   if expiry <= night.window.start { return :refused(:expired) }
