@@ -16,6 +16,7 @@ pub type Night { pub readonly window: Window, pub readonly skies: List<Sky> }
 
 pub fn Night.new(site: Site, window: Window) -> Night {
   claim result.window == window
+  claim every each in result.skies { identical(each.lights, moon.lights(site, each.at)) }
 
   minutes = (window.end - window.start) / 1m
   skies = List.filled_by(minutes + 1, minute => sky_at(site, window.start + 1m * minute))
@@ -34,6 +35,9 @@ pub data View { at: Moment, airmass: Airmass?, separation: moon.Separation, lit:
 pub fn Night.views(self, position: Position) -> List<View> {
   claim result.size == @skies.size
   claim every minute, view in result { view.at == @skies[minute].at }
+
+  // A target is judged by the moon's phase in that very minute.
+  claim every minute, view in result { view.lit == @skies[minute].lights.lit }
 
   direction = sky.direction(position)
   @skies.map(each => each.view(direction))

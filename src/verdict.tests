@@ -1,4 +1,5 @@
 import time
+import ./almanac
 import ./night { Window }
 import ./position
 import ./sky { Site }
@@ -95,4 +96,26 @@ test "verdicts agree with the textbook altitude" (
     :refused(:near_moon(view)) => expect plain_altitude(site, target, view.at) > 30.0 - slack
     :refused(_) => expect open.all(at => plain_altitude(site, target, at) < 30.0 + slack)
   }
+}
+
+// The moon passes each of these in January 2027, as a crescent, a quarter or nearly full.
+test "the moon's limit holds on every night of a month" {
+  site = Site { latitude: 31.96, longitude: -111.6 }
+  targets = [place("0h", "+10"), place("4h", "+40"), place("9h", "0"), place("13h", "-5")]
+  var kept_away = Set<Int>()
+  for day in 1..=30 {
+    tonight = kitt_peak(day.zero_pad(2))
+    for target in targets {
+      usable = if decide(tonight, target, far_future) is :accepted(_, spans) { spans } else { [] }
+      for each in tonight.skies {
+        look = almanac.look(site, target, each.at)
+        is_listed = usable.any(span => span.first <= each.at <= span.last)
+        expect if is_listed { not look.is_surely_bad() } else { not look.is_surely_good() }
+        if look.altitude > 31.0 and look.is_surely_bad() { kept_away.add(each.lights.lit / 250) }
+      }
+    }
+  }
+
+  // The moon alone ruled out some minute in each quarter of its range of brightness.
+  expect [0, 1, 2, 3].all(quarter => kept_away.has(quarter))
 }
