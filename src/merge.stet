@@ -41,6 +41,29 @@ pub fn Target.priority(self) -> Text? {
 
 pub fn Target.mails(self) -> List<MailNumber> { @parts.map(part => part.mail) }
 
+// Whether a request has another name than a target, or is too far from one of its parts.
+spec fn is_apart(target: Target, wanted: Request) -> Bool {
+  name_key(wanted.name) != target.key or any part in target.parts {
+    not (arcseconds_between(part.position, wanted.position) <= target.tolerance)
+  }
+}
+
+spec fn first_fit(targets: [Target]) -> Bool {
+  every later in 0..targets.size {
+    every earlier in 0..later {
+      every part in targets[later].parts { is_apart(targets[earlier], part) }
+    }
+  }
+}
+
+spec fn is_subsequence(parts: [Request], requests: [Request]) -> Bool {
+  last = parts.last() else return true
+  latest = requests.last() else return false
+  before = requests[..requests.size - 1]
+  is_subsequence(parts, before)
+    or (last == latest and is_subsequence(parts[..parts.size - 1], before))
+}
+
 // Takes the requests oldest first.
 pub fn merge(requests: [Request], tolerance: Tolerance) -> List<Target> {
   claim every target in result { identical(target.tolerance, tolerance) }
@@ -50,14 +73,43 @@ pub fn merge(requests: [Request], tolerance: Tolerance) -> List<Target> {
 
   claim result.sum(target => target.parts.size) == requests.size
 
+  // Duplicates do get merged: a request joins the first target that it fits.
+  claim first_fit(result)
+
+  // The parts keep their order, so `newest` is the newest.
+  claim every target in result { is_subsequence(target.parts, requests) }
+
   // The map lists the indexes of the targets that have each name.
   var targets = List<Target>(), named = Map<Text, List<Size>>()
-  for next in requests {
+  for done, next in requests {
+    invariant first_fit(targets)
+    invariant every target in targets { is_subsequence(target.parts, requests[..done]) }
+    invariant every index, target in targets {
+      named.get(target.key) is some(list) and list.has(index)
+    }
+
+    invariant every _, list in named {
+      every index in list { index < targets.size }
+    }
+
+    invariant every _, list in named {
+      every i in 0..list.size {
+        every j in 0..i { list[j] < list[i] }
+      }
+    }
+
     key = name_key(next.name)
     edit namesakes = named.get_or_insert(key, [])
     if namesakes.first_where(index => targets[index].fits(key, next.position)) is some(index) {
+      // These steps keep the proof of `first_fit` quick.
+      prove every earlier in 0..index { is_apart(targets[earlier], next) }
+      spec before = targets
       targets[index].add(next)
+      prove every other: Request {
+        if is_apart(before[index], other) { is_apart(targets[index], other) }
+      }
     } else {
+      prove every target in targets { is_apart(target, next) }  // So does this one.
       namesakes.push(targets.size)
       targets.push(Target { parts: [next], expiry: next.expiry, key, tolerance })
     }

@@ -61,3 +61,44 @@ test "exact duplicates always end up together, and distant ones never" (
     }
   }
 }
+
+// In tenths of an arcsecond on the sky.
+type Offset = Int where -600 <= it <= 600
+type Degrees = Int where -89 <= it <= 89
+
+test "distance agrees with a flat map of the neighborhood" (
+  right_ascension: position.RightAscension,
+  declination: Degrees,
+  east: Offset,
+  north: Offset,
+) {
+  here = Position { right_ascension, declination: declination * degree }
+  stretch = 1.0 / (F64(declination) + F64(north) / 72_000.0).to_radians().cos()
+  along = (F64(east * arcsecond / 10) * stretch).to_int() else panic("it's under a degree")
+  there = Position {
+    right_ascension: (right_ascension + along).floor_mod(24 * hour),
+    declination: here.declination + north * arcsecond / 10,
+  }
+
+  expected = F64(east * east + north * north).sqrt() / 10.0
+  expect (arcseconds_between(here, there) - expected).abs() < 0.01
+  expect arcseconds_between(there, here) == arcseconds_between(here, there)
+}
+
+test "a merged request has the more urgent of two priorities, whichever came first" {
+  (more, less) = each(
+    ("urgent", "high"),
+    ("0", "1"),
+    ("Highest", "HIGH"),
+    ("high", "normal"),
+    ("1", "B+"),
+    ("B+", "low"),
+    ("2", "3"),
+    ("low", "lowest"),
+    ("3", "4"),
+    ("3", "5"),
+  )
+  parts = [asking(1, "A", 0, priority: more), asking(2, "A", 0), asking(3, "A", 0, priority: less)]
+  expect merge(parts, 5.0)[0].priority() == more
+  expect merge(parts.reversed(), 5.0)[0].priority() == more
+}
