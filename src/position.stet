@@ -74,7 +74,11 @@ fn read_angle(text: Str) -> Reading {
 
   var seconds = 0, unit = Unit.bare
   for place, weight in [3600, 60, 1] {
-    number = read_number(edit scanner)
+    // Too many minutes or seconds are a slip, and don't show that the angle is out of range.
+    number = read_number(edit scanner) catch error {
+      fail if place == 0 { error } else { AngleError.unreadable }
+    }
+
     if place > 0 and number.whole >= 60 { fail AngleError.unreadable }
     seconds += (number.whole * billion + (number.billionths else 0)) * weight
 

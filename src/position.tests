@@ -48,6 +48,8 @@ test "what isn't an angle is refused" {
     "1e1",
     "12:60:00",
     "12:00:60",
+    "12:400",
+    "12 2000",  // as from a label with the remark (2000)
     "12:",
     "12.5:30",
     "12.",
