@@ -1,5 +1,6 @@
 // Turns a draft into a request, or says what's wrong with it.
 import ./fields { Draft, Field, Line, MailNumber }
+import ./numerals
 import ./position { AngleError, Position }
 import ./times
 
@@ -18,7 +19,33 @@ pub type Flaw =
   | bad_expiry(written: Text)
   | undated(written: Text)  // The expiry is a length of time, and there's no date to count from.
 
+// Whether any of a draft's lines gives a coordinate that's outside the spec's range.
+pub spec fn is_out_of_range(draft: Draft) -> Bool {
+  any line in draft.lines {
+    (line.field is :right_ascension and not numerals.is_right_ascension_in_range(line.value))
+      or (line.field is :declination and not numerals.is_declination_in_range(line.value))
+  }
+}
+
 pub fn read(draft: Draft) -> Request {
+  claim if is_out_of_range(draft) { fails }
+
+  // Nothing is made up, and no line that names or places the target is passed over.
+  claim if succeeds {
+    result.mail == draft.mail and every field: Field { field is :priority or draft.has(field) }
+  }
+
+  claim if succeeds {
+    every line in draft.lines {
+      match line.field {
+        :target => result.name == line.value
+        :right_ascension => result.position.right_ascension == numerals.right_ascension(line.value)
+        :declination => result.position.declination == numerals.declination(line.value)
+        :expiry | :priority => true
+      }
+    }
+  }
+
   // This is a reply that couldn't be matched to a target, so its other gaps are beside the point.
   if not draft.has(:target) and not draft.has(:right_ascension) { fail Flaw.missing(:target) }
 

@@ -7,6 +7,10 @@ import ./mail { Mail }
 // Drops each quotation that only repeats what its thread says first hand. What's left stands in for
 // mail that isn't in the mailbox.
 pub fn drop_echoes(edit mails: List<Mail>) {
+  // Nothing but quotations is dropped.
+  claim mails.size == (old mails).size
+  claim every index, each in mails { each == Mail { ..(old mails)[index], quoted: each.quoted } }
+
   thread_of = find_threads(mails)
   var said = Set<(Size, Field, Text)>()
   for index, each in mails {
@@ -22,24 +26,79 @@ pub fn drop_echoes(edit mails: List<Mail>) {
   }
 }
 
+// Whether a draft is the original, with lines added only for the fields that it lacked.
+pub spec fn completes(draft: Draft, original: Draft) -> Bool {
+  draft.mail == original.mail
+    and original.lines.is_prefix_of(draft.lines)
+    and every at in original.lines.size..draft.lines.size {
+      not original.has(draft.lines[at].field)
+    }
+}
+
+spec fn completes_each(drafts: [Draft], originals: [Draft]) -> Bool {
+  drafts.size == originals.size and every at, draft in drafts { completes(draft, originals[at]) }
+}
+
+spec fn holds_all(drafts: [Draft], wanted: [Draft]) -> Bool {
+  every draft in wanted { drafts.has(draft) }
+}
+
 // Returns the drafts of all the mails, oldest first. Quotations, and then mails with no date, count
 // as the oldest, so that they override nothing.
 pub fn complete(mails: [Mail]) -> List<Draft> {
+  // No draft is lost, and none has a value of its own replaced or contradicted.
+  claim every each in mails {
+    every draft in each.drafts + each.quoted {
+      any completed in result { completes(completed, draft) }
+    }
+  }
+
   ordered = mails.sorted_by(each => each.sent?.micros() else Int.min_value())
   thread_of = find_threads(ordered)
 
   var drafts = List<Draft>(), threads = Map<Size, List<Size>>()
-  for is_quoted in [true, false] {
+  for round, is_quoted in [true, false] {
+    invariant if round > 0 {
+      every each in ordered { holds_all(drafts, each.quoted) }
+    }
+
+    invariant if round > 1 {
+      every each in ordered { holds_all(drafts, each.drafts) }
+    }
+
     for index, each in ordered {
-      for draft in if is_quoted { each.quoted } else { each.drafts } {
+      invariant if not is_quoted {
+        every other in ordered { holds_all(drafts, other.quoted) }
+      }
+
+      invariant every other in ordered[..index] {
+        holds_all(drafts, if is_quoted { other.quoted } else { other.drafts })
+      }
+
+      spec before = drafts
+      spec added = if is_quoted { each.quoted } else { each.drafts }
+      for at, draft in if is_quoted { each.quoted } else { each.drafts } {
+        invariant drafts == before + added[..at]
+
         threads.get_or_insert(thread_of[index], []).push(drafts.size)
         drafts.push(draft)
       }
     }
   }
 
+  spec written = drafts
+  prove every each in mails {
+    holds_all(written, each.drafts) and holds_all(written, each.quoted)
+  }
+
   for _, thread in threads {
-    for about_one in split_by_target(drafts, thread) { share_details(edit drafts, about_one) }
+    invariant completes_each(drafts, written)
+
+    for about_one in split_by_target(drafts, thread) {
+      invariant completes_each(drafts, written)
+
+      share_details(edit drafts, about_one)
+    }
   }
 
   drafts
@@ -71,6 +130,8 @@ fn split_by_target(drafts: [Draft], thread: [Size]) -> List<List<Size>> {
 
 // A missing field comes from the latest earlier draft that has it, or else from the next one.
 fn share_details(edit drafts: List<Draft>, order: [Size]) {
+  claim completes_each(drafts, old drafts)
+
   for step in 1..order.size {
     earlier = drafts[order[step - 1]]
     for field in Field.all { borrow(edit drafts[order[step]], earlier, field) }
@@ -92,5 +153,9 @@ fn share_details(edit drafts: List<Draft>, order: [Size]) {
 const coordinates: List<Field> = [:right_ascension, :declination]
 
 fn borrow(edit draft: Draft, lender: Draft, field: Field) {
+  claim every original: Draft {
+    if completes(old draft, original) { completes(draft, original) }
+  }
+
   if not draft.has(field) { draft.lines.append(lender.lines_for(field)) }
 }
