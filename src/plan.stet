@@ -1,5 +1,5 @@
 // Sorts everything in the mailbox into what's accepted and what isn't.
-import ./fields { Draft }
+import ./fields { Draft, MailNumber }
 import ./mail { Mail }
 import ./merge { Target, Tolerance }
 import ./night { Night, View }
@@ -15,6 +15,24 @@ pub data Plan {
   accepted: List<Accepted> = [],  // in order of their best times
   unobservable: List<Unobservable> = [],
   flawed: List<Flawed> = [],
+}
+
+spec fn Plan.targets(self) -> [Target] {
+  @accepted.map(each => each.target) + @unobservable.map(each => each.target)
+}
+
+spec fn Plan.lists(self, mail: MailNumber) -> Bool {
+  (any each in @flawed { each.draft.mail == mail }) or any target in @targets() {
+    any part in target.parts { part.mail == mail }
+  }
+}
+
+spec fn as_request(draft: Draft) -> Request? {
+  if request.read(draft) returns wanted { wanted } else { none }
+}
+
+spec fn as_flawed(draft: Draft) -> Flawed? {
+  if request.read(draft) fails flaw { Flawed { draft, flaw } } else { none }
 }
 
 pub fn make(mails: [Mail], night: Night, tolerance: Tolerance) -> Plan {
@@ -36,21 +54,65 @@ pub fn make(mails: [Mail], night: Night, tolerance: Tolerance) -> Plan {
       == :refused(each.obstacle)
   }
 
+  // The targets are just those that merging gives at this tolerance, each listed once. Every other
+  // draft is listed with its flaw.
+  spec drafts = threads.complete(mails)
+  claim is_permutation(result.targets(), merge.merge(drafts.filter_map(as_request), tolerance))
+  claim result.flawed == drafts.filter_map(as_flawed)
+
+  claim every later in 1..result.accepted.size {
+    result.accepted[later - 1].best.at <= result.accepted[later].best.at
+  }
+
+  // Whatever else its thread says, a coordinate that's out of range ends up in the refused list.
+  claim every each in mails {
+    every draft in each.drafts + each.quoted {
+      if request.is_out_of_range(draft) {
+        any flawed in result.flawed { threads.completes(flawed.draft, draft) }
+      }
+    }
+  }
+
+  // No mail that says anything about a target goes missing.
+  claim every each in mails {
+    every draft in each.drafts + each.quoted { result.lists(draft.mail) }
+  }
+
   var plan = Plan {}, requests = List<Request>()
-  for draft in threads.complete(mails) {
+  for done, draft in threads.complete(mails) {
+    invariant requests == drafts[..done].filter_map(as_request)
+    invariant plan.flawed == drafts[..done].filter_map(as_flawed)
+    invariant every earlier in drafts[..done] {
+      (any each in plan.flawed { each.draft == earlier })
+        or (not request.is_out_of_range(earlier)
+          and any wanted in requests { wanted.mail == earlier.mail })
+    }
+
     requests.push(request.read(draft) catch flaw {
       plan.flawed.push(Flawed { draft, flaw })
       continue
     })
   }
 
-  for target in merge.merge(requests, tolerance) {
+  prove requests == drafts.filter_map(as_request)
+  prove plan.flawed == drafts.filter_map(as_flawed)
+  spec merged = merge.merge(requests, tolerance)
+  for done, target in merge.merge(requests, tolerance) {
+    invariant is_permutation(plan.targets(), merged[..done])
+
     match verdict.decide(night, target.newest().position, target.expiry) {
       :accepted(best, usable) => plan.accepted.push(Accepted { target, best, usable })
       :refused(obstacle) => plan.unobservable.push(Unobservable { target, obstacle })
     }
   }
 
+  spec unsorted = plan
   plan.accepted.sort_by(each => each.best.at)
+  proof permutation_map(plan.accepted, unsorted.accepted, each => each.target)
+  prove is_permutation(plan.targets(), unsorted.targets())
+  prove is_permutation(plan.targets(), merged)
+  prove every target in merged { plan.targets().has(target) }
+  prove every wanted in requests { plan.lists(wanted.mail) }
+  prove every draft in drafts { plan.lists(draft.mail) }
   plan
 }
