@@ -71,6 +71,11 @@ test "each reason is put into words" with scenarios {
     expect reasons(message(crab.replace("05:34:31.94", "5.57")))
       == ["right ascension \"5.57\" doesn't say whether it's in hours or degrees"]
     expect reasons(message(crab.replace("Expires", "Seen"))) == ["no expiry is given"]
+    expect reasons(message("{crab}\nRA: 6h")) == ["more than one right ascension is given"]
+    expect reasons(message(crab.replace("2027-01-09 00:00", "soon")))
+      == ["expiry \"soon\" can't be read"]
+    expect reasons(message(crab.replace("2027-01-09 00:00", "6h")))
+      == ["expiry \"6h\" has no date to count from"]
     expect reasons(message(crab, "Content-Transfer-Encoding: rot13\n"))
       == ["it's damaged: a part's Content-Transfer-Encoding isn't known"]
   })
@@ -184,5 +189,46 @@ test "every mail is in the report, and no bad coordinate is accepted" (mails: Li
     for number in listed_mails(report.cut_text("REFUSED").0) {
       expect mails[number - 1].0 is not :out_of_range
     }
+  })
+}
+
+test "a merged target is printed at the position of its newest mail, wherever that's filed"
+    with scenarios {
+  older = message(crab, "Date: 7 Jan 2027 10:00 +0000\n")
+  newer = message(
+    crab.replace("SN 2027a", "sn2027A").replace("52.2", "55.5"),
+    "Date: 7 Jan 2027 11:00 +0000\n",
+  )
+  with_tool(() => {
+    for mailbox in [older + newer, newer + older] {
+      expect lists(mailbox).starts_with("ACCEPTED (1)\nsn2027A  05:34:31.94 +22:00:55.5\n")
+      expect lists(mailbox.replace("+22", "-70"))
+        .contains("REFUSED (1)\nsn2027A  05:34:31.94 -70:00:55.5\n")
+    }
+  })
+}
+
+test "every usable span is printed" with scenarios {
+  arctic = "--latitude 78 --longitude 0 --start 2027-01-07T12:00 --end 2027-01-08T12:00"
+  with_tool(() => {
+    run = run_command(
+      "- {arctic}",
+      input: message("Target: A\nCoords: 19h +35\nExpires: 2028-01-01"),
+    )
+    expect run.stdout.lines().filter(line => line.starts_with("  usable")) == [
+      "  usable   2027-01-07 12:00 to 2027-01-07 19:17",
+      "  usable   2027-01-08 04:27 to 2027-01-08 12:00",
+    ]
+  })
+}
+
+test "accepted targets are in order of their best times" with scenarios {
+  // That's not the order of their mails, names, expiries, priorities or first usable minutes.
+  mailbox = message("Target: A\nCoords: 8h +60\nExpires: 2027-01-09\nPriority: high")
+    + message("Target: C\nCoords: 7h -20\nExpires: 2027-01-11\nPriority: low")
+    + message("Target: B\nCoords: 9h +30\nExpires: 2027-01-10")
+  with_tool(() => {
+    expect lists(mailbox).lines().filter(line => line.contains("  0")).map(line => line[..1])
+      == ["C", "A", "B"]
   })
 }

@@ -74,7 +74,26 @@ fn count_names(plan: Plan) -> Namesakes {
   counts
 }
 
+// The newest part's position is the one that `plan.make` judges.
+spec fn is_headed_by(entry: Entry, target: Target) -> Bool {
+  entry.heading.starts_with("{target.newest().name}  {target.newest().position}")
+}
+
 fn accepted_entry(accepted: Accepted, namesakes: Namesakes) -> Entry {
+  claim is_headed_by(result, accepted.target)
+
+  // The best time comes first, and then every usable span and no other.
+  spec spans = accepted.usable
+  claim result.details.size > spans.size and result.details[0].0 == "best"
+  claim result.details[0].1.starts_with(times.format(accepted.best.at))
+  claim every at in 1..result.details.size {
+    (result.details[at].0 == "usable") == (at <= spans.size)
+  }
+
+  claim every at, span in spans {
+    result.details[at + 1].1 == "{times.format(span.first)} to {times.format(span.last)}"
+  }
+
   best: (Text, Text) = (
     "best",
     "{times.format(accepted.best.at)}, {airmass(accepted.best)}, {moon_distance(accepted.best)}",
@@ -86,6 +105,12 @@ fn accepted_entry(accepted: Accepted, namesakes: Namesakes) -> Entry {
 }
 
 fn target_entry(target: Target, namesakes: Namesakes, take details: List<(Text, Text)>) -> Entry {
+  claim is_headed_by(result, target)
+  claim (old details).is_prefix_of(result.details)
+  claim every added in result.details[(old details).size..] {
+    added.0 is "expires" | "mail" | "note"
+  }
+
   var heading = "{target.newest().name}  {target.newest().position}"
   if target.priority() is some(priority) { heading.add("  priority {priority}") }
   details.push(("expires", expiry(target)))
@@ -105,6 +130,8 @@ fn target_entry(target: Target, namesakes: Namesakes, take details: List<(Text, 
 
 // If the parts disagree, it says which mail to look at.
 fn expiry(target: Target) -> Text {
+  claim result.starts_with(times.format(target.expiry))
+
   earliest = times.format(target.expiry)
   latest = target.parts.max_by(part => part.expiry) else panic("a target has a part")
   if latest.expiry == target.expiry { return earliest }
