@@ -1,5 +1,10 @@
 // These tests run the real main on a simulated machine.
+import random
+import time
 import server/scenarios { CommandResult, run_command }
+import ./almanac
+import ./position { Position, arcsecond, degree, hour }
+import ./printed
 
 const kitt_peak = "--latitude 31.96 --longitude -111.6"
 const dark_night = "--start 2027-01-08T02:00 --end 2027-01-08T13:00"
@@ -230,5 +235,160 @@ test "accepted targets are in order of their best times" with scenarios {
   with_tool(() => {
     expect lists(mailbox).lines().filter(line => line.contains("  0")).map(line => line[..1])
       == ["C", "A", "B"]
+  })
+}
+
+// A model of the whole program, written from the README. An alert's declination is `degrees` and
+// `seconds` on the same side of the equator, so alerts for one target are a few arcseconds apart.
+data Alert {
+  mail: Int,
+  sent: Moment,
+  name: Text,
+  hours: Int,
+  degrees: Int,
+  seconds: Int,
+  expiry: Moment,
+}
+
+fn Alert.coordinates(self) -> Text {
+  sign = if @degrees < 0 { "-" } else { "+" }
+  "{@hours.zero_pad(2)}:00:00.00 {sign}{@degrees.abs().zero_pad(2)}:00:{@seconds.zero_pad(2)}.0"
+}
+
+fn Alert.position(self) -> Position {
+  Position {
+    right_ascension: @hours * hour,
+    declination: @degrees * degree + @degrees.sign() * @seconds * arcsecond,
+  }
+}
+
+fn Alert.message(self) -> Text {
+  message(
+    "Target: {@name}\nCoords: {@coordinates()}\nExpires: {time.format(@expiry)}",
+    "Date: 1 Jan 2027 {time.format(@sent)[11..16]} +0000\n",
+  )
+}
+
+const new_year = Moment.from_seconds(1_798_761_600)  // 2027
+
+fn draw_alerts(edit rng: random.Rng, window: Window) -> List<Alert> {
+  places = List.filled_by(4, _ => (rng.below(24), rng.below(16) * 10 - 75))
+  minutes = (window.end - window.start) / 1m
+  List.filled_by(rng.below(13), index => {
+    (hours, degrees) = places[rng.below(4)]
+    Alert {
+      mail: index + 1,
+      sent: new_year + 1m * rng.below(10),
+      name: ["SN 1", "sn1", "SN 2"][rng.below(3)],
+      hours,
+      degrees,
+      seconds: rng.below(9),
+      expiry: window.start + 1m * (rng.below(3 * minutes) - minutes / 4),
+    }
+  })
+}
+
+fn merged_by_hand(alerts: [Alert], tolerance: Int) -> List<List<Alert>> {
+  var groups = List<List<Alert>>()
+  for next in alerts.sorted_by(alert => alert.sent) {
+    found = groups.find_where(group => group.all(other => {
+      other.name.ends_with("1") == next.name.ends_with("1")
+        and (other.hours, other.degrees) == (next.hours, next.degrees)
+        and (other.seconds - next.seconds).abs() <= tolerance
+    }))
+
+    if found is some(index) { groups[index].push(next) } else { groups.push([next]) }
+  }
+
+  groups
+}
+
+fn expect_true_to_the_sky(entry: printed.Entry, site: Site, window: Window, target: Position) {
+  expiry = entry.time("expires")
+  spans = entry.spans()
+  expect entry.section == if spans.is_empty() { "REFUSED" } else { "ACCEPTED" }
+  expect spans.all(((first, last)) => window.start <= first <= last <= window.end and last < expiry)
+
+  var highest = -90.0
+  for minute in 0..=(window.end - window.start) / 1m {
+    at = window.start + 1m * minute
+    look = almanac.look(site, target, at)
+    if spans.any(((first, last)) => first <= at <= last) {
+      expect not look.is_surely_bad()
+      highest = max(highest, look.altitude)
+    } else {
+      expect at >= expiry or not look.is_surely_good()
+    }
+  }
+
+  if spans.is_empty() { return }
+  best = entry.time("best")
+  look = almanac.look(site, target, best)
+  expect spans.any(((first, last)) => first <= best <= last)
+  expect look.altitude >= highest - 2.0 * almanac.altitude_error
+
+  // The airmass and the distance are rounded down, and the phase to the nearest percent.
+  [_, _, _, airmass, distance, _, _, lit, _, _, needs] =
+    entry.values("best")[0].words().list() else panic("the line has its usual words")
+  expect -0.012 < number(airmass) - 1.0 / look.altitude.to_radians().sin() < 0.002
+  expect (number(distance) + 0.05 - look.separation).abs() <= almanac.separation_error + 0.05
+  expect (number(lit) / 100.0 - look.lit).abs() <= almanac.lit_error + 0.005
+  expect (number(needs) - (10.0 + 50.0 * look.lit)).abs() <= 50.0 * almanac.lit_error + 0.1
+}
+
+fn number(word: Str) -> F64 {
+  word.replace("°", "").trim_chars(ascii_set(",%)")).to_float() else panic("it's a number")
+}
+
+// Returns the report's entries.
+fn expect_as_modeled(seed: u32) -> List<printed.Entry> {
+  var rng = random.new(seed)
+  site = Site { latitude: F64(rng.below(161) - 80), longitude: F64(rng.below(540) - 180) }
+  start = new_year + 1m * rng.below(365 * 1440)
+  window = Window { start, end: start + 1h * (1 + rng.below(24)) }
+  tolerance = rng.below(8)
+  alerts = draw_alerts(edit rng, window)
+
+  run = run_command(
+    "- --latitude {site.latitude} --longitude {site.longitude} --tolerance {tolerance} "
+      + "--start {time.format(window.start)} --end {time.format(window.end)}",
+    input: alerts.map(alert => alert.message()).join(""),
+  )
+  expect run.exit_code == 0 and run.stderr == ""
+  entries = printed.entries(run.stdout.cut_text("\n\n").1 else "")
+
+  groups = merged_by_hand(alerts, tolerance)
+  expect entries.size == groups.size
+  for group in groups {
+    mails = group.map(alert => alert.mail).sorted().map(each => "{each}").join(", ")
+    [entry] = entries.filter(each => each.values("mail") == [mails])
+      else panic("mails {mails} share one entry")
+
+    newest = group[group.size - 1]
+    expect entry.heading == "{newest.name}  {newest.coordinates()}"
+    expect entry.time("expires") == group.map(alert => alert.expiry).min()
+    expect_true_to_the_sky(entry, site, window, newest.position())
+  }
+
+  accepted = entries.filter(entry => entry.section == "ACCEPTED")
+  expect accepted.map(entry => entry.time("best")).is_sorted()
+  entries
+}
+
+test "the printed report agrees with a model" (seed: u32) with scenarios {
+  with_tool(() => { _ = expect_as_modeled(seed) })
+}
+
+test "the model's nights have every kind of entry" with scenarios {
+  with_tool(() => {
+    var seen = List<printed.Entry>()
+    for seed in 0..60 { seen.append(expect_as_modeled(u32(seed))) }
+
+    expect seen.any(entry => entry.spans().size > 1)
+    expect seen.any(entry => entry.spans().size > 0 and entry.values("mail")[0].contains(","))
+    given = seen.flat_map(entry => entry.values("reason"))
+    for words in ["window opens", "horizon", "never below", "before it gets", "near the moon"] {
+      expect given.any(reason => reason.contains(words))
+    }
   })
 }
