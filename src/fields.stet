@@ -29,6 +29,8 @@ pub fn Draft.name(self) -> Text? { @values(:target).first() }
 
 // Each target line after the first begins another draft.
 pub fn drafts(mail: MailNumber, sent: Moment?, text: Str) -> List<Draft> {
+  claim every draft in result { draft.mail == mail }
+
   var found = List<Draft>(), current = Draft { mail, lines: [] }
   for written in text.lines() {
     for (field, value) in read_line(written) {

@@ -25,8 +25,18 @@ pub data Mail {
 // Mail that's nested deeper is reported as damaged. Each level costs another pass over its bytes.
 const max_nesting = 10
 
+// The report names a mail by its own number or its drafts'. Nothing is read from a damaged one.
+spec fn is_sound(mail: Mail, number: MailNumber) -> Bool {
+  mail.number == number
+    and (every draft in mail.drafts { draft.mail == number })
+    and (every draft in mail.quoted { draft.mail == number })
+    and (mail.damage is none or mail.drafts.size + mail.quoted.size == 0)
+}
+
 // Returns the message, followed by the mails that are attached to it, as in a forward or a digest.
 pub fn read_all(number: MailNumber, bytes: [u8], nesting: Int = 0) -> List<Mail> {
+  claim result.size > 0 and every each in result { is_sound(each, number) }
+
   (message, problems) = mime.parse(bytes, mime.Limits {})
   var mail = read_message(number, message, problems), attached = List<Mail>()
   enclosures = message.attachments().filter(is_mail)
@@ -64,6 +74,8 @@ fn Mail.mark_damaged(edit self, reason: Str) {
 }
 
 fn read_message(number: MailNumber, message: mime.Part, problems: [mime.RecoverableError]) -> Mail {
+  claim is_sound(result, number)
+
   mail = from_headers(number, message.headers)
   if problems.first_where(is_damage) is some(problem) {
     return Mail { ..mail, damage: "{problem}" }

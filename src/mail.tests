@@ -83,3 +83,20 @@ test "mail that's nested too deeply is reported" {
   expect read_all(1, wrapper.repeat(10) + "\nRA: 1h").flat_map(values) == ["1h"]
   expect read_all(1, wrapper.repeat(11) + "\nRA: 1h").any(each => each.damage is not none)
 }
+
+const bad_attachment = "Content-Transfer-Encoding: base64\n\nClJBOiA1a"
+
+test "a badly encoded attached mail damages its cover note, but not the mails beside it" {
+  [cover, other] = read_all(1, with_attachments("RA: 2h\n> RA: 3h", [bad_attachment, "\n\nRA: 1h"]))
+    else panic("there are two")
+  expect cover.damage is not none and cover.drafts == [] and cover.quoted == []
+  expect values(other) == ["1h"]
+}
+
+test "a forward that's cut short is refused with the mail that it carries" {
+  [cover] = read_all(1, with_attachments("RA: 5h", ["\n\nDec: +22"]).cut_text("2\n--m--").0)
+    else panic("the attached mail isn't read")
+  expect cover.damage is not none and cover.drafts == []
+}
+
+expect values(read(1, "Subject: A\nstray line\nTo: b@c\n\nRA: 1h")) == ["1h"]

@@ -155,16 +155,31 @@ test "a bad mailbox or option is an error" with scenarios {
   })
 }
 
-table Body     | text: Str {
-  alert        | crab
-  other_target | "Target: B\nRA: 6h\nDec: +30\nExpires: 2027-01-08 09:00"
-  name_only    | "Target: SN 2027a"
-  priority     | "Priority: high"
-  sooner       | "Expires: 2027-01-08 03:00"
-  moved        | "RA: 7h"
-  out_of_range | "Dec: +95"
-  quotation    | "> Target: SN 2027a\n> RA: 05:34:31.94"
-  prose        | "Thanks!"
+table Body      | text: Str {
+  alert         | crab
+  other_target  | "Target: B\nRA: 6h\nDec: +30\nExpires: 2027-01-08 09:00"
+  name_only     | "Target: SN 2027a"
+  priority      | "Priority: high"
+  sooner        | "Expires: 2027-01-08 03:00"
+  moved         | "RA: 7h"
+  out_of_range  | "Dec: +95"
+  quotation     | "> Target: SN 2027a\n> RA: 05:34:31.94"
+  prose         | "Thanks!"
+  new_quotation | "> Priority: low"
+}
+
+// How a body is sent.
+type Wrapping = plain | badly_encoded | forwarded | forwarded_badly_encoded
+
+fn wrapped(body: Str, wrapping: Wrapping, headers: Str) -> Text {
+  bad = "Content-Transfer-Encoding: rot13\n"
+  forward = "{headers}Content-Type: message/rfc822\n"
+  match wrapping {
+    :plain => message(body, headers)
+    :badly_encoded => message(body, "{headers}{bad}")
+    :forwarded => message("Subject: Inner\n\n{body}", forward)
+    :forwarded_badly_encoded => message("{bad}\n{body}", forward)
+  }
 }
 
 type Parent = Int where 0 <= it <= 4  // There's no mail 0.
@@ -173,7 +188,10 @@ fn listed_mails(report: Str) -> Set<Int> {
   var found = Set<Int>()
   for line in report.lines() {
     numbers = line.trim().strip_prefix("mail ") else continue
-    for number in numbers.cut(':').0.split(',') {
+    for number in numbers.cut(':').0
+        .trim_suffix(", cover note")
+        .trim_suffix(", attached")
+        .split(',') {
       found.add(number.trim().to_int() else panic("a mail is listed by its number"))
     }
   }
@@ -181,11 +199,13 @@ fn listed_mails(report: Str) -> Set<Int> {
   found
 }
 
-test "every mail is in the report, and no bad coordinate is accepted" (mails: List<(Body, Parent)>)
-    with scenarios {
+test "every mail is in the report, and no bad coordinate is accepted" (
+  mails: List<(Body, Parent, Wrapping)>,
+) with scenarios {
   var mailbox = ""
-  for index, (body, parent) in mails {
-    mailbox.add(message(body.text, "Message-ID: <{index + 1}@a>\nIn-Reply-To: <{parent}@a>\n"))
+  for index, (body, parent, wrapping) in mails {
+    headers = "Message-ID: <{index + 1}@a>\nIn-Reply-To: <{parent}@a>\n"
+    mailbox.add(wrapped(body.text, wrapping, headers))
   }
 
   with_tool(() => {
@@ -193,7 +213,38 @@ test "every mail is in the report, and no bad coordinate is accepted" (mails: Li
     expect listed_mails(report) == Set.of(List.filled_by(mails.size, index => index + 1))
     for number in listed_mails(report.cut_text("REFUSED").0) {
       expect mails[number - 1].0 is not :out_of_range
+      expect mails[number - 1].2 is :plain | :forwarded
     }
+  })
+}
+
+test "a cover note and its attached mail are each listed" with scenarios {
+  mailbox = wrapped("Thanks!", :forwarded, "")
+    + wrapped(crab, :forwarded_badly_encoded, "")
+    + wrapped(crab, :badly_encoded, "")
+  with_tool(() => {
+    expect lists(mailbox) == """
+      ACCEPTED (0)
+
+      REFUSED (2)
+      mail 2, attached: (no subject)
+        reason   it's damaged: a part's Content-Transfer-Encoding isn't known
+      mail 3: Alert
+        reason   it's damaged: a part's Content-Transfer-Encoding isn't known
+
+      NO REQUEST FOUND (3)
+      mail 1, cover note: Alert
+      mail 1, attached: Inner
+      mail 2, cover note: Alert
+
+      """
+  })
+}
+
+test "two targets with the same flaw are each listed" with scenarios {
+  with_tool(() => {
+    entries = printed.entries(lists(message("Target: GRB 270107A\nTarget: GRB 270107B")))
+    expect entries.map(entry => entry.heading) == ["GRB 270107A", "GRB 270107B"]
   })
 }
 
