@@ -35,3 +35,41 @@ expect name_key("J1234+56") != name_key("J1234-56")
 test "no text makes the reader panic" (label: Text, value: Text) {
   _ = drafts(1, none, "{label}:{value}\nCoords ({label}): {value}")
 }
+
+test "every label in the README is read" {
+  expect summary("{each("Target", "Target name", "Transient", "Object")}: A") == ["target=A"]
+  expect summary("{each("RA", "Right ascension (J2000)")}: 5h") == ["right_ascension=5h"]
+  expect summary("{each("Dec", "Decl", "Declination (J2000)")}: 5") == ["declination=5"]
+}
+
+test "every label for an expiry, and for both coordinates" {
+  expect summary("{each("Expires", "Expiry", "Expiration", "Deadline", "Valid until")}: 6h")
+    == ["expiry=6h"]
+  expect summary("{each("Coordinates", "Coords", "Position", "RA/Dec")}: 5h +2")
+    == ["right_ascension=5h; declination=+2"]
+}
+
+test "a pair is split at any sign, which stays with the declination" {
+  sign = each("+", "-", "−", "–")
+  expect summary("Coords: 5 34 {sign}95 00") == ["right_ascension=5 34; declination={sign}95 00"]
+}
+
+test "an expiry keeps the zone in its label" {
+  expect summary("Expires (EST): 8 Jan 2027 04:00") == ["expiry=8 Jan 2027 04:00 EST"]
+}
+
+type Letter = Int where 0 <= it < 12
+
+fn spelled(letters: [Letter]) -> Text { letters.map(at => "aAbB01O+-. _"[at..at + 1]).join("") }
+
+test "names are the same just when they differ only in case and spaces" (
+  start: List<Letter>,
+  first: Letter,
+  second: Letter,
+  end: List<Letter>,
+) {
+  a = "Swift J1727.8{spelled(start + [first] + end)}"
+  b = "swiftj1727.8{spelled(start + [second] + end)}"
+  expect (name_key(a) == name_key(b))
+    == (a.replace(" ", "").lower_ascii() == b.replace(" ", "").lower_ascii())
+}

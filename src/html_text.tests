@@ -15,3 +15,8 @@ test "nested quotations don't take quadratic memory" {
   source = "<blockquote>".repeat(30_000)
   expect convert(source).size < 10 * source.size
 }
+
+test "every way to strike text out hides it" {
+  tag = each("s", "strike", "del")
+  expect convert("Dec: <{tag}>+95</{tag}>+22") == "Dec: +22"
+}

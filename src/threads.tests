@@ -82,3 +82,22 @@ test "a quotation stands in for a mail that's missing" {
 test "a quoted length of time doesn't count from the mail that quotes it" {
   expect complete([sent(2, "> Expires: 6h")])[0].lines[0].sent is none
 }
+
+test "a quotation is kept if any of it is new to its thread" {
+  expect completed([sent(1, alert), sent(2, "> Target: A\n> Expires: 2027-01-08", answers: 1)])
+    == ["2: A 1h +1 2027-01-08", "1: A 1h +1 2027-01-08"]
+  expect completed([sent(1, alert), sent(2, quoted_alert)]) == ["2: A 1h +1", "1: A 1h +1"]
+}
+
+test "a mail with no date counts as the oldest" {
+  undated = Mail { ..sent(2, "RA: 2h", answers: 1), sent: none }
+  expect completed([sent(1, alert), undated, sent(3, "Priority: 1", answers: 1)])
+    == ["2: A 2h 1", "1: A 1h +1 1", "3: A 1h +1 1"]
+}
+
+test "targets whose names differ only at the end lend each other nothing" {
+  expect completed([
+    sent(1, "Target: GRB 270107A\nRA: 1h"),
+    sent(2, "Target: GRB 270107B\nDec: +2", answers: 1),
+  ]) == ["1: GRB 270107A 1h", "2: GRB 270107B +2"]
+}

@@ -32,3 +32,22 @@ test "a time that would have to be guessed isn't read" {
 
 expect parse_length(each("1.5h", "in 90 minutes", "1.5 Hours", "0.0625 days")) == 90m
 expect parse_length(each("", "6", "h", "-6h", "6 months", "1.2.3h", "6h after trigger")) is none
+
+test "every unit of a length of time" {
+  for unit in ["min", "mins", "minute", "minutes"] { expect parse_length("2 {unit}") == 2m }
+  for unit in ["h", "hr", "hrs", "hour", "hours"] { expect parse_length("2 {unit}") == 2h }
+  for unit in ["d", "day", "days"] { expect parse_length("2 {unit}") == 48h }
+}
+
+type MinuteSince1970 = Int where 1440 <= it <= 100 * 365 * 1440
+type QuarterHours = Int where -48 <= it <= 56
+
+test "a time is the same moment in any zone" (minutes: MinuteSince1970, east: QuarterHours) {
+  at = Moment.epoch() + 1m * minutes
+  local = at + 15m * east
+  sign = if east < 0 { "-" } else { "+" }
+  (hours, rest) = ((east.abs() / 4).zero_pad(2), (east.abs() % 4 * 15).zero_pad(2))
+  expect parse(format(at)) == at
+  expect parse("{zone.format("%FT%H:%M", local)}{sign}{hours}:{rest}") == at
+  expect parse("{zone.format("%d %b %Y %H:%M", local)} {sign}{hours}{rest}") == at
+}
