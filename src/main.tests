@@ -127,6 +127,39 @@ test "daylight in the window is pointed out" with scenarios {
   })
 }
 
+test "so is the first minute of it" with scenarios {
+  // The sun's center sets at about 00:37 UTC.
+  with_tool(() => {
+    dusk = "- {kitt_peak} {dark_night}"
+    expect run_command(dusk.replace("02:00", "00:30")).stdout.contains("the sun is up")
+    expect not run_command(dusk.replace("02:00", "00:45")).stdout.contains("the sun is up")
+  })
+}
+
+test "the heading states the site, the window in UTC, the messages and the tolerance"
+    with scenarios {
+  local_night = "--start 2027-01-07T19:00-07:00 --end 2027-01-08T06:00-07:00"
+  with_tool(() => {
+    run = run_command(
+      "- {kitt_peak} {local_night}",
+      input: message(crab) + wrapped(crab, :forwarded, ""),
+    )
+    expect run.stdout.cut_text("\n\n").0 == """
+      Site   latitude 31.96°, longitude -111.6° east
+      Night  2027-01-08 02:00 to 2027-01-08 13:00 (all times are UTC)
+      Mail   2 messages, merged by name within 5 arcsec
+      """
+  })
+}
+
+test "the mail with the latest expiry is named" with scenarios {
+  mailbox = ["01-10", "01-11", "01-09"].map(day => message(crab.replace("01-09", day))).join("")
+  with_tool(() => {
+    expect printed.entries(lists(mailbox))[0].values("expires")
+      == ["2027-01-09 00:00, the earliest given (mail 2 has 2027-01-11 00:00)"]
+  })
+}
+
 test "an empty mailbox has empty lists" with scenarios {
   with_tool(() => { expect lists("") == "ACCEPTED (0)\n\nREFUSED (0)\n" })
 }
@@ -152,6 +185,7 @@ test "a bad mailbox or option is an error" with scenarios {
     expect complaint("- {kitt_peak} --start dusk --end dawn").contains("--start has to be a time")
     expect complaint("- {kitt_peak} --start 2027-01-08 --end 2027-01-08").contains("after --start")
     expect complaint("- {kitt_peak} --start 2027-01-08 --end 2028-01-08").contains("24 hours")
+    expect complaint("- {kitt_peak} --start 2027-01-08 --end 2027-01-09T00:01").contains("24 hours")
   })
 }
 

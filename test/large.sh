@@ -19,3 +19,15 @@ awk 'BEGIN {
 grep -qx 'ACCEPTED (5000)' report
 grep -qx 'REFUSED (5000)' report
 grep -qx '  mail     29998, 29999, 30000' report
+
+# A 20 MB mail, whose request comes last, is read whole.
+awk 'BEGIN {
+  print "From alerts@example.org Thu Jan  7 12:00:00 2027\n"
+  for (n = 0; n < 500000; n++) print "A row of photometry, 18.25 +/- 0.02 mag"
+  print "Target: Last\nRA: 5h\nDec: +40\nExpires: 2027-01-09"
+}' > long.mbox
+
+"$PROGRAM" long.mbox --latitude 31.96 --longitude -111.6 \
+  --start 2027-01-08T02:00 --end 2027-01-08T13:00 > report
+
+grep -qx 'ACCEPTED (1)' report
