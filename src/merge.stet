@@ -84,6 +84,8 @@ pub fn merge(requests: [Request], tolerance: Tolerance) -> List<Target> {
   for done, next in requests {
     invariant first_fit(targets)
     invariant every target in targets { is_subsequence(target.parts, requests[..done]) }
+
+    // The map has every target under its name, in order.
     invariant every index, target in targets {
       named.get(target.key) is some(list) and list.has(index)
     }
@@ -105,6 +107,8 @@ pub fn merge(requests: [Request], tolerance: Tolerance) -> List<Target> {
       prove every earlier in 0..index { is_apart(targets[earlier], next) }
       spec before = targets
       targets[index].add(next)
+
+      // A target that grows is still apart from all that it was.
       prove every other: Request {
         if is_apart(before[index], other) { is_apart(targets[index], other) }
       }

@@ -80,6 +80,7 @@ pub fn make(mails: [Mail], night: Night, tolerance: Tolerance) -> Plan {
 
   var plan = Plan {}, requests = List<Request>()
   for done, draft in threads.complete(mails) {
+    // Each draft so far has become a request or is flawed, and only a sound one is a request.
     invariant requests == drafts[..done].filter_map(as_request)
     invariant plan.flawed == drafts[..done].filter_map(as_flawed)
     invariant every earlier in drafts[..done] {
@@ -108,6 +109,8 @@ pub fn make(mails: [Mail], night: Night, tolerance: Tolerance) -> Plan {
 
   spec unsorted = plan
   plan.accepted.sort_by(each => each.best.at)
+
+  // Sorting loses no target, and merging lost no request, so every draft's mail is listed.
   proof permutation_map(plan.accepted, unsorted.accepted, each => each.target)
   prove is_permutation(plan.targets(), unsorted.targets())
   prove is_permutation(plan.targets(), merged)

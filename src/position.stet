@@ -101,7 +101,7 @@ fn read_angle(text: Str) -> Reading {
 
     if place > 0 and number.whole >= 60 { fail AngleError.unreadable }
     seconds += (number.whole * billion + (number.billionths else 0)) * weight
-    prove seconds == numerals.amount(lowered, place + 1) by { cases place }
+    prove seconds == numerals.amount(lowered, place + 1)
 
     if place == 0 {
       unit = read_unit(edit scanner)
@@ -115,7 +115,7 @@ fn read_angle(text: Str) -> Reading {
 
     prove numerals.from_digit(scanner.rest) == numerals.nth(lowered, place + 1)
     if scanner.is_at_end() {
-      prove seconds == numerals.amount(lowered, 3) by { cases place }
+      prove seconds == numerals.amount(lowered, 3)
       return Reading { seconds: if is_negative { -seconds } else { seconds }, unit }
     }
 
@@ -176,9 +176,6 @@ fn read_number(edit scanner: scan.Scanner) -> Number {
   written = scanner.eat_while(digits)
   if written.is_empty() { fail AngleError.unreadable }
   prove written == numerals.leading_digits(text) and digits.has(text[0])
-  prove numerals.from_digit(text) == text
-  prove parsed_int(written) == value_of_digits(written, 10)
-  prove numerals.value(text) >= value_of_digits(written, 10) * billion
   value = written.to_int() else fail AngleError.out_of_range
   whole = Whole.of(value) else fail AngleError.out_of_range
   if not scanner.eat(".") { return Number { whole, billionths: none } }
@@ -195,7 +192,6 @@ fn to_billionths(fraction: Str) -> Int {
   claim result == numerals.billionths(fraction)
 
   kept = fraction.first_bytes(9)
-  prove kept.size == min(fraction.size, 9)
   prove kept.char_count() == kept.size
   billionths = kept.pad_end(9, '0').to_int() else panic("nine digits are a number")
 

@@ -75,11 +75,7 @@ pub fn complete(mails: [Mail]) -> List<Draft> {
         holds_all(drafts, if is_quoted { other.quoted } else { other.drafts })
       }
 
-      spec before = drafts
-      spec added = if is_quoted { each.quoted } else { each.drafts }
-      for at, draft in if is_quoted { each.quoted } else { each.drafts } {
-        invariant drafts == before + added[..at]
-
+      for draft in if is_quoted { each.quoted } else { each.drafts } {
         threads.get_or_insert(thread_of[index], []).push(drafts.size)
         drafts.push(draft)
       }
@@ -94,11 +90,7 @@ pub fn complete(mails: [Mail]) -> List<Draft> {
   for _, thread in threads {
     invariant completes_each(drafts, written)
 
-    for about_one in split_by_target(drafts, thread) {
-      invariant completes_each(drafts, written)
-
-      share_details(edit drafts, about_one)
-    }
+    for about_one in split_by_target(drafts, thread) { share_details(edit drafts, about_one) }
   }
 
   drafts

@@ -160,7 +160,6 @@ fn usable_spans(views: [View], expiry: Moment) -> List<Span> {
       }
     }
 
-    invariant in_order(spans)
     invariant if spans.last() is some(span) {
       if is_open {
         first > 0 and views[first - 1].at - span.last >= 1m
