@@ -5,6 +5,7 @@
 - **Should a renewal outlive the request that it renews?** The spec says that the earliest expiry is kept, so a reply can't extend a request, and last week's expired request makes tonight's for the same target expire too.
 - **How far must the moon be?** The spec gives no numbers. The program asks for 10° at new moon, rising evenly with the lit fraction to 60° at full moon, even while the moon is below the horizon.
 - **Is `RA: 12.5` in hours or degrees?** The spec counts in hours, but many alerts use degrees, and a wrong guess points the telescope at the wrong sky. A lone number with no unit is refused.
+- **Should a mail's Content-Length be trusted?** It is, since mutt and Dovecot rely on it to keep a sentence such as "From 03:00:00 on 8 Jan 2027…" from starting a new mail. But if an export keeps senders' own fields, one who guessed the next mail's exact size could make it part of theirs, and it wouldn't be named in the report, against rule 7.
 
 ## Rules that always hold
 1. An accepted target is below airmass 2, and far enough from the moon, at every time that I'm told to observe it. Those times are inside the night's window and before the request expires.

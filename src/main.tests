@@ -160,6 +160,14 @@ test "the mail with the latest expiry is named" with scenarios {
   })
 }
 
+test "a mail with a Content-Length isn't split at a sentence that looks like a separator"
+    with scenarios {
+  body = "From 03:00:00 on 8 Jan 2027 it's well placed.\n{crab}"
+  with_tool(() => {
+    expect lists(message(body, "Content-Length: {body.size + 1}\n")) == lists(message(crab))
+  })
+}
+
 test "an empty mailbox has empty lists" with scenarios {
   with_tool(() => { expect lists("") == "ACCEPTED (0)\n\nREFUSED (0)\n" })
 }
