@@ -33,7 +33,11 @@ pub type Target {
   claim any part in @parts { @expiry == part.expiry }
 
 // The newest part has the name and the position to use, since follow-ups refine them.
-pub fn Target.newest(self) -> Request { @parts[@parts.size - 1] }
+pub fn Target.newest(self) -> Request {
+  claim @parts.last() == result  // The claims of the plan and the report rely on this one.
+
+  @parts[@parts.size - 1]
+}
 
 pub fn Target.priority(self) -> Text? {
   @parts.filter_map(part => part.priority).min_by(word => rank(word))

@@ -29,6 +29,7 @@ pub spec fn is_out_of_range(draft: Draft) -> Bool {
 
 pub fn read(draft: Draft) -> Request {
   claim if is_out_of_range(draft) { fails }
+  claim if fails :bad_angle(_, _, :out_of_range) { is_out_of_range(draft) }
 
   // Nothing is made up, and no line that names or places the target is passed over.
   claim if succeeds {
