@@ -600,3 +600,14 @@ test "a coordinate in range is printed as it was given, however it's written" (
     for index, entry in entries_for(pairs, shift) { expect entry.heading == "T{index}  {ra} {dec}" }
   })
 }
+
+test "a reply can shorten the expiry above an alert that it copies in HTML" with scenarios {
+  reply = "Expires: 2027-01-08 01:00\nFrom: Ann\nSent: today\n{crab}"
+  mailbox = message(crab, "Message-ID: <1@a>\n") + message(
+    reply.lines().map(line => "<div>{line}</div>").join(""),
+    "References: <1@a>\nContent-Type: text/html\n",
+  )
+  with_tool(() => {
+    expect reasons(mailbox) == ["it expires before the window opens"]
+  })
+}
