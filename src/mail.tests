@@ -100,3 +100,31 @@ test "a forward that's cut short is refused with the mail that it carries" {
 }
 
 expect values(read(1, "Subject: A\nstray line\nTo: b@c\n\nRA: 1h")) == ["1h"]
+
+// What comes before and after each line of a mail, as various programs write it.
+table Layout    | start: Str        | end: Str             | type_name: Str {
+  plain         | ""                | "\n"                 | "plain"
+  double_spaced | ""                | "\r\n\r\n"           | "plain"
+  breaks        | ""                | "<br>\n"             | "html"
+  divisions     | "<div>"           | "</div>\n"           | "html"
+  paragraphs    | "<p>"             | "</p><p>&nbsp;</p>"  | "html"
+  rows          | "<table><tr><td>" | "</td></tr></table>" | "html"
+}
+
+fn laid_out(text: Str, layout: Layout) -> Text {
+  body = text.lines().map(line => "{layout.start}{line}{layout.end}").join("")
+  "Content-Type: text/{layout.type_name}; charset=utf-8\n\n{body}"
+}
+
+test "what's below a copied header is older mail, and nothing above it is, in any layout" {
+  sender = each(
+    "Ann",
+    "Alerts\n[mailto:bounces+ann=example.org@example.net]",
+    "alerts@example.net On Behalf\nOf Ann\nSmith",
+  )
+  next = each("Sent", "Date", "To", "Cc", "Subject", "Reply-To")
+  own = "Target: A\nFrom: the Swift team\nRA = 1h\nDate: today\nDec: +1"
+  mail = read(1, laid_out("{own}\nFrom: {sender}\n{next}: x\nRA: 2h", each(Layout.all)))
+  expect values(mail) == ["A", "1h", "+1"]
+  expect mail.quoted.flat_map(draft => draft.values(:right_ascension)) == ["2h"]
+}
