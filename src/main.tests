@@ -611,3 +611,12 @@ test "a reply can shorten the expiry above an alert that it copies in HTML" with
     expect reasons(mailbox) == ["it expires before the window opens"]
   })
 }
+
+test "a mailbox that ends in the middle of a number doesn't send me to another place"
+    with scenarios {
+  mailbox = message("Target: A\nExpires: 2027-01-09\nRA: 6h\nDec: +35")
+  with_tool(() => {
+    expect reasons(mailbox.cut_text("5\n").0)
+      == ["it's damaged: the mailbox ends in the middle of a line"]
+  })
+}
