@@ -620,3 +620,22 @@ test "a mailbox that ends in the middle of a number doesn't send me to another p
       == ["it's damaged: the mailbox ends in the middle of a line"]
   })
 }
+
+test "wherever a mailbox is cut, what's accepted is as it was sent" with scenarios {
+  first = message("Target: B\nCoords: 6h +30\nExpires: 2027-01-08 09:30")
+  lines = crab.replace("00:00", "06:30").lines()
+  last = each(0..lines.size)
+  body = (lines[..last] + lines[last + 1..] + [lines[last]]).join("\n")
+  mailbox = first + wrapped(body, each(Wrapping.plain, Wrapping.forwarded), "")
+  with_tool(() => {
+    whole = printed.entries(lists(mailbox))
+    expect whole.count(entry => entry.section == "ACCEPTED") == 2
+
+    // Until the second mail has begun, the cut could be in the first.
+    for size in first.size + mailbox.lines()[0].size..mailbox.size {
+      accepted = printed.entries(lists(mailbox[..size])).filter(each => each.section == "ACCEPTED")
+      expect accepted.all(entry => whole.has(entry))
+      expect accepted.any(entry => entry.heading.starts_with("B "))
+    }
+  })
+}
