@@ -67,7 +67,9 @@ fn is_mail(part: mime.Part) -> Bool {
 // A stray line in a header is common, and costs the body nothing.
 fn is_damage(problem: mime.RecoverableError) -> Bool { problem is not :stray_line }
 
-fn Mail.mark_damaged(edit self, reason: Str) {
+pub fn Mail.mark_damaged(edit self, reason: Str) {
+  claim @damage is not none and is_sound(self, old @number)
+
   @damage = reason
   @drafts.clear()
   @quoted.clear()

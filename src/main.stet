@@ -53,10 +53,23 @@ fn read_time(option: Literal, text: Str) -> Moment {
 fn read_mailbox(file: cli.FileOrDash) -> List<Mail> {
   var input = io.reader_or_stdin(file.path()), messages = mbox.Reader.new(), mails = List<Mail>()
   messages.max_message_bytes = system.no_limit
-  var number = 0
-  while messages.next(() => input.next()) is some(message) {
+  var number = 0, is_mid_line = false
+  loop {
+    message = messages.next(() => {
+      chunk = try input.next()
+      if chunk.last() is some(byte) { is_mid_line = byte != '\n' }
+      chunk
+    }) else break
+
     number += 1
     mails.append(mail.read_all(number, message.bytes))
+  }
+
+  // A plain mail has no other sign of having been cut short.
+  for edit each in mails {
+    if is_mid_line and each.number == number {
+      each.mark_damaged("the mailbox ends in the middle of a line")
+    }
   }
 
   threads.drop_echoes(edit mails)
