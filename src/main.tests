@@ -639,3 +639,14 @@ test "wherever a mailbox is cut, what's accepted is as it was sent" with scenari
     }
   })
 }
+
+// A mail whose Content-Length ends where the mails after it do.
+fn swallowing(body: Str, headers: Str, victims: Str) -> Text {
+  message(body, "{headers}Content-Length: {body.size + victims.size + 1}\n") + victims
+}
+
+test "a false Content-Length doesn't hide the next mail" with scenarios {
+  mailbox =
+    swallowing("--b\n\nHello\n--b--", "Content-Type: multipart/mixed; boundary=b\n", message(crab))
+  with_tool(() => { expect lists(mailbox).starts_with("ACCEPTED (1)\nSN 2027a") })
+}
