@@ -650,3 +650,24 @@ test "a false Content-Length doesn't hide the next mail" with scenarios {
     swallowing("--b\n\nHello\n--b--", "Content-Type: multipart/mixed; boundary=b\n", message(crab))
   with_tool(() => { expect lists(mailbox).starts_with("ACCEPTED (1)\nSN 2027a") })
 }
+
+test "whatever Content-Length a mail gives, the mails after it are read" with scenarios {
+  (body, headers) = each(
+    ("From 03:00:00 on 8 Jan 2027 it's clear.", ""),
+    ("Hello", "Content-Transfer-Encoding: rot13\n"),
+    ("<s>", "Content-Type: text/html\n"),
+    ("Hello", "Content-Type: image/png\n"),
+  )
+  later = message(crab)
+    + message(
+      "Target: B=0ARA: 6h=0ADec: +30=0AExpires: 2027-01-09",
+      "Content-Transfer-Encoding: quoted-printable\n",
+    )
+    + message("Thanks!").replace("Alert", "The last")
+  with_tool(() => {
+    for length in 0..=body.size + later.size + 3 {
+      report = lists(message(body, "{headers}Content-Length: {length}\n") + later)
+      expect report.starts_with("ACCEPTED (2)\n") and report.ends_with(": The last\n")
+    }
+  })
+}
