@@ -5,7 +5,6 @@
 - **Should a renewal outlive the request that it renews?** The spec says that the earliest expiry is kept, so a reply can't extend a request, and last week's expired request makes tonight's for the same target expire too.
 - **How far must the moon be?** The spec gives no numbers. The program asks for 10° at new moon, rising evenly with the lit fraction to 60° at full moon, even while the moon is below the horizon.
 - **Is `RA: 12.5` in hours or degrees?** The spec counts in hours, but many alerts use degrees, and a wrong guess points the telescope at the wrong sky. A lone number with no unit is refused.
-- **Should a mail's Content-Length be trusted?** It is, since mutt and Dovecot rely on it to keep a sentence such as "From 03:00:00 on 8 Jan 2027…" from starting a new mail. But if an export keeps senders' own fields, one who guessed the next mail's exact size could make it part of theirs, and it wouldn't be named in the report, against rule 7.
 
 ## Rules that always hold
 1. An accepted target is below airmass 2, and far enough from the moon, at every time that I'm told to observe it. Those times are inside the night's window and before the request expires.
@@ -30,5 +29,6 @@
 - A reply that names no target is about its thread's only target. If the thread has several, the reply is refused.
 - A reply can correct a refused request. The correction is judged as a request, and the faulty mail stays in the refused list.
 - Quoted and forwarded text counts as older than any mail, and is ignored if it only repeats its thread. An expiry such as `6 hours` is refused there, or in a mail whose Date has no known zone, since there's nothing to count from.
+- A mail's Content-Length decides where it ends, as in mutt and Dovecot. Since a sender can forge it, any mails that start inside that length are read too, and listed as attached to it.
 - A mailbox has to end with a line break, or its last mail counts as cut short. A plain mail that's cut exactly between two lines can't be told from a whole one.
 - A mail that's cut short or badly encoded is refused whole, as is attached mail that's nested more than 10 deep. An attached mail that's badly encoded takes its cover note with it, but not the mails attached beside it. Attachments that aren't mail, and struck-out HTML, aren't read.

@@ -1,5 +1,7 @@
 // Reads one message of the mailbox, and keeps only what it says about targets.
+import system
 import zone
+import extra/mbox
 import extra/mime
 import ./fields { Draft, MailNumber }
 import ./html_text
@@ -31,6 +33,38 @@ spec fn is_sound(mail: Mail, number: MailNumber) -> Bool {
     and (every draft in mail.drafts { draft.mail == number })
     and (every draft in mail.quoted { draft.mail == number })
     and (mail.damage is none or mail.drafts.size + mail.quoted.size == 0)
+}
+
+// Reads a message of the mailbox. Its Content-Length may be true, and keep a sentence such as "From
+// 03:00:00 on 8 Jan 2027" from splitting it, or be forged to take in the mails after it. So it's
+// read whole, and any mails that start inside it are read too, as if they were attached.
+pub fn read_stored(number: MailNumber, bytes: [u8]) -> List<Mail> {
+  claim result.size > 0 and every each in result { is_sound(each, number) }
+
+  var mails = read_all(number, bytes)
+  if mime.Headers.parse(bytes).get("content-length") is none { return mails }
+  for piece in split_at_separators(bytes)[1..] {
+    headers = mime.Headers.parse(piece)
+    if ["from", "subject", "message-id"].any(name => headers.get(name) is not none) {
+      mails.append(read_all(number, piece, nesting: 1))
+    }
+  }
+
+  mails
+}
+
+fn split_at_separators(bytes: [u8]) -> List<List<u8>> {
+  var reader = mbox.Reader.new(), pieces = List<List<u8>>()
+  reader.trusts_content_length = false
+  reader.max_message_bytes = system.no_limit
+  var unread: List<u8>? = concat(["From -\n", bytes])
+  loop {
+    next = reader.next(() => unread.take()) catch _ {
+      panic("it starts with a separator, and has no limit")
+    }
+
+    pieces.push((next else return pieces).bytes)
+  }
 }
 
 // Returns the message, followed by the mails that are attached to it, as in a forward or a digest.

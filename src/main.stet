@@ -62,7 +62,7 @@ fn read_mailbox(file: cli.FileOrDash) -> List<Mail> {
     }) else break
 
     number += 1
-    mails.append(mail.read_all(number, message.bytes))
+    mails.append(mail.read_stored(number, message.bytes))
   }
 
   // A plain mail has no other sign of having been cut short.
