@@ -42,3 +42,9 @@ expect read_text(complete.replace("2027-01-07 18:00", "soon")) fails :bad_expiry
 expect read_text(complete + "Priority: low\nPriority: High").priority == "High"
 expect read_text("Priority: high") fails :missing(:target)
 expect read_text(complete + "Priority: B+").priority == "B+"
+
+test "a footnote's number in a label isn't read as minutes" {
+  expect read_text(complete.replace("Dec", "Dec (1)")) fails :bad_angle(
+    :declination, _, :unreadable,
+  )
+}
