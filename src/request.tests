@@ -48,3 +48,19 @@ test "a footnote's number in a label isn't read as minutes" {
     :declination, _, :unreadable,
   )
 }
+
+type Mark = Int where 0 <= it < 12
+
+test "a label's remark never moves a value that already has its unit" (marks: List<Mark>) {
+  pieces: List<Text> = ["1", "2", "30", "07", " ", ", ", ".", "d", "h", "m", "J2000", "note"]
+  remark = marks.first_items(4).map(at => pieces[at]).join("")
+  for text in [
+    complete.replace("+22", "+22d"),
+    complete.replace("+22", "+22:30").replace(" 18:00", ""),
+  ] {
+    for label in ["RA", "Dec", "Expires"] {
+      remarked = read_text(text.replace(label, "{label} ({remark})")) catch _ { continue }
+      expect remarked == read_text(text)
+    }
+  }
+}
