@@ -88,8 +88,15 @@ fn split_label(written: Str) -> (Text, Text) {
 // A label's remark is read as part of the value. So "(deg)" or "(UTC)" takes effect, and one that
 // isn't understood, such as "(B1950)", makes the value unreadable instead of being ignored.
 fn with_remark(value: Str, remark: Str) -> Text {
-  words = unicode.words(value) + unicode.words(remark).map(word => word.trim_chars(","))
+  added = unicode.words(remark).map(word => set_apart(word.trim_chars(",")))
+  words = unicode.words(value).map(word => Text(word)) + added
   words.filter(word => not names_j2000(word)).join(" ")
+}
+
+// The 1 of "Dec (1): 22" must not pass for minutes. An offset such as -0700 has a sign, and stays.
+fn set_apart(word: Str) -> Text {
+  is_number = word.bytes.any(byte => byte.is_digit()) and word.find_in(ascii_set("+-")) is none
+  if is_number { "({word})" } else { word }
 }
 
 fn names_j2000(word: Str) -> Bool {

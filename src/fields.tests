@@ -19,7 +19,7 @@ test "a second target begins another draft" {
 test "a label's remark joins the value, unless it only says J2000" {
   expect summary("RA (J2000): 5h\nDec: +22 (ICRS)") == ["right_ascension=5h; declination=+22"]
   expect summary("RA (deg, J2000): 83.6") == ["right_ascension=83.6 deg"]
-  expect summary("RA (B1950): 5h") == ["right_ascension=5h B1950"]
+  expect summary("RA (B1950): 5h") == ["right_ascension=5h (B1950)"]
 }
 
 test "both coordinates on one line" {
@@ -56,6 +56,7 @@ test "a pair is split at any sign, which stays with the declination" {
 
 test "an expiry keeps the zone in its label" {
   expect summary("Expires (EST): 8 Jan 2027 04:00") == ["expiry=8 Jan 2027 04:00 EST"]
+  expect summary("Expires (-0700): 8 Jan 2027 04:00") == ["expiry=8 Jan 2027 04:00 -0700"]
 }
 
 type Letter = Int where 0 <= it < 12
