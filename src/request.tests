@@ -64,3 +64,7 @@ test "a label's remark never moves a value that already has its unit" (marks: Li
     }
   }
 }
+
+test "a decimal comma doesn't split a pair of coordinates" {
+  expect read_text("Target: A\nCoords: 05:30 22,5\nExpires: 6h") fails :bad_angle(_, _, :unreadable)
+}
