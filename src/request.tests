@@ -68,3 +68,22 @@ test "a label's remark never moves a value that already has its unit" (marks: Li
 test "a decimal comma doesn't split a pair of coordinates" {
   expect read_text("Target: A\nCoords: 05:30 22,5\nExpires: 6h") fails :bad_angle(_, _, :unreadable)
 }
+
+type Degrees = Int where 0 <= it < 90
+type Tenths = Int where 0 <= it <= 9
+
+test "a pair with a decimal comma is read as it would be with a point, or is refused" (
+  degrees: Degrees,
+  tenths: Tenths,
+) {
+  for ra in ["5h", "05:30", "5h30m", "5 30", "82d", "05:30:10", "05:30:10.5", "5.5h"] {
+    for form in ["D", "D.T", "+D.T", "-D:30.T", "D:30.T", "D:30"] {
+      dec = form.replace("D", "{degrees}").replace("T", "{tenths}")
+      for gap in [" ", ", "] {
+        text = "Target: A\nCoords: {ra}{gap}{dec}\nExpires: 6h"
+        with_comma = read_text(text.replace(".", ",")) catch _ { continue }
+        expect with_comma == read_text(text)
+      }
+    }
+  }
+}
