@@ -20,6 +20,7 @@
 - The sky is checked once a minute from the window's start. A chance that falls between two minutes is missed, and the minute of the expiry itself is too late.
 - Airmass is the secant of the zenith angle, so 2 is an altitude of 30°. Airmass and the moon have to be good in the same minute.
 - Exactly 24 hours and exactly ±90° are in range. A right ascension in two or three parts is in hours unless it's marked as degrees.
+- A decimal comma isn't read. A pair such as `05 30,22 30`, whose comma could be one, needs a space or a sign after the comma.
 - A remark in a label counts as part of the value, as in `RA (deg)`, except in a target's name. On a coordinate, one that isn't understood, such as `(B1950)` or a footnote's `(1)`, gets the request refused.
 - A request with no name, position or expiry is refused, and so is one that gives two different values for one of those.
 - An expiry that's only a date means the start of that day.

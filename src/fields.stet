@@ -105,11 +105,21 @@ fn names_j2000(word: Str) -> Bool {
 
 // Splits two coordinates at a comma, at the declination's sign, or between two words.
 fn split_pair(text: Str) -> (Str, Str)? {
-  if text.cut(',') is (first, some(second)) { return (first.trim(), second.trim()) }
+  if text.cut(',') is (first, some(second)) and not may_be_decimal_comma(first, second) {
+    return (first.trim(), second.trim())
+  }
+
   for sign in [" +", " -", " −", " –"] {
     if text.find_bytes(sign) is some(at) { return (text[..at], text[at + 1..]) }
   }
 
   [first, second] = unicode.words(text) else return none
   (first, second)
+}
+
+// In "05:30 22,5" the space may be what parts the two, but in "05:30,22.5" only the comma can be.
+fn may_be_decimal_comma(before: Str, after: Str) -> Bool {
+  (some(left), some(right)) = (before.bytes.last(), after.bytes.first()) else return false
+  words = unicode.words("{before},{after}").count(word => not names_j2000(word))
+  left.is_digit() and right.is_digit() and words > 1
 }

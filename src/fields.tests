@@ -26,6 +26,7 @@ test "both coordinates on one line" {
   expect summary(each("Coordinates: 5 34 31 -22 00", "RA, Dec: 5 34 31, -22 00"))
     == ["right_ascension=5 34 31; declination=-22 00"]
   expect summary("Position (deg): 83.6 22.0") == ["right_ascension=83.6 deg; declination=22.0 deg"]
+  expect summary("Coords: 05:30,22.5 (J2000)") == ["right_ascension=05:30; declination=22.5"]
   expect summary("Coords: 5 34 22 00") == ["right_ascension=5 34 22 00; declination="]
 }
 
