@@ -51,3 +51,5 @@ test "a time is the same moment in any zone" (minutes: MinuteSince1970, east: Qu
   expect parse("{zone.format("%FT%H:%M", local)}{sign}{hours}:{rest}") == at
   expect parse("{zone.format("%d %b %Y %H:%M", local)} {sign}{hours}{rest}") == at
 }
+
+test "a time of day in parentheses isn't dropped" { expect parse("8 Jan 2027 (04:00 UT)") is none }
