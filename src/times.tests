@@ -53,3 +53,24 @@ test "a time is the same moment in any zone" (minutes: MinuteSince1970, east: Qu
 }
 
 test "a time of day in parentheses isn't dropped" { expect parse("8 Jan 2027 (04:00 UT)") is none }
+
+test "a time and a zone are read as written or not at all, whichever is in parentheses" {
+  date = each("8 Jan 2027", "Fri, 8 Jan 2027", "January 8th, 2027", "2027-01-08")
+  (rest, meant) = each(
+    ("(04:00)", "04:00"),
+    ("(04:00) UT", "04:00"),
+    ("(04:00 -0700)", "11:00"),
+    ("04:00 (EST)", "09:00"),
+    ("04:00 (-0700)", "11:00"),
+    ("(EST)", "05:00"),
+    ("(UTC) (noon)", "12:00"),
+    ("(noon)", "12:00"),
+    ("(4 am)", "04:00"),
+  )
+  if parse("{date} {rest}") is some(at) { expect format(at) == "2027-01-08 {meant}" }
+}
+
+expect parse("8 Jan 2027 (UTC)").map(format) == "2027-01-08 00:00"
+
+expect parse(each("8 Jan 2027 (Fri) 04:00", "8 Jan 2027 04:00 UT (21:00 MST)")).map(format)
+  == "2027-01-08 04:00"
