@@ -23,7 +23,7 @@
 - A decimal comma isn't read. A pair such as `05 30,22 30`, whose comma could be one, needs a space or a sign after the comma.
 - A remark in a label counts as part of the value, as in `RA (deg)`, except in a target's name. On a coordinate, one that isn't understood, such as `(B1950)` or a footnote's `(1)`, gets the request refused.
 - A request with no name, position or expiry is refused, and so is one that gives two different values for one of those.
-- An expiry that's only a date means the start of that day.
+- An expiry that's only a date means the start of that day. With anything but UTC after it in parentheses, it's refused, since that may be its time.
 - A merged request has the name and position of its newest mail, and the most urgent priority. An unknown priority is printed as written, and ranks as normal.
 - Requests are merged oldest first, each into the first target that it fits. If one name ends up at several positions, each is judged by itself, and has a note that says so.
 - A thread is found by Message-ID, In-Reply-To and References, and never by subject. A missing field comes from the thread's latest earlier mail about that target, or else from the next one.

@@ -8,7 +8,15 @@ pub fn parse(text: Str) -> Moment? {
     return if (parsed.offset else 0) == 0 { in_utc(parsed) } else { none }
   }
 
+  if may_hide_the_time(text) { return none }
   in_utc(try (zone.parse_iso8601(text) else zone.parse_email_date(text)))
+}
+
+// A mail's form skips what's in parentheses, and would read "8 Jan 2027 (noon)" as midnight.
+fn may_hide_the_time(text: Str) -> Bool {
+  (before, some(rest)) = text.cut('(') else return false
+  after = rest.cut_last(')').1 else ""
+  not (before.has(':') or after.has(':') or is_utc(rest))
 }
 
 fn is_utc(word: Str) -> Bool {

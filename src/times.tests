@@ -72,5 +72,5 @@ test "a time and a zone are read as written or not at all, whichever is in paren
 
 expect parse("8 Jan 2027 (UTC)").map(format) == "2027-01-08 00:00"
 
-expect parse(each("8 Jan 2027 (Fri) 04:00", "8 Jan 2027 04:00 UT (21:00 MST)")).map(format)
+expect parse(each("8 Jan 2027 (Fri) 04:00 UT", "8 Jan 2027 04:00 UT (21:00 MST)")).map(format)
   == "2027-01-08 04:00"
