@@ -74,3 +74,7 @@ expect parse("8 Jan 2027 (UTC)").map(format) == "2027-01-08 00:00"
 
 expect parse(each("8 Jan 2027 (Fri) 04:00 UT", "8 Jan 2027 04:00 UT (21:00 MST)")).map(format)
   == "2027-01-08 04:00"
+
+test "a fraction of a second is printed" {
+  expect parse("2027-01-08 03:00:00.5").map(format) == "2027-01-08 03:00:00.500"
+}
