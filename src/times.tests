@@ -78,3 +78,10 @@ expect parse(each("8 Jan 2027 (Fri) 04:00 UT", "8 Jan 2027 04:00 UT (21:00 MST)"
 test "a fraction of a second is printed" {
   expect parse("2027-01-08 03:00:00.5").map(format) == "2027-01-08 03:00:00.500"
 }
+
+type Milliseconds = Int where 0 <= it <= 60_000
+
+test "a printed time reads back exactly" (minutes: MinuteSince1970, more: Milliseconds) {
+  at = Moment.epoch() + 1m * minutes + 1ms * more
+  expect parse(format(at)) == at
+}
