@@ -45,7 +45,7 @@ pub fn parse_length(text: Str) -> Duration? {
   Duration.from_float_seconds((try length[..end].to_float()) * seconds)
 }
 
-// Prints as 2027-01-08 04:00, with seconds only if there are any.
+// Prints as 2027-01-08 04:00, with seconds and their fraction only if there are any.
 pub fn format(at: Moment) -> Text {
-  zone.format(if at.seconds() % 60 == 0 { "%F %H:%M" } else { "%F %T" }, at)
+  zone.format(if at.micros() % 60_000_000 == 0 { "%F %H:%M" } else { "%F %T%.f" }, at)
 }
