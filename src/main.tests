@@ -671,3 +671,10 @@ test "whatever Content-Length a mail gives, the mails after it are read" with sc
     }
   })
 }
+
+test "a duplicate with its name in bold is merged, and gives its earlier expiry" with scenarios {
+  bold = crab.replace("Target:", "*Target:*").replace("01-09", "01-07")
+  with_tool(() => {
+    expect lists(message(crab) + message(bold)).starts_with("ACCEPTED (0)")
+  })
+}
