@@ -75,3 +75,23 @@ test "names are the same just when they differ only in case and spaces" (
   expect (name_key(a) == name_key(b))
     == (a.replace(" ", "").lower_ascii() == b.replace(" ", "").lower_ascii())
 }
+
+test "bold or underlined text says what plain text does" {
+  (label, value) = each(
+    ("Target", "SN 2027a"),
+    ("Target", "Sgr A*"),
+    ("RA (deg)", "83.6"),
+    ("Dec", "-22:00"),
+    ("Coords", "5h +2"),
+    ("Expires", "2027-01-08 04:00"),
+    ("Priority", "high"),
+  )
+  form = each("~L~: V", "~L:~ V", "~L: ~V", "L: ~V~", "~L: V~", "~L:~ ~V~", "~L~: ~V~")
+  line = form.replace("~", each("*", "**", "_")).replace("V", value).replace("L", label)
+  expect summary("{each("", "* ", "- ")}{line}") == summary("{label}: {value}")
+}
+
+test "a star that belongs to a name is kept" {
+  name = each("Sgr A*", "* alf Ori", "V* RS Oph")
+  expect summary("{each("Target", "* Target", "*Target*")}: {name}") == ["target={name}"]
+}
