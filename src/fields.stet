@@ -52,7 +52,7 @@ pub fn name_key(name: Str) -> Text { unicode.name_key(unicode.words(name).join("
 fn read_line(line: Str) -> List<(Field, Text)> {
   at = line.find_in(ascii_set(":=")) else return []
   (label, remark) = split_label(line[..at])
-  written = unicode.words(line[at + 1..]).join(" ")
+  written = unicode.words(without_emphasis(line[..at], line[at + 1..])).join(" ")
   if written.is_empty() { return [] }
 
   // In a signature, "Position" is a job.
@@ -68,6 +68,24 @@ fn read_line(line: Str) -> List<(Field, Text)> {
   field = field_labeled(label) else return []
   [(field, if field is :target { written } else { with_remark(written, remark) })]
 }
+
+const emphasis = ascii_set("*_")
+
+// Plain text has *bold* and _underlined_ words. Only pairs of marks go, so Sgr A* keeps its star.
+fn without_emphasis(label: Str, written: Str) -> Str {
+  var value = unicode.trim(written)
+
+  // Marks that are still open at the end of the label close right after it, or at the line's end.
+  opening = opening_marks(label.trim_prefix("* ").trim_prefix("- "))
+  if not label.trim_end().ends_with(opening) {
+    value = unicode.trim(value.strip_prefix(opening) else value.trim_suffix(opening))
+  }
+
+  marks = opening_marks(value)
+  if value[marks.size..].strip_suffix(marks) is some(inside) { inside } else { value }
+}
+
+fn opening_marks(text: Str) -> Str { text[..text.skip(0, emphasis)] }
 
 table field_labeled(label: Str) -> Field? {
   "target" or "targetname" or "transient" or "object" => :target
