@@ -20,3 +20,7 @@ test "every way to strike text out hides it" {
   tag = each("s", "strike", "del")
   expect convert("Dec: <{tag}>+95</{tag}>+22") == "Dec: +22"
 }
+
+test "a digit that's struck out by a style isn't read" {
+  expect convert(`Dec: +<span style="text-decoration: line-through">2</span>3`) == "Dec: +3"
+}
