@@ -24,3 +24,21 @@ test "every way to strike text out hides it" {
 test "a digit that's struck out by a style isn't read" {
   expect convert(`Dec: +<span style="text-decoration: line-through">2</span>3`) == "Dec: +3"
 }
+
+test "a style strikes out all that's inside its element, and nothing else" {
+  style =
+    each("text-decoration:line-through", "color: red; TEXT-DECORATION-LINE: underline Line-Through")
+  inside = each("old", "<b>old</b>old", "<span>old</span>old<br>old", "<i>old", "<img>old")
+  page = each(
+    "<span S>X</span>new",
+    "<div S><div>X</div>X</div>new",
+    "<span S><span S>X</span>X</span>new",
+    "<table><tr S><td>X<td>X</tr><tr><td>new</table>",
+    "<ul><li S>X</ul>new",
+    "<ul><li S>X<li>new</ul>",
+    "<p S>X<p>new",
+    "<img S>new",
+    `<span style="text-decoration: none">new</span>`,
+  )
+  expect lines(page.replace("X", inside).replace("S", "style='{style}'")) == ["new"]
+}
