@@ -2,18 +2,20 @@
 import html
 
 pub fn convert(source: Str) -> Text {
-  var out = "", open = Nesting {}
+  var out = "", open = Nesting {}, struck = Struck {}
   for token in html.tokenizer(source) {
     match token {
       :start(tag) => {
         open.count(tag.name, 1)
+        struck.start(tag)
         separate(edit out, tag.name, open)
       }
       :end(name) => {
         open.count(name, -1)
+        struck.end(name)
         separate(edit out, name, open)
       }
-      :text(_) if open.hidden > 0 => {}
+      :text(_) if open.hidden > 0 or not struck.elements.is_empty() => {}
       :text(text) =>
         out.add(text.replace("\n", if open.preformatted > 0 { open.new_line() } else { " " }))
       :comment(_) => {}
@@ -36,6 +38,26 @@ fn Nesting.count(edit self, tag: Str, change: Int) {
     "style" | "script" | "title" | "s" | "strike" | "del" => @hidden = max(@hidden + change, 0)
     else => {}
   }
+}
+
+// An open element whose style strikes it out, followed by those that are open inside it.
+data Struck { elements: List<Text> = [] }
+
+fn Struck.start(edit self, tag: html.Tag) {
+  if tag.name is "br" | "hr" | "img" | "input" | "wbr" { return }  // These hold nothing.
+
+  // These need no end tag, since the next of their kind ends them.
+  if tag.name is "p" | "li" | "dt" | "dd" | "tr" | "td" | "th" and @elements.first() == tag.name {
+    @elements.clear()
+  }
+
+  style = (tag.get("style") else "").lower_ascii()
+  if style.contains("line-through") or not @elements.is_empty() { @elements.push(tag.name) }
+}
+
+// An end tag that matches none of them belongs to an element around them all.
+fn Struck.end(edit self, name: Str) {
+  @elements.truncate(@elements.find_last_where(element => element == name) else 0)
 }
 
 // Deeper quotations are all marked alike. Otherwise a small mail of nested tags could fill memory.
