@@ -42,3 +42,7 @@ test "a style strikes out all that's inside its element, and nothing else" {
   )
   expect lines(page.replace("X", inside).replace("S", "style='{style}'")) == ["new"]
 }
+
+test "the text after a centered line doesn't run into it" {
+  expect lines("<center>Dec: +2</center>5") == ["Dec: +2", "5"]
+}
