@@ -46,3 +46,10 @@ test "a style strikes out all that's inside its element, and nothing else" {
 test "the text after a centered line doesn't run into it" {
   expect lines("<center>Dec: +2</center>5") == ["Dec: +2", "5"]
 }
+
+test "every element that a browser shows as a block is on lines of its own" {
+  blocks =
+    "address article aside caption center details div dl dt fieldset figcaption figure footer "
+      + "form h1 h2 h3 h4 h5 h6 header legend li main menu nav ol p pre section summary table tr ul"
+  for tag in blocks.words() { expect lines("a<{tag}>b</{tag}>c") == ["a", "b", "c"] }
+}
