@@ -68,7 +68,9 @@ fn Nesting.new_line(self) -> Text { "\n" + ">".repeat(min(@quotes, max_quote_mar
 fn separate(edit out: Text, tag: Str, open: Nesting) {
   match tag {
     "br" | "p" | "div" | "pre" | "blockquote" | "hr" | "table" | "tr" | "ul" | "ol" | "li" | "dl"
-      | "dt" | "h1" | "h2" | "h3" | "h4" | "h5" | "h6" => out.add(open.new_line())
+      | "dt" | "h1" | "h2" | "h3" | "h4" | "h5" | "h6" | "address" | "article" | "aside" | "caption"
+      | "center" | "details" | "fieldset" | "figcaption" | "figure" | "footer" | "form" | "header"
+      | "legend" | "main" | "menu" | "nav" | "section" | "summary" => out.add(open.new_line())
     "td" | "th" | "dd" => out.add(" ")
     else => {}
   }
