@@ -128,3 +128,8 @@ test "what's below a copied header is older mail, and nothing above it is, in an
   expect values(mail) == ["A", "1h", "+1"]
   expect mail.quoted.flat_map(draft => draft.values(:right_ascension)) == ["2h"]
 }
+
+test "a line that the sender's program wrapped is read whole" {
+  expect values(read(1, "Content-Type: text/plain; format=flowed\n\nDec: +22 \n30 00\n"))
+    == ["+22 30 00"]
+}
