@@ -4,6 +4,7 @@ import zone
 import extra/mbox
 import extra/mime
 import ./fields { Draft, MailNumber }
+import ./flowed
 import ./html_text
 import ./quotes
 
@@ -148,11 +149,20 @@ fn body_text(message: mime.Part) -> Text {
     // Bytes that are lost in transfer are damage. A wrong charset only leaves a U+FFFD, which no
     // coordinate or time can be read through.
     _ = part.decoded_body_strict()
-    decoded = part.text_lossy()
-    is_html = part.headers.content_type() == "text/html"
-    text.add(if is_html { html_text.convert(decoded) } else { decoded })
-    text.add("\n")
+    text.add("{as_shown(part)}\n")
   }
 
   text
+}
+
+// A part's text, in the lines that a mail program shows.
+fn as_shown(part: mime.Part) -> Text {
+  decoded = part.text_lossy()
+  if part.headers.content_type() == "text/html" { return html_text.convert(decoded) }
+  if not has_parameter(part, "format", "flowed") { return decoded }
+  flowed.unwrap(decoded, deletes_space: has_parameter(part, "delsp", "yes"))
+}
+
+fn has_parameter(part: mime.Part, name: Str, value: Str) -> Bool {
+  part.headers.param_lossy("content-type", name) is some(given) and given.lower_ascii() == value
 }
