@@ -46,13 +46,18 @@ data Struck { elements: List<Text> = [] }
 fn Struck.start(edit self, tag: html.Tag) {
   if tag.name is "br" | "hr" | "img" | "input" | "wbr" { return }  // These hold nothing.
 
-  // These need no end tag, since the next of their kind ends them.
-  if tag.name is "p" | "li" | "dt" | "dd" | "tr" | "td" | "th" and @elements.first() == tag.name {
-    @elements.clear()
-  }
+  if @is_ended_by(tag.name) { @elements.clear() }
 
   style = (tag.get("style") else "").lower_ascii()
   if style.contains("line-through") or not @elements.is_empty() { @elements.push(tag.name) }
+}
+
+// Some elements need no end tag. The next of their kind ends them, unless it's in an inner list or
+// table.
+fn Struck.is_ended_by(self, next: Str) -> Bool {
+  [outer, ..] = @elements else return false
+  is_inner = @elements[1..].last() is some("ul" | "ol" | "dl" | "table" | "thead" | "tbody" | "tr")
+  outer == next and next is "p" | "li" | "dt" | "dd" | "tr" | "td" | "th" and not is_inner
 }
 
 // An end tag that matches none of them belongs to an element around them all.

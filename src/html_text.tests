@@ -36,6 +36,8 @@ test "a style strikes out all that's inside its element, and nothing else" {
     "<table><tr S><td>X<td>X</tr><tr><td>new</table>",
     "<ul><li S>X</ul>new",
     "<ul><li S>X<li>new</ul>",
+    "<ul><li S>X<ul><li>X</li><li>X</li></ul>X</li></ul>new",
+    "<table><tr><td S><table><tr><td>X</td></tr></table>X</td><td>new</table>",
     "<p S>X<p>new",
     "<img S>new",
     `<span style="text-decoration: none">new</span>`,
