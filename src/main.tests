@@ -678,3 +678,11 @@ test "a duplicate with its name in bold is merged, and gives its earlier expiry"
     expect lists(message(crab) + message(bold)).starts_with("ACCEPTED (0)")
   })
 }
+
+test "a cover note can shorten the expiry of a forward that has no Message-ID" with scenarios {
+  body = "--m\n\nExpires: 2027-01-08 01:00\n--m\nContent-Type: message/rfc822\n\n\n{crab}\n--m--"
+  with_tool(() => {
+    expect reasons(message(body, "Content-Type: multipart/mixed; boundary=m\n"))
+      == ["it expires before the window opens"]
+  })
+}
