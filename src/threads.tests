@@ -101,3 +101,29 @@ test "targets whose names differ only at the end lend each other nothing" {
     sent(2, "Target: GRB 270107B\nDec: +2", answers: 1),
   ]) == ["1: GRB 270107A 1h", "2: GRB 270107B +2"]
 }
+
+fn carrying(note: Str, attached: [Text]) -> Text {
+  boundary = "b{attached.sum(each => each.size)}b"
+  parts = attached.map(each => "--{boundary}\nContent-Type: message/rfc822\n\n{each}\n").join("")
+  "Content-Type: multipart/mixed; boundary={boundary}\n\n--{boundary}\n\n{note}\n{parts}--{boundary}--\n"
+}
+
+type Forwards = Int where 1 <= it <= 3
+
+test "a cover note is about the one mail that it carries, and no other" (
+  alerts: List<(Bool, Forwards)>,
+  is_digest: Bool,
+) {
+  var notes = List<Text>(), expected = List<Text>()
+  for index, (has_id, forwards) in alerts.first_items(4) {
+    var note = "{if has_id { "Message-ID: <{index}@a>\n" } else { "" }}\nTarget: T{index}"
+    for _ in 1..forwards { note = carrying("", [note]) }
+    notes.push(carrying("RA: {index}h", [note]))
+    expected.extend(["T{index} {index}h", "T{index} {index}h"])
+  }
+
+  stored = if is_digest { [carrying("", notes)] } else { notes }
+  mails =
+    List.filled_by(stored.size, at => mail.read_all(at + 1, stored[at])).flat_map(each => each)
+  expect completed(mails).map(line => Text(line.cut(' ').1 else "")) == expected
+}
