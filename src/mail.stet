@@ -44,10 +44,11 @@ pub fn read_stored(number: MailNumber, bytes: [u8]) -> List<Mail> {
 
   var mails = read_all(number, bytes)
   if mime.Headers.parse(bytes).get("content-length") is none { return mails }
-  for piece in split_at_separators(bytes)[1..] {
+  for index, piece in split_at_separators(bytes)[1..] {
     headers = mime.Headers.parse(piece)
     if ["from", "subject", "message-id"].any(name => headers.get(name) is not none) {
-      mails.append(read_all(number, piece, nesting: 1))
+      // A negative place isn't that of any real attachment.
+      mails.append(read_all(number, piece, place: [-1 - index]))
     }
   }
 
@@ -69,9 +70,11 @@ fn split_at_separators(bytes: [u8]) -> List<List<u8>> {
 }
 
 // Returns the message, followed by the mails that are attached to it, as in a forward or a digest.
-pub fn read_all(number: MailNumber, bytes: [u8], nesting: Int = 0) -> List<Mail> {
+// `place` says which attachment this is, at each level down from the mailbox.
+pub fn read_all(number: MailNumber, bytes: [u8], place: [Int] = []) -> List<Mail> {
   claim result.size > 0 and every each in result { is_sound(each, number) }
 
+  nesting = place.size
   (message, problems) = mime.parse(bytes, mime.Limits {})
   var mail = read_message(number, message, problems), attached = List<Mail>()
   enclosures = message.attachments().filter(is_mail)
@@ -79,21 +82,27 @@ pub fn read_all(number: MailNumber, bytes: [u8], nesting: Int = 0) -> List<Mail>
   if nesting == max_nesting and enclosures.size > 0 { mail.mark_damaged("it's nested too deeply") }
   if problems.any(is_damage) or nesting == max_nesting { return [mail] }
 
-  for enclosure in enclosures {
+  for index, enclosure in enclosures {
     enclosed = enclosure.decoded_body_strict() catch error {
       mail.mark_damaged("{error}")
       continue
     }
 
-    attached.append(read_all(number, enclosed, nesting + 1))
+    attached.append(read_all(number, enclosed, place + [index]))
   }
 
   // A forward is in the thread of the mail that it carries, but a digest's mails are unrelated.
-  if enclosures.size == 1 and attached.first() is some(forwarded) { mail.ids.extend(forwarded.ids) }
+  if enclosures.size == 1 and edit attached.first() is some(forwarded) {
+    if forwarded.ids.is_empty() { forwarded.ids.push(made_up_id(number, place)) }
+    mail.ids.extend(forwarded.ids)
+  }
 
   attached.insert(0, mail)
   attached
 }
+
+// It can't be a real id, since those have no spaces.
+fn made_up_id(number: MailNumber, place: [Int]) -> Text { "mail {number} at {place}" }
 
 fn is_mail(part: mime.Part) -> Bool {
   part.headers.content_type() is "message/rfc822" | "message/global"
