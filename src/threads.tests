@@ -127,3 +127,10 @@ test "a cover note is about the one mail that it carries, and no other" (
     List.filled_by(stored.size, at => mail.read_all(at + 1, stored[at])).flat_map(each => each)
   expect completed(mails).map(line => Text(line.cut(' ').1 else "")) == expected
 }
+
+fn line_count(drafts: [Draft]) -> Int { drafts.sum(draft => draft.lines.size) }
+
+test "a field's many lines aren't copied into every draft of a thread" {
+  body = alert + "\nPriority: 1".repeat(300) + "\nTarget: A".repeat(300)
+  expect line_count(complete([sent(1, body)])) < 10 * body.lines().size
+}
