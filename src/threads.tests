@@ -1,3 +1,5 @@
+import ./request
+
 // Mail n is sent at n o'clock.
 fn sent(number: Int, body: Str, answers: Int? = none) -> Mail {
   parent = if answers is some(other) { "In-Reply-To: <{other}@example.org>\n" } else { "" }
@@ -133,4 +135,57 @@ fn line_count(drafts: [Draft]) -> Int { drafts.sum(draft => draft.lines.size) }
 test "a field's many lines aren't copied into every draft of a thread" {
   body = alert + "\nPriority: 1".repeat(300) + "\nTarget: A".repeat(300)
   expect line_count(complete([sent(1, body)])) < 10 * body.lines().size
+}
+
+type Count = Int where 1 <= it <= 60
+type Length = Int where 0 <= it <= 3000
+
+test "what a draft gets from its thread is small, however much the others say" (
+  lines: Count,
+  length: Length,
+  are_alike: Bool,
+) {
+  for label in ["Target", "RA", "Dec", "Coords", "Expires", "Priority"] {
+    said =
+      List.filled_by(lines, at => "{label}: {if are_alike { 0 } else { at }}{"0".repeat(length)}")
+    mails = [
+      sent(1, "Target: A"),
+      sent(2, said.join("\n"), answers: 1),
+      sent(3, "Priority: 1", answers: 1),
+    ]
+    for draft in complete(mails).filter(each => each.mail != 2) {
+      expect draft.lines.size <= 10 and draft.lines.sum(line => line.value.size) <= 2000
+    }
+  }
+}
+
+table Detail   | text: Str {
+  ra           | "RA: 1h"
+  other_ra     | "RA: 2h"
+  bad_ra       | "RA: 25h"
+  dec          | "Dec: +1"
+  expiry       | "Expires: 6h"
+  other_expiry | "Expires: 7h"
+  low          | "Priority: low"
+  normal       | "Priority: normal"
+  high         | "Priority: high"
+}
+
+fn outcome(draft: Draft) -> Text {
+  wanted = request.read(draft) catch flaw { return "{flaw}" }
+  "{wanted.position} {wanted.expiry} {wanted.priority else ""}"
+}
+
+test "a reply that adds nothing is read just as its alert is" (details: List<Detail>) {
+  body = "Target: A\n{details.map(detail => detail.text).join("\n")}"
+  for text in [body, "{body}\nRA: 1h\nDec: +1\nExpires: 6h"] {
+    [first, reply] =
+      complete([sent(1, text), sent(2, "Target: A", answers: 1)]) else panic("there are two")
+    expect outcome(reply) == outcome(first)
+  }
+}
+
+test "a coordinate that's repeated hasn't moved" {
+  expect completed([sent(1, "Target: A\nRA: 1h\nRA: 1h"), sent(2, "Dec: +2", answers: 1)])[0]
+    == "1: A 1h 1h +2"
 }
