@@ -26,7 +26,7 @@
 - An expiry that's only a date means the start of that day. With anything but UTC after it in parentheses, it's refused, since that may be its time.
 - A merged request has the name and position of its newest mail, and the most urgent priority. An unknown priority is printed as written, and ranks as normal.
 - Requests are merged oldest first, each into the first target that it fits. If one name ends up at several positions, each is judged by itself, and has a note that says so.
-- A thread is found by Message-ID, In-Reply-To and References, and never by subject. A missing field comes from the thread's latest earlier mail about that target, or else from the next one.
+- A thread is found by Message-ID, In-Reply-To and References, and never by subject. A missing field comes from the thread's latest earlier mail about that target, or else from the next one. A value of over 200 bytes isn't passed on, so that a long thread can't fill memory with copies.
 - A reply that names no target is about its thread's only target. If the thread has several, the reply is refused.
 - A reply can correct a refused request. The correction is judged as a request, and the faulty mail stays in the refused list.
 - Quoted and forwarded text counts as older than any mail, and is ignored if it only repeats its thread. An expiry such as `6 hours` is refused there, or in a mail whose Date has no known zone, since there's nothing to count from.

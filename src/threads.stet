@@ -1,8 +1,9 @@
 // Completes each draft with what the rest of its thread says about the same target. So a reply can
 // give just a priority or a better position, and an alert can get its expiry from a reply.
 import graph
-import ./fields { Draft, Field, name_key }
+import ./fields { Draft, Field, Line, name_key }
 import ./mail { Mail }
+import ./request { rank }
 
 // Drops each quotation that only repeats what its thread says first hand. What's left stands in for
 // mail that isn't in the mailbox.
@@ -134,8 +135,7 @@ fn share_details(edit drafts: List<Draft>, order: [Size]) {
     edit draft = drafts[order[step - 1]]
 
     // Half of an old position and half of a new one would make a place that nobody asked for.
-    has_moved =
-      coordinates.any(field => draft.has(field) and draft.values(field) != later.values(field))
+    has_moved = coordinates.any(field => draft.has(field) and disagree(draft, later, field))
     for field in Field.all {
       if not (has_moved and coordinates.has(field)) { borrow(edit draft, later, field) }
     }
@@ -149,5 +149,30 @@ fn borrow(edit draft: Draft, lender: Draft, field: Field) {
     if completes(old draft, original) { completes(draft, original) }
   }
 
-  if not draft.has(field) { draft.lines.append(lender.lines_for(field)) }
+  if not draft.has(field) { draft.lines.append(lines_to_lend(lender, field)) }
+}
+
+fn disagree(a: Draft, b: Draft, field: Field) -> Bool {
+  lines_to_lend(a, field).map(line => line.value) != lines_to_lend(b, field).map(line => line.value)
+}
+
+// No real name, coordinate or time comes near this.
+const max_lent_bytes = 200
+
+// Every draft of a thread may get a copy, so these are only the lines that decide the request: the
+// most urgent priority, or else the first value and one that contradicts it.
+fn lines_to_lend(lender: Draft, field: Field) -> List<Line> {
+  claim result.size <= 2
+  claim every line in result { line.field == field and line.value.size <= max_lent_bytes }
+
+  lines = lender.lines_for(field)
+  first = (if field is :priority { lines.min_by(line => rank(line.value)) } else { lines.first() })
+    else return []
+  var lent: List<Line> = [first]
+  if field is not :priority
+      and lines.first_where(line => line.value != first.value) is some(other) {
+    lent.push(other)
+  }
+
+  if lent.all(line => line.value.size <= max_lent_bytes) { lent } else { [] }
 }
