@@ -31,7 +31,7 @@ pub fn read(draft: Draft) -> Request {
   claim if is_out_of_range(draft) { fails }
   claim if fails :bad_angle(_, _, :out_of_range) { is_out_of_range(draft) }
 
-  // Nothing is made up, and no line that names or places the target is passed over.
+  // Nothing is made up, and no line that names, places or dates the target is passed over.
   claim if succeeds {
     result.mail == draft.mail and every field: Field { field is :priority or draft.has(field) }
   }
@@ -42,7 +42,8 @@ pub fn read(draft: Draft) -> Request {
         :target => result.name == line.value
         :right_ascension => result.position.right_ascension == numerals.right_ascension(line.value)
         :declination => result.position.declination == numerals.declination(line.value)
-        :expiry | :priority => true
+        :expiry => if times.parse(line.value) is some(at) { result.expiry == at }
+        :priority => true
       }
     }
   }

@@ -32,7 +32,7 @@ pub spec fn completes(draft: Draft, original: Draft) -> Bool {
   draft.mail == original.mail
     and original.lines.is_prefix_of(draft.lines)
     and every at in original.lines.size..draft.lines.size {
-      not original.has(draft.lines[at].field)
+      every own in original.lines { own.field != draft.lines[at].field }
     }
 }
 
@@ -51,6 +51,13 @@ pub fn complete(mails: [Mail]) -> List<Draft> {
   claim every each in mails {
     every draft in each.drafts + each.quoted {
       any completed in result { completes(completed, draft) }
+    }
+  }
+
+  // Nor is there any other draft, such as a copy with another value.
+  claim every completed in result {
+    any each in mails {
+      any draft in each.drafts + each.quoted { completes(completed, draft) }
     }
   }
 
