@@ -5,6 +5,11 @@
 - **Should a renewal outlive the request that it renews?** The spec says that the earliest expiry is kept, so a reply can't extend a request, and last week's expired request makes tonight's for the same target expire too.
 - **How far must the moon be?** The spec gives no numbers. The program asks for 10° at new moon, rising evenly with the lit fraction to 60° at full moon, even while the moon is below the horizon.
 - **Is `RA: 12.5` in hours or degrees?** The spec counts in hours, but many alerts use degrees, and a wrong guess points the telescope at the wrong sky. A lone number with no unit is refused.
+- **Should a refused follow-up hold back its target?** It doesn't. If a reply says `Expires: now`, inherits another reply's bad coordinate, or names the target from outside its thread without a position, that reply is refused. The alert stays accepted with its old expiry, and its entry doesn't mention the reply. It could get a note, or be refused too.
+- **Should a line such as `Equinox: B1950` refuse a request?** It's passed over, like any unknown label, so the position is taken for J2000 and can be 0.7° off.
+- **May a request give its position twice, in two notations?** Values are compared as text, so `RA: 5h` beside `RA (deg): 75` is refused. It could be accepted when the two are within the tolerance.
+- **Are digests sent as one plain text?** Their mails look like a chain of forwards, so they count as one thread, with the first as the newest. A stray `Deadline:` in one can then become another's expiry. Digests of attached mails don't have this problem.
+- **Should there be a limit on the requests for one name?** There's none. Each is compared with all the earlier ones, so 5,000 take up to 2 seconds and 20,000 half a minute, and one hostile mail can hold that many.
 
 ## Rules that always hold
 1. An accepted target is below airmass 2, and far enough from the moon, at every time that I'm told to observe it. Those times are inside the night's window and before the request expires.
@@ -22,14 +27,17 @@
 - Exactly 24 hours and exactly ±90° are in range. A right ascension in two or three parts is in hours unless it's marked as degrees.
 - A decimal comma isn't read. A pair such as `05 30,22 30`, whose comma could be one, needs a space or a sign after the comma.
 - A remark in a label counts as part of the value, as in `RA (deg)`, except in a target's name. On a coordinate, one that isn't understood, such as `(B1950)` or a footnote's `(1)`, gets the request refused.
-- A request with no name, position or expiry is refused, and so is one that gives two different values for one of those.
+- A request with no name, position or expiry is refused, and so is one that gives two different values for one of those. A `Position` line with a digit in it counts as coordinates, even in a signature.
 - An expiry that's only a date means the start of that day. With anything but UTC after it in parentheses, it's refused, since that may be its time.
 - A merged request has the name and position of its newest mail, and the most urgent priority. An unknown priority is printed as written, and ranks as normal.
 - Requests are merged oldest first, each into the first target that it fits. If one name ends up at several positions, each is judged by itself, and has a note that says so.
 - A thread is found by Message-ID, In-Reply-To and References, and never by subject. A missing field comes from the thread's latest earlier mail about that target, or else from the next one. A value of over 200 bytes isn't passed on, so that a long thread can't fill memory with copies.
 - A reply that names no target is about its thread's only target. If the thread has several, the reply is refused.
 - A reply can correct a refused request. The correction is judged as a request, and the faulty mail stays in the refused list.
+- A mail whose Date is missing or has no known zone counts as older than the dated ones, even if it answers them. A mail that's marked as deleted but is still in the file is read.
+- Forwarded text starts at a copied header, which is only recognized in English.
 - Quoted and forwarded text counts as older than any mail, and is ignored if it only repeats its thread. An expiry such as `6 hours` is refused there, or in a mail whose Date has no known zone, since there's nothing to count from.
 - A mail's Content-Length decides where it ends, as in mutt and Dovecot. Since a sender can forge it, any mails that start inside that length are read too, and listed as attached to it.
 - A mailbox has to end with a line break, or its last mail counts as cut short. A plain mail that's cut exactly between two lines can't be told from a whole one.
 - A mail that's cut short or badly encoded is refused whole, as is attached mail that's nested more than 10 deep. An attached mail that's badly encoded takes its cover note with it, but not the mails attached beside it. Attachments that aren't mail, and struck-out HTML, aren't read.
+- If a mail has a plain version and an HTML one, only the plain one is read, even if it keeps words that the HTML strikes out. Its `*bold*` and `_underline_` marks are dropped.
