@@ -110,10 +110,12 @@ pub fn make(mails: [Mail], night: Night, tolerance: Tolerance) -> Plan {
   spec unsorted = plan
   plan.accepted.sort_by(each => each.best.at)
 
-  // Sorting loses no target, and merging lost no request, so every draft's mail is listed.
+  // Sorting loses no target.
   proof permutation_map(plan.accepted, unsorted.accepted, each => each.target)
   prove is_permutation(plan.targets(), unsorted.targets())
   prove is_permutation(plan.targets(), merged)
+
+  // So each merged target is listed. Merging lost no request, so every draft's mail is too.
   prove every target in merged { plan.targets().has(target) }
   prove every wanted in requests { plan.lists(wanted.mail) }
   prove every draft in drafts { plan.lists(draft.mail) }
