@@ -686,3 +686,97 @@ test "a cover note can shorten the expiry of a forward that has no Message-ID" w
       == ["it expires before the window opens"]
   })
 }
+
+// Mail n is sent at n hours past eight.
+fn ids_and_date(number: Int, answers: Int? = none) -> Text {
+  parent = if answers is some(other) { "In-Reply-To: <{other}@x>\n" } else { "" }
+  "Message-ID: <{number}@x>\n{parent}Date: 7 Jan 2027 {(8 + number).zero_pad(2)}:00 +0000\n"
+}
+
+fn posted(number: Int, body: Str, answers: Int? = none) -> Text {
+  message(body, ids_and_date(number, answers))
+}
+
+const sn_ab = "Target: SN 2027ab\nRA: 05:34:31.94\nDec: +22:00:52.2\nExpires: 2027-01-09 12:00 UT"
+const at_cd = "Target: AT 2027cd\nRA: 08:00:00\nDec: +10:00:00\nExpires: 2027-01-09 12:00 UT"
+
+// Their entries, as far as the list of mails.
+const sn_ab_entry = """
+  SN 2027ab  05:34:31.94 +22:00:52.2
+    best     2027-01-08 05:52, airmass 1.01, 152.6° from a 0% moon (needs 10.1°)
+    usable   2027-01-08 02:00 to 2027-01-08 10:21
+    expires  2027-01-09 12:00
+  """
+const at_cd_entry = """
+  AT 2027cd  08:00:00.00 +10:00:00.0
+    best     2027-01-08 08:17, airmass 1.07, 165.2° from a 0% moon (needs 10.1°)
+    usable   2027-01-08 04:16 to 2027-01-08 12:19
+    expires  2027-01-09 12:00
+  """
+
+test "a target's entry points to its refused follow-ups" with scenarios {
+  mailbox = posted(1, sn_ab)
+    + posted(2, "Expires: now", answers: 1)
+    + posted(3, "Target: sn2027AB\nExpires: 2027-01-08 01:00 UT")
+    + posted(4, at_cd)
+  with_tool(() => {
+    expect lists(mailbox) == """
+      ACCEPTED (2)
+      {sn_ab_entry}
+        mail     1
+        note     see also refused mail 2, 3
+      {at_cd_entry}
+        mail     4
+
+      REFUSED (2)
+      SN 2027ab
+        reason   expiry "now" can't be read
+        mail     2
+      sn2027AB
+        reason   no right ascension is given
+        mail     3
+
+      """
+  })
+}
+
+test "a follow-up that's damaged or has no name is noted on all its thread's targets"
+    with scenarios {
+  mailbox = posted(1, "{sn_ab}\n\n{at_cd.replace("01-09 12", "01-08 01")}")
+    + posted(2, "Expires: 2027-01-08 03:00 UT", answers: 1)
+    + message(
+      "RXhwaXJlczogMjAy!!",
+      "{ids_and_date(3, answers: 1)}Content-Transfer-Encoding: base64\n",
+    )
+    + posted(4, at_cd.replace("AT 2027cd", "SN 2027ab"))
+    + posted(5, "Target: SN 2027ab\nPriority: high")
+  with_tool(() => {
+    expect lists(mailbox) == """
+      ACCEPTED (2)
+      {sn_ab_entry}
+        mail     1
+        note     this name is also listed at 1 other position
+        note     see also refused mail 2, 3, 5
+      {at_cd_entry.replace("AT 2027cd", "SN 2027ab")}
+        mail     4
+        note     this name is also listed at 1 other position
+        note     see also refused mail 5
+
+      REFUSED (4)
+      AT 2027cd  08:00:00.00 +10:00:00.0
+        reason   it expires before the window opens
+        expires  2027-01-08 01:00
+        mail     1
+        note     see also refused mail 2, 3
+      (no name)
+        reason   no target is given
+        mail     2
+      SN 2027ab
+        reason   no right ascension is given
+        mail     5
+      mail 3: Alert
+        reason   it's damaged: a part's Base64, quoted-printable or uuencode is damaged
+
+      """
+  })
+}
