@@ -780,3 +780,96 @@ test "a follow-up that's damaged or has no name is noted on all its thread's tar
       """
   })
 }
+
+// The ids that are tied to mail `start`'s. Mail n has the id n, and answers `parents[n - 1]`.
+fn thread_by_hand(start: Int, parents: [Int]) -> Set<Int> {
+  var ids = Set.of([start])
+  for _ in parents {
+    for index, parent in parents {
+      if ids.has(index + 1) or ids.has(parent) { ids.extend([index + 1, parent]) }
+    }
+  }
+
+  ids
+}
+
+fn mails_of(entry: printed.Entry) -> List<Int> {
+  line = entry.values("mail").first().map(numbers => "mail {numbers}") else entry.heading
+  listed_mails(line).keys()
+}
+
+fn has_position(entry: printed.Entry) -> Bool { not entry.values("expires").is_empty() }
+
+fn name_of(entry: printed.Entry) -> Text {
+  entry.heading.cut_text("  ").0.replace(" ", "").lower_ascii()
+}
+
+// The mails that a reader would find by going through the refused list, for one target.
+fn refused_about(target: printed.Entry, entries: [printed.Entry], parents: [Int]) -> List<Int> {
+  threads = mails_of(target).map(each => thread_by_hand(each, parents))
+  entries
+    .filter(entry => entry.section == "REFUSED" and not has_position(entry))
+    .flat_map(entry => {
+      has_no_name = entry.heading == "(no name)" or entry.values("mail").is_empty()
+      mails_of(entry).filter(each => {
+        if has_no_name {
+          threads.any(ids => ids.has(each))
+        } else {
+          name_of(entry) == name_of(target)
+        }
+      })
+    })
+}
+
+fn expect_pointers(entry: printed.Entry, mails: [Int]) {
+  listed = Set.of(mails).keys().sorted().map(each => "{each}").join(", ")
+  expect entry.values("note").count(note => note.starts_with("see also")) == min(mails.size, 1)
+  if not mails.is_empty() {
+    expect entry.details.last() == (Text("note"), "see also refused mail {listed}")
+  }
+}
+
+// Takes messages as they're stored in a mailbox.
+fn attaching(note: Str, stored: [Text], headers: Str = "") -> Text {
+  parts = stored.map(each => "--m\nContent-Type: message/rfc822\n\n{each.cut('\n').1 else ""}")
+  message(
+    "--m\n\n{note}\n{parts.join("")}--m--",
+    "{headers}Content-Type: multipart/mixed; boundary=m\n",
+  )
+}
+
+type FarParent = Int where 0 <= it <= 11
+type Bundle = Int where 2 <= it <= 4
+
+test "each target points to just the refused mails that may be about it" (
+  drawn: List<(Body, FarParent, Wrapping, Bool)>,
+  bundle: Bundle,
+) with scenarios {
+  // The first two give the others something to be about.
+  var stored: List<Text> = [posted(1, crab), posted(2, Body.other_target.text)]
+  var parents: List<Int> = [1, 2]
+  for (body, parent, wrapping, is_respelled) in drawn.first_items(9) {
+    text = if is_respelled { body.text.replace("SN 2027a", "sn2027A") } else { body.text }
+    stored.push(wrapped(text, wrapping, ids_and_date(stored.size + 1, answers: parent)))
+    parents.push(parent)
+  }
+
+  with_tool(() => {
+    entries = printed.entries(lists(stored.join("")))
+
+    // The mails of a digest share a number, but each keeps its own thread.
+    bundled =
+      printed.entries(lists(stored.chunks(bundle).map(each => attaching("", each)).join("")))
+    for index, entry in entries {
+      if not has_position(entry) {
+        expect_pointers(entry, [])
+        continue
+      }
+
+      expected = refused_about(entry, entries, parents)
+      expect_pointers(entry, expected)
+      expect bundled[index].heading == entry.heading
+      expect_pointers(bundled[index], expected.map(each => (each - 1) / bundle + 1))
+    }
+  })
+}
