@@ -5,7 +5,6 @@
 - **Should a renewal outlive the request that it renews?** The spec says that the earliest expiry is kept, so a reply can't extend a request, and last week's expired request makes tonight's for the same target expire too.
 - **How far must the moon be?** The spec gives no numbers. The program asks for 10° at new moon, rising evenly with the lit fraction to 60° at full moon, even while the moon is below the horizon.
 - **Is `RA: 12.5` in hours or degrees?** The spec counts in hours, but many alerts use degrees, and a wrong guess points the telescope at the wrong sky. A lone number with no unit is refused.
-- **Should a refused follow-up hold back its target?** It doesn't. If a reply says `Expires: now`, inherits another reply's bad coordinate, or names the target from outside its thread without a position, that reply is refused. The alert stays accepted with its old expiry, and its entry doesn't mention the reply. It could get a note, or be refused too.
 - **Should a line such as `Equinox: B1950` refuse a request?** It's passed over, like any unknown label, so the position is taken for J2000 and can be 0.7° off.
 - **May a request give its position twice, in two notations?** Values are compared as text, so `RA: 5h` beside `RA (deg): 75` is refused. It could be accepted when the two are within the tolerance.
 - **Are digests sent as one plain text?** Their mails look like a chain of forwards, so they count as one thread, with the first as the newest. A stray `Deadline:` in one can then become another's expiry. Digests of attached mails don't have this problem.
@@ -19,6 +18,7 @@
 5. A merged request expires when the earliest of its parts does.
 6. A right ascension outside 0 to 24 hours, or a declination outside -90° to +90°, is refused. It's never wrapped, clamped or read in another unit.
 7. No mail goes missing: each one is named somewhere in the report.
+8. If a refused mail names a listed target, that target's entry points to it.
 
 ## Other rules
 - The window includes both its ends, and is at most 24 hours, so that a mistyped date is caught. The sun isn't a reason to refuse, but the report says if it's up during the window.
@@ -33,6 +33,7 @@
 - Requests are merged oldest first, each into the first target that it fits. If one name ends up at several positions, each is judged by itself, and has a note that says so.
 - A thread is found by Message-ID, In-Reply-To and References, and never by subject. A missing field comes from the thread's latest earlier mail about that target, or else from the next one. A value of over 200 bytes isn't passed on, so that a long thread can't fill memory with copies.
 - A reply that names no target is about its thread's only target. If the thread has several, the reply is refused.
+- A refused follow-up, such as `Expires: now`, doesn't change its target's verdict. It only adds the note that README.md describes.
 - A reply can correct a refused request. The correction is judged as a request, and the faulty mail stays in the refused list.
 - A mail whose Date is missing or has no known zone counts as older than the dated ones, even if it answers them. A mail that's marked as deleted but is still in the file is read.
 - Forwarded text starts at a copied header, which is only recognized in English.

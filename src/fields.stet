@@ -12,11 +12,15 @@ pub table Field   | title: Str {
 // A mail's place in the mailbox, counting from 1.
 pub type MailNumber = Int
 
+// It's 0 until `threads.link` has seen the whole mailbox. The mails of a digest share a MailNumber,
+// but needn't share a thread.
+pub type ThreadNumber = Int
+
 // A line keeps its mail's date, since an expiry such as "6 hours" counts from then.
 pub data Line { field: Field, value: Text, sent: Moment? }
 
 // What one mail says about one target. It may be incomplete or wrong.
-pub data Draft { mail: MailNumber, lines: List<Line> }
+pub data Draft { mail: MailNumber, lines: List<Line>, thread: ThreadNumber = 0 }
 
 pub fn Draft.has(self, field: Field) -> Bool { @lines.any(line => line.field == field) }
 

@@ -3,7 +3,7 @@ import system
 import zone
 import extra/mbox
 import extra/mime
-import ./fields { Draft, MailNumber }
+import ./fields { Draft, MailNumber, ThreadNumber }
 import ./flowed
 import ./html_text
 import ./quotes
@@ -20,6 +20,7 @@ pub data Mail {
   subject: Text,
   sent: Moment?,
   ids: List<Text>,  // its own, and those of the mails that it answers
+  thread: ThreadNumber = 0,
   drafts: List<Draft> = [],
   quoted: List<Draft> = [],  // from the older mail that it quotes or forwards
   damage: Text? = none,      // A damaged mail has no drafts, since a number may have lost its end.

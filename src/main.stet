@@ -72,6 +72,7 @@ fn read_mailbox(file: cli.FileOrDash) -> List<Mail> {
     }
   }
 
+  threads.link(edit mails)
   threads.drop_echoes(edit mails)
   mails
 }

@@ -46,6 +46,7 @@ test "duplicates are merged, and every mail is listed" with scenarios {
         usable   2027-01-08 02:00 to 2027-01-08 03:59
         expires  2027-01-08 04:00, the earliest given (mail 1 has 2027-01-09 00:00)
         mail     1, 2
+        note     see also refused mail 3, 4
 
       REFUSED (1)
       SN 2027a

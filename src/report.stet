@@ -7,6 +7,7 @@ import ./moon
 import ./night { Night, View }
 import ./plan { Accepted, Flawed, Plan }
 import ./position { AngleError }
+import ./refusals { Refusals }
 import ./request { Flaw }
 import ./sky { Site }
 import ./times
@@ -30,11 +31,13 @@ pub fn write(site: Site, night: Night, tolerance: Tolerance, mails: [Mail], plan
   }
 
   namesakes = count_names(plan)
+  refused = refusals.collect(mails, plan.flawed)
   unobservable = plan.unobservable.map(each => {
-    target_entry(each.target, namesakes, [("reason", explain_obstacle(each.obstacle))])
+    target_entry(each.target, namesakes, refused, [("reason", explain_obstacle(each.obstacle))])
   })
 
-  add_section(edit out, "ACCEPTED", plan.accepted.map(each => accepted_entry(each, namesakes)))
+  accepted = plan.accepted.map(each => accepted_entry(each, namesakes, refused))
+  add_section(edit out, "ACCEPTED", accepted)
   add_section(
     edit out,
     "REFUSED",
@@ -79,7 +82,7 @@ spec fn is_headed_by(entry: Entry, target: Target) -> Bool {
   entry.heading.starts_with("{target.newest().name}  {target.newest().position}")
 }
 
-fn accepted_entry(accepted: Accepted, namesakes: Namesakes) -> Entry {
+fn accepted_entry(accepted: Accepted, namesakes: Namesakes, refused: Refusals) -> Entry {
   claim is_headed_by(result, accepted.target)
 
   // The best time comes first, and then every usable span and no other.
@@ -101,10 +104,15 @@ fn accepted_entry(accepted: Accepted, namesakes: Namesakes) -> Entry {
   usable = accepted.usable.map(
     span => (Text("usable"), "{times.format(span.first)} to {times.format(span.last)}")
   )
-  target_entry(accepted.target, namesakes, [best] + usable)
+  target_entry(accepted.target, namesakes, refused, [best] + usable)
 }
 
-fn target_entry(target: Target, namesakes: Namesakes, take details: List<(Text, Text)>) -> Entry {
+fn target_entry(
+  target: Target,
+  namesakes: Namesakes,
+  refused: Refusals,
+  take details: List<(Text, Text)>,
+) -> Entry {
   claim is_headed_by(result, target)
   claim (old details).is_prefix_of(result.details)
   claim every added in result.details[(old details).size..] {
@@ -123,6 +131,11 @@ fn target_entry(target: Target, namesakes: Namesakes, take details: List<(Text, 
         "this name is also listed at {others.with_noun("other position", "other positions")}",
       )
     )
+  }
+
+  related = refused.about(target).keys()
+  if not related.is_empty() {
+    details.push(("note", "see also refused mail {numbers(related)}"))
   }
 
   Entry { heading, details }

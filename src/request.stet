@@ -1,11 +1,12 @@
 // Turns a draft into a request, or says what's wrong with it.
-import ./fields { Draft, Field, Line, MailNumber }
+import ./fields { Draft, Field, Line, MailNumber, ThreadNumber }
 import ./numerals
 import ./position { AngleError, Position }
 import ./times
 
 pub data Request {
   mail: MailNumber,
+  thread: ThreadNumber = 0,
   name: Text,
   position: Position,
   expiry: Moment,
@@ -59,6 +60,7 @@ pub fn read(draft: Draft) -> Request {
 
   Request {
     mail: draft.mail,
+    thread: draft.thread,
     name: only_line(draft, :target).value,
     position,
     expiry: read_expiry(only_line(draft, :expiry)),

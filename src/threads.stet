@@ -1,9 +1,27 @@
 // Completes each draft with what the rest of its thread says about the same target. So a reply can
 // give just a priority or a better position, and an alert can get its expiry from a reply.
 import graph
-import ./fields { Draft, Field, Line, name_key }
+import ./fields { Draft, Field, Line, ThreadNumber, name_key }
 import ./mail { Mail }
 import ./request { rank }
+
+// Numbers the thread of each mail, and of its drafts. Mails that mention the same id are in one,
+// even if the mail that had that id isn't in the mailbox.
+pub fn link(edit mails: List<Mail>) {
+  var threads = graph.UnionFind(), first_mention = Map<Text, Size>()
+  for index, each in mails {
+    for id in each.ids {
+      _ = threads.union(first_mention.get_or_insert(id, index), index)
+    }
+  }
+
+  for index, thread in threads.labels(mails.size) {
+    edit each = mails[index]
+    each.thread = thread
+    for edit draft in each.drafts { draft.thread = thread }
+    for edit draft in each.quoted { draft.thread = thread }
+  }
+}
 
 // Drops each quotation that only repeats what its thread says first hand. What's left stands in for
 // mail that isn't in the mailbox.
@@ -12,17 +30,16 @@ pub fn drop_echoes(edit mails: List<Mail>) {
   claim mails.size == (old mails).size
   claim every index, each in mails { each == Mail { ..(old mails)[index], quoted: each.quoted } }
 
-  thread_of = find_threads(mails)
-  var said = Set<(Size, Field, Text)>()
-  for index, each in mails {
+  var said = Set<(ThreadNumber, Field, Text)>()
+  for each in mails {
     for draft in each.drafts {
-      for line in draft.lines { said.add((thread_of[index], line.field, line.value)) }
+      for line in draft.lines { said.add((draft.thread, line.field, line.value)) }
     }
   }
 
-  for index, edit each in mails {
+  for edit each in mails {
     each.quoted.retain(draft => {
-      draft.lines.any(line => not said.has((thread_of[index], line.field, line.value)))
+      draft.lines.any(line => not said.has((draft.thread, line.field, line.value)))
     })
   }
 }
@@ -30,6 +47,7 @@ pub fn drop_echoes(edit mails: List<Mail>) {
 // Whether a draft is the original, with lines added only for the fields that it lacked.
 pub spec fn completes(draft: Draft, original: Draft) -> Bool {
   draft.mail == original.mail
+    and draft.thread == original.thread
     and original.lines.is_prefix_of(draft.lines)
     and every at in original.lines.size..draft.lines.size {
       every own in original.lines { own.field != draft.lines[at].field }
@@ -62,9 +80,7 @@ pub fn complete(mails: [Mail]) -> List<Draft> {
   }
 
   ordered = mails.sorted_by(each => each.sent?.micros() else Int.min_value())
-  thread_of = find_threads(ordered)
-
-  var drafts = List<Draft>(), threads = Map<Size, List<Size>>()
+  var drafts = List<Draft>(), threads = Map<ThreadNumber, List<Size>>()
   for round, is_quoted in [true, false] {
     invariant if round > 0 {
       every each in ordered { holds_all(drafts, each.quoted) }
@@ -84,7 +100,7 @@ pub fn complete(mails: [Mail]) -> List<Draft> {
       }
 
       for draft in if is_quoted { each.quoted } else { each.drafts } {
-        threads.get_or_insert(thread_of[index], []).push(drafts.size)
+        threads.get_or_insert(draft.thread, []).push(drafts.size)
         drafts.push(draft)
       }
     }
@@ -102,19 +118,6 @@ pub fn complete(mails: [Mail]) -> List<Draft> {
   }
 
   drafts
-}
-
-// Numbers each mail's thread. Mails that mention the same id are in one, even if the mail that had
-// that id isn't in the mailbox.
-fn find_threads(mails: [Mail]) -> List<Size> {
-  var threads = graph.UnionFind(), first_mention = Map<Text, Size>()
-  for index, each in mails {
-    for id in each.ids {
-      _ = threads.union(first_mention.get_or_insert(id, index), index)
-    }
-  }
-
-  threads.labels(mails.size)
 }
 
 // Takes and returns indexes into `drafts`. A draft that names no target is about the thread's, if

@@ -10,6 +10,7 @@ fn sent(number: Int, body: Str, answers: Int? = none) -> Mail {
 // Each draft as its mail's number, and then its values in the order of the fields.
 fn completed(mails: [Mail]) -> List<Text> {
   var kept = copy mails
+  link(edit kept)
   drop_echoes(edit kept)
   complete(kept).map(draft => {
     "{draft.mail}: {Field.all.flat_map(field => draft.values(field)).join(" ")}"
