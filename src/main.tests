@@ -874,3 +874,62 @@ test "each target points to just the refused mails that may be about it" (
     }
   })
 }
+
+test "B1950 is refused, until a reply gives both coordinates anew" with scenarios {
+  old_place = sn_ab.replace("05:34:31.94", "05:31:31.4").replace("+22:00:52.2", "+21:58:54")
+  mailbox = posted(1, "{old_place}\nEquinox: B1950")
+    + posted(2, "Priority: high", answers: 1)
+    + posted(3, "Sorry, here it is in J2000.\nRA: 05:34:31.94\nDec: +22:00:52.2", answers: 2)
+    + posted(4, "{at_cd}\nEquinox: j2000.0\nEpoch: 2027-01-07")
+  with_tool(() => {
+    expect lists(mailbox) == """
+      ACCEPTED (2)
+      {sn_ab_entry.replace("52.2\n", "52.2  priority high\n")}
+        mail     3
+        note     see also refused mail 1, 2
+      {at_cd_entry}
+        mail     4
+
+      REFUSED (1)
+      SN 2027ab
+        reason   equinox "B1950" isn't J2000
+        mail     1, 2
+
+      """
+  })
+}
+
+test "another equinox refuses all of its writer's requests, or is a refused follow-up"
+    with scenarios {
+  targets = [
+    sn_ab.replace("SN 2027ab", "A"),
+    at_cd.replace("AT 2027cd", "B"),
+    sn_ab.replace("SN 2027ab", "C").replace("+22:00:52.2", "+95"),
+  ]
+  mailbox = posted(1, "Epoch: 1950.0\n\n{targets.join("\n\n")}")
+    + posted(2, sn_ab)
+    + posted(3, "Equinox: of date", answers: 2)
+  with_tool(() => {
+    expect lists(mailbox) == """
+      ACCEPTED (1)
+      {sn_ab_entry}
+        mail     2
+        note     see also refused mail 3
+
+      REFUSED (4)
+      A
+        reason   equinox "1950.0" isn't J2000
+        mail     1
+      B
+        reason   equinox "1950.0" isn't J2000
+        mail     1
+      C
+        reason   declination "+95" is outside -90 to +90 degrees
+        mail     1
+      SN 2027ab
+        reason   equinox "of date" isn't J2000
+        mail     3
+
+      """
+  })
+}
