@@ -933,3 +933,101 @@ test "another equinox refuses all of its writer's requests, or is a refused foll
       """
   })
 }
+
+test "only J2000 passes as an equinox, and only 1950 fails as an epoch" with scenarios {
+  with_tool(() => {
+    for value in ["J2000", "j2000.0", "2000", "2000.0", "ICRS", "icrs", "*J2000*"] {
+      for label in ["Equinox", "Epoch"] {
+        expect lists(message("{crab}\n{label}: {value}")) == lists(message(crab))
+        expect lists(message("{label}: {value}")) == lists(message("Thanks!"))
+      }
+    }
+
+    for value in ["B1950", "b1950.0", "1950", "1950.0"] {
+      for label in ["Equinox:", "EPOCH:", "* *Epoch* =", "Equinox (FK4):"] {
+        expect reasons(message("{crab}\n{label} {value}")) == ["equinox \"{value}\" isn't J2000"]
+      }
+    }
+
+    for value in ["J2015.5", "B2000", "2000.5", "(J2000)", "B1950 not J2000", "2027-01-07"] {
+      expect reasons(message("{crab}\nEquinox: {value}")) == ["equinox \"{value}\" isn't J2000"]
+      expect lists(message("{crab}\nEpoch: {value}")) == lists(message(crab))
+    }
+  })
+}
+
+test "a coordinate's fault comes before the equinox, and other faults after it" with scenarios {
+  with_tool(() => {
+    for (part, replacement, reason) in [
+      ("RA", "Seen", "no right ascension is given"),
+      ("Dec", "Seen", "no declination is given"),
+      ("+22:00:52.2", "north", "declination \"north\" can't be read"),
+      ("Expires", "RA", "more than one right ascension is given"),
+      ("Target", "Seen", "equinox \"B1950\" isn't J2000"),
+      ("Expires", "Seen", "equinox \"B1950\" isn't J2000"),
+    ] {
+      expect reasons(message("Equinox: B1950\n{crab.replace(part, replacement)}")) == [reason]
+    }
+  })
+}
+
+test "an equinox refuses its own writer's requests and no other's, wherever it stands"
+    with scenarios {
+  both = "{sn_ab}\n{at_cd}".lines()
+  at = each(0..=both.size)
+  stated = (both[..at] + ["Equinox: B1950"] + both[at..]).join("\n")
+  with_tool(() => {
+    for (upper, lower) in [(stated, Text(crab)), (Text(crab), stated)] {
+      for text in ["{upper}\n> {lower.replace("\n", "\n> ")}", "{upper}\nFrom: A\nTo: B\n{lower}"] {
+        expect lists(message(text)).starts_with("ACCEPTED (1)\nSN 2027a ")
+        expect reasons(message(text)) == List.filled(2, Text("equinox \"B1950\" isn't J2000"))
+      }
+    }
+  })
+}
+
+test "a quoted equinox is an echo only if its thread has stated it" with scenarios {
+  stated = "{crab}\nEquinox: B1950"
+  reply = posted(2, "> {each(stated, Text("Equinox: B1950")).replace("\n", "\n> ")}", answers: 1)
+  with_tool(() => {
+    expect lists(posted(1, stated) + reply).ends_with("NO REQUEST FOUND (1)\nmail 2: Alert\n")
+    expect lists(posted(1, crab) + reply).contains("  note     see also refused mail 2\n")
+  })
+}
+
+type Equinox = unstated | j2000 | b1950 | too_long_to_lend
+data Post { has_ra: Bool, has_dec: Bool, equinox: Equinox, is_quoted: Bool }
+
+// Each coordinate has the number of the mail that gave it as its minutes.
+fn Post.text(self, number: Int) -> Text {
+  var lines: List<Text> = ["Target: A", "Expires: 2027-01-09"]
+  if @has_ra { lines.push("RA: 05:{number.zero_pad(2)}") }
+  if @has_dec { lines.push("Dec: +22:{number.zero_pad(2)}") }
+  lines.push(match @equinox {
+    :unstated => ""
+    :j2000 => "Equinox: J2000"
+    :b1950 => "Equinox: B1950"
+    :too_long_to_lend => "Equinox: B1950{", as on the plate".repeat(20)}"
+  })
+
+  lines.map(line => if @is_quoted { "> {line}" } else { line }).join("\n")
+}
+
+fn Post.is_j2000(self) -> Bool { @equinox is :unstated | :j2000 }
+
+test "no coordinate from a text with another equinox is listed, and no whole J2000 pair is lost" (
+  drawn: List<Post>,
+) with scenarios {
+  posts = drawn.first_items(8)
+  mailbox = List.filled_by(posts.size, at => posted(at + 1, posts[at].text(at + 1), answers: 0))
+  with_tool(() => {
+    givers = printed.entries(lists(mailbox.join(""))).filter(has_position).map(entry => {
+      (entry.heading[6..8].to_int() else 0, entry.heading[19..21].to_int() else 0)
+    })
+
+    expect givers.all(((ra, dec)) => posts[ra - 1].is_j2000() and posts[dec - 1].is_j2000())
+    for at, post in posts {
+      if post.has_ra and post.has_dec and post.is_j2000() { expect givers.has((at + 1, at + 1)) }
+    }
+  })
+}
