@@ -5,7 +5,6 @@
 - **Should a renewal outlive the request that it renews?** The spec says that the earliest expiry is kept, so a reply can't extend a request, and last week's expired request makes tonight's for the same target expire too.
 - **How far must the moon be?** The spec gives no numbers. The program asks for 10° at new moon, rising evenly with the lit fraction to 60° at full moon, even while the moon is below the horizon.
 - **Is `RA: 12.5` in hours or degrees?** The spec counts in hours, but many alerts use degrees, and a wrong guess points the telescope at the wrong sky. A lone number with no unit is refused.
-- **Should a line such as `Equinox: B1950` refuse a request?** It's passed over, like any unknown label, so the position is taken for J2000 and can be 0.7° off.
 - **May a request give its position twice, in two notations?** Values are compared as text, so `RA: 5h` beside `RA (deg): 75` is refused. It could be accepted when the two are within the tolerance.
 - **Are digests sent as one plain text?** Their mails look like a chain of forwards, so they count as one thread, with the first as the newest. A stray `Deadline:` in one can then become another's expiry. Digests of attached mails don't have this problem.
 - **Should there be a limit on the requests for one name?** There's none. Each is compared with all the earlier ones, so 5,000 take up to 2 seconds and 20,000 half a minute, and one hostile mail can hold that many.
@@ -19,6 +18,7 @@
 6. A right ascension outside 0 to 24 hours, or a declination outside -90° to +90°, is refused. It's never wrapped, clamped or read in another unit.
 7. No mail goes missing: each one is named somewhere in the report.
 8. If a refused mail names a listed target, that target's entry points to it.
+9. No coordinate from a text that states another equinox is ever accepted.
 
 ## Other rules
 - The window includes both its ends, and is at most 24 hours, so that a mistyped date is caught. The sun isn't a reason to refuse, but the report says if it's up during the window.
@@ -26,7 +26,10 @@
 - Airmass is the secant of the zenith angle, so 2 is an altitude of 30°. Airmass and the moon have to be good in the same minute.
 - Exactly 24 hours and exactly ±90° are in range. A right ascension in two or three parts is in hours unless it's marked as degrees.
 - A decimal comma isn't read. A pair such as `05 30,22 30`, whose comma could be one, needs a space or a sign after the comma.
-- A remark in a label counts as part of the value, as in `RA (deg)`, except in a target's name. On a coordinate, one that isn't understood, such as `(B1950)` or a footnote's `(1)`, gets the request refused.
+- A remark in a label counts as part of the value, as in `RA (deg)`, except in a target's name, an equinox or an epoch. On a coordinate, one that isn't understood, such as `(B1950)` or a footnote's `(1)`, gets the request refused.
+- Another equinox refuses every request in the same writer's text, and a reply with only that line is a refused follow-up. A mail's own text, and each text that it quotes or forwards, has its own writer. If a text states several, the first is quoted.
+- A request that takes either coordinate from one that's refused for its equinox is refused likewise, even if that one had taken the coordinate from its thread. A reply that gives both coordinates itself is free of it.
+- A missing or faulty coordinate is given as the reason before an equinox, and an equinox before a missing name or a fault in the expiry.
 - A request with no name, position or expiry is refused, and so is one that gives two different values for one of those. A `Position` line with a digit in it counts as coordinates, even in a signature.
 - An expiry that's only a date means the start of that day. With anything but UTC after it in parentheses, it's refused, since that may be its time.
 - A merged request has the name and position of its newest mail, and the most urgent priority. An unknown priority is printed as written, and ranks as normal.

@@ -20,7 +20,15 @@ pub type ThreadNumber = Int
 pub data Line { field: Field, value: Text, sent: Moment? }
 
 // What one mail says about one target. It may be incomplete or wrong.
-pub data Draft { mail: MailNumber, lines: List<Line>, thread: ThreadNumber = 0 }
+pub data Draft {
+  mail: MailNumber,
+  lines: List<Line>,
+  thread: ThreadNumber = 0,
+  other_equinox: Equinox? = none,  // one that isn't J2000
+}
+
+// As it was written. It's shared, since it reaches many drafts however long it is.
+pub type Equinox = Frozen<Text>
 
 pub fn Draft.has(self, field: Field) -> Bool { @lines.any(line => line.field == field) }
 
@@ -31,33 +39,50 @@ pub fn Draft.lines_for(self, field: Field) -> List<Line> {
 pub fn Draft.values(self, field: Field) -> List<Text> { @lines_for(field).map(line => line.value) }
 pub fn Draft.name(self) -> Text? { @values(:target).first() }
 
-// Each target line after the first begins another draft.
+// Takes one writer's text. Each target line after the first begins another draft.
 pub fn drafts(mail: MailNumber, sent: Moment?, text: Str) -> List<Draft> {
   claim every draft in result { draft.mail == mail }
 
-  var found = List<Draft>(), current = Draft { mail, lines: [] }
-  for written in text.lines() {
-    for (field, value) in read_line(written) {
-      if field is :target and current.has(:target) {
-        found.push(replace(edit current, Draft { mail, lines: [] }))
-      }
-
+  labeled = text.lines().filter_map(split_line)
+  other_equinox = labeled.first_where(states_other_equinox).map(line => Frozen.of(line.written))
+  blank = Draft { mail, lines: [], other_equinox }
+  var found = List<Draft>(), current = blank
+  for line in labeled {
+    for (field, value) in read_line(line) {
+      if field is :target and current.has(:target) { found.push(replace(edit current, blank)) }
       current.lines.push(Line { field, value, sent })
     }
   }
 
-  if not current.lines.is_empty() { found.push(current) }
+  if not current.lines.is_empty() or other_equinox is not none { found.push(current) }
   found
 }
 
 // Names are the same if they differ only in case and spacing, as "AT 2027abc" and "at2027ABC" do.
 pub fn name_key(name: Str) -> Text { unicode.name_key(unicode.words(name).join("")) }
 
-fn read_line(line: Str) -> List<(Field, Text)> {
-  at = line.find_in(ascii_set(":=")) else return []
+// A line that has a label and a value. The label may not be a known one.
+data Labeled { label: Text, remark: Text, written: Text }
+
+fn split_line(line: Str) -> Labeled? {
+  at = try line.find_in(ascii_set(":="))
   (label, remark) = split_label(line[..at])
   written = unicode.words(without_emphasis(line[..at], line[at + 1..])).join(" ")
-  if written.is_empty() { return [] }
+  if written.is_empty() { none } else { Labeled { label, remark, written } }
+}
+
+// An epoch is usually the date of an observation.
+fn states_other_equinox(line: Labeled) -> Bool {
+  value = line.written.upper_ascii()
+  match line.label {
+    "equinox" => value is not "J2000" | "J2000.0" | "2000" | "2000.0" | "ICRS"
+    "epoch" => value is "B1950" | "B1950.0" | "1950" | "1950.0"
+    else => false
+  }
+}
+
+fn read_line(line: Labeled) -> List<(Field, Text)> {
+  Labeled { label, remark, written } = line
 
   // In a signature, "Position" is a job.
   is_position = label == "position" and written.bytes.any(byte => byte.is_digit())

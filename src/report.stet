@@ -193,6 +193,7 @@ fn explain_flaw(flaw: Flaw) -> Text {
     :missing(field) => "no {field.title} is given"
     :conflicting(field) => "more than one {field.title} is given"
     :bad_angle(field, written, error) => "{field.title} \"{written}\" {explain_angle(field, error)}"
+    :other_equinox(written) => "equinox \"{written.value}\" isn't J2000"
     :bad_expiry(written) => "expiry \"{written}\" can't be read"
     :undated(written) => "expiry \"{written}\" has no date to count from"
   }

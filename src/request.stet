@@ -1,5 +1,5 @@
 // Turns a draft into a request, or says what's wrong with it.
-import ./fields { Draft, Field, Line, MailNumber, ThreadNumber }
+import ./fields { Draft, Equinox, Field, Line, MailNumber, ThreadNumber }
 import ./numerals
 import ./position { AngleError, Position }
 import ./times
@@ -17,6 +17,7 @@ pub type Flaw =
   | missing(Field)
   | conflicting(Field)
   | bad_angle(Field, written: Text, AngleError)
+  | other_equinox(Equinox)
   | bad_expiry(written: Text)
   | undated(written: Text)  // The expiry is a length of time, and there's no date to count from.
 
@@ -57,6 +58,8 @@ pub fn read(draft: Draft) -> Request {
     right_ascension: read_angle(draft, :right_ascension, position.parse_right_ascension),
     declination: read_angle(draft, :declination, position.parse_declination),
   }
+
+  if draft.other_equinox is some(written) { fail Flaw.other_equinox(written) }
 
   Request {
     mail: draft.mail,

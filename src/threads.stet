@@ -30,16 +30,23 @@ pub fn drop_echoes(edit mails: List<Mail>) {
   claim mails.size == (old mails).size
   claim every index, each in mails { each == Mail { ..(old mails)[index], quoted: each.quoted } }
 
-  var said = Set<(ThreadNumber, Field, Text)>()
+  var said = Set<(ThreadNumber, Field, Text)>(), equinoxes = Set<(ThreadNumber, Text)>()
   for each in mails {
     for draft in each.drafts {
       for line in draft.lines { said.add((draft.thread, line.field, line.value)) }
+    }
+
+    // They have one writer, so the first has the equinox of them all.
+    if each.drafts.first()?.other_equinox is some(written) {
+      equinoxes.add((each.thread, written.value))
     }
   }
 
   for edit each in mails {
     each.quoted.retain(draft => {
       draft.lines.any(line => not said.has((draft.thread, line.field, line.value)))
+        or (draft.other_equinox is some(written)
+          and not equinoxes.has((draft.thread, written.value)))
     })
   }
 }
@@ -48,6 +55,7 @@ pub fn drop_echoes(edit mails: List<Mail>) {
 pub spec fn completes(draft: Draft, original: Draft) -> Bool {
   draft.mail == original.mail
     and draft.thread == original.thread
+    and (original.other_equinox is none or draft.other_equinox == original.other_equinox)
     and original.lines.is_prefix_of(draft.lines)
     and every at in original.lines.size..draft.lines.size {
       every own in original.lines { own.field != draft.lines[at].field }
@@ -159,7 +167,13 @@ fn borrow(edit draft: Draft, lender: Draft, field: Field) {
     if completes(old draft, original) { completes(draft, original) }
   }
 
-  if not draft.has(field) { draft.lines.append(lines_to_lend(lender, field)) }
+  if draft.has(field) { return }
+  draft.lines.append(lines_to_lend(lender, field))
+
+  // A coordinate brings its equinox with it.
+  if coordinates.has(field) and draft.has(field) and draft.other_equinox is none {
+    draft.other_equinox = lender.other_equinox
+  }
 }
 
 fn disagree(a: Draft, b: Draft, field: Field) -> Bool {
