@@ -1031,3 +1031,77 @@ test "no coordinate from a text with another equinox is listed, and no whole J20
     }
   })
 }
+
+// A mail as Mailman puts it in a plain digest. Mail n is sent at n hours past noon.
+fn digested(number: Int, subject: Str, body: Str, headers: Str = "") -> Text {
+  """
+    {"-".repeat(if number == 1 { 70 } else { 30 })}
+
+    Message: {number}
+    Date: Thu, 7 Jan 2027 {12 + number}:00:00 +0000
+    From: a@example.org
+    To: too@example.org
+    Subject: {subject}
+    Message-ID: <d{number}@x>
+    {headers}
+    {body}
+
+
+    """
+}
+
+fn issue_seven(mails: [Text]) -> Text {
+  message(
+    "Today's topics are below.\n\n{mails.join("")}{"-".repeat(30)}\n\nEnd of ToO Digest",
+    "Date: 7 Jan 2027 20:00:00 +0000\nSubject: ToO Digest, Vol 3, Issue 7\n",
+  )
+}
+
+test "each mail of a plain digest has its own expiry and date" with scenarios {
+  mailbox = issue_seven([
+    digested(1, "ToO", sn_ab.cut_text("\nExpires").0),
+    digested(2, "Call for proposals", "Proposals for 2027B are invited.\nDeadline: 2027-03-31"),
+    digested(3, "Another ToO", at_cd.replace("2027-01-09 12:00 UT", "20 hours")),
+  ])
+  with_tool(() => {
+    expect lists(mailbox) == """
+      ACCEPTED (1)
+      {at_cd_entry.replace("12:19", "10:59").replace("01-09 12:00", "01-08 11:00")}
+        mail     1
+
+      REFUSED (2)
+      SN 2027ab
+        reason   no expiry is given
+        mail     1
+      (no name)
+        reason   no target is given
+        mail     1
+
+      NO REQUEST FOUND (1)
+      mail 1, cover note: ToO Digest, Vol 3, Issue 7
+
+      """
+  })
+}
+
+test "each mail of a plain digest has its own subject and ids" with scenarios {
+  mailbox = issue_seven([
+    digested(1, "ToO", sn_ab),
+    digested(2, "Dome repairs", "The dome is closed on Monday."),
+    digested(3, "Re: ToO", "Priority: urgent", "In-Reply-To: <d1@x>\n"),
+  ])
+  with_tool(() => {
+    expect lists(mailbox) == """
+      ACCEPTED (1)
+      {sn_ab_entry.replace("52.2\n", "52.2  priority urgent\n")}
+        mail     1
+
+      REFUSED (0)
+
+      NO REQUEST FOUND (2)
+      mail 1, cover note: ToO Digest, Vol 3, Issue 7
+      mail 1, attached: Dome repairs
+
+      """
+  })
+}
