@@ -1105,3 +1105,61 @@ test "each mail of a plain digest has its own subject and ids" with scenarios {
       """
   })
 }
+
+// How a digest's one text is sent.
+type Transfer = as_it_is | with_crlf | quoted_printable | flowed | html | in_a_forward
+
+fn transferred(text: Str, headers: Str, transfer: Transfer) -> Text {
+  match transfer {
+    :as_it_is => message(text, headers)
+    :with_crlf => message(text, headers).replace("\n", "\r\n")
+    :quoted_printable =>
+      message(text.replace("-", "=2D"), "{headers}Content-Transfer-Encoding: quoted-printable\n")
+    :flowed => message(
+      text.replace("Subject: ", "Subject: \n"),
+      "{headers}Content-Type: text/plain; format=flowed\n",
+    )
+    :html => message(
+      text.replace("<", "&lt;").replace("\n", "<br>\n"),
+      "{headers}Content-Type: text/html\n",
+    )
+    :in_a_forward => forwarding(message(text, headers))
+  }
+}
+
+fn forwarding(stored: Str) -> Text {
+  message(stored.cut('\n').1 else "", "Content-Type: message/rfc822\n")
+}
+
+data Digested { body: Body, parent: FarParent?, has_id: Bool, adds_length: Bool, is_spaced: Bool }
+
+test "a plain digest gets the same report as the same mails attached" (
+  note: Body,
+  first: Digested,
+  others: List<Digested>,
+  transfer: Transfer,
+  reply: (Body, Parent),
+) with scenarios {
+  var text = "{note.text}\n", stored = List<Text>()
+  for index, each in [first] + others.first_items(6) {
+    ids = ids_and_date(index + 2, each.parent)
+    stored.push(
+      message(
+        if each.adds_length { "{each.body.text}\nExpires: 20 hours" } else { each.body.text },
+        "From: Ann\n{if each.has_id { ids } else { ids.replace("Message-ID", "Other-ID") }}",
+      ).replace("Alert", "Number {index}")
+    )
+    text.add("{"-".repeat(30 + index)}\n{if each.is_spaced { "\n\n" } else { "" }}")
+    text.add(stored[index].cut('\n').1 else "")
+  }
+
+  headers = "{ids_and_date(1)}Subject: Daily digest\n"
+  var attached = attaching(note.text, stored, headers)
+  if transfer is :in_a_forward { attached = forwarding(attached) }
+  later = posted(12, reply.0.text, answers: reply.1)
+  with_tool(() => {
+    options = "- {kitt_peak} {dark_night}"
+    expect run_command(options, input: transferred(text, headers, transfer) + later)
+      == run_command(options, input: attached + later)
+  })
+}
