@@ -6,7 +6,6 @@
 - **How far must the moon be?** The spec gives no numbers. The program asks for 10° at new moon, rising evenly with the lit fraction to 60° at full moon, even while the moon is below the horizon.
 - **Is `RA: 12.5` in hours or degrees?** The spec counts in hours, but many alerts use degrees, and a wrong guess points the telescope at the wrong sky. A lone number with no unit is refused.
 - **May a request give its position twice, in two notations?** Values are compared as text, so `RA: 5h` beside `RA (deg): 75` is refused. It could be accepted when the two are within the tolerance.
-- **Are digests sent as one plain text?** Their mails look like a chain of forwards, so they count as one thread, with the first as the newest. A stray `Deadline:` in one can then become another's expiry. Digests of attached mails don't have this problem.
 - **Should there be a limit on the requests for one name?** There's none. Each is compared with all the earlier ones, so 5,000 take up to 2 seconds and 20,000 half a minute, and one hostile mail can hold that many.
 
 ## Rules that always hold
@@ -19,6 +18,7 @@
 7. No mail goes missing: each one is named somewhere in the report.
 8. If a refused mail names a listed target, that target's entry points to it.
 9. No coordinate from a text that states another equinox is ever accepted.
+10. A plain digest gets the same report as the same mails attached.
 
 ## Other rules
 - The window includes both its ends, and is at most 24 hours, so that a mistyped date is caught. The sun isn't a reason to refuse, but the report says if it's up during the window.
@@ -39,6 +39,7 @@
 - A refused follow-up, such as `Expires: now`, doesn't change its target's verdict. It only adds the note that README.md describes.
 - A reply can correct a refused request. The correction is judged as a request, and the faulty mail stays in the refused list.
 - A mail whose Date is missing or has no known zone counts as older than the dated ones, even if it answers them. A mail that's marked as deleted but is still in the file is read.
+- "Digests" and "indigestion" don't have the word "digest". A line of hyphens with a space before or after it doesn't begin a mail. A digest's closing lines are part of its last mail.
 - Forwarded text starts at a copied header, which is only recognized in English.
 - Quoted and forwarded text counts as older than any mail, and is ignored if it only repeats its thread. An expiry such as `6 hours` is refused there, or in a mail whose Date has no known zone, since there's nothing to count from.
 - A mail's Content-Length decides where it ends, as in mutt and Dovecot. Since a sender can forge it, any mails that start inside that length are read too, and listed as attached to it.

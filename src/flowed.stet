@@ -9,7 +9,7 @@ pub fn unwrap(text: Str, deletes_space: Bool) -> Text {
   for line in text.lines() {
     depth = line.skip(0, ">")
     words = line[depth..].trim_prefix(" ")
-    if open_depth != depth or words == signature_mark { out.add("\n{line[..depth]} ") }
+    if open_depth != depth or words == signature_mark { out.add("\n{line[..depth]}") }
 
     goes_on = words.ends_with(" ") and words != signature_mark
     out.add(if goes_on and deletes_space { words.trim_suffix(" ") } else { words })

@@ -16,8 +16,9 @@ pub fn convert(source: Str) -> Text {
         separate(edit out, name, open)
       }
       :text(_) if open.hidden > 0 or not struck.elements.is_empty() => {}
+      :text(text) if open.preformatted > 0 => out.add(text.replace("\n", open.new_line()))
       :text(text) =>
-        out.add(text.replace("\n", if open.preformatted > 0 { open.new_line() } else { " " }))
+        out.add((if out.ends_with("\n") { text.trim_start() } else { text }).replace("\n", " "))
       :comment(_) => {}
     }
   }

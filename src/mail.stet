@@ -3,6 +3,7 @@ import system
 import zone
 import extra/mbox
 import extra/mime
+import ./digest
 import ./fields { Draft, MailNumber, ThreadNumber }
 import ./flowed
 import ./html_text
@@ -77,10 +78,11 @@ pub fn read_all(number: MailNumber, bytes: [u8], place: [Int] = []) -> List<Mail
 
   nesting = place.size
   (message, problems) = mime.parse(bytes, mime.Limits {})
-  var mail = read_message(number, message, problems), attached = List<Mail>()
+  var (mail, attached) = read_message(number, message, problems)
   enclosures = message.attachments().filter(is_mail)
-  if nesting > 0 { mail.role = :attached } else if enclosures.size > 0 { mail.role = :cover_note }
-  if nesting == max_nesting and enclosures.size > 0 { mail.mark_damaged("it's nested too deeply") }
+  carried = attached.size + enclosures.size
+  if nesting > 0 { mail.role = :attached } else if carried > 0 { mail.role = :cover_note }
+  if nesting == max_nesting and carried > 0 { mail.mark_damaged("it's nested too deeply") }
   if problems.any(is_damage) or nesting == max_nesting { return [mail] }
 
   for index, enclosure in enclosures {
@@ -93,7 +95,7 @@ pub fn read_all(number: MailNumber, bytes: [u8], place: [Int] = []) -> List<Mail
   }
 
   // A forward is in the thread of the mail that it carries, but a digest's mails are unrelated.
-  if enclosures.size == 1 and edit attached.first() is some(forwarded) {
+  if carried == 1 and edit attached.first() is some(forwarded) {
     if forwarded.ids.is_empty() { forwarded.ids.push(made_up_id(number, place)) }
     mail.ids.extend(forwarded.ids)
   }
@@ -120,21 +122,33 @@ pub fn Mail.mark_damaged(edit self, reason: Str) {
   @quoted.clear()
 }
 
-fn read_message(number: MailNumber, message: mime.Part, problems: [mime.RecoverableError]) -> Mail {
-  claim is_sound(result, number)
+// If it's a plain digest, this also returns the mails in its text.
+fn read_message(
+  number: MailNumber,
+  message: mime.Part,
+  problems: [mime.RecoverableError],
+) -> (Mail, List<Mail>) {
+  claim is_sound(result.0, number) and every each in result.1 { is_sound(each, number) }
 
   mail = from_headers(number, message.headers)
   if problems.first_where(is_damage) is some(problem) {
-    return Mail { ..mail, damage: "{problem}" }
+    return (Mail { ..mail, damage: "{problem}" }, [])
   }
 
-  text = body_text(message) catch error { return Mail { ..mail, damage: "{error}" } }
+  text = body_text(message) catch error { return (Mail { ..mail, damage: "{error}" }, []) }
+  parts = digest.split(mail.subject, text)
+  attached = parts.items.map(item => {
+    with_drafts(Mail { ..from_headers(number, item.headers), role: :attached }, item.text)
+  })
+
+  (with_drafts(mail, parts.cover_note), attached)
+}
+
+fn with_drafts(take mail: Mail, text: Str) -> Mail {
   layers = quotes.split(text)
-  Mail {
-    ..mail,
-    drafts: fields.drafts(number, mail.sent, layers.own),
-    quoted: layers.quoted.flat_map(older => fields.drafts(number, none, older)),
-  }
+  mail.drafts = fields.drafts(mail.number, mail.sent, layers.own)
+  mail.quoted = layers.quoted.flat_map(older => fields.drafts(mail.number, none, older))
+  mail
 }
 
 pub fn Mail.is_silent(self) -> Bool {
