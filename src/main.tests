@@ -1163,3 +1163,46 @@ test "a plain digest gets the same report as the same mails attached" (
       == run_command(options, input: attached + later)
   })
 }
+
+test "a request in an HTML table is found, with paragraphs in its cells" with scenarios {
+  outlook = """
+    <table>
+    <tr>
+    <td><p class="MsoNormal"><b>Target:</b></p></td>
+    <td><p>SN 2027ab</p></td>
+    </tr>
+    <tr>
+    <td><p class="MsoNormal"><b>RA:</b></p></td>
+    <td><p>05:34:31.94</p></td>
+    </tr>
+    <tr>
+    <td><p class="MsoNormal"><b>Dec:</b></p></td>
+    <td><p>+22:00:52.2</p><p>5 images so far</p></td>
+    </tr>
+    <tr>
+    <td><p class="MsoNormal"><b>Expires:</b></p></td>
+    <td><p>2027-01-09 12:00 UT</p></td>
+    </tr>
+    </table>
+    """
+  mixed = """
+    <table>
+    <tr><td><div>Target:</div></td><td><div>AT 2027cd</div></td></tr>
+    <tr><td><p>RA: 08:00:00</p></td><td><p>Dec: +10:00:00</p></td></tr>
+    <tr><td>Expires:</td><td>2027-01-09 12:00 UT</td></tr>
+    </table>
+    """
+  mailbox = [outlook, mixed].map(page => message(page, "Content-Type: text/html\n")).join("")
+  with_tool(() => {
+    expect lists(mailbox) == """
+      ACCEPTED (2)
+      {sn_ab_entry}
+        mail     1
+      {at_cd_entry}
+        mail     2
+
+      REFUSED (0)
+
+      """
+  })
+}
