@@ -7,6 +7,7 @@
 - **Is `RA: 12.5` in hours or degrees?** The spec counts in hours, but many alerts use degrees, and a wrong guess points the telescope at the wrong sky. A lone number with no unit is refused.
 - **May a request give its position twice, in two notations?** Values are compared as text, so `RA: 5h` beside `RA (deg): 75` is refused. It could be accepted when the two are within the tolerance.
 - **Should there be a limit on the requests for one name?** There's none. Each is compared with all the earlier ones, so 5,000 take up to 2 seconds and 20,000 half a minute, and one hostile mail can hold that many.
+- **Does a value in an HTML table always end with its cell?** The ticket says that it's the first line of the next cell, but also that other cells are read as before, when they ran on. Cutting `Dec: | +90 | 30` or `Expires: | 8 Jan 2027 04:00 | +0900` would break rules 6 and 1. So after a coordinate or an expiry, a cell with no `p` or `div` still runs on if it could be the rest of it: it has no label, and at most one word without a digit. A one-word remark there gets the request refused.
 
 ## Rules that always hold
 1. An accepted target is below airmass 2, and far enough from the moon, at every time that I'm told to observe it. Those times are inside the night's window and before the request expires.
@@ -45,4 +46,5 @@
 - A mail's Content-Length decides where it ends, as in mutt and Dovecot. Since a sender can forge it, any mails that start inside that length are read too, and listed as attached to it.
 - A mailbox has to end with a line break, or its last mail counts as cut short. A plain mail that's cut exactly between two lines can't be told from a whole one.
 - A mail that's cut short or badly encoded is refused whole, as is attached mail that's nested more than 10 deep. An attached mail that's badly encoded takes its cover note with it, but not the mails attached beside it. Attachments that aren't mail, and struck-out HTML, aren't read.
+- In an HTML table, a cell that begins with a known label isn't taken as the value of the label before it. So `Position: | RA: 5h` gives a right ascension.
 - If a mail has a plain version and an HTML one, only the plain one is read, even if it keeps words that the HTML strikes out. Its `*bold*` and `_underline_` marks are dropped.

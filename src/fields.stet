@@ -64,8 +64,10 @@ pub fn name_key(name: Str) -> Text { unicode.name_key(unicode.words(name).join("
 // A line that has a label and a value. The label may not be a known one.
 data Labeled { label: Text, remark: Text, written: Text }
 
+const label_ends = ascii_set(":=")
+
 fn split_line(line: Str) -> Labeled? {
-  at = try line.find_in(ascii_set(":="))
+  at = try line.find_in(label_ends)
   (label, remark) = split_label(line[..at])
   written = unicode.words(without_emphasis(line[..at], line[at + 1..])).join(" ")
   if written.is_empty() { none } else { Labeled { label, remark, written } }
@@ -86,7 +88,7 @@ fn read_line(line: Labeled) -> List<(Field, Text)> {
 
   // In a signature, "Position" is a job.
   is_position = label == "position" and written.bytes.any(byte => byte.is_digit())
-  if is_position or label is "coordinates" | "coords" | "ra/dec" | "ra,dec" {
+  if is_position or is_pair_label(label) {
     (first, second) = split_pair(written) else (written[..], written[..0])
     return [
       (:right_ascension, with_remark(first, remark)),
@@ -115,6 +117,27 @@ fn without_emphasis(label: Str, written: Str) -> Str {
 }
 
 fn opening_marks(text: Str) -> Str { text[..text.skip(0, emphasis)] }
+
+// A quantity is a coordinate or a time, which a unit, a zone or another number may follow.
+pub type ValueKind = quantity | word
+
+// If a text begins with a known label, returns the kind of value that it's for, and the rest of the
+// text, from the : or = on.
+pub fn leading_label(text: Str) -> (ValueKind, Str)? {
+  at = try text.find_in(label_ends)
+  label = split_label(text[..at]).0
+  kind: ValueKind = match field_labeled(label) {
+    some(:right_ascension | :declination | :expiry) => :quantity
+    some(:target | :priority) => :word
+    none if label == "position" or is_pair_label(label) => :quantity
+    none if label is "equinox" | "epoch" => :word
+    none => return none
+  }
+
+  (kind, text[at..])
+}
+
+fn is_pair_label(label: Str) -> Bool { label is "coordinates" | "coords" | "ra/dec" | "ra,dec" }
 
 table field_labeled(label: Str) -> Field? {
   "target" or "targetname" or "transient" or "object" => :target

@@ -1,28 +1,37 @@
 // Turns an HTML body into the plain text that a mail program would have sent beside it.
 import html
+import ./html_rows { Row }
 
 pub fn convert(source: Str) -> Text {
-  var out = "", open = Nesting {}, struck = Struck {}
+  var out = "", open = Nesting {}, struck = Struck {}, row = Row.new()
   for token in html.tokenizer(source) {
     match token {
       :start(tag) => {
+        row.start_tag(edit out, tag.name, open.new_line())
         open.count(tag.name, 1)
         struck.start(tag)
         separate(edit out, tag.name, open)
       }
       :end(name) => {
+        row.end_tag(edit out, name, open.new_line())
         open.count(name, -1)
         struck.end(name)
         separate(edit out, name, open)
       }
       :text(_) if open.hidden > 0 or not struck.elements.is_empty() => {}
-      :text(text) if open.preformatted > 0 => out.add(text.replace("\n", open.new_line()))
-      :text(text) =>
-        out.add((if out.ends_with("\n") { text.trim_start() } else { text }).replace("\n", " "))
+      :text(text) if open.preformatted > 0 => for index, line in text.split('\n').list() {
+        if index > 0 { out.add(open.new_line()) }
+        row.write(edit out, line)
+      }
+      :text(text) => {
+        shown = if out.ends_with("\n") { text.trim_start() } else { text }
+        row.write(edit out, shown.replace("\n", " "))
+      }
       :comment(_) => {}
     }
   }
 
+  row.end_tag(edit out, "table", open.new_line())  // The last one may have been left open.
   out
 }
 

@@ -343,9 +343,11 @@ test "a label takes nothing from beyond its row's next cell" {
 test "a cell with anything but a label and its colon is joined to nothing" {
   first = each("Details:", "See RA:", "RA", "Note</p><p>RA:", "Expires (UT): </p><p>Notes:")
   expect values(read_html("<table><tr><td><p>{first}</p><td><p>Dec: +22</p>")) == ["+22"]
+  expect values(read_html("<table><tr><td><p>RA (deg) = 83<p>Notes:<td><p>5")) == ["83 deg"]
 }
 
-test "a label's cell is never another's value" {
+test "a cell that begins with a label is never another's value" {
+  expect values(read_html("<table><tr><td>Coords:<td><p>RA: 5h<p>Dec: +22")) == ["5h", "+22"]
   expect values(read_html("<table><tr><td>Priority:<td>Dec:<td>+22")) == ["+22"]
   expect values(read_html("<table><tr><td>Position:<td><table><tr><td>Dec:<td>+22")) == ["+22"]
 }
