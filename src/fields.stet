@@ -43,18 +43,24 @@ pub fn Draft.name(self) -> Text? { @values(:target).first() }
 pub fn drafts(mail: MailNumber, sent: Moment?, text: Str) -> List<Draft> {
   claim every draft in result { draft.mail == mail }
 
-  labeled = text.lines().filter_map(split_line)
-  other_equinox = labeled.first_where(states_other_equinox).map(line => Frozen.of(line.written))
-  blank = Draft { mail, lines: [], other_equinox }
-  var found = List<Draft>(), current = blank
-  for line in labeled {
+  var found = List<Draft>(), current = Draft { mail, lines: [] }, other_equinox: Equinox? = none
+  for written in text.lines() {
+    line = split_line(written) else continue
+    if other_equinox is none and states_other_equinox(line) {
+      other_equinox = Frozen.of(line.written)
+    }
+
     for (field, value) in read_line(line) {
-      if field is :target and current.has(:target) { found.push(replace(edit current, blank)) }
+      if field is :target and current.has(:target) {
+        found.push(replace(edit current, Draft { mail, lines: [] }))
+      }
+
       current.lines.push(Line { field, value, sent })
     }
   }
 
   if not current.lines.is_empty() or other_equinox is not none { found.push(current) }
+  for edit draft in found { draft.other_equinox = other_equinox }
   found
 }
 

@@ -31,3 +31,32 @@ awk 'BEGIN {
   --start 2027-01-08T02:00 --end 2027-01-08T13:00 > report
 
 grep -qx 'ACCEPTED (1)' report
+
+# A plain digest of 10,000 alerts, each with a reply that's refused for its equinox.
+awk 'BEGIN {
+  print "From list@example.org Thu Jan  7 12:00:00 2027\nSubject: Alerts digest\n"
+  begin = "------------------------------\nFrom: alerts@example.org"
+  for (n = 0; n < 10000; n++) {
+    printf "%s\nMessage-ID: <%d@one>\n\nTarget: T%d\nRA: 5h\nDec: +40\nExpires: 2027-01-09\n", begin, n, n
+    printf "%s\nIn-Reply-To: <%d@one>\n\nEquinox: B1950\n", begin, n
+  }
+}' > digest.mbox
+
+"$PROGRAM" digest.mbox --latitude 31.96 --longitude -111.6 \
+  --start 2027-01-08T02:00 --end 2027-01-08T13:00 > report
+
+grep -qx 'ACCEPTED (10000)' report
+grep -qx 'REFUSED (10000)' report
+test "$(grep -cx '  note     see also refused mail 1' report)" = 10000
+
+# A request at the bottom of 100,000 nested HTML tables.
+awk 'BEGIN {
+  print "From alerts@example.org Thu Jan  7 12:00:00 2027\nContent-Type: text/html\n"
+  for (n = 0; n < 100000; n++) print "<table><tr><td><p>Position:</p></td><td>"
+  print "<p>5h +40</p><tr><td><p>Target:</p><td>Last<tr><td><p>Expires:</p><td>2027-01-09"
+}' > tables.mbox
+
+"$PROGRAM" tables.mbox --latitude 31.96 --longitude -111.6 \
+  --start 2027-01-08T02:00 --end 2027-01-08T13:00 > report
+
+grep -qx 'ACCEPTED (1)' report
