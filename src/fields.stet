@@ -42,6 +42,7 @@ pub fn Draft.name(self) -> Text? { @values(:target).first() }
 // Takes one writer's text. Each target line after the first begins another draft.
 pub fn drafts(mail: MailNumber, sent: Moment?, text: Str) -> List<Draft> {
   claim every draft in result { draft.mail == mail }
+  claim every draft in result { draft.other_equinox == result[0].other_equinox }
 
   var found = List<Draft>(), current = Draft { mail, lines: [] }, other_equinox: Equinox? = none
   for written in text.lines() {

@@ -75,6 +75,10 @@ pub fn merge(requests: [Request], tolerance: Tolerance) -> List<Target> {
     any target in result { target.parts.has(wanted) }
   }
 
+  claim every target in result {
+    every part in target.parts { requests.has(part) }
+  }
+
   claim result.sum(target => target.parts.size) == requests.size
 
   // Duplicates do get merged: a request joins the first target that it fits.

@@ -1,8 +1,10 @@
 // Sorts everything in the mailbox into what's accepted and what isn't.
-import ./fields { Draft, MailNumber }
+import ./fields { Draft, Line, MailNumber }
 import ./mail { Mail }
 import ./merge { Target, Tolerance }
 import ./night { Night, View }
+import ./numerals
+import ./position { Position }
 import ./request { Flaw, Request }
 import ./threads
 import ./verdict { Obstacle, Span }
@@ -33,6 +35,19 @@ spec fn as_request(draft: Draft) -> Request? {
 
 spec fn as_flawed(draft: Draft) -> Flawed? {
   if request.read(draft) fails flaw { Flawed { draft, flaw } } else { none }
+}
+
+spec fn is_in_j2000(place: Position, mails: [Mail]) -> Bool {
+  (any line: Line {
+    threads.is_said_in_j2000(mails, line)
+      and line.field is :right_ascension
+      and numerals.right_ascension(line.value) == place.right_ascension
+  })
+    and any line: Line {
+      threads.is_said_in_j2000(mails, line)
+        and line.field is :declination
+        and numerals.declination(line.value) == place.declination
+    }
 }
 
 pub fn make(mails: [Mail], night: Night, tolerance: Tolerance) -> Plan {
@@ -73,6 +88,11 @@ pub fn make(mails: [Mail], night: Night, tolerance: Tolerance) -> Plan {
     }
   }
 
+  // Each of a listed target's coordinates was written in a text that states no other equinox.
+  claim every target in result.targets() {
+    every part in target.parts { is_in_j2000(part.position, mails) }
+  }
+
   // No mail that says anything about a target goes missing.
   claim every each in mails {
     every draft in each.drafts + each.quoted { result.lists(draft.mail) }
@@ -83,6 +103,7 @@ pub fn make(mails: [Mail], night: Night, tolerance: Tolerance) -> Plan {
     // Each draft so far has become a request or is flawed, and only a sound one is a request.
     invariant requests == drafts[..done].filter_map(as_request)
     invariant plan.flawed == drafts[..done].filter_map(as_flawed)
+    invariant every wanted in requests { is_in_j2000(wanted.position, mails) }
     invariant every earlier in drafts[..done] {
       (any each in plan.flawed { each.draft == earlier })
         or (not request.is_out_of_range(earlier)
@@ -98,6 +119,10 @@ pub fn make(mails: [Mail], night: Night, tolerance: Tolerance) -> Plan {
   prove requests == drafts.filter_map(as_request)
   prove plan.flawed == drafts.filter_map(as_flawed)
   spec merged = merge.merge(requests, tolerance)
+  prove every target in merged {
+    every part in target.parts { requests.has(part) }
+  }
+
   for done, target in merge.merge(requests, tolerance) {
     invariant is_permutation(plan.targets(), merged[..done])
 

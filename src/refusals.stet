@@ -5,35 +5,82 @@ import ./merge { Target }
 import ./plan { Flawed }
 
 // A refused mail is filed under the name that it gives, or else under its thread.
-pub type Refusals {
-  by_name: Map<Text, Set<MailNumber>>,
-  by_thread: Map<ThreadNumber, Set<MailNumber>>,
+type Topic = name(key: Text) | thread(ThreadNumber)
+pub type Refusals { filed: Map<Topic, Set<MailNumber>> }
+
+spec fn Refusals.has(self, topic: Topic, number: MailNumber) -> Bool {
+  @filed.get(topic) is some(numbers) and numbers.has(number)
+}
+
+spec fn is_on(flawed: Flawed, topic: Topic) -> Bool {
+  match topic {
+    :name(key) => flawed.draft.name() is some(name) and name_key(name) == key
+    :thread(thread) => flawed.draft.name() is none and flawed.draft.thread == thread
+  }
+}
+
+// If a refused mail names a target, that target is pointed to it.
+pub proof fn none_is_missed(mails: [Mail], flawed: [Flawed], target: Target) {
+  claim every each in flawed {
+    if each.draft.name() is some(name) and name_key(name) == target.key {
+      collect(mails, flawed).about(target).has(each.draft.mail)
+    }
+  }
 }
 
 pub fn collect(mails: [Mail], flawed: [Flawed]) -> Refusals {
-  var found = Refusals { by_name: Map(), by_thread: Map() }
-  for each in flawed {
-    if each.draft.name() is some(name) {
-      _ = found.by_name.get_or_insert(name_key(name), Set()).add(each.draft.mail)
-    } else {
-      _ = found.by_thread.get_or_insert(each.draft.thread, Set()).add(each.draft.mail)
-    }
+  claim every topic: Topic, number: MailNumber {
+    result.has(topic, number)
+      == ((any each in flawed { each.draft.mail == number and is_on(each, topic) })
+        or any each in mails {
+          each.number == number and each.damage is not none and topic == :thread(each.thread)
+        })
   }
 
+  var found = Refusals { filed: Map() }
+  for each in flawed { found.add(topic_of(each), each.draft.mail) }
   for each in mails {
-    if each.damage is not none {
-      _ = found.by_thread.get_or_insert(each.thread, Set()).add(each.number)
-    }
+    if each.damage is not none { found.add(:thread(each.thread), each.number) }
   }
 
   found
 }
 
+fn topic_of(flawed: Flawed) -> Topic {
+  if flawed.draft.name() is some(name) {
+    :name(name_key(name))
+  } else {
+    :thread(flawed.draft.thread)
+  }
+}
+
+fn Refusals.add(edit self, take topic: Topic, number: MailNumber) {
+  _ = @filed.get_or_insert(topic, Set()).add(number)
+}
+
 pub fn Refusals.about(self, target: Target) -> Set<MailNumber> {
+  claim every number: MailNumber {
+    result.has(number)
+      == (@has(:name(target.key), number)
+        or any part in target.parts { @has(:thread(part.thread), number) })
+  }
+
   var found = Set<MailNumber>()
-  if @by_name.get(target.key) is some(numbers) { found.add_all(numbers) }
-  for thread in Set.of(target.parts.map(part => part.thread)) {
-    if @by_thread.get(thread) is some(numbers) { found.add_all(numbers) }
+  if @filed.get(:name(target.key)) is some(numbers) { found.add_all(numbers) }
+  threads = Set.of(target.parts.map(part => part.thread)).keys()
+  prove every part in target.parts { threads.has(part.thread) }
+  prove every thread in threads {
+    any part in target.parts { part.thread == thread }
+  }
+
+  for done, thread in threads {
+    invariant every number: MailNumber {
+      found.has(number)
+        == (@has(:name(target.key), number)
+          or any earlier in threads[..done] { @has(:thread(earlier), number) })
+    }
+
+    if @filed.get(:thread(thread)) is some(numbers) { found.add_all(numbers) }
   }
 
   found

@@ -115,6 +115,13 @@ fn target_entry(
 ) -> Entry {
   claim is_headed_by(result, target)
   claim (old details).is_prefix_of(result.details)
+  spec pointed_to = refused.about(target).keys()
+  claim if pointed_to.size > 0 {
+    result.details.last() is some((label, note))
+      and label == "note"
+      and note == "see also refused mail {numbers(pointed_to)}"
+  }
+
   claim every added in result.details[(old details).size..] {
     added.0 is "expires" | "mail" | "note"
   }

@@ -32,6 +32,9 @@ pub spec fn is_out_of_range(draft: Draft) -> Bool {
 pub fn read(draft: Draft) -> Request {
   claim if is_out_of_range(draft) { fails }
   claim if fails :bad_angle(_, _, :out_of_range) { is_out_of_range(draft) }
+  claim if draft.other_equinox is not none { fails }
+  claim if fails :other_equinox(written) { draft.other_equinox == written }
+  claim if succeeds { result.thread == draft.thread }
 
   // Nothing is made up, and no line that names, places or dates the target is passed over.
   claim if succeeds {

@@ -8,6 +8,10 @@ import ./request { rank }
 // Numbers the thread of each mail, and of its drafts. Mails that mention the same id are in one,
 // even if the mail that had that id isn't in the mailbox.
 pub fn link(edit mails: List<Mail>) {
+  claim every each in mails {
+    every draft in each.drafts + each.quoted { draft.thread == each.thread }
+  }
+
   var threads = graph.UnionFind(), first_mention = Map<Text, Size>()
   for index, each in mails {
     for id in each.ids {
@@ -15,12 +19,19 @@ pub fn link(edit mails: List<Mail>) {
     }
   }
 
-  for index, thread in threads.labels(mails.size) {
-    edit each = mails[index]
-    each.thread = thread
-    for edit draft in each.drafts { draft.thread = thread }
-    for edit draft in each.quoted { draft.thread = thread }
+  thread_of = threads.labels(mails.size)
+  for index, edit each in mails {
+    each.thread = thread_of[index]
+    put_in_thread(edit each.drafts, each.thread)
+    put_in_thread(edit each.quoted, each.thread)
   }
+}
+
+fn put_in_thread(edit drafts: List<Draft>, thread: ThreadNumber) {
+  claim drafts.size == (old drafts).size
+  claim every at, draft in drafts { draft == Draft { ..(old drafts)[at], thread } }
+
+  for edit draft in drafts { draft.thread = thread }
 }
 
 // Drops each quotation that only repeats what its thread says first hand. What's left stands in for
@@ -70,6 +81,20 @@ spec fn holds_all(drafts: [Draft], wanted: [Draft]) -> Bool {
   every draft in wanted { drafts.has(draft) }
 }
 
+// Whether a mail has this line in a text that states no other equinox.
+pub spec fn is_said_in_j2000(mails: [Mail], line: Line) -> Bool {
+  any each in mails {
+    any draft in each.drafts + each.quoted { draft.other_equinox is none and draft.lines.has(line) }
+  }
+}
+
+// Whether a draft is marked with another equinox, or else has only coordinates that need no mark.
+pub spec fn hides_no_equinox(draft: Draft, mails: [Mail]) -> Bool {
+  draft.other_equinox is not none or every line in draft.lines {
+    if line.field is :right_ascension | :declination { is_said_in_j2000(mails, line) }
+  }
+}
+
 // Returns the drafts of all the mails, oldest first. Quotations, and then mails with no date, count
 // as the oldest, so that they override nothing.
 pub fn complete(mails: [Mail]) -> List<Draft> {
@@ -86,6 +111,9 @@ pub fn complete(mails: [Mail]) -> List<Draft> {
       any draft in each.drafts + each.quoted { completes(completed, draft) }
     }
   }
+
+  // However far a coordinate is passed along, it doesn't shed its equinox.
+  claim every completed in result { hides_no_equinox(completed, mails) }
 
   ordered = mails.sorted_by(each => each.sent?.micros() else Int.min_value())
   var drafts = List<Draft>(), threads = Map<ThreadNumber, List<Size>>()
@@ -121,6 +149,7 @@ pub fn complete(mails: [Mail]) -> List<Draft> {
 
   for _, thread in threads {
     invariant completes_each(drafts, written)
+    invariant every draft in drafts { hides_no_equinox(draft, mails) }
 
     for about_one in split_by_target(drafts, thread) { share_details(edit drafts, about_one) }
   }
@@ -142,6 +171,11 @@ fn split_by_target(drafts: [Draft], thread: [Size]) -> List<List<Size>> {
 // A missing field comes from the latest earlier draft that has it, or else from the next one.
 fn share_details(edit drafts: List<Draft>, order: [Size]) {
   claim completes_each(drafts, old drafts)
+  claim every mails: [Mail] {
+    if every draft in old drafts { hides_no_equinox(draft, mails) } {
+      every draft in drafts { hides_no_equinox(draft, mails) }
+    }
+  }
 
   for step in 1..order.size {
     earlier = drafts[order[step - 1]]
@@ -167,6 +201,12 @@ fn borrow(edit draft: Draft, lender: Draft, field: Field) {
     if completes(old draft, original) { completes(draft, original) }
   }
 
+  claim every mails: [Mail] {
+    if hides_no_equinox(old draft, mails) and hides_no_equinox(lender, mails) {
+      hides_no_equinox(draft, mails)
+    }
+  }
+
   if draft.has(field) { return }
   draft.lines.append(lines_to_lend(lender, field))
 
@@ -188,6 +228,7 @@ const max_lent_bytes = 200
 fn lines_to_lend(lender: Draft, field: Field) -> List<Line> {
   claim result.size <= 2
   claim every line in result { line.field == field and line.value.size <= max_lent_bytes }
+  claim every line in result { lender.lines.has(line) }
 
   lines = lender.lines_for(field)
   first = (if field is :priority { lines.min_by(line => rank(line.value)) } else { lines.first() })
