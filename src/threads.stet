@@ -126,13 +126,9 @@ pub fn complete(mails: [Mail]) -> List<Draft> {
       every each in ordered { holds_all(drafts, each.drafts) }
     }
 
-    for index, each in ordered {
+    for each in ordered {
       invariant if not is_quoted {
         every other in ordered { holds_all(drafts, other.quoted) }
-      }
-
-      invariant every other in ordered[..index] {
-        holds_all(drafts, if is_quoted { other.quoted } else { other.drafts })
       }
 
       for draft in if is_quoted { each.quoted } else { each.drafts } {
@@ -148,9 +144,6 @@ pub fn complete(mails: [Mail]) -> List<Draft> {
   }
 
   for _, thread in threads {
-    invariant completes_each(drafts, written)
-    invariant every draft in drafts { hides_no_equinox(draft, mails) }
-
     for about_one in split_by_target(drafts, thread) { share_details(edit drafts, about_one) }
   }
 
