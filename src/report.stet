@@ -82,8 +82,17 @@ spec fn is_headed_by(entry: Entry, target: Target) -> Bool {
   entry.heading.starts_with("{target.newest().name}  {target.newest().position}")
 }
 
+spec fn ends_with_refusals(entry: Entry, target: Target, refused: Refusals) -> Bool {
+  mails = refused.about(target).keys()
+  mails.size == 0
+    or (entry.details.last() is some((label, note))
+      and label == "note"
+      and note == "see also refused mail {numbers(mails)}")
+}
+
 fn accepted_entry(accepted: Accepted, namesakes: Namesakes, refused: Refusals) -> Entry {
   claim is_headed_by(result, accepted.target)
+  claim ends_with_refusals(result, accepted.target, refused)
 
   // The best time comes first, and then every usable span and no other.
   spec spans = accepted.usable
@@ -113,15 +122,8 @@ fn target_entry(
   refused: Refusals,
   take details: List<(Text, Text)>,
 ) -> Entry {
-  claim is_headed_by(result, target)
+  claim is_headed_by(result, target) and ends_with_refusals(result, target, refused)
   claim (old details).is_prefix_of(result.details)
-  spec pointed_to = refused.about(target).keys()
-  claim if pointed_to.size > 0 {
-    result.details.last() is some((label, note))
-      and label == "note"
-      and note == "see also refused mail {numbers(pointed_to)}"
-  }
-
   claim every added in result.details[(old details).size..] {
     added.0 is "expires" | "mail" | "note"
   }
