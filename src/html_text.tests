@@ -55,3 +55,13 @@ test "every element that a browser shows as a block is on lines of its own" {
       + "form h1 h2 h3 h4 h5 h6 header legend li main menu nav ol p pre section summary table tr ul"
   for tag in blocks.words() { expect lines("a<{tag}>b</{tag}>c") == ["a", "b", "c"] }
 }
+
+type Piece = Int where 0 <= it < 16
+
+test "however a table's tags are mixed up, only line breaks and spaces move" (pieces: List<Piece>) {
+  tags = "<table> </table> <tr> </tr> <td> </td> <p> <br> <pre> <blockquote> </blockquote>"
+  all = tags.words().list() + ["RA:", "Target:", "é", "5°", "\n"]
+  chosen = pieces.map(at => all[at])
+  expect convert(chosen.join("")).replace(">", "").words().list().join("")
+    == chosen.filter(piece => not piece.starts_with("<") and piece != "\n").join("")
+}
