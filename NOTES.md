@@ -1,13 +1,8 @@
 # Notes
 
 ## Open questions
-- **What is "the same target within the stated tolerance"?** It could mean the name, the position or both, and the spec states no tolerance. The program asks for both, which is safe on every reading. The tolerance is 5 arcseconds unless `--tolerance` gives another. So one transient under two names is listed twice.
-- **Should a renewal outlive the request that it renews?** The spec says that the earliest expiry is kept, so a reply can't extend a request, and last week's expired request makes tonight's for the same target expire too.
-- **How far must the moon be?** The spec gives no numbers. The program asks for 10° at new moon, rising evenly with the lit fraction to 60° at full moon, even while the moon is below the horizon.
-- **Is `RA: 12.5` in hours or degrees?** The spec counts in hours, but many alerts use degrees, and a wrong guess points the telescope at the wrong sky. A lone number with no unit is refused.
-- **May a request give its position twice, in two notations?** Values are compared as text, so `RA: 5h` beside `RA (deg): 75` is refused. It could be accepted when the two are within the tolerance.
-- **Should there be a limit on the requests for one name?** There's none. Each is compared with all the earlier ones, so 5,000 take up to 2 seconds and 20,000 half a minute, and one hostile mail can hold that many.
 - **Does a value in an HTML table always end with its cell?** The ticket says that it's the first line of the next cell, but also that other cells are read as before, when they ran on. Cutting `Dec: | +90 | 30` or `Expires: | 8 Jan 2027 04:00 | +0900` would break rules 6 and 1. So after a coordinate or an expiry, a cell with no `p` or `div` still runs on if it could be the rest of it: it has no label, and at most one word without a digit. A one-word remark there gets the request refused.
+- **Should a very long equinox be cut short in the report?** It's quoted as written, for each name that it refuses. So a hostile mail of 100 KB, with 1,000 targets, makes a report of 50 MB, and that grows with the square of its size.
 
 ## Rules that always hold
 1. An accepted target is below airmass 2, and far enough from the moon, at every time that I'm told to observe it. Those times are inside the night's window and before the request expires.
@@ -25,17 +20,21 @@
 - The window includes both its ends, and is at most 24 hours, so that a mistyped date is caught. The sun isn't a reason to refuse, but the report says if it's up during the window.
 - The sky is checked once a minute from the window's start. A chance that falls between two minutes is missed, and the minute of the expiry itself is too late.
 - Airmass is the secant of the zenith angle, so 2 is an altitude of 30°. Airmass and the moon have to be good in the same minute.
+- The moon's distance is required even while it's below the horizon.
 - Exactly 24 hours and exactly ±90° are in range. A right ascension in two or three parts is in hours unless it's marked as degrees.
 - A decimal comma isn't read. A pair such as `05 30,22 30`, whose comma could be one, needs a space or a sign after the comma.
 - A remark in a label counts as part of the value, as in `RA (deg)`, except in a target's name, an equinox or an epoch. On a coordinate, one that isn't understood, such as `(B1950)` or a footnote's `(1)`, gets the request refused.
 - Another equinox refuses every request in the same writer's text, and a reply with only that line is a refused follow-up. A mail's own text, and each text that it quotes or forwards, has its own writer. If a text states several, the first is quoted.
 - A request that takes either coordinate from one that's refused for its equinox is refused likewise, even if that one had taken the coordinate from its thread. A reply that gives both coordinates itself is free of it.
 - A missing or faulty coordinate is given as the reason before an equinox, and an equinox before a missing name or a fault in the expiry.
-- A request with no name, position or expiry is refused, and so is one that gives two different values for one of those. A `Position` line with a digit in it counts as coordinates, even in a signature.
+- A request with no name, position or expiry is refused, and so is one that gives two different values for one of those. Values are compared as text, so `RA: 5h` beside `RA (deg): 75` is refused. A `Position` line with a digit in it counts as coordinates, even in a signature.
 - An expiry that's only a date means the start of that day. With anything but UTC after it in parentheses, it's refused, since that may be its time.
 - A merged request has the name and position of its newest mail, and the most urgent priority. An unknown priority is printed as written, and ranks as normal.
+- One transient under two names is listed twice, since merging needs both the name and the position.
+- A reply can't extend a request, and last week's expired request makes tonight's for the same target expire too.
+- There's no limit on the requests for one name. Each is compared with all the earlier ones, so 20,000 take half a minute.
 - Requests are merged oldest first, each into the first target that it fits. If one name ends up at several positions, each is judged by itself, and has a note that says so.
-- A thread is found by Message-ID, In-Reply-To and References, and never by subject. A missing field comes from the thread's latest earlier mail about that target, or else from the next one. A value of over 200 bytes isn't passed on, so that a long thread can't fill memory with copies.
+- A thread is found by Message-ID, In-Reply-To and References, and never by subject. A missing field comes from the thread's latest earlier mail about that target, or else from the next one. A value of over 200 bytes isn't passed on, so that a long thread can't fill memory with copies. An equinox goes with its coordinates however long it is.
 - A reply that names no target is about its thread's only target. If the thread has several, the reply is refused.
 - A refused follow-up, such as `Expires: now`, doesn't change its target's verdict. It only adds the note that README.md describes.
 - A reply can correct a refused request. The correction is judged as a request, and the faulty mail stays in the refused list.
