@@ -1,8 +1,8 @@
 # Notes
 
 ## Open questions
-- **Does a value in an HTML table always end with its cell?** The ticket says that it's the first line of the next cell, but also that other cells are read as before, when they ran on. Cutting `Dec: | +90 | 30` or `Expires: | 8 Jan 2027 04:00 | +0900` would break rules 6 and 1. So after a coordinate or an expiry, a cell with no `p` or `div` still runs on if it could be the rest of it: it has no label, and at most one word without a digit. A one-word remark there gets the request refused.
-- **Should a very long equinox be cut short in the report?** It's quoted as written, for each name that it refuses. So a hostile mail of 100 KB, with 1,000 targets, makes a report of 50 MB, and that grows with the square of its size.
+- **Should a reply take its gaps from a request that's set aside?** It does, since threads fill gaps as usual. So if the correction came in another thread, a later reply to the old alert that changes only its expiry brings the old position back. Both positions are then listed, each with the note that says so.
+- **Should a late copy be recognized if its expiry is a length of time?** `12 hours` counts from the copy's own Date, so it isn't exactly the older expiry, and a revision doesn't set the copy aside. If it's sent after the alert has expired, it's a revision itself, and undoes a withdrawal.
 
 ## Rules that always hold
 1. An accepted target is below airmass 2, and far enough from the moon, at every time that I'm told to observe it. Those times are inside the night's window and before the request expires.
@@ -10,11 +10,14 @@
 3. A brighter moon never lets a target be closer to it.
 4. Two requests are merged only if they name the same target, at positions within the tolerance of each other.
 5. A merged request expires when the earliest of its parts does.
-6. A right ascension outside 0 to 24 hours, or a declination outside -90° to +90°, is refused. It's never wrapped, clamped or read in another unit.
+6. A request with a right ascension outside 0 to 24 hours, or a declination outside -90° to +90°, is refused. The coordinate is never wrapped, clamped or read in another unit.
 7. No mail goes missing: each one is named somewhere in the report.
 8. If a refused mail names a listed target, that target's entry points to it.
 9. No coordinate from a text that states another equinox is ever accepted.
 10. A plain digest gets the same report as the same mails attached.
+11. A target is never accepted while its newest withdrawal or revision is a withdrawal.
+12. A request that's set aside is never merged or judged, and its mail is still named in the report.
+13. A withdrawal or revision never sets aside a request for another name.
 
 ## Other rules
 - The window includes both its ends, and is at most 24 hours, so that a mistyped date is caught. The sun isn't a reason to refuse, but the report says if it's up during the window.
@@ -24,14 +27,19 @@
 - Exactly 24 hours and exactly ±90° are in range. A right ascension in two or three parts is in hours unless it's marked as degrees.
 - A decimal comma isn't read. A pair such as `05 30,22 30`, whose comma could be one, needs a space or a sign after the comma.
 - A remark in a label counts as part of the value, as in `RA (deg)`, except in a target's name, an equinox or an epoch. On a coordinate, one that isn't understood, such as `(B1950)` or a footnote's `(1)`, gets the request refused.
-- Another equinox refuses every request in the same writer's text, and a reply with only that line is a refused follow-up. A mail's own text, and each text that it quotes or forwards, has its own writer. If a text states several, the first is quoted.
+- Another equinox refuses every request in the same writer's text, and a reply with only that line is a refused follow-up. A mail's own text, and each text that it quotes or forwards, has its own writer. If a text states several, the first is quoted. It's quoted whole, however long it is.
 - A request that takes either coordinate from one that's refused for its equinox is refused likewise, even if that one had taken the coordinate from its thread. A reply that gives both coordinates itself is free of it.
 - A missing or faulty coordinate is given as the reason before an equinox, and an equinox before a missing name or a fault in the expiry.
 - A request with no name, position or expiry is refused, and so is one that gives two different values for one of those. Values are compared as text, so `RA: 5h` beside `RA (deg): 75` is refused. A `Position` line with a digit in it counts as coordinates, even in a signature.
 - An expiry that's only a date means the start of that day. With anything but UTC after it in parentheses, it's refused, since that may be its time.
 - A merged request has the name and position of its newest mail, and the most urgent priority. An unknown priority is printed as written, and ranks as normal.
 - One transient under two names is listed twice, since merging needs both the name and the position.
-- A reply can't extend a request, and last week's expired request makes tonight's for the same target expire too.
+- Only a revision can extend a request or lower its priority. It has a `Status` line that says so, or else it's sent once all its name's older requests have expired, and hasn't expired itself. Those older requests include the ones that are set aside.
+- For each name, the newest withdrawal or revision decides. A withdrawal sets aside all the name's requests. A revision sets aside the older ones, and a newer one with exactly the position and expiry of one of those, unless the revision has both too.
+- A `Status` line's first word ends at a space or any punctuation, so `Retracted—a flare star` is a withdrawal and `un-cancelled` isn't. The line is never passed along a thread.
+- A withdrawal isn't a request, and needs only a name. Its other lines aren't checked or passed along its thread, and a quotation of just those isn't a repeat. An equinox among them still refuses the same writer's requests.
+- If one text gives a name twice, the lower is the newer. So a mail can withdraw a target and revise it below.
+- The `see also` note of an entry under SET ASIDE goes by the threads of the mails that it lists, withdrawals included.
 - There's no limit on the requests for one name. Each is compared with all the earlier ones, so 20,000 take half a minute.
 - Requests are merged oldest first, each into the first target that it fits. If one name ends up at several positions, each is judged by itself, and has a note that says so.
 - A thread is found by Message-ID, In-Reply-To and References, and never by subject. A missing field comes from the thread's latest earlier mail about that target, or else from the next one. A value of over 200 bytes isn't passed on, so that a long thread can't fill memory with copies. An equinox goes with its coordinates however long it is.
@@ -41,9 +49,10 @@
 - A mail whose Date is missing or has no known zone counts as older than the dated ones, even if it answers them. A mail that's marked as deleted but is still in the file is read.
 - "Digests" and "indigestion" don't have the word "digest". A line of hyphens with a space before or after it doesn't begin a mail. A digest's closing lines are part of its last mail.
 - Forwarded text starts at a copied header, which is only recognized in English.
-- Quoted and forwarded text counts as older than any mail, and is ignored if it only repeats its thread. An expiry such as `6 hours` is refused there, or in a mail whose Date has no known zone, since there's nothing to count from.
+- Quoted and forwarded text counts as older than any mail, and is ignored if it only repeats its thread. A `Status` line there is a repeat only if the thread gave the same word for the same target. An expiry such as `6 hours` is refused there, or in a mail whose Date has no known zone, since there's nothing to count from.
 - A mail's Content-Length decides where it ends, as in mutt and Dovecot. Since a sender can forge it, any mails that start inside that length are read too, and listed as attached to it.
 - A mailbox has to end with a line break, or its last mail counts as cut short. A plain mail that's cut exactly between two lines can't be told from a whole one.
 - A mail that's cut short or badly encoded is refused whole, as is attached mail that's nested more than 10 deep. An attached mail that's badly encoded takes its cover note with it, but not the mails attached beside it. Attachments that aren't mail, and struck-out HTML, aren't read.
+- In an HTML table, a value may run on past its cell, as in `Dec: | +90 | 30` or `Expires: | 8 Jan 2027 04:00 | +0900`. After a coordinate or an expiry, a cell with no `p` or `div` runs on if it has no label, and at most one word without a digit. A one-word remark there gets the request refused.
 - In an HTML table, a cell that begins with a known label isn't taken as the value of the label before it. So `Position: | RA: 5h` gives a right ascension.
 - If a mail has a plain version and an HTML one, only the plain one is read, even if it keeps words that the HTML strikes out. Its `*bold*` and `_underline_` marks are dropped.
