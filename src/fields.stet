@@ -9,6 +9,9 @@ pub table Field   | title: Str {
   priority        | "priority"
 }
 
+// The words that a Status line may begin with. It isn't a Field, since a thread never passes it on.
+pub type Status = withdrawn | retracted | cancelled | canceled
+
 // A mail's place in the mailbox, counting from 1.
 pub type MailNumber = Int
 
@@ -25,6 +28,7 @@ pub data Draft {
   lines: List<Line>,
   thread: ThreadNumber = 0,
   other_equinox: Equinox? = none,  // one that isn't J2000
+  status: Status? = none,
 }
 
 // As it was written. It's shared, since it reaches many drafts however long it is.
@@ -38,11 +42,16 @@ pub fn Draft.lines_for(self, field: Field) -> List<Line> {
 
 pub fn Draft.values(self, field: Field) -> List<Text> { @lines_for(field).map(line => line.value) }
 pub fn Draft.name(self) -> Text? { @values(:target).first() }
+pub fn Draft.is_withdrawal(self) -> Bool { @status is not none }
 
 // Takes one writer's text. Each target line after the first begins another draft.
 pub fn drafts(mail: MailNumber, sent: Moment?, text: Str) -> List<Draft> {
   claim every draft in result { draft.mail == mail }
-  claim every draft in result { draft.other_equinox == result[0].other_equinox }
+  claim every a in result {
+    every b in result {
+      a.is_withdrawal() or b.is_withdrawal() or a.other_equinox == b.other_equinox
+    }
+  }
 
   var found = List<Draft>(), current = Draft { mail, lines: [] }, other_equinox: Equinox? = none
   for written in text.lines() {
@@ -50,6 +59,8 @@ pub fn drafts(mail: MailNumber, sent: Moment?, text: Str) -> List<Draft> {
     if other_equinox is none and states_other_equinox(line) {
       other_equinox = Frozen.of(line.written)
     }
+
+    if current.status is none { current.status = read_status(line) }
 
     for (field, value) in read_line(line) {
       if field is :target and current.has(:target) {
@@ -60,8 +71,19 @@ pub fn drafts(mail: MailNumber, sent: Moment?, text: Str) -> List<Draft> {
     }
   }
 
-  if not current.lines.is_empty() or other_equinox is not none { found.push(current) }
-  for edit draft in found { draft.other_equinox = other_equinox }
+  if not current.lines.is_empty() or other_equinox is not none or current.status is not none {
+    found.push(current)
+  }
+
+  // A withdrawal keeps only its name, so that nothing else in it can reach its thread.
+  for edit draft in found {
+    if draft.is_withdrawal() {
+      draft.lines.retain(line => line.field is :target)
+    } else {
+      draft.other_equinox = other_equinox
+    }
+  }
+
   found
 }
 
@@ -88,6 +110,13 @@ fn states_other_equinox(line: Labeled) -> Bool {
     "epoch" => value is "B1950" | "B1950.0" | "1950" | "1950.0"
     else => false
   }
+}
+
+fn read_status(line: Labeled) -> Status? {
+  if line.label != "status" { return none }
+  words =
+    unicode.split_where(line.written, c => c.is_space() or unicode.is_punctuation_or_symbol(c))
+  Status.from_name((try words.first_where(word => not word.is_empty())).lower_ascii())
 }
 
 fn read_line(line: Labeled) -> List<(Field, Text)> {
@@ -137,7 +166,7 @@ pub fn leading_label(text: Str) -> (ValueKind, Str)? {
     some(:right_ascension | :declination | :expiry) => :quantity
     some(:target | :priority) => :word
     none if label == "position" or is_pair_label(label) => :quantity
-    none if label is "equinox" | "epoch" => :word
+    none if label is "equinox" | "epoch" | "status" => :word
     none => return none
   }
 

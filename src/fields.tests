@@ -95,3 +95,24 @@ test "a star that belongs to a name is kept" {
   name = each("Sgr A*", "* alf Ori", "V* RS Oph")
   expect summary("{each("Target", "* Target", "*Target*")}: {name}") == ["target={name}"]
 }
+
+fn status_of(text: Str) -> Status? { drafts(1, none, text).first()?.status }
+
+test "a status is its value's first word, whatever its case and punctuation" {
+  status = each(Status.all)
+  word = each(Text(status.name), status.name.upper_ascii())
+  form = each("#", "#.", "#, do not observe", "#—a flare star", "*#*", "[#]", "- “#”", "# (sorry)")
+  expect status_of("{each("Status:", "* STATUS =", "*Status:*")} {form.replace("#", word)}")
+    == status
+}
+
+test "a Status line with any other word is passed over" {
+  value = each("not cancelled", "un-cancelled", "withdrawn2", "withdraw", "RO", "?!", "")
+  expect drafts(1, none, "Status: {value}") == []
+  expect status_of("Status: withdrawn\nStatus: {value}") == :withdrawn
+}
+
+test "a status belongs to a target as a priority does" {
+  text = "Status: withdrawn\nTarget: A\nTarget: B\nTarget: C\nStatus: canceled"
+  expect drafts(1, none, text).map(draft => draft.is_withdrawal()) == [true, false, true]
+}

@@ -1206,3 +1206,98 @@ test "a request in an HTML table is found, with paragraphs in its cells" with sc
       """
   })
 }
+
+fn quoting(text: Str) -> Text { "> {text.replace("\n", "\n> ")}" }
+
+test "a withdrawal sets aside its target's requests, even a copy that comes later" with scenarios {
+  retraction = "Status: RETRACTED, do not observe"
+  mailbox = posted(1, sn_ab)
+    + posted(2, "{at_cd}\nStatus: not cancelled")
+    + posted(3, "It's a flare star.\n{retraction}\n\n{quoting(sn_ab)}", answers: 1)
+    + posted(4, sn_ab.replace("SN 2027ab", "sn2027AB"))
+    + posted(5, "Thanks.\n\n{quoting(retraction)}", answers: 3)
+  with_tool(() => {
+    expect lists(mailbox) == """
+      ACCEPTED (1)
+      {at_cd_entry}
+        mail     2
+
+      REFUSED (0)
+
+      SET ASIDE (1)
+      SN 2027ab
+        reason   withdrawn by mail 3
+        mail     1, 3, 4
+
+      NO REQUEST FOUND (1)
+      mail 5: Alert
+
+      """
+  })
+}
+
+test "a withdrawal needs a name, and nothing else" with scenarios {
+  mailbox = posted(1, "{sn_ab}\n\n{at_cd}")
+    + posted(2, "Status: withdrawn", answers: 1)
+    + posted(3, "Target: SN 2027ba\nStatus: withdrawn")
+    + posted(4, "Target: at2027CD\nStatus: canceled")
+  with_tool(() => {
+    expect lists(mailbox) == """
+      ACCEPTED (1)
+      {sn_ab_entry}
+        mail     1
+        note     see also refused mail 2
+
+      REFUSED (1)
+      (no name)
+        reason   no target is given
+        mail     2
+
+      SET ASIDE (2)
+      SN 2027ba
+        reason   withdrawn by mail 3
+        mail     3
+      at2027CD
+        reason   withdrawn by mail 4
+        mail     1, 4
+        note     see also refused mail 2
+
+      """
+  })
+}
+
+test "a withdrawal's other lines are neither checked nor passed on" with scenarios {
+  other = each("Dec: +95", "RA: 7h", "Expires: now", "Equinox: B1950")
+  alert = posted(1, each(Text(sn_ab), sn_ab.replace("Expires", "Seen")))
+  reply = posted(3, "Priority: high", answers: 2)
+  with_tool(() => {
+    expect lists(alert + posted(2, "Status: withdrawn\n{other}", answers: 1) + reply)
+      == lists(alert + posted(2, "Status: withdrawn", answers: 1) + reply)
+    expect reasons(posted(1, "Status: withdrawn\n{other}")) == ["no target is given"]
+  })
+}
+
+test "an equinox below a withdrawal still refuses its writer's requests" with scenarios {
+  text = "Target: A\nStatus: withdrawn\nEquinox: B1950\n{sn_ab}"
+  mailbox = posted(1, text) + posted(2, quoting(text), answers: 1)
+  with_tool(() => {
+    expect reasons(mailbox) == ["equinox \"B1950\" isn't J2000", "withdrawn by mail 1"]
+    expect lists(mailbox).ends_with("NO REQUEST FOUND (1)\nmail 2: Alert\n")
+  })
+}
+
+test "a withdrawal's entry points to a damaged reply to it" with scenarios {
+  mailbox = posted(1, sn_ab)
+    + posted(2, "Target: SN 2027ab\nStatus: withdrawn")
+    + wrapped("Thanks!", :badly_encoded, ids_and_date(3, answers: 2))
+  with_tool(() => {
+    expect lists(mailbox).ends_with("  mail     1, 2\n  note     see also refused mail 3\n")
+  })
+}
+
+test "a status in an HTML table is found" with scenarios {
+  page = "<table><tr><td><p>Status:</p><td><p>Withdrawn</p><td>Target:<td>A</table>"
+  with_tool(() => {
+    expect reasons(message(page, "Content-Type: text/html\n")) == ["withdrawn by mail 1"]
+  })
+}

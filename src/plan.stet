@@ -5,7 +5,8 @@ import ./merge { Target, Tolerance }
 import ./night { Night, View }
 import ./numerals
 import ./position { Position }
-import ./request { Flaw, Request }
+import ./request { Flaw }
+import ./revisions { Notice, SetAside }
 import ./threads
 import ./verdict { Obstacle, Span }
 
@@ -17,6 +18,7 @@ pub data Plan {
   accepted: List<Accepted> = [],  // in order of their best times
   unobservable: List<Unobservable> = [],
   flawed: List<Flawed> = [],
+  set_aside: List<SetAside> = [],
 }
 
 spec fn Plan.targets(self) -> [Target] {
@@ -24,17 +26,21 @@ spec fn Plan.targets(self) -> [Target] {
 }
 
 spec fn Plan.lists(self, mail: MailNumber) -> Bool {
-  (any each in @flawed { each.draft.mail == mail }) or any target in @targets() {
-    any part in target.parts { part.mail == mail }
-  }
+  (any each in @flawed { each.draft.mail == mail })
+    or (any each in @set_aside {
+      any notice in each.notices { notice.mail() == mail }
+    })
+    or any target in @targets() {
+      any part in target.parts { part.mail == mail }
+    }
 }
 
-spec fn as_request(draft: Draft) -> Request? {
-  if request.read(draft) returns wanted { wanted } else { none }
+spec fn as_notice(draft: Draft) -> Notice? {
+  if revisions.read(draft) returns notice { notice } else { none }
 }
 
 spec fn as_flawed(draft: Draft) -> Flawed? {
-  if request.read(draft) fails flaw { Flawed { draft, flaw } } else { none }
+  if revisions.read(draft) fails flaw { Flawed { draft, flaw } } else { none }
 }
 
 spec fn is_in_j2000(place: Position, mails: [Mail]) -> Bool {
@@ -69,20 +75,22 @@ pub fn make(mails: [Mail], night: Night, tolerance: Tolerance) -> Plan {
       == :refused(each.obstacle)
   }
 
-  // The targets are just those that merging gives at this tolerance, each listed once. Every other
-  // draft is listed with its flaw.
+  // The targets are just those that merging the kept requests gives at this tolerance, each listed
+  // once. Every other draft is set aside, or is listed with its flaw.
   spec drafts = threads.complete(mails)
-  claim is_permutation(result.targets(), merge.merge(drafts.filter_map(as_request), tolerance))
+  spec sorted = revisions.apply(drafts.filter_map(as_notice))
+  claim is_permutation(result.targets(), merge.merge(sorted.kept, tolerance))
+  claim result.set_aside == sorted.set_aside
   claim result.flawed == drafts.filter_map(as_flawed)
 
   claim every later in 1..result.accepted.size {
     result.accepted[later - 1].best.at <= result.accepted[later].best.at
   }
 
-  // Whatever else its thread says, a coordinate that's out of range ends up in the refused list.
+  // Whatever else its thread says, a request that's out of range ends up in the refused list.
   claim every each in mails {
     every draft in each.drafts + each.quoted {
-      if request.is_out_of_range(draft) {
+      if request.is_out_of_range(draft) and not draft.is_withdrawal() {
         any flawed in result.flawed { threads.completes(flawed.draft, draft) }
       }
     }
@@ -98,26 +106,33 @@ pub fn make(mails: [Mail], night: Night, tolerance: Tolerance) -> Plan {
     every draft in each.drafts + each.quoted { result.lists(draft.mail) }
   }
 
-  var plan = Plan {}, requests = List<Request>()
+  var plan = Plan {}, notices = List<Notice>()
   for done, draft in threads.complete(mails) {
-    // Each draft so far has become a request or is flawed, and only a sound one is a request.
-    invariant requests == drafts[..done].filter_map(as_request)
+    // Each draft so far has become a notice or is flawed, and only a sound one is a notice.
+    invariant notices == drafts[..done].filter_map(as_notice)
     invariant plan.flawed == drafts[..done].filter_map(as_flawed)
-    invariant every wanted in requests { is_in_j2000(wanted.position, mails) }
-    invariant every earlier in drafts[..done] {
-      (any each in plan.flawed { each.draft == earlier })
-        or (not request.is_out_of_range(earlier)
-          and any wanted in requests { wanted.mail == earlier.mail })
+    invariant every notice in notices {
+      if notice is :request(wanted) { is_in_j2000(wanted.position, mails) }
     }
 
-    requests.push(request.read(draft) catch flaw {
+    invariant every earlier in drafts[..done] {
+      (any each in plan.flawed { each.draft == earlier })
+        or ((earlier.is_withdrawal() or not request.is_out_of_range(earlier))
+          and any notice in notices { notice.mail() == earlier.mail })
+    }
+
+    notices.push(revisions.read(draft) catch flaw {
       plan.flawed.push(Flawed { draft, flaw })
       continue
     })
   }
 
-  prove requests == drafts.filter_map(as_request)
+  prove notices == drafts.filter_map(as_notice)
   prove plan.flawed == drafts.filter_map(as_flawed)
+  outcome = revisions.apply(notices)
+  requests = outcome.kept
+  plan.set_aside = outcome.set_aside
+
   spec merged = merge.merge(requests, tolerance)
   prove every target in merged {
     every part in target.parts { requests.has(part) }

@@ -3,6 +3,7 @@ import ./fields { MailNumber, ThreadNumber, name_key }
 import ./mail { Mail }
 import ./merge { Target }
 import ./plan { Flawed }
+import ./revisions { SetAside }
 
 // A refused mail is filed under the name that it gives, or else under its thread.
 type Topic = name(key: Text) | thread(ThreadNumber)
@@ -65,18 +66,31 @@ pub fn Refusals.about(self, target: Target) -> Set<MailNumber> {
         or any part in target.parts { @has(:thread(part.thread), number) })
   }
 
-  var found = Set<MailNumber>()
-  if @filed.get(:name(target.key)) is some(numbers) { found.add_all(numbers) }
   threads = Set.of(target.parts.map(part => part.thread)).keys()
   prove every part in target.parts { threads.has(part.thread) }
   prove every thread in threads {
     any part in target.parts { part.thread == thread }
   }
 
+  @filed_under(target.key, threads)
+}
+
+pub fn Refusals.about_set_aside(self, aside: SetAside) -> Set<MailNumber> {
+  @filed_under(aside.decider.key(), Set.of(aside.notices.map(notice => notice.thread())).keys())
+}
+
+fn Refusals.filed_under(self, key: Text, threads: [ThreadNumber]) -> Set<MailNumber> {
+  claim every number: MailNumber {
+    result.has(number)
+      == (@has(:name(key), number) or any thread in threads { @has(:thread(thread), number) })
+  }
+
+  var found = Set<MailNumber>()
+  if @filed.get(:name(key)) is some(numbers) { found.add_all(numbers) }
   for done, thread in threads {
     invariant every number: MailNumber {
       found.has(number)
-        == (@has(:name(target.key), number)
+        == (@has(:name(key), number)
           or any earlier in threads[..done] { @has(:thread(earlier), number) })
     }
 

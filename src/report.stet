@@ -9,6 +9,7 @@ import ./plan { Accepted, Flawed, Plan }
 import ./position { AngleError }
 import ./refusals { Refusals }
 import ./request { Flaw }
+import ./revisions { SetAside }
 import ./sky { Site }
 import ./times
 import ./verdict { Obstacle }
@@ -43,6 +44,10 @@ pub fn write(site: Site, night: Night, tolerance: Tolerance, mails: [Mail], plan
     "REFUSED",
     unobservable + flawed_entries(plan.flawed) + mails.filter_map(damaged_entry),
   )
+
+  if not plan.set_aside.is_empty() {
+    add_section(edit out, "SET ASIDE", plan.set_aside.map(each => set_aside_entry(each, refused)))
+  }
 
   silent = mails.filter(each => each.is_silent())
   if not silent.is_empty() {
@@ -82,8 +87,8 @@ spec fn is_headed_by(entry: Entry, target: Target) -> Bool {
   entry.heading.starts_with("{target.newest().name}  {target.newest().position}")
 }
 
-spec fn ends_with_refusals(entry: Entry, target: Target, refused: Refusals) -> Bool {
-  mails = refused.about(target).keys()
+spec fn ends_with_refusals(entry: Entry, related: Set<MailNumber>) -> Bool {
+  mails = related.keys()
   mails.size == 0
     or (entry.details.last() is some((label, note))
       and label == "note"
@@ -92,7 +97,7 @@ spec fn ends_with_refusals(entry: Entry, target: Target, refused: Refusals) -> B
 
 fn accepted_entry(accepted: Accepted, namesakes: Namesakes, refused: Refusals) -> Entry {
   claim is_headed_by(result, accepted.target)
-  claim ends_with_refusals(result, accepted.target, refused)
+  claim ends_with_refusals(result, refused.about(accepted.target))
 
   // The best time comes first, and then every usable span and no other.
   spec spans = accepted.usable
@@ -122,7 +127,7 @@ fn target_entry(
   refused: Refusals,
   take details: List<(Text, Text)>,
 ) -> Entry {
-  claim is_headed_by(result, target) and ends_with_refusals(result, target, refused)
+  claim is_headed_by(result, target) and ends_with_refusals(result, refused.about(target))
   claim (old details).is_prefix_of(result.details)
   claim every added in result.details[(old details).size..] {
     added.0 is "expires" | "mail" | "note"
@@ -142,12 +147,24 @@ fn target_entry(
     )
   }
 
-  related = refused.about(target).keys()
-  if not related.is_empty() {
-    details.push(("note", "see also refused mail {numbers(related)}"))
-  }
-
+  add_see_also(edit details, refused.about(target))
   Entry { heading, details }
+}
+
+fn set_aside_entry(aside: SetAside, refused: Refusals) -> Entry {
+  var details: List<(Text, Text)> = [
+    ("reason", "withdrawn by mail {aside.decider.mail()}"),
+    ("mail", numbers(aside.mails())),
+  ]
+  add_see_also(edit details, refused.about_set_aside(aside))
+  Entry { heading: aside.decider.name(), details }
+}
+
+fn add_see_also(edit details: List<(Text, Text)>, related: Set<MailNumber>) {
+  mails = related.keys()
+  if not mails.is_empty() {
+    details.push(("note", "see also refused mail {numbers(mails)}"))
+  }
 }
 
 // If the parts disagree, it says which mail to look at.

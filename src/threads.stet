@@ -1,7 +1,7 @@
 // Completes each draft with what the rest of its thread says about the same target. So a reply can
 // give just a priority or a better position, and an alert can get its expiry from a reply.
 import graph
-import ./fields { Draft, Field, Line, ThreadNumber, name_key }
+import ./fields { Draft, Field, Line, Status, ThreadNumber, name_key }
 import ./mail { Mail }
 import ./request { rank }
 
@@ -42,13 +42,15 @@ pub fn drop_echoes(edit mails: List<Mail>) {
   claim every index, each in mails { each == Mail { ..(old mails)[index], quoted: each.quoted } }
 
   var said = Set<(ThreadNumber, Field, Text)>(), equinoxes = Set<(ThreadNumber, Text)>()
+  var statuses = Set<(ThreadNumber, Status)>()
   for each in mails {
     for draft in each.drafts {
       for line in draft.lines { said.add((draft.thread, line.field, line.value)) }
+      if draft.status is some(status) { statuses.add((draft.thread, status)) }
     }
 
-    // They have one writer, so the first has the equinox of them all.
-    if each.drafts.first()?.other_equinox is some(written) {
+    // They have one writer, so the first request has the equinox of them all.
+    if each.drafts.first_where(draft => not draft.is_withdrawal())?.other_equinox is some(written) {
       equinoxes.add((each.thread, written.value))
     }
   }
@@ -58,6 +60,7 @@ pub fn drop_echoes(edit mails: List<Mail>) {
       draft.lines.any(line => not said.has((draft.thread, line.field, line.value)))
         or (draft.other_equinox is some(written)
           and not equinoxes.has((draft.thread, written.value)))
+        or (draft.status is some(status) and not statuses.has((draft.thread, status)))
     })
   }
 }
@@ -66,6 +69,7 @@ pub fn drop_echoes(edit mails: List<Mail>) {
 pub spec fn completes(draft: Draft, original: Draft) -> Bool {
   draft.mail == original.mail
     and draft.thread == original.thread
+    and draft.status == original.status
     and (original.other_equinox is none or draft.other_equinox == original.other_equinox)
     and original.lines.is_prefix_of(draft.lines)
     and every at in original.lines.size..draft.lines.size {
