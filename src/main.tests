@@ -1301,3 +1301,23 @@ test "a status in an HTML table is found" with scenarios {
     expect reasons(message(page, "Content-Type: text/html\n")) == ["withdrawn by mail 1"]
   })
 }
+
+test "a quoted withdrawal isn't an echo of another target's" with scenarios {
+  first = each("Target: SN 2027ab\nStatus: withdrawn", "Status: withdrawn")
+  mailbox = posted(1, "{sn_ab}\n{at_cd}")
+    + posted(2, first, answers: 1)
+    + posted(3, quoting("Target: AT 2027cd\nStatus: withdrawn"), answers: 1)
+  with_tool(() => {
+    expect lists(mailbox).contains("\nAT 2027cd\n  reason   withdrawn by mail 3\n")
+  })
+}
+
+test "a quoted withdrawal is an echo of its own target's, named or not" with scenarios {
+  forms = ["Target: SN 2027ab\nStatus: withdrawn", "Status: Withdrawn, sorry"]
+  mailbox = posted(1, sn_ab)
+    + posted(2, each(forms), answers: 1)
+    + posted(3, quoting(each(forms)), answers: 2)
+  with_tool(() => {
+    expect lists(mailbox).ends_with("  mail     1, 2\n\nNO REQUEST FOUND (1)\nmail 3: Alert\n")
+  })
+}

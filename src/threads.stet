@@ -42,11 +42,15 @@ pub fn drop_echoes(edit mails: List<Mail>) {
   claim every index, each in mails { each == Mail { ..(old mails)[index], quoted: each.quoted } }
 
   var said = Set<(ThreadNumber, Field, Text)>(), equinoxes = Set<(ThreadNumber, Text)>()
-  var statuses = Set<(ThreadNumber, Status)>()
+  var statuses = Set<(ThreadNumber, Text?, Status)>()
+  names = names_by_thread(mails)
   for each in mails {
     for draft in each.drafts {
       for line in draft.lines { said.add((draft.thread, line.field, line.value)) }
-      if draft.status is some(status) { statuses.add((draft.thread, status)) }
+      if draft.status is some(status) {
+        statuses.add((draft.thread, none, status))
+        statuses.add((draft.thread, subject_of(draft, names), status))
+      }
     }
 
     // They have one writer, so the first request has the equinox of them all.
@@ -60,9 +64,38 @@ pub fn drop_echoes(edit mails: List<Mail>) {
       draft.lines.any(line => not said.has((draft.thread, line.field, line.value)))
         or (draft.other_equinox is some(written)
           and not equinoxes.has((draft.thread, written.value)))
-        or (draft.status is some(status) and not statuses.has((draft.thread, status)))
+        or (draft.status is some(status)
+          and not statuses.has((draft.thread, subject_of(draft, names), status)))
     })
   }
+}
+
+// The keys of the names that are given in each thread that has a Status line.
+type Names = Map<ThreadNumber, Set<Text>>
+
+fn names_by_thread(mails: [Mail]) -> Names {
+  var names = Map<ThreadNumber, Set<Text>>()
+  for each in mails {
+    has_status = each.drafts.any(draft => draft.status is not none)
+      or each.quoted.any(draft => draft.status is not none)
+    if has_status { names[each.thread] = Set() }
+  }
+
+  for each in mails {
+    edit keys = names.get(each.thread) else continue
+    for draft in each.drafts + each.quoted {
+      if draft.name() is some(name) { keys.add(name_key(name)) }
+    }
+  }
+
+  names
+}
+
+// Whose status a draft gives. It's none if the draft has no name, and its thread hasn't just one.
+fn subject_of(draft: Draft, names: Names) -> Text? {
+  if draft.name() is some(name) { return name_key(name) }
+  keys = names.get(draft.thread) else panic("the draft has a Status line")
+  if keys.size == 1 { keys.keys()[0] } else { none }
 }
 
 // Whether a draft is the original, with lines added only for the fields that it lacked.
