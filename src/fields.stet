@@ -10,7 +10,15 @@ pub table Field   | title: Str {
 }
 
 // The words that a Status line may begin with. It isn't a Field, since a thread never passes it on.
-pub type Status = withdrawn | retracted | cancelled | canceled
+pub table Status | withdraws: Bool {
+  withdrawn      | true
+  retracted      | true
+  cancelled      | true
+  canceled       | true
+  revised        | false
+  corrected      | false
+  renewed        | false
+}
 
 // A mail's place in the mailbox, counting from 1.
 pub type MailNumber = Int
@@ -42,7 +50,7 @@ pub fn Draft.lines_for(self, field: Field) -> List<Line> {
 
 pub fn Draft.values(self, field: Field) -> List<Text> { @lines_for(field).map(line => line.value) }
 pub fn Draft.name(self) -> Text? { @values(:target).first() }
-pub fn Draft.is_withdrawal(self) -> Bool { @status is not none }
+pub fn Draft.is_withdrawal(self) -> Bool { @status?.withdraws else false }
 
 // Takes one writer's text. Each target line after the first begins another draft.
 pub fn drafts(mail: MailNumber, sent: Moment?, text: Str) -> List<Draft> {
@@ -60,7 +68,7 @@ pub fn drafts(mail: MailNumber, sent: Moment?, text: Str) -> List<Draft> {
       other_equinox = Frozen.of(line.written)
     }
 
-    if current.status is none { current.status = read_status(line) }
+    if not current.is_withdrawal() and read_status(line) is some(status) { current.status = status }
 
     for (field, value) in read_line(line) {
       if field is :target and current.has(:target) {

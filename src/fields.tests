@@ -116,3 +116,8 @@ test "a status belongs to a target as a priority does" {
   text = "Status: withdrawn\nTarget: A\nTarget: B\nTarget: C\nStatus: canceled"
   expect drafts(1, none, text).map(draft => draft.is_withdrawal()) == [true, false, true]
 }
+
+test "where a target has both kinds of status, the withdrawal wins" {
+  text = each("Status: revised\nStatus: retracted", "Status: retracted\nStatus: revised")
+  expect status_of(text) == :retracted
+}

@@ -1321,3 +1321,175 @@ test "a quoted withdrawal is an echo of its own target's, named or not" with sce
     expect lists(mailbox).ends_with("  mail     1, 2\n\nNO REQUEST FOUND (1)\nmail 3: Alert\n")
   })
 }
+
+test "a correction replaces the alert and its late copy, and later replies merge with it"
+    with scenarios {
+  wrong = "{sn_ab.replace("+22", "-22")}\nPriority: urgent"
+  correction = "Sorry, a sign error.\nStatus: Corrected\nDec: +22:00:52.2\nPriority: low"
+  mailbox = posted(1, wrong)
+    + posted(2, correction, answers: 1)
+    + posted(3, "Expires: 2027-01-09 06:00 UT", answers: 2)
+    + posted(4, wrong)
+  with_tool(() => {
+    expect lists(mailbox) == """
+      ACCEPTED (1)
+      SN 2027ab  05:34:31.94 +22:00:52.2  priority low
+        best     2027-01-08 05:52, airmass 1.01, 152.6° from a 0% moon (needs 10.1°)
+        usable   2027-01-08 02:00 to 2027-01-08 10:21
+        expires  2027-01-09 06:00, the earliest given (mail 2 has 2027-01-09 12:00)
+        mail     2, 3
+        note     replaces mail 1, 4
+
+      REFUSED (0)
+
+      SET ASIDE (1)
+      SN 2027ab
+        reason   replaced by mail 2
+        mail     1, 4
+
+      """
+  })
+}
+
+test "a revision undoes a withdrawal, and keeps a copy that agrees with it" with scenarios {
+  mailbox = posted(1, sn_ab)
+    + posted(2, "Status: cancelled\nExpires: now\nPriority: low", answers: 1)
+    + posted(3, "It has brightened again.\nStatus: renewed.", answers: 2)
+    + posted(4, sn_ab)
+  with_tool(() => {
+    expect lists(mailbox) == """
+      ACCEPTED (1)
+      {sn_ab_entry}
+        mail     3, 4
+        note     replaces mail 1, 2
+
+      REFUSED (0)
+
+      SET ASIDE (1)
+      SN 2027ab
+        reason   replaced by mail 3
+        mail     1, 2
+
+      """
+  })
+}
+
+test "a revision that's refused for how it's written changes nothing" with scenarios {
+  mailbox = posted(1, sn_ab)
+    + posted(2, "Status: corrected\nDec: +95:00:00.0", answers: 1)
+    + posted(3, at_cd)
+    + posted(4, "Status: withdrawn", answers: 3)
+    + posted(5, "Status: renewed\nExpires: tomorrow", answers: 4)
+  with_tool(() => {
+    expect lists(mailbox) == """
+      ACCEPTED (1)
+      {sn_ab_entry}
+        mail     1
+        note     see also refused mail 2
+
+      REFUSED (2)
+      SN 2027ab
+        reason   declination "+95:00:00.0" is outside -90 to +90 degrees
+        mail     2
+      AT 2027cd
+        reason   expiry "tomorrow" can't be read
+        mail     5
+
+      SET ASIDE (1)
+      AT 2027cd
+        reason   withdrawn by mail 4
+        mail     3, 4
+        note     see also refused mail 5
+
+      """
+  })
+}
+
+test "the newest by Date decides, wherever it's filed" with scenarios {
+  newest = "Target: SN 2027ab\nStatus: withdrawn\n\n{at_cd.replace("09 12", "08 01")}"
+  mailbox = posted(7, "{newest}\nStatus: revised")
+    + posted(4, "{sn_ab}\nStatus: revised")
+    + posted(1, sn_ab.replace("SN 2027ab", "AT 2027cd"))
+  with_tool(() => {
+    expect lists(mailbox) == """
+      ACCEPTED (0)
+
+      REFUSED (1)
+      AT 2027cd  08:00:00.00 +10:00:00.0
+        reason   it expires before the window opens
+        expires  2027-01-08 01:00
+        mail     1
+        note     replaces mail 3
+
+      SET ASIDE (2)
+      SN 2027ab
+        reason   withdrawn by mail 1
+        mail     1, 2
+      AT 2027cd
+        reason   replaced by mail 1
+        mail     3
+
+      """
+  })
+}
+
+test "a forwarded retraction counts, and a revision can extend an expiry" with scenarios {
+  forward = """
+    See below.
+
+    ---------- Forwarded message ---------
+    From: b@example.org
+    Date: Thu, 7 Jan 2027 at 09:30
+    Subject: Retraction
+
+    {sn_ab}
+    Status: retracted
+    """
+  mailbox = posted(1, sn_ab)
+    + posted(2, forward)
+    + posted(3, at_cd.replace("09 12", "07 20"))
+    + posted(4, "Status: revised\nExpires: 2027-01-09 12:00 UT", answers: 3)
+    + posted(5, "Expires: soon", answers: 4)
+  with_tool(() => {
+    expect lists(mailbox) == """
+      ACCEPTED (1)
+      {at_cd_entry}
+        mail     4
+        note     replaces mail 3
+        note     see also refused mail 5
+
+      REFUSED (1)
+      AT 2027cd
+        reason   expiry "soon" can't be read
+        mail     5
+
+      SET ASIDE (2)
+      SN 2027ab
+        reason   withdrawn by mail 2
+        mail     1, 2
+      AT 2027cd
+        reason   replaced by mail 4
+        mail     3
+        note     see also refused mail 5
+
+      """
+  })
+}
+
+test "only the entry that holds the revision says what it replaces, in its first note"
+    with scenarios {
+  mailbox = posted(1, sn_ab)
+    + posted(2, "Status: revised", answers: 1)
+    + posted(3, at_cd.replace("AT 2027cd", "SN 2027ab"))
+  elsewhere = "this name is also listed at 1 other position"
+  with_tool(() => {
+    expect printed.entries(lists(mailbox)).map(entry => entry.values("note").join("; "))
+      == ["replaces mail 1; {elsewhere}", elsewhere, ""]
+  })
+}
+
+test "a revision with nothing before it is an ordinary request" with scenarios {
+  with_tool(() => {
+    expect lists(message("{crab}\nStatus: revised")) == lists(message(crab))
+  })
+}

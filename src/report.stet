@@ -31,13 +31,18 @@ pub fn write(site: Site, night: Night, tolerance: Tolerance, mails: [Mail], plan
     out.add("Check  the sun is up during this window. Are the times UTC, and is west negative?\n")
   }
 
-  namesakes = count_names(plan)
   refused = refusals.collect(mails, plan.flawed)
+  others = Others {
+    namesakes: count_names(plan),
+    set_aside: Map.of(plan.set_aside, each => (each.decider.key(), each)),
+    refused,
+  }
+
   unobservable = plan.unobservable.map(each => {
-    target_entry(each.target, namesakes, refused, [("reason", explain_obstacle(each.obstacle))])
+    target_entry(each.target, others, [("reason", explain_obstacle(each.obstacle))])
   })
 
-  accepted = plan.accepted.map(each => accepted_entry(each, namesakes, refused))
+  accepted = plan.accepted.map(each => accepted_entry(each, others))
   add_section(edit out, "ACCEPTED", accepted)
   add_section(
     edit out,
@@ -75,6 +80,9 @@ fn add_section(edit out: Text, name: Str, entries: [Entry]) {
 // tolerance, and then the astronomer has to choose.
 type Namesakes = Map<Text, Int>
 
+// What a target's notes tell of. The maps go by the keys of names.
+data Others { namesakes: Namesakes, set_aside: Map<Text, SetAside>, refused: Refusals }
+
 fn count_names(plan: Plan) -> Namesakes {
   var counts = Map<Text, Int>()
   for each in plan.accepted { counts.increment(each.target.key) }
@@ -95,9 +103,9 @@ spec fn ends_with_refusals(entry: Entry, related: Set<MailNumber>) -> Bool {
       and note == "see also refused mail {numbers(mails)}")
 }
 
-fn accepted_entry(accepted: Accepted, namesakes: Namesakes, refused: Refusals) -> Entry {
+fn accepted_entry(accepted: Accepted, others: Others) -> Entry {
   claim is_headed_by(result, accepted.target)
-  claim ends_with_refusals(result, refused.about(accepted.target))
+  claim ends_with_refusals(result, others.refused.about(accepted.target))
 
   // The best time comes first, and then every usable span and no other.
   spec spans = accepted.usable
@@ -118,16 +126,11 @@ fn accepted_entry(accepted: Accepted, namesakes: Namesakes, refused: Refusals) -
   usable = accepted.usable.map(
     span => (Text("usable"), "{times.format(span.first)} to {times.format(span.last)}")
   )
-  target_entry(accepted.target, namesakes, refused, [best] + usable)
+  target_entry(accepted.target, others, [best] + usable)
 }
 
-fn target_entry(
-  target: Target,
-  namesakes: Namesakes,
-  refused: Refusals,
-  take details: List<(Text, Text)>,
-) -> Entry {
-  claim is_headed_by(result, target) and ends_with_refusals(result, refused.about(target))
+fn target_entry(target: Target, others: Others, take details: List<(Text, Text)>) -> Entry {
+  claim is_headed_by(result, target) and ends_with_refusals(result, others.refused.about(target))
   claim (old details).is_prefix_of(result.details)
   claim every added in result.details[(old details).size..] {
     added.0 is "expires" | "mail" | "note"
@@ -137,23 +140,30 @@ fn target_entry(
   if target.priority() is some(priority) { heading.add("  priority {priority}") }
   details.push(("expires", expiry(target)))
   details.push(("mail", numbers(target.mails())))
-  others = (namesakes.get(target.key) else panic("every target is counted")) - 1
-  if others > 0 {
+  if others.set_aside.get(target.key) is some(aside)
+      and aside.decider is :request(revision)
+      and target.parts.has(revision) {
+    details.push(("note", "replaces mail {numbers(aside.mails())}"))
+  }
+
+  elsewhere = (others.namesakes.get(target.key) else panic("every target is counted")) - 1
+  if elsewhere > 0 {
     details.push(
       (
         "note",
-        "this name is also listed at {others.with_noun("other position", "other positions")}",
+        "this name is also listed at {elsewhere.with_noun("other position", "other positions")}",
       )
     )
   }
 
-  add_see_also(edit details, refused.about(target))
+  add_see_also(edit details, others.refused.about(target))
   Entry { heading, details }
 }
 
 fn set_aside_entry(aside: SetAside, refused: Refusals) -> Entry {
+  how = if aside.decider is :withdrawal(_) { "withdrawn" } else { "replaced" }
   var details: List<(Text, Text)> = [
-    ("reason", "withdrawn by mail {aside.decider.mail()}"),
+    ("reason", "{how} by mail {aside.decider.mail()}"),
     ("mail", numbers(aside.mails())),
   ]
   add_see_also(edit details, refused.about_set_aside(aside))

@@ -11,6 +11,7 @@ pub data Request {
   position: Position,
   expiry: Moment,
   priority: Text?,
+  says_revised: Bool = false,  // by a Status line
 }
 
 pub type Flaw =
@@ -35,6 +36,9 @@ pub fn read(draft: Draft) -> Request {
   claim if draft.other_equinox is not none { fails }
   claim if fails :other_equinox(written) { draft.other_equinox == written }
   claim if succeeds { result.thread == draft.thread }
+  claim if succeeds {
+    result.says_revised == (draft.status is some(:revised | :corrected | :renewed))
+  }
 
   // Nothing is made up, and no line that names, places or dates the target is passed over.
   claim if succeeds {
@@ -71,6 +75,7 @@ pub fn read(draft: Draft) -> Request {
     position,
     expiry: read_expiry(only_line(draft, :expiry)),
     priority: draft.values(:priority).min_by(word => rank(word)),
+    says_revised: draft.status is some(status) and not status.withdraws,
   }
 }
 

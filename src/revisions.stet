@@ -1,5 +1,7 @@
-// Sets aside the requests that other mail withdraws, so that they're never merged or judged.
+// Sets aside the requests that other mail withdraws or revises, so that they're never merged or
+// judged.
 import ./fields { Draft, MailNumber, ThreadNumber, name_key }
+import ./position { Position }
 import ./request { Flaw, Request }
 
 pub data Withdrawal { mail: MailNumber, thread: ThreadNumber, name: Text }
@@ -46,10 +48,10 @@ pub data Outcome { kept: List<Request>, set_aside: List<SetAside> }
 
 // Takes the notices oldest first.
 pub fn apply(notices: [Notice]) -> Outcome {
-  deciders = find_deciders(notices)
+  fates = find_fates(notices)
   var kept = List<Request>(), lost_to = List.filled(notices.size, List<Notice>())
-  for notice in notices {
-    if deciders.get(notice.key()) is some(decider) {
+  for at, notice in notices {
+    if fates[at] is some(decider) {
       lost_to[decider].push(notice)
     } else if notice is :request(wanted) {
       kept.push(wanted)
@@ -66,11 +68,44 @@ pub fn apply(notices: [Notice]) -> Outcome {
   Outcome { kept, set_aside }
 }
 
-// Returns the index of each name's newest withdrawal.
+// What a late copy of a request has in common with it.
+data Terms { key: Text, position: Position, expiry: Moment }
+
+fn Notice.terms(self) -> Terms? {
+  :request(wanted) = self else return none
+  Terms { key: @key(), position: wanted.position, expiry: wanted.expiry }
+}
+
+// For each notice that's set aside, returns the index of the one that decides so.
+fn find_fates(notices: [Notice]) -> List<Size?> {
+  deciders = find_deciders(notices)
+  var fates = List<Size?>(), replaced = Set<Terms?>()
+  for at, notice in notices {
+    decider = deciders.get(notice.key()) else {
+      fates.push(none)
+      continue
+    }
+
+    terms = notice.terms()
+    if at < decider { replaced.add(terms) }
+    is_stale = replaced.has(terms) and terms != notices[decider].terms()
+    is_lost = notices[decider] is :withdrawal(_) or at < decider or is_stale
+    fates.push(if is_lost { decider } else { none })
+  }
+
+  fates
+}
+
+// Returns the index of each name's newest withdrawal or revision.
 fn find_deciders(notices: [Notice]) -> Map<Text, Size> {
   var deciders = Map<Text, Size>()
   for at, notice in notices {
-    if notice is :withdrawal(_) { deciders[notice.key()] = at }
+    decides = match notice {
+      :withdrawal(_) => true
+      :request(wanted) => wanted.says_revised
+    }
+
+    if decides { deciders[notice.key()] = at }
   }
 
   deciders
