@@ -37,6 +37,7 @@ pub data Draft {
   thread: ThreadNumber = 0,
   other_equinox: Equinox? = none,  // one that isn't J2000
   status: Status? = none,
+  sent: Moment? = none,  // its own mail's date, which quoted text doesn't have
 }
 
 // As it was written. It's shared, since it reaches many drafts however long it is.
@@ -61,7 +62,9 @@ pub fn drafts(mail: MailNumber, sent: Moment?, text: Str) -> List<Draft> {
     }
   }
 
-  var found = List<Draft>(), current = Draft { mail, lines: [] }, other_equinox: Equinox? = none
+  var found = List<Draft>()
+  var current = Draft { mail, lines: [], sent }
+  var other_equinox: Equinox? = none
   for written in text.lines() {
     line = split_line(written) else continue
     if other_equinox is none and states_other_equinox(line) {
@@ -72,7 +75,7 @@ pub fn drafts(mail: MailNumber, sent: Moment?, text: Str) -> List<Draft> {
 
     for (field, value) in read_line(line) {
       if field is :target and current.has(:target) {
-        found.push(replace(edit current, Draft { mail, lines: [] }))
+        found.push(replace(edit current, Draft { mail, lines: [], sent }))
       }
 
       current.lines.push(Line { field, value, sent })

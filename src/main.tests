@@ -1493,3 +1493,50 @@ test "a revision with nothing before it is an ordinary request" with scenarios {
     expect lists(message("{crab}\nStatus: revised")) == lists(message(crab))
   })
 }
+
+test "a request that's sent once the older ones have expired replaces them" with scenarios {
+  mailbox = message(sn_ab.replace("09 12:00", "07 11:00"), "Date: 1 Jan 2027 09:00 +0000\n")
+    + message(at_cd.replace("09 12:00", "07 12:01"), "Date: 1 Jan 2027 10:00 +0000\n")
+    + posted(3, sn_ab)
+    + posted(4, at_cd)
+  with_tool(() => {
+    expect lists(mailbox) == """
+      ACCEPTED (1)
+      {sn_ab_entry}
+        mail     3
+        note     replaces mail 1
+
+      REFUSED (1)
+      AT 2027cd  08:00:00.00 +10:00:00.0
+        reason   it expires before the window opens
+        expires  2027-01-07 12:01, the earliest given (mail 4 has 2027-01-09 12:00)
+        mail     2, 4
+
+      SET ASIDE (1)
+      SN 2027ab
+        reason   replaced by mail 3
+        mail     1
+
+      """
+  })
+}
+
+const expired = "Target: SN 2027ab\nRA: 05:34:31.94\nDec: +22:00:52.2\nExpires: 2027-01-02"
+
+test "quoted, undated or expired text renews nothing" with scenarios {
+  later =
+    each(posted(2, quoting(sn_ab)), message(sn_ab), posted(2, sn_ab.replace("09 12", "07 10")))
+  with_tool(() => {
+    expect reasons(message(quoting(expired)) + later) == ["it expires before the window opens"]
+  })
+}
+
+test "a new request undoes a withdrawal only if there are older ones, and all have expired"
+    with scenarios {
+  later = posted(2, "Target: SN 2027ab\nStatus: withdrawn") + posted(3, sn_ab)
+  with_tool(() => {
+    expect reasons(posted(1, expired) + later) == ["replaced by mail 3"]
+    expect reasons(posted(1, "Thanks!") + later) == ["withdrawn by mail 2"]
+    expect reasons(posted(1, "{sn_ab}\n{expired}") + later) == ["withdrawn by mail 2"]
+  })
+}

@@ -7,6 +7,7 @@ import ./times
 pub data Request {
   mail: MailNumber,
   thread: ThreadNumber = 0,
+  sent: Moment? = none,
   name: Text,
   position: Position,
   expiry: Moment,
@@ -35,7 +36,7 @@ pub fn read(draft: Draft) -> Request {
   claim if fails :bad_angle(_, _, :out_of_range) { is_out_of_range(draft) }
   claim if draft.other_equinox is not none { fails }
   claim if fails :other_equinox(written) { draft.other_equinox == written }
-  claim if succeeds { result.thread == draft.thread }
+  claim if succeeds { result.thread == draft.thread and result.sent == draft.sent }
   claim if succeeds {
     result.says_revised == (draft.status is some(:revised | :corrected | :renewed))
   }
@@ -71,6 +72,7 @@ pub fn read(draft: Draft) -> Request {
   Request {
     mail: draft.mail,
     thread: draft.thread,
+    sent: draft.sent,
     name: only_line(draft, :target).value,
     position,
     expiry: read_expiry(only_line(draft, :expiry)),

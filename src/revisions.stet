@@ -98,15 +98,23 @@ fn find_fates(notices: [Notice]) -> List<Size?> {
 
 // Returns the index of each name's newest withdrawal or revision.
 fn find_deciders(notices: [Notice]) -> Map<Text, Size> {
-  var deciders = Map<Text, Size>()
+  var deciders = Map<Text, Size>(), last_expiry = Map<Text, Moment>()
   for at, notice in notices {
-    decides = match notice {
-      :withdrawal(_) => true
-      :request(wanted) => wanted.says_revised
+    key = notice.key()
+    match notice {
+      :withdrawal(_) => deciders[key] = at
+      :request(wanted) => {
+        last = last_expiry.get(key)
+        if wanted.says_revised or renews(wanted, last) { deciders[key] = at }
+        last_expiry[key] = max(last else wanted.expiry, wanted.expiry)
+      }
     }
-
-    if decides { deciders[notice.key()] = at }
   }
 
   deciders
+}
+
+// `last_expiry` is the latest among the name's older requests, if it has any.
+fn renews(wanted: Request, last_expiry: Moment?) -> Bool {
+  last_expiry is some(last) and wanted.sent is some(sent) and last <= sent < wanted.expiry
 }
