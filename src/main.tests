@@ -198,17 +198,20 @@ test "a bad mailbox or option is an error" with scenarios {
   })
 }
 
-table Body      | text: Str {
-  alert         | crab
-  other_target  | "Target: B\nRA: 6h\nDec: +30\nExpires: 2027-01-08 09:00"
-  name_only     | "Target: SN 2027a"
-  priority      | "Priority: high"
-  sooner        | "Expires: 2027-01-08 03:00"
-  moved         | "RA: 7h"
-  out_of_range  | "Dec: +95"
-  quotation     | "> Target: SN 2027a\n> RA: 05:34:31.94"
-  prose         | "Thanks!"
-  new_quotation | "> Priority: low"
+table Body         | text: Str {
+  alert            | crab
+  other_target     | "Target: B\nRA: 6h\nDec: +30\nExpires: 2027-01-08 09:00"
+  name_only        | "Target: SN 2027a"
+  priority         | "Priority: high"
+  sooner           | "Expires: 2027-01-08 03:00"
+  moved            | "RA: 7h"
+  out_of_range     | "Dec: +95"
+  quotation        | "> Target: SN 2027a\n> RA: 05:34:31.94"
+  prose            | "Thanks!"
+  new_quotation    | "> Priority: low"
+  withdrawal       | "Status: withdrawn"
+  other_withdrawal | "> Target: B\n> Status: retracted"
+  revision         | "Status: revised"
 }
 
 // How a body is sent.
@@ -342,7 +345,11 @@ data Alert {
   degrees: Int,
   seconds: Int,
   expiry: Moment,
+  status: Text = "new",
+  source: Source = :dated,
 }
+
+type Source = quoted | undated | dated  // oldest first
 
 fn Alert.coordinates(self) -> Text {
   sign = if @degrees < 0 { "-" } else { "+" }
@@ -357,10 +364,26 @@ fn Alert.position(self) -> Position {
 }
 
 fn Alert.message(self) -> Text {
-  message(
-    "Target: {@name}\nCoords: {@coordinates()}\nExpires: {time.format(@expiry)}",
-    "Date: 1 Jan 2027 {time.format(@sent)[11..16]} +0000\n",
-  )
+  text =
+    "Target: {@name}\nCoords: {@coordinates()}\nExpires: {time.format(@expiry)}\nStatus: {@status}"
+  date = "Date: 1 Jan 2027 {time.format(@sent)[11..16]} +0000\n"
+  match @source {
+    :quoted => message(quoting(text), date)
+    :undated => message(text)
+    :dated => message(text, date)
+  }
+}
+
+fn Alert.age(self) -> (Int, Moment, Int) {
+  (Int(@source), if @source is :undated { new_year } else { @sent }, @mail)
+}
+
+fn Alert.has_name_of(self, other: Alert) -> Bool {
+  @name.ends_with("1") == other.name.ends_with("1")
+}
+
+fn Alert.has_terms_of(self, other: Alert) -> Bool {
+  @position() == other.position() and @expiry == other.expiry
 }
 
 const new_year = Moment.from_seconds(1_798_761_600)  // 2027
@@ -382,11 +405,88 @@ fn draw_alerts(edit rng: random.Rng, window: Window) -> List<Alert> {
   })
 }
 
+// Turns some alerts into withdrawals, revisions or copies, and has some expire while mail is sent.
+fn draw_follow_ups(edit rng: random.Rng, edit alerts: List<Alert>) {
+  for at in 0..alerts.size {
+    other = alerts[rng.below(at + 1)]
+    edit alert = alerts[at]
+    if rng.below(3) == 0 { alert.expiry = new_year + 1m * rng.below(10) }
+    if rng.below(2) == 0 {
+      alert = Alert { ..other, mail: alert.mail, sent: alert.sent, name: alert.name }
+    }
+
+    alert.status = match rng.below(10) {
+      0 => "withdrawn"
+      1 | 2 => "revised"
+      else => "new"
+    }
+
+    alert.source = match rng.below(6) {
+      0 => :quoted
+      1 => :undated
+      else => :dated
+    }
+  }
+}
+
+fn older_requests(alert: Alert, alerts: [Alert]) -> List<Alert> {
+  alerts.filter(each => {
+    each.has_name_of(alert) and each.status != "withdrawn" and each.age() < alert.age()
+  })
+}
+
+// The newest withdrawal or revision for an alert's name.
+fn decider_by_hand(alert: Alert, alerts: [Alert]) -> Alert? {
+  alerts
+    .filter(each => {
+      older = older_requests(each, alerts)
+      is_renewal = each.source is :dated
+        and not older.is_empty()
+        and older.all(request => request.expiry <= each.sent)
+        and each.expiry > each.sent
+      each.has_name_of(alert) and (each.status != "new" or is_renewal)
+    })
+    .max_by(each => each.age())
+}
+
+fn is_set_aside_by_hand(alert: Alert, alerts: [Alert]) -> Bool {
+  decider = decider_by_hand(alert, alerts) else return false
+  is_copy = older_requests(decider, alerts).any(older => alert.has_terms_of(older))
+  decider.status == "withdrawn"
+    or alert.age() < decider.age()
+    or (is_copy and not alert.has_terms_of(decider))
+}
+
+fn mail_list(alerts: [Alert]) -> Text {
+  alerts.map(alert => alert.mail).sorted().map(each => "{each}").join(", ")
+}
+
+// Each decider that has an entry, oldest first, with the list of mails in that entry.
+fn set_aside_by_hand(alerts: [Alert]) -> List<(Alert, Text)> {
+  alerts.sorted_by(alert => alert.age()).filter_map(alert => {
+    lost = alerts.filter(each => each.has_name_of(alert) and is_set_aside_by_hand(each, alerts))
+    has_entry = decider_by_hand(alert, alerts) == alert and not lost.is_empty()
+    if has_entry { (alert, mail_list(lost)) } else { none }
+  })
+}
+
+fn expect_set_aside(entries: [printed.Entry], expected: [(Alert, Text)]) {
+  expect entries.filter(entry => entry.section == "SET ASIDE")
+    == expected.map(((decider, mails)) => {
+      how = if decider.status == "withdrawn" { "withdrawn" } else { "replaced" }
+      printed.Entry {
+        section: "SET ASIDE",
+        heading: decider.name,
+        details: [("reason", "{how} by mail {decider.mail}"), ("mail", mails)],
+      }
+    })
+}
+
 fn merged_by_hand(alerts: [Alert], tolerance: Int) -> List<List<Alert>> {
   var groups = List<List<Alert>>()
-  for next in alerts.sorted_by(alert => alert.sent) {
+  for next in alerts.sorted_by(alert => alert.age()) {
     found = groups.find_where(group => group.all(other => {
-      other.name.ends_with("1") == next.name.ends_with("1")
+      other.has_name_of(next)
         and (other.hours, other.degrees) == (next.hours, next.degrees)
         and (other.seconds - next.seconds).abs() <= tolerance
     }))
@@ -435,13 +535,14 @@ fn number(word: Str) -> F64 {
 }
 
 // Returns the report's entries.
-fn expect_as_modeled(seed: u32) -> List<printed.Entry> {
+fn expect_as_modeled(seed: u32, has_follow_ups: Bool = false) -> List<printed.Entry> {
   var rng = random.new(seed)
   site = Site { latitude: F64(rng.below(161) - 80), longitude: F64(rng.below(540) - 180) }
   start = new_year + 1m * rng.below(365 * 1440)
   window = Window { start, end: start + 1h * (1 + rng.below(24)) }
   tolerance = rng.below(8)
-  alerts = draw_alerts(edit rng, window)
+  var alerts = draw_alerts(edit rng, window)
+  if has_follow_ups { draw_follow_ups(edit rng, edit alerts) }
 
   run = run_command(
     "- --latitude {site.latitude} --longitude {site.longitude} --tolerance {tolerance} "
@@ -451,16 +552,21 @@ fn expect_as_modeled(seed: u32) -> List<printed.Entry> {
   expect run.exit_code == 0 and run.stderr == ""
   entries = printed.entries(run.stdout.cut_text("\n\n").1 else "")
 
-  groups = merged_by_hand(alerts, tolerance)
-  expect entries.size == groups.size
+  set_aside = set_aside_by_hand(alerts)
+  expect_set_aside(entries, set_aside)
+
+  groups = merged_by_hand(alerts.filter(each => not is_set_aside_by_hand(each, alerts)), tolerance)
+  expect entries.size == groups.size + set_aside.size
   for group in groups {
-    mails = group.map(alert => alert.mail).sorted().map(each => "{each}").join(", ")
+    mails = mail_list(group)
     [entry] = entries.filter(each => each.values("mail") == [mails])
       else panic("mails {mails} share one entry")
 
     newest = group[group.size - 1]
     expect entry.heading == "{newest.name}  {newest.coordinates()}"
     expect entry.time("expires") == group.map(alert => alert.expiry).min()
+    expect entry.values("note").filter(note => note.starts_with("replaces"))
+      == set_aside.filter(each => group.has(each.0)).map(each => "replaces mail {each.1}")
     expect_true_to_the_sky(entry, site, window, newest.position())
   }
 
@@ -471,6 +577,25 @@ fn expect_as_modeled(seed: u32) -> List<printed.Entry> {
 
 test "the printed report agrees with a model" (seed: u32) with scenarios {
   with_tool(() => { _ = expect_as_modeled(seed) })
+}
+
+test "so it does with withdrawals, revisions and copies" (seed: u32) with scenarios {
+  with_tool(() => { _ = expect_as_modeled(seed, has_follow_ups: true) })
+}
+
+test "the model's follow-ups have every kind of outcome" with scenarios {
+  with_tool(() => {
+    var seen = List<printed.Entry>()
+    for seed in 0..60 {
+      seen.append(expect_as_modeled(u32(seed), has_follow_ups: true))
+    }
+
+    expect seen.any(entry => entry.values("reason").any(each => each.starts_with("withdrawn")))
+    for section in ["ACCEPTED", "REFUSED"] {
+      notes = seen.filter(entry => entry.section == section).flat_map(entry => entry.values("note"))
+      expect notes.any(note => note.starts_with("replaces"))
+    }
+  })
 }
 
 test "the model's nights have every kind of entry" with scenarios {
@@ -862,7 +987,7 @@ test "each target points to just the refused mails that may be about it" (
     bundled =
       printed.entries(lists(stored.chunks(bundle).map(each => attaching("", each)).join("")))
     for index, entry in entries {
-      if not has_position(entry) {
+      if not has_position(entry) and entry.section != "SET ASIDE" {
         expect_pointers(entry, [])
         continue
       }
