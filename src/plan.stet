@@ -28,7 +28,7 @@ spec fn Plan.targets(self) -> [Target] {
 spec fn Plan.lists(self, mail: MailNumber) -> Bool {
   (any each in @flawed { each.draft.mail == mail })
     or (any each in @set_aside {
-      any notice in each.notices { notice.mail() == mail }
+      any notice in each.notices { notice.mail == mail }
     })
     or any target in @targets() {
       any part in target.parts { part.mail == mail }
@@ -83,6 +83,11 @@ pub fn make(mails: [Mail], night: Night, tolerance: Tolerance) -> Plan {
   claim result.set_aside == sorted.set_aside
   claim result.flawed == drafts.filter_map(as_flawed)
 
+  // A target isn't accepted, or even judged, while its name is withdrawn.
+  claim every target in result.targets() {
+    not revisions.is_withdrawn(drafts.filter_map(as_notice), target.key)
+  }
+
   claim every later in 1..result.accepted.size {
     result.accepted[later - 1].best.at <= result.accepted[later].best.at
   }
@@ -106,36 +111,27 @@ pub fn make(mails: [Mail], night: Night, tolerance: Tolerance) -> Plan {
     every draft in each.drafts + each.quoted { result.lists(draft.mail) }
   }
 
-  var plan = Plan {}, notices = List<Notice>()
-  for done, draft in threads.complete(mails) {
-    // Each draft so far has become a notice or is flawed, and only a sound one is a notice.
-    invariant notices == drafts[..done].filter_map(as_notice)
-    invariant plan.flawed == drafts[..done].filter_map(as_flawed)
-    invariant every notice in notices {
-      if notice is :request(wanted) { is_in_j2000(wanted.position, mails) }
-    }
-
-    invariant every earlier in drafts[..done] {
-      (any each in plan.flawed { each.draft == earlier })
-        or ((earlier.is_withdrawal() or not request.is_out_of_range(earlier))
-          and any notice in notices { notice.mail() == earlier.mail })
-    }
-
-    notices.push(revisions.read(draft) catch flaw {
-      plan.flawed.push(Flawed { draft, flaw })
-      continue
-    })
-  }
-
-  prove notices == drafts.filter_map(as_notice)
-  prove plan.flawed == drafts.filter_map(as_flawed)
+  (notices, flawed) = read_drafts(threads.complete(mails))
   outcome = revisions.apply(notices)
   requests = outcome.kept
-  plan.set_aside = outcome.set_aside
+  var plan = Plan { flawed, set_aside: outcome.set_aside }
 
+  prove every wanted in requests { is_in_j2000(wanted.position, mails) }
   spec merged = merge.merge(requests, tolerance)
   prove every target in merged {
     every part in target.parts { requests.has(part) }
+  }
+
+  prove every target in merged {
+    every part in target.parts { is_in_j2000(part.position, mails) }
+  }
+
+  prove every wanted in requests {
+    not revisions.is_withdrawn(notices, fields.name_key(wanted.name))
+  }
+
+  prove every target in merged {
+    requests.has(target.parts[0]) and not revisions.is_withdrawn(notices, target.key)
   }
 
   for done, target in merge.merge(requests, tolerance) {
@@ -158,6 +154,57 @@ pub fn make(mails: [Mail], night: Night, tolerance: Tolerance) -> Plan {
   // So each merged target is listed. Merging lost no request, so every draft's mail is too.
   prove every target in merged { plan.targets().has(target) }
   prove every wanted in requests { plan.lists(wanted.mail) }
+  prove every notice in notices { plan.lists(notice.mail) }
   prove every draft in drafts { plan.lists(draft.mail) }
+  prove every target in plan.targets() { merged.has(target) }
   plan
+}
+
+fn read_drafts(drafts: [Draft]) -> (List<Notice>, List<Flawed>) {
+  claim result.0 == drafts.filter_map(as_notice)
+  claim result.1 == drafts.filter_map(as_flawed)
+  claim every draft in drafts { is_read(draft, result.0, result.1) }
+  claim every notice in result.0 {
+    if notice.request is some(wanted) {
+      any draft in drafts { gives(draft, wanted.position) }
+    }
+  }
+
+  var notices = List<Notice>(), flawed = List<Flawed>()
+  for done, draft in drafts {
+    invariant notices == drafts[..done].filter_map(as_notice)
+    invariant flawed == drafts[..done].filter_map(as_flawed)
+    invariant every earlier in drafts[..done] { is_read(earlier, notices, flawed) }
+    invariant every notice in notices {
+      if notice.request is some(wanted) {
+        any source in drafts { gives(source, wanted.position) }
+      }
+    }
+
+    notices.push(revisions.read(draft) catch flaw {
+      flawed.push(Flawed { draft, flaw })
+      continue
+    })
+  }
+
+  (notices, flawed)
+}
+
+// Whether a draft has lines that spell this place, and no other equinox.
+spec fn gives(draft: Draft, place: Position) -> Bool {
+  draft.other_equinox is none
+    and (any line in draft.lines {
+      line.field is :right_ascension
+        and numerals.right_ascension(line.value) == place.right_ascension
+    })
+    and any line in draft.lines {
+      line.field is :declination and numerals.declination(line.value) == place.declination
+    }
+}
+
+// A draft has become a notice or is flawed, and a request that's out of range is flawed.
+spec fn is_read(draft: Draft, notices: [Notice], flawed: [Flawed]) -> Bool {
+  (any each in flawed { each.draft == draft })
+    or ((draft.is_withdrawal() or not request.is_out_of_range(draft))
+      and any notice in notices { notice.mail == draft.mail })
 }

@@ -76,7 +76,19 @@ pub fn Refusals.about(self, target: Target) -> Set<MailNumber> {
 }
 
 pub fn Refusals.about_set_aside(self, aside: SetAside) -> Set<MailNumber> {
-  @filed_under(aside.decider.key(), Set.of(aside.notices.map(notice => notice.thread())).keys())
+  claim every number: MailNumber {
+    result.has(number)
+      == (@has(:name(aside.decider.key), number)
+        or any notice in aside.notices { @has(:thread(notice.thread), number) })
+  }
+
+  threads = Set.of(aside.notices.map(notice => notice.thread)).keys()
+  prove every notice in aside.notices { threads.has(notice.thread) }
+  prove every thread in threads {
+    any notice in aside.notices { notice.thread == thread }
+  }
+
+  @filed_under(aside.decider.key, threads)
 }
 
 fn Refusals.filed_under(self, key: Text, threads: [ThreadNumber]) -> Set<MailNumber> {

@@ -34,7 +34,7 @@ pub fn write(site: Site, night: Night, tolerance: Tolerance, mails: [Mail], plan
   refused = refusals.collect(mails, plan.flawed)
   others = Others {
     namesakes: count_names(plan),
-    set_aside: Map.of(plan.set_aside, each => (each.decider.key(), each)),
+    set_aside: Map.of(plan.set_aside, each => (each.decider.key, each)),
     refused,
   }
 
@@ -141,7 +141,7 @@ fn target_entry(target: Target, others: Others, take details: List<(Text, Text)>
   details.push(("expires", expiry(target)))
   details.push(("mail", numbers(target.mails())))
   if others.set_aside.get(target.key) is some(aside)
-      and aside.decider is :request(revision)
+      and aside.decider.request is some(revision)
       and target.parts.has(revision) {
     details.push(("note", "replaces mail {numbers(aside.mails())}"))
   }
@@ -161,13 +161,15 @@ fn target_entry(target: Target, others: Others, take details: List<(Text, Text)>
 }
 
 fn set_aside_entry(aside: SetAside, refused: Refusals) -> Entry {
-  how = if aside.decider is :withdrawal(_) { "withdrawn" } else { "replaced" }
+  claim ends_with_refusals(result, refused.about_set_aside(aside))
+
+  how = if aside.decider.is_withdrawal() { "withdrawn" } else { "replaced" }
   var details: List<(Text, Text)> = [
-    ("reason", "{how} by mail {aside.decider.mail()}"),
+    ("reason", "{how} by mail {aside.decider.mail}"),
     ("mail", numbers(aside.mails())),
   ]
   add_see_also(edit details, refused.about_set_aside(aside))
-  Entry { heading: aside.decider.name(), details }
+  Entry { heading: aside.decider.name, details }
 }
 
 fn add_see_also(edit details: List<(Text, Text)>, related: Set<MailNumber>) {

@@ -4,62 +4,192 @@ import ./fields { Draft, MailNumber, ThreadNumber, name_key }
 import ./position { Position }
 import ./request { Flaw, Request }
 
-pub data Withdrawal { mail: MailNumber, thread: ThreadNumber, name: Text }
-
 // What a draft says, unless it's refused for how it's written.
-pub type Notice = withdrawal(Withdrawal) | request(Request)
+pub type Notice {
+  pub readonly mail: MailNumber,
+  pub readonly thread: ThreadNumber,
+  pub readonly name: Text,
+  pub readonly key: Text,          // the name, without case or spacing
+  pub readonly request: Request?,  // A withdrawal has none.
+}
+  claim @key == name_key(@name)
+  claim if @request is some(wanted) { wanted.mail == @mail and wanted.name == @name }
+
+pub fn Notice.is_withdrawal(self) -> Bool { @request is none }
 
 pub fn read(draft: Draft) -> Notice {
-  if not draft.is_withdrawal() { return :request(request.read(draft)) }
-  name = draft.name() else fail Flaw.missing(:target)
-  :withdrawal(Withdrawal { mail: draft.mail, thread: draft.thread, name })
-}
-
-pub fn Notice.mail(self) -> MailNumber {
-  match self {
-    :withdrawal(each) => each.mail
-    :request(each) => each.mail
+  claim if succeeds { result.mail == draft.mail and result.thread == draft.thread }
+  claim if draft.status is some(:withdrawn | :retracted | :cancelled | :canceled) {
+    if draft.name() is some(name) {
+      succeeds and result.is_withdrawal() and result.name == name
+    } else {
+      fails :missing(:target)
+    }
+  } else if succeeds {
+    request.read(draft) returns wanted and result.request == wanted
+  } else {
+    request.read(draft) fails flaw and fails own and own == flaw
   }
-}
 
-pub fn Notice.thread(self) -> ThreadNumber {
-  match self {
-    :withdrawal(each) => each.thread
-    :request(each) => each.thread
-  }
+  wanted: Request? = if draft.is_withdrawal() { none } else { request.read(draft) }
+  name = (wanted?.name else draft.name()) else fail Flaw.missing(:target)
+  Notice { mail: draft.mail, thread: draft.thread, key: name_key(name), name, request: wanted }
 }
-
-pub fn Notice.name(self) -> Str {
-  match self {
-    :withdrawal(each) => each.name
-    :request(each) => each.name
-  }
-}
-
-pub fn Notice.key(self) -> Text { name_key(@name()) }
 
 // One name's withdrawals and the requests that it has lost, and the notice that decided so.
 pub data SetAside { decider: Notice, notices: List<Notice> }
 
-pub fn SetAside.mails(self) -> List<MailNumber> { @notices.map(notice => notice.mail()) }
+pub fn SetAside.mails(self) -> List<MailNumber> { @notices.map(notice => notice.mail) }
 
 // Both are oldest first, and what's set aside is as old as its decider.
 pub data Outcome { kept: List<Request>, set_aside: List<SetAside> }
 
+// These terms take the notices oldest first, and indexes into them.
+spec fn is_request_for(notice: Notice, key: Text) -> Bool {
+  notice.request is not none and notice.key == key
+}
+
+spec fn is_renewal(notices: [Notice], at: Int) -> Bool {
+  0 <= at < notices.size
+    and notices[at].request is some(wanted)
+    and wanted.sent is some(sent)
+    and sent < wanted.expiry
+    and (any before in 0..at { is_request_for(notices[before], notices[at].key) })
+    and every before in 0..at {
+      if notices[before].request is some(older) and notices[before].key == notices[at].key {
+        older.expiry <= sent
+      }
+    }
+}
+
+spec fn is_withdrawal_or_revision(notices: [Notice], at: Int) -> Bool {
+  0 <= at < notices.size and match notices[at].request {
+    none => true
+    some(wanted) => wanted.says_revised or is_renewal(notices, at)
+  }
+}
+
+spec fn decides(notices: [Notice], at: Int) -> Bool {
+  is_withdrawal_or_revision(notices, at) and every later in at + 1..notices.size {
+    if notices[later].key == notices[at].key { not is_withdrawal_or_revision(notices, later) }
+  }
+}
+
+spec fn is_copy(a: Notice, b: Notice) -> Bool {
+  a.request is some(one)
+    and b.request is some(other)
+    and a.key == b.key
+    and one.position == other.position
+    and one.expiry == other.expiry
+}
+
+spec fn sets_aside(notices: [Notice], decider: Int, at: Int) -> Bool {
+  0 <= at < notices.size
+    and decides(notices, decider)
+    and notices[decider].key == notices[at].key
+    and (notices[decider].is_withdrawal()
+      or at < decider
+      or (not is_copy(notices[at], notices[decider])
+        and any older in 0..decider { is_copy(notices[at], notices[older]) }))
+}
+
+// The requests among the first `count` notices that nothing sets aside.
+spec fn spared(notices: [Notice], count: Int) -> [Request] {
+  if count <= 0 or count > notices.size { return [] }
+  before = spared(notices, count - 1)
+  wanted = notices[count - 1].request else return before
+  is_lost = any decider in 0..notices.size { sets_aside(notices, decider, count - 1) }
+  if is_lost { before } else { before + [wanted] }
+}
+
+// Those among the first `count` notices that `decider` sets aside.
+spec fn losses(notices: [Notice], decider: Int, count: Int) -> [Notice] {
+  if count <= 0 or count > notices.size { return [] }
+  before = losses(notices, decider, count - 1)
+  if sets_aside(notices, decider, count - 1) { before + [notices[count - 1]] } else { before }
+}
+
+// Whether these are the entries of the deciders among the first `count` notices, in order.
+spec fn are_entries(entries: [SetAside], notices: [Notice], count: Int) -> Bool {
+  if count <= 0 or count > notices.size { return entries.size == 0 }
+  lost = losses(notices, count - 1, notices.size)
+  if lost.size == 0 { return are_entries(entries, notices, count - 1) }
+  entries.last() is some(last)
+    and last.decider == notices[count - 1]
+    and last.notices == lost
+    and are_entries(entries[..entries.size - 1], notices, count - 1)
+}
+
+// Whether a name's newest withdrawal or revision is a withdrawal.
+pub spec fn is_withdrawn(notices: [Notice], key: Text) -> Bool {
+  any at in 0..notices.size {
+    notices[at].is_withdrawal() and notices[at].key == key and decides(notices, at)
+  }
+}
+
 // Takes the notices oldest first.
 pub fn apply(notices: [Notice]) -> Outcome {
+  claim result.kept == spared(notices, notices.size)
+  claim are_entries(result.set_aside, notices, notices.size)
+
+  // No time goes to a withdrawn target, or to a request that nobody made.
+  claim every wanted in result.kept {
+    any source in notices {
+      source.request == wanted and not is_withdrawn(notices, source.key)
+    }
+  }
+
+  // Nothing is lost to another name's mail, or without a word.
+  claim every aside in result.set_aside {
+    every notice in aside.notices { notice.key == aside.decider.key }
+  }
+
+  claim every notice in notices {
+    (notice.request is some(wanted) and result.kept.has(wanted))
+      or any aside in result.set_aside { aside.notices.has(notice) }
+  }
+
   fates = find_fates(notices)
   var kept = List<Request>(), lost_to = List.filled(notices.size, List<Notice>())
   for at, notice in notices {
+    invariant kept == spared(notices, at)
+    invariant lost_to.size == notices.size
+    invariant every decider, lost in lost_to { lost == losses(notices, decider, at) }
+    invariant every wanted in kept {
+      any source in notices {
+        source.request == wanted and not is_withdrawn(notices, source.key)
+      }
+    }
+
+    invariant every decider, lost in lost_to {
+      every each in lost { each.key == notices[decider].key }
+    }
+
+    invariant every done in 0..at {
+      match fates[done] {
+        some(decider) => lost_to[decider].has(notices[done])
+        none => notices[done].request is some(wanted) and kept.has(wanted)
+      }
+    }
+
     if fates[at] is some(decider) {
       lost_to[decider].push(notice)
-    } else if notice is :request(wanted) {
+    } else if notice.request is some(wanted) {
       kept.push(wanted)
     }
   }
 
   var set_aside = List<SetAside>()
   for at, lost in lost_to {
+    invariant are_entries(set_aside, notices, at)
+    invariant every aside in set_aside {
+      every notice in aside.notices { notice.key == aside.decider.key }
+    }
+
+    invariant every done in 0..at {
+      lost_to[done].size == 0 or any aside in set_aside { aside.notices == lost_to[done] }
+    }
+
     if not lost.is_empty() {
       set_aside.push(SetAside { decider: notices[at], notices: lost })
     }
@@ -72,24 +202,69 @@ pub fn apply(notices: [Notice]) -> Outcome {
 data Terms { key: Text, position: Position, expiry: Moment }
 
 fn Notice.terms(self) -> Terms? {
-  :request(wanted) = self else return none
-  Terms { key: @key(), position: wanted.position, expiry: wanted.expiry }
+  wanted = try @request
+  Terms { key: @key, position: wanted.position, expiry: wanted.expiry }
 }
 
 // For each notice that's set aside, returns the index of the one that decides so.
 fn find_fates(notices: [Notice]) -> List<Size?> {
+  claim result.size == notices.size
+  claim every at, fate in result {
+    if fate is some(decider) { sets_aside(notices, decider, at) }
+  }
+
+  claim every at, fate in result {
+    every decider in 0..notices.size {
+      if sets_aside(notices, decider, at) { fate == decider }
+    }
+  }
+
+  // Every withdrawal is listed.
+  claim every at, fate in result { notices[at].request is not none or fate is not none }
+
   deciders = find_deciders(notices)
   var fates = List<Size?>(), replaced = Set<Terms?>()
   for at, notice in notices {
-    decider = deciders.get(notice.key()) else {
+    invariant fates.size == at
+    invariant every done, fate in fates {
+      every decider in 0..notices.size {
+        if sets_aside(notices, decider, done) { fate == decider }
+      }
+    }
+
+    // The set has the terms of just the notices so far that are older than their deciders.
+    invariant every done in 0..at {
+      if deciders.get(notices[done].key) is some(decider) and done < decider {
+        replaced.has(notices[done].terms())
+      }
+    }
+
+    invariant every terms in replaced {
+      any done in 0..at {
+        terms == notices[done].terms()
+          and deciders.get(notices[done].key) is some(decider)
+          and done < decider
+      }
+    }
+
+    decider = deciders.get(notice.key) else {
       fates.push(none)
       continue
     }
 
     terms = notice.terms()
     if at < decider { replaced.add(terms) }
+    prove if at >= decider and (any older in 0..decider { is_copy(notice, notices[older]) }) {
+      replaced.has(terms)
+    }
+
     is_stale = replaced.has(terms) and terms != notices[decider].terms()
-    is_lost = notices[decider] is :withdrawal(_) or at < decider or is_stale
+    is_lost = notices[decider].is_withdrawal() or at < decider or is_stale
+    prove every other in 0..notices.size {
+      if sets_aside(notices, other, at) { other == decider }
+    }
+
+    prove is_lost == sets_aside(notices, decider, at)
     fates.push(if is_lost { decider } else { none })
   }
 
@@ -98,16 +273,44 @@ fn find_fates(notices: [Notice]) -> List<Size?> {
 
 // Returns the index of each name's newest withdrawal or revision.
 fn find_deciders(notices: [Notice]) -> Map<Text, Size> {
+  claim every key, at in result { decides(notices, at) and notices[at].key == key }
+  claim every at in 0..notices.size {
+    if is_withdrawal_or_revision(notices, at) {
+      result.get(notices[at].key) is some(decider) and at <= decider
+    }
+  }
+
   var deciders = Map<Text, Size>(), last_expiry = Map<Text, Moment>()
   for at, notice in notices {
-    key = notice.key()
-    match notice {
-      :withdrawal(_) => deciders[key] = at
-      :request(wanted) => {
-        last = last_expiry.get(key)
-        if wanted.says_revised or renews(wanted, last) { deciders[key] = at }
-        last_expiry[key] = max(last else wanted.expiry, wanted.expiry)
+    invariant every key, decider in deciders {
+      decider < at and is_withdrawal_or_revision(notices, decider) and notices[decider].key == key
+    }
+
+    invariant every done in 0..at {
+      if is_withdrawal_or_revision(notices, done) {
+        deciders.get(notices[done].key) is some(decider) and done <= decider
       }
+    }
+
+    // The map has the latest expiry of each name so far.
+    invariant every done in 0..at {
+      if notices[done].request is some(older) {
+        last_expiry.get(notices[done].key) is some(last) and older.expiry <= last
+      }
+    }
+
+    invariant every key, last in last_expiry {
+      any done in 0..at {
+        notices[done].request is some(older) and notices[done].key == key and older.expiry == last
+      }
+    }
+
+    if notice.request is some(wanted) {
+      last = last_expiry.get(notice.key)
+      if wanted.says_revised or renews(wanted, last) { deciders[notice.key] = at }
+      last_expiry[notice.key] = max(last else wanted.expiry, wanted.expiry)
+    } else {
+      deciders[notice.key] = at
     }
   }
 
