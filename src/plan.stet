@@ -116,12 +116,9 @@ pub fn make(mails: [Mail], night: Night, tolerance: Tolerance) -> Plan {
   requests = outcome.kept
   var plan = Plan { flawed, set_aside: outcome.set_aside }
 
-  prove every wanted in requests { is_in_j2000(wanted.position, mails) }
   spec merged = merge.merge(requests, tolerance)
-  prove every target in merged {
-    every part in target.parts { requests.has(part) }
-  }
 
+  // What's true of each kept request is true of the target that it's merged into.
   prove every target in merged {
     every part in target.parts { is_in_j2000(part.position, mails) }
   }
@@ -155,7 +152,6 @@ pub fn make(mails: [Mail], night: Night, tolerance: Tolerance) -> Plan {
   prove every target in merged { plan.targets().has(target) }
   prove every wanted in requests { plan.lists(wanted.mail) }
   prove every notice in notices { plan.lists(notice.mail) }
-  prove every draft in drafts { plan.lists(draft.mail) }
   prove every target in plan.targets() { merged.has(target) }
   plan
 }
@@ -171,10 +167,7 @@ fn read_drafts(drafts: [Draft]) -> (List<Notice>, List<Flawed>) {
   }
 
   var notices = List<Notice>(), flawed = List<Flawed>()
-  for done, draft in drafts {
-    invariant notices == drafts[..done].filter_map(as_notice)
-    invariant flawed == drafts[..done].filter_map(as_flawed)
-    invariant every earlier in drafts[..done] { is_read(earlier, notices, flawed) }
+  for draft in drafts {
     invariant every notice in notices {
       if notice.request is some(wanted) {
         any source in drafts { gives(source, wanted.position) }

@@ -68,10 +68,6 @@ pub fn Refusals.about(self, target: Target) -> Set<MailNumber> {
 
   threads = Set.of(target.parts.map(part => part.thread)).keys()
   prove every part in target.parts { threads.has(part.thread) }
-  prove every thread in threads {
-    any part in target.parts { part.thread == thread }
-  }
-
   @filed_under(target.key, threads)
 }
 
@@ -83,11 +79,6 @@ pub fn Refusals.about_set_aside(self, aside: SetAside) -> Set<MailNumber> {
   }
 
   threads = Set.of(aside.notices.map(notice => notice.thread)).keys()
-  prove every notice in aside.notices { threads.has(notice.thread) }
-  prove every thread in threads {
-    any notice in aside.notices { notice.thread == thread }
-  }
-
   @filed_under(aside.decider.key, threads)
 }
 

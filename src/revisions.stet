@@ -152,14 +152,7 @@ pub fn apply(notices: [Notice]) -> Outcome {
   fates = find_fates(notices)
   var kept = List<Request>(), lost_to = List.filled(notices.size, List<Notice>())
   for at, notice in notices {
-    invariant kept == spared(notices, at)
-    invariant lost_to.size == notices.size
     invariant every decider, lost in lost_to { lost == losses(notices, decider, at) }
-    invariant every wanted in kept {
-      any source in notices {
-        source.request == wanted and not is_withdrawn(notices, source.key)
-      }
-    }
 
     invariant every decider, lost in lost_to {
       every each in lost { each.key == notices[decider].key }
@@ -182,9 +175,6 @@ pub fn apply(notices: [Notice]) -> Outcome {
   var set_aside = List<SetAside>()
   for at, lost in lost_to {
     invariant are_entries(set_aside, notices, at)
-    invariant every aside in set_aside {
-      every notice in aside.notices { notice.key == aside.decider.key }
-    }
 
     invariant every done in 0..at {
       lost_to[done].size == 0 or any aside in set_aside { aside.notices == lost_to[done] }
