@@ -60,3 +60,37 @@ awk 'BEGIN {
   --start 2027-01-08T02:00 --end 2027-01-08T13:00 > report
 
 grep -qx 'ACCEPTED (1)' report
+
+# 10,000 alerts, each with a reply that withdraws or corrects it, and a late copy.
+awk 'BEGIN {
+  from = "From alerts@example.org Thu Jan  7 12:00:00 2027"
+  for (n = 0; n < 10000; n++) {
+    alert = sprintf("Target: T%d\nRA: 5h\nDec: -40\nExpires: 2027-01-09", n)
+    printf "%s\nMessage-ID: <%d@one>\n\n%s\n\n", from, n, alert
+    printf "%s\nIn-Reply-To: <%d@one>\n\nStatus: %s\nDec: +40\n\n", from, n, n % 2 ? "revised" : "withdrawn"
+    printf "%s\n\n%s\n\n", from, alert
+  }
+}' > revised.mbox
+
+"$PROGRAM" revised.mbox --latitude 31.96 --longitude -111.6 \
+  --start 2027-01-08T02:00 --end 2027-01-08T13:00 > report
+
+grep -qx 'ACCEPTED (5000)' report
+grep -qx 'REFUSED (0)' report
+grep -qx 'SET ASIDE (10000)' report
+grep -qx '  note     replaces mail 29998, 30000' report
+
+# One thread that revises one name 50,000 times, each time quoting the Status line.
+awk 'BEGIN {
+  for (n = 0; n < 50000; n++) {
+    print "From alerts@example.org Thu Jan  7 12:00:00 2027\nReferences: <0@one>\n"
+    printf "Target: A\nRA: %.5fh\nDec: +40\nExpires: 2027-01-09\n", 4 + n / 25000
+    print "Status: revised\n> Status: revised\n"
+  }
+}' > one.mbox
+
+"$PROGRAM" one.mbox --latitude 31.96 --longitude -111.6 \
+  --start 2027-01-08T02:00 --end 2027-01-08T13:00 > report
+
+grep -qx 'ACCEPTED (1)' report
+grep -qx '  reason   replaced by mail 50000' report
