@@ -41,7 +41,7 @@ pub data SetAside { decider: Notice, notices: List<Notice> }
 
 pub fn SetAside.mails(self) -> List<MailNumber> { @notices.map(notice => notice.mail) }
 
-// Both are oldest first, and what's set aside is as old as its decider.
+// The requests are oldest first, and the entries are in the order of their deciders.
 pub data Outcome { kept: List<Request>, set_aside: List<SetAside> }
 
 // These terms take the notices oldest first, and indexes into them.
