@@ -1,13 +1,12 @@
 # Notes
 
 ## Open questions
-- **Should a reply take its gaps from a request that's set aside?** It does, since threads fill gaps as usual. So if the correction came in another thread, a later reply to the old alert that changes only its expiry brings the old position back. Both positions are then listed, each with the note that says so.
-- **Should a late copy be recognized if its expiry is a length of time?** `12 hours` counts from the copy's own Date, so it isn't exactly the older expiry, and a revision doesn't set the copy aside. If it's sent after the alert has expired, it's a revision itself, and undoes a withdrawal.
+- **Should `--moon-new` be allowed above `--moon-full`?** The ticket gives each any whole number from 0 to 180. But the distance would then fall as the moon brightens, which SPEC.md and rule 3 forbid, so such a pair is a bad option. A default counts, so `--moon-new 70` or `--moon-full 5` is refused if it's given alone. Should the other distance move to match it instead?
 
 ## Rules that always hold
-1. An accepted target is below airmass 2, and far enough from the moon, at every time that I'm told to observe it. Those times are inside the night's window and before the request expires.
+1. An accepted target is below airmass 2, and at least the required distance from the moon, at every time that I'm told to observe it. Those times are inside the night's window and before the request expires.
 2. A target that I could observe in some minute of the night isn't refused for its airmass, its expiry or the moon.
-3. A brighter moon never lets a target be closer to it.
+3. A brighter moon never lets a target be closer to it, whatever distances I set.
 4. Two requests are merged only if they name the same target, at positions within the tolerance of each other.
 5. A merged request expires when the earliest of its parts does.
 6. A request with a right ascension outside 0 to 24 hours, or a declination outside -90° to +90°, is refused. The coordinate is never wrapped, clamped or read in another unit.
@@ -18,12 +17,13 @@
 11. A target is never accepted while its newest withdrawal or revision is a withdrawal.
 12. A request that's set aside is never merged or judged, and its mail is still named in the report.
 13. A withdrawal or revision never sets aside a request for another name.
+14. With neither `--moon-new` nor `--moon-full`, the distances are 10° and 60°, and the report has no `Moon` line.
 
 ## Other rules
 - The window includes both its ends, and is at most 24 hours, so that a mistyped date is caught. The sun isn't a reason to refuse, but the report says if it's up during the window.
 - The sky is checked once a minute from the window's start. A chance that falls between two minutes is missed, and the minute of the expiry itself is too late.
 - Airmass is the secant of the zenith angle, so 2 is an altitude of 30°. Airmass and the moon have to be good in the same minute.
-- The moon's distance is required even while it's below the horizon.
+- The moon's distance is required even while it's below the horizon. It's measured from the moon's center, so a distance of 0° accepts a target that's behind the moon.
 - Exactly 24 hours and exactly ±90° are in range. A right ascension in two or three parts is in hours unless it's marked as degrees.
 - A decimal comma isn't read. A pair such as `05 30,22 30`, whose comma could be one, needs a space or a sign after the comma.
 - A remark in a label counts as part of the value, as in `RA (deg)`, except in a target's name, an equinox or an epoch. On a coordinate, one that isn't understood, such as `(B1950)` or a footnote's `(1)`, gets the request refused.
