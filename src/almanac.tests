@@ -1,5 +1,6 @@
 // A second, rougher model of the sky, for tests to check the program against. It's the Astronomical
 // Almanac's low-precision formulas, and shares no code with sky, moon or night. Angles are degrees.
+import ./moon { Distances }
 import ./position { Position }
 import ./sky { Site }
 
@@ -32,18 +33,24 @@ pub fn look(site: Site, target: Position, at: Moment) -> Look {
   }
 }
 
-// The README's rule for the moon, as degrees to spare.
-fn Look.clearance(self) -> F64 { @separation - (10.0 + 50.0 * @lit) }
-
-const clearance_error = separation_error + 50.0 * lit_error
-
-// Neither holds for a look that's too near a limit for this model to tell.
-pub fn Look.is_surely_good(self) -> Bool {
-  @altitude > 30.0 + altitude_error and @clearance() > clearance_error
+// The README's rule for the moon.
+pub fn Look.required(self, distances: Distances) -> F64 {
+  F64(distances.at_new) + F64(distances.at_full - distances.at_new) * @lit
 }
 
-pub fn Look.is_surely_bad(self) -> Bool {
-  @altitude < 30.0 - altitude_error or @clearance() < -clearance_error
+pub fn required_error(distances: Distances) -> F64 {
+  F64(distances.at_full - distances.at_new) * lit_error
+}
+
+// Neither holds for a look that's too near a limit for this model to tell.
+pub fn Look.is_surely_good(self, distances: Distances) -> Bool {
+  @altitude > 30.0 + altitude_error
+    and @separation - @required(distances) > separation_error + required_error(distances)
+}
+
+pub fn Look.is_surely_bad(self, distances: Distances) -> Bool {
+  @altitude < 30.0 - altitude_error
+    or @required(distances) - @separation > separation_error + required_error(distances)
 }
 
 // Ecliptic coordinates.

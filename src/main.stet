@@ -5,6 +5,7 @@ import system
 import extra/mbox
 import ./mail { Mail }
 import ./merge
+import ./moon
 import ./night { Night, Window }
 import ./plan
 import ./report
@@ -85,7 +86,7 @@ fn main() -> u8 {
   }
 
   site = Site { latitude: options.latitude, longitude: options.longitude }
-  tonight = Night(site, window)
+  tonight = Night(site, window, moon.default_distances)
   made = plan.make(mails, tonight, options.tolerance)
   text = report.write(site, tonight, options.tolerance, mails, made)
   io.with_stdout(print => print(text)) catch e {

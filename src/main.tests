@@ -3,6 +3,7 @@ import random
 import time
 import server/scenarios { CommandResult, run_command }
 import ./almanac
+import ./moon { Distances }
 import ./position { Position, arcsecond, degree, hour }
 import ./printed
 
@@ -498,6 +499,7 @@ fn merged_by_hand(alerts: [Alert], tolerance: Int) -> List<List<Alert>> {
 }
 
 fn expect_true_to_the_sky(entry: printed.Entry, site: Site, window: Window, target: Position) {
+  distances = Distances { at_new: 10, at_full: 60 }
   expiry = entry.time("expires")
   spans = entry.spans()
   expect entry.section == if spans.is_empty() { "REFUSED" } else { "ACCEPTED" }
@@ -508,10 +510,10 @@ fn expect_true_to_the_sky(entry: printed.Entry, site: Site, window: Window, targ
     at = window.start + 1m * minute
     look = almanac.look(site, target, at)
     if spans.any(((first, last)) => first <= at <= last) {
-      expect not look.is_surely_bad()
+      expect not look.is_surely_bad(distances)
       highest = max(highest, look.altitude)
     } else {
-      expect at >= expiry or not look.is_surely_good()
+      expect at >= expiry or not look.is_surely_good(distances)
     }
   }
 
@@ -527,7 +529,7 @@ fn expect_true_to_the_sky(entry: printed.Entry, site: Site, window: Window, targ
   expect -0.012 < number(airmass) - 1.0 / look.altitude.to_radians().sin() < 0.002
   expect (number(distance) + 0.05 - look.separation).abs() <= almanac.separation_error + 0.05
   expect (number(lit) / 100.0 - look.lit).abs() <= almanac.lit_error + 0.005
-  expect (number(needs) - (10.0 + 50.0 * look.lit)).abs() <= 50.0 * almanac.lit_error + 0.1
+  expect (number(needs) - look.required(distances)).abs() <= almanac.required_error(distances) + 0.1
 }
 
 fn number(word: Str) -> F64 {

@@ -9,21 +9,26 @@ pub type Lit = Int where 0 <= it <= 1000
 // An angle from the moon's center, in thousandths of a degree.
 pub type Separation = Int
 
-const new_moon_separation = 10_000
-const full_moon_separation = 60_000
+pub type Degrees = Int where 0 <= it <= 180, "has to be from 0 to 180 degrees"
 
-pub fn required_separation(lit: Lit) -> Separation {
-  claim 10_000 <= result <= 60_000
-  claim if lit == 0 { result == 10_000 }
-  claim if lit == 1000 { result == 60_000 }
+// How far away a target has to be when the moon is new, and when it's full.
+pub data Distances { at_new: Degrees, at_full: Degrees } where at_new <= at_full
 
-  new_moon_separation + (full_moon_separation - new_moon_separation) * lit / 1000
+pub const default_distances = Distances { at_new: 10, at_full: 60 }
+
+pub fn required_separation(distances: Distances, lit: Lit) -> Separation {
+  claim 1000 * distances.at_new <= result <= 1000 * distances.at_full
+  claim if lit == 0 { result == 1000 * distances.at_new }
+  claim if lit == 1000 { result == 1000 * distances.at_full }
+  claim if distances == default_distances { result == 10_000 + 50 * lit }
+
+  1000 * distances.at_new + (distances.at_full - distances.at_new) * lit
 }
 
-pub proof fn brighter_is_never_closer(dimmer: Lit, brighter: Lit) {
+pub proof fn brighter_is_never_closer(distances: Distances, dimmer: Lit, brighter: Lit) {
   require dimmer <= brighter
 
-  claim required_separation(dimmer) <= required_separation(brighter)
+  claim required_separation(distances, dimmer) <= required_separation(distances, brighter)
 }
 
 // What a site sees at one moment. The directions are unit vectors in its horizon frame.

@@ -37,4 +37,6 @@ test "every site and moment has a moon" (site: Site, at: Moment) {
   expect (lights(site, at).moon.length() - 1.0).abs() < 0.000001
 }
 
-expect required_separation(500) == 35_000
+expect required_separation(default_distances, 500) == 35_000
+expect required_separation(Distances { at_new: 40, at_full: 70 }, 531) == 55_930
+expect required_separation(Distances { at_new: 34, at_full: 34 }, 999) == 34_000

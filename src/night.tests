@@ -4,7 +4,7 @@ import ./position { degree, hour }
 const year_2000 = Moment.from_seconds(946_684_800)
 
 fn expect_almanac_views(site: Site, target: Position, start: Moment) {
-  views = Night(site, Window { start, end: start + 2m }).views(target)
+  views = Night(site, Window { start, end: start + 2m }, moon.default_distances).views(target)
   expect views.map(view => view.at) == [start, start + 1m, start + 2m]
   for view in views {
     look = almanac.look(site, target, view.at)

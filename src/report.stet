@@ -251,7 +251,7 @@ fn airmass(view: View) -> Text {
 }
 
 fn moon_distance(view: View) -> Text {
-  needed = degrees(moon.required_separation(view.lit))
+  needed = degrees(view.required)
   "{degrees(view.separation)} from a {(view.lit + 5) / 10}% moon (needs {needed})"
 }
 

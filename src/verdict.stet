@@ -1,5 +1,4 @@
 // Decides whether a target can be observed tonight, and when.
-import ./moon
 import ./night { Night, View }
 import ./position { Position }
 import ./sky
@@ -24,8 +23,8 @@ spec fn is_below_airmass_two(view: View) -> Bool {
   view.airmass is some(millionths) and millionths < 2_000_000
 }
 
-// How much farther the moon is than the README asks: 10° when it's new, rising evenly to 60°.
-spec fn clearance(view: View) -> Int { view.separation - (10_000 + 50 * view.lit) }
+// How much farther the moon is than it has to be. `Night.views` claims what's required.
+spec fn clearance(view: View) -> Int { view.separation - view.required }
 
 // What the report says for each obstacle, other than an expiry before the window.
 spec fn explains(obstacle: Obstacle, views: [View], expiry: Moment) -> Bool {
@@ -93,7 +92,7 @@ pub fn decide(night: Night, position: Position, expiry: Moment) -> Verdict {
 const airmass_limit = 2 * sky.zenith_airmass
 
 fn is_high(view: View) -> Bool { view.airmass is some(airmass) and airmass < airmass_limit }
-fn moon_margin(view: View) -> Int { view.separation - moon.required_separation(view.lit) }
+fn moon_margin(view: View) -> Int { view.separation - view.required }
 
 fn is_usable(view: View, expiry: Moment) -> Bool {
   view.at < expiry and is_high(view) and moon_margin(view) >= 0

@@ -1,5 +1,6 @@
 import time
 import ./almanac
+import ./moon { Distances, default_distances }
 import ./night { Window }
 import ./position
 import ./sky { Site }
@@ -16,9 +17,9 @@ fn place(right_ascension: Str, declination: Str) -> Position {
 }
 
 // The moon is new on 7 January 2027. On the 22nd it's full, in Cancer.
-fn kitt_peak(day: Str) -> Night {
+fn kitt_peak(day: Str, distances: Distances = default_distances) -> Night {
   window = Window { start: utc("2027-01-{day}T02:00"), end: utc("2027-01-{day}T13:00") }
-  Night(Site { latitude: 31.96, longitude: -111.6 }, window)
+  Night(Site { latitude: 31.96, longitude: -111.6 }, window, distances)
 }
 
 fn crab() -> Position { place("05:34:31.94", "+22:00:52.2") }
@@ -48,9 +49,17 @@ test "each obstacle" {
   expect decide(kitt_peak("22"), crab(), far_future) is :refused(:near_moon(_))
 }
 
+test "the night's distances decide whether the moon is too near" {
+  // The Crab is at best 35.6° from the full moon while it's high enough.
+  near = kitt_peak("22", Distances { at_new: 35, at_full: 35 })
+  far = kitt_peak("22", Distances { at_new: 36, at_full: 36 })
+  expect decide(near, crab(), far_future) is :accepted(_, _)
+  expect decide(far, crab(), far_future) is :refused(:near_moon(_))
+}
+
 test "a target that dips and climbs again has two spans" {
   window = Window { start: utc("2027-01-07T12:00"), end: utc("2027-01-08T12:00") }
-  polar = Night(Site { latitude: 78.0, longitude: 0.0 }, window)
+  polar = Night(Site { latitude: 78.0, longitude: 0.0 }, window, default_distances)
   :accepted(_, [early, late]) =
     decide(polar, place("19h", "+35"), far_future) else panic("it's accepted, with two spans")
 
@@ -83,7 +92,7 @@ test "verdicts agree with the textbook altitude" (
 ) {
   slack = 0.35  // Precession moves a target this far in the 25 years that are drawn.
   start = utc("2000-01-01T00:00") + 24h * day
-  tonight = Night(site, Window { start, end: start + 1m * length })
+  tonight = Night(site, Window { start, end: start + 1m * length }, default_distances)
   open = tonight.skies.map(each => each.at).filter(at => at < start + 1m * lifetime)
   match decide(tonight, target, start + 1m * lifetime) {
     :accepted(best, usable) => {
@@ -100,18 +109,30 @@ test "verdicts agree with the textbook altitude" (
 
 // The moon passes each of these in January 2027, as a crescent, a quarter or nearly full.
 test "the moon's limit holds on every night of a month" {
+  distances = each(
+    default_distances,
+    Distances { at_new: 34, at_full: 34 },
+    Distances { at_new: 0, at_full: 180 },
+  )
   site = Site { latitude: 31.96, longitude: -111.6 }
   targets = [place("0h", "+10"), place("4h", "+40"), place("9h", "0"), place("13h", "-5")]
   var kept_away = Set<Int>()
   for day in 1..=30 {
-    tonight = kitt_peak(day.zero_pad(2))
+    tonight = kitt_peak(day.zero_pad(2), distances)
     for target in targets {
       usable = if decide(tonight, target, far_future) is :accepted(_, spans) { spans } else { [] }
       for each in tonight.skies {
         look = almanac.look(site, target, each.at)
         is_listed = usable.any(span => span.first <= each.at <= span.last)
-        expect if is_listed { not look.is_surely_bad() } else { not look.is_surely_good() }
-        if look.altitude > 31.0 and look.is_surely_bad() { kept_away.add(each.lights.lit / 250) }
+        expect if is_listed {
+          not look.is_surely_bad(distances)
+        } else {
+          not look.is_surely_good(distances)
+        }
+
+        if look.altitude > 31.0 and look.is_surely_bad(distances) {
+          kept_away.add(each.lights.lit / 250)
+        }
       }
     }
   }
