@@ -21,6 +21,8 @@ data Options {
   start: Text,  // when the window opens, as in 2027-01-08T02:00, in UTC or with an offset
   end: Text,  // when the window closes
   tolerance: merge.Tolerance = 5.0,  // how far apart the positions of one target may be
+  moon_new: moon.Degrees?,  // the least distance from a new moon, 0 to 180 (10 by default)
+  moon_full: moon.Degrees?,  // the same for a full moon, from --moon-new to 180 (60 by default)
 }
 
 Options is cli.Cli {
@@ -29,7 +31,9 @@ Options is cli.Cli {
   longitude as "--longitude DEGREES",
   start as "--start TIME",
   end as "--end TIME",
-  tolerance as "--tolerance ARCSEC"
+  tolerance as "--tolerance ARCSEC",
+  moon_new as "--moon-new DEGREES",
+  moon_full as "--moon-full DEGREES"
 }
 
 const program = "urgent"
@@ -48,6 +52,25 @@ fn read_window(options: Options) -> Window {
 fn read_time(option: Literal, text: Str) -> Moment {
   times.parse(text)
     else fail cli.invalid(program, "{option} has to be a time, such as 2027-01-08T02:00")
+}
+
+fn read_distances(options: Options) -> moon.Distances {
+  spec asked = (options.moon_new else 10, options.moon_full else 60)
+  claim if asked.0 > asked.1 {
+    fails
+  } else {
+    succeeds and (result.at_new, result.at_full) == asked
+  }
+
+  at_new = options.moon_new else moon.default_distances.at_new
+  at_full = options.moon_full else moon.default_distances.at_full
+
+  // A brighter moon must never let a target be closer.
+  if at_new > at_full {
+    fail cli.invalid(program, "--moon-new ({at_new}) can't be more than --moon-full ({at_full})")
+  }
+
+  moon.Distances { at_new, at_full }
 }
 
 // Holds only one message in memory at a time.
@@ -81,14 +104,16 @@ fn read_mailbox(file: cli.FileOrDash) -> List<Mail> {
 fn main() -> u8 {
   options = cli.read<Options>(program) catch e { return cli.report(e) }
   window = read_window(options) catch e { return cli.report(e) }
+  distances = read_distances(options) catch e { return cli.report(e) }
   mails = read_mailbox(options.mailbox) catch e {
     return io.report(2, "urgent: {system.unquoted_line("{e}")}")
   }
 
   site = Site { latitude: options.latitude, longitude: options.longitude }
-  tonight = Night(site, window, moon.default_distances)
+  tonight = Night(site, window, distances)
   made = plan.make(mails, tonight, options.tolerance)
-  text = report.write(site, tonight, options.tolerance, mails, made)
+  shows_distances = options.moon_new is not none or options.moon_full is not none
+  text = report.write(site, tonight, options.tolerance, mails, made, shows_distances)
   io.with_stdout(print => print(text)) catch e {
     return io.report(3, "urgent: the report is incomplete: {e}")
   }

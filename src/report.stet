@@ -17,7 +17,14 @@ import ./verdict { Obstacle }
 // A heading, and the labeled lines below it.
 data Entry { heading: Text, details: List<(Text, Text)> }
 
-pub fn write(site: Site, night: Night, tolerance: Tolerance, mails: [Mail], plan: Plan) -> Text {
+pub fn write(
+  site: Site,
+  night: Night,
+  tolerance: Tolerance,
+  mails: [Mail],
+  plan: Plan,
+  shows_distances: Bool,
+) -> Text {
   messages = mails.count(each => each.role is not :attached)
   var out = """
     Site   latitude {site.latitude}°, longitude {site.longitude}° east
@@ -25,6 +32,12 @@ pub fn write(site: Site, night: Night, tolerance: Tolerance, mails: [Mail], plan
     Mail   {messages.with_noun("message", "messages")}, merged by name within {tolerance} arcsec
 
     """
+
+  if shows_distances {
+    out.add(
+      "Moon   {night.distances.at_new}° away when new, {night.distances.at_full}° when full\n"
+    )
+  }
 
   // The window is the astronomer's to choose, but daylight in it usually means a slip.
   if night.has_daylight() {
