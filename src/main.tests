@@ -498,8 +498,13 @@ fn merged_by_hand(alerts: [Alert], tolerance: Int) -> List<List<Alert>> {
   groups
 }
 
-fn expect_true_to_the_sky(entry: printed.Entry, site: Site, window: Window, target: Position) {
-  distances = Distances { at_new: 10, at_full: 60 }
+fn expect_true_to_the_sky(
+  entry: printed.Entry,
+  site: Site,
+  window: Window,
+  distances: Distances,
+  target: Position,
+) {
   expiry = entry.time("expires")
   spans = entry.spans()
   expect entry.section == if spans.is_empty() { "REFUSED" } else { "ACCEPTED" }
@@ -536,8 +541,12 @@ fn number(word: Str) -> F64 {
   word.replace("°", "").trim_chars(ascii_set(",%)")).to_float() else panic("it's a number")
 }
 
-// Returns the report's entries.
-fn expect_as_modeled(seed: u32, has_follow_ups: Bool = false) -> List<printed.Entry> {
+// Returns the report's entries. If `chosen` is none, neither of the moon's options is given.
+fn expect_as_modeled(
+  seed: u32,
+  has_follow_ups: Bool = false,
+  chosen: Distances? = none,
+) -> List<printed.Entry> {
   var rng = random.new(seed)
   site = Site { latitude: F64(rng.below(161) - 80), longitude: F64(rng.below(540) - 180) }
   start = new_year + 1m * rng.below(365 * 1440)
@@ -545,10 +554,12 @@ fn expect_as_modeled(seed: u32, has_follow_ups: Bool = false) -> List<printed.En
   tolerance = rng.below(8)
   var alerts = draw_alerts(edit rng, window)
   if has_follow_ups { draw_follow_ups(edit rng, edit alerts) }
+  distances = chosen else Distances { at_new: 10, at_full: 60 }
+  moon_options = chosen.map(each => " --moon-new {each.at_new} --moon-full {each.at_full}") else ""
 
   run = run_command(
     "- --latitude {site.latitude} --longitude {site.longitude} --tolerance {tolerance} "
-      + "--start {time.format(window.start)} --end {time.format(window.end)}",
+      + "--start {time.format(window.start)} --end {time.format(window.end)}{moon_options}",
     input: alerts.map(alert => alert.message()).join(""),
   )
   expect run.exit_code == 0 and run.stderr == ""
@@ -569,7 +580,7 @@ fn expect_as_modeled(seed: u32, has_follow_ups: Bool = false) -> List<printed.En
     expect entry.time("expires") == group.map(alert => alert.expiry).min()
     expect entry.values("note").filter(note => note.starts_with("replaces"))
       == set_aside.filter(each => group.has(each.0)).map(each => "replaces mail {each.1}")
-    expect_true_to_the_sky(entry, site, window, newest.position())
+    expect_true_to_the_sky(entry, site, window, distances, newest.position())
   }
 
   accepted = entries.filter(entry => entry.section == "ACCEPTED")
@@ -583,6 +594,25 @@ test "the printed report agrees with a model" (seed: u32) with scenarios {
 
 test "so it does with withdrawals, revisions and copies" (seed: u32) with scenarios {
   with_tool(() => { _ = expect_as_modeled(seed, has_follow_ups: true) })
+}
+
+test "so it does with the astronomer's own distances from the moon" (seed: u32, chosen: Distances)
+    with scenarios {
+  with_tool(() => { _ = expect_as_modeled(seed, chosen: chosen) })
+}
+
+test "the model's distances both let targets in and keep them out" with scenarios {
+  with_tool(() => {
+    var changes = List<Int>()
+    for seed in 0..60 {
+      chosen = Distances { at_new: seed, at_full: seed * 2 }
+      usual = expect_as_modeled(u32(seed)).count(entry => entry.section == "ACCEPTED")
+      own = expect_as_modeled(u32(seed), chosen: chosen).count(entry => entry.section == "ACCEPTED")
+      changes.push(own - usual)
+    }
+
+    expect changes.any(change => change > 0) and changes.any(change => change < 0)
+  })
 }
 
 test "the model's follow-ups have every kind of outcome" with scenarios {
