@@ -74,6 +74,16 @@ pub fn decide(night: Night, position: Position, expiry: Moment) -> Verdict {
 
   claim if result is :accepted(_, usable) { only_usable(usable, views, expiry) }
 
+  // At each time that's given, the moon is as far as the astronomer asked for that minute's phase.
+  spec asked = night.distances
+  claim if result is :accepted(best, usable) {
+    every view in views {
+      if view.at == best.at or any span in usable { span.first <= view.at <= span.last } {
+        view.separation >= asked.at_new * (1000 - view.lit) + asked.at_full * view.lit
+      }
+    }
+  }
+
   // No chance to observe is kept from the astronomer, and none is listed twice.
   claim if result is :accepted(_, usable) { all_usable(usable, views, expiry) and in_order(usable) }
 
