@@ -123,6 +123,7 @@ pub fn make(mails: [Mail], night: Night, tolerance: Tolerance) -> Plan {
     every part in target.parts { is_in_j2000(part.position, mails) }
   }
 
+  // No kept request's name is withdrawn, and a target has the name of its first part.
   prove every wanted in requests {
     not revisions.is_withdrawn(notices, fields.name_key(wanted.name))
   }
