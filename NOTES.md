@@ -24,6 +24,7 @@
 - The sky is checked once a minute from the window's start. A chance that falls between two minutes is missed, and the minute of the expiry itself is too late.
 - Airmass is the secant of the zenith angle, so 2 is an altitude of 30°. Airmass and the moon have to be good in the same minute.
 - The moon's distance is required even while it's below the horizon. It's measured from the moon's center, so a distance of 0° accepts a target that's behind the moon.
+- The lit fraction is rounded to a thousandth, so the required distance moves in steps: 0.05° by default, and at most 0.18°. A target that stays right at the limit can get many short usable spans.
 - Exactly 24 hours and exactly ±90° are in range. A right ascension in two or three parts is in hours unless it's marked as degrees.
 - A decimal comma isn't read. A pair such as `05 30,22 30`, whose comma could be one, needs a space or a sign after the comma.
 - A remark in a label counts as part of the value, as in `RA (deg)`, except in a target's name, an equinox or an epoch. On a coordinate, one that isn't understood, such as `(B1950)` or a footnote's `(1)`, gets the request refused.
