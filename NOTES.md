@@ -1,8 +1,5 @@
 # Notes
 
-## Open questions
-- **Should `--moon-new` be allowed above `--moon-full`?** The ticket gives each any whole number from 0 to 180. But the distance would then fall as the moon brightens, which SPEC.md and rule 3 forbid, so such a pair is a bad option. A default counts, so `--moon-new 70` or `--moon-full 5` is refused if it's given alone. Should the other distance move to match it instead?
-
 ## Rules that always hold
 1. An accepted target is below airmass 2, and at least the required distance from the moon, at every time that I'm told to observe it. Those times are inside the night's window and before the request expires.
 2. A target that I could observe in some minute of the night isn't refused for its airmass, its expiry or the moon.
