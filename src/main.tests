@@ -1949,3 +1949,66 @@ test "--help gives both distances, with their defaults" with scenarios {
     }
   })
 }
+
+const until_noon = "Target: SN 2027ab\nRA: 05:34:31.94\nDec: +22:00:52.2\nExpires: 2027-01-08 12:00"
+const sn_cd = "Target: SN 2027cd\nRA: 08:00:00.00\nDec: +10:00:00.0\nExpires: 2027-01-08 06:00"
+
+test "a writer's own From and To lines don't lose the expiry below them" with scenarios {
+  reply = "Status: revised\nFrom: 03:00 UT\nTo: 05:00 UT\nExpires: 2027-01-08 05:00"
+  with_tool(() => {
+    expect lists(posted(1, until_noon) + posted(2, reply, answers: 1)) == """
+      ACCEPTED (1)
+      SN 2027ab  05:34:31.94 +22:00:52.2
+        best     2027-01-08 04:59, airmass 1.03, 153.2° from a 0% moon (needs 10.1°)
+        usable   2027-01-08 02:00 to 2027-01-08 04:59
+        expires  2027-01-08 05:00
+        mail     2
+        note     replaces mail 1
+
+      REFUSED (0)
+
+      SET ASIDE (1)
+      SN 2027ab
+        reason   replaced by mail 2
+        mail     1
+
+      """
+  })
+}
+
+test "a writer's own From and Date lines don't move a retraction to the next target"
+    with scenarios {
+  both = "{until_noon}\n\n{sn_cd}"
+  reply = """
+    Target: SN 2027ab
+    From: ZTF
+    Date: 2027-01-07
+    Status: retracted
+
+    Target: SN 2027cd
+    Priority: high
+
+    From: Duty desk
+    Sent: Thursday, January 7, 2027 9:00 AM
+
+    {both}
+    """
+  with_tool(() => {
+    expect lists(posted(1, both) + posted(2, reply, answers: 1)) == """
+      ACCEPTED (1)
+      SN 2027cd  08:00:00.00 +10:00:00.0  priority high
+        best     2027-01-08 05:59, airmass 1.28, 164.3° from a 0% moon (needs 10.1°)
+        usable   2027-01-08 04:16 to 2027-01-08 05:59
+        expires  2027-01-08 06:00
+        mail     1, 2
+
+      REFUSED (0)
+
+      SET ASIDE (1)
+      SN 2027ab
+        reason   withdrawn by mail 2
+        mail     1, 2
+
+      """
+  })
+}
