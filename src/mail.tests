@@ -129,6 +129,46 @@ test "what's below a copied header is older mail, and nothing above it is, in an
   expect mail.quoted.flat_map(draft => draft.values(:right_ascension)) == ["2h"]
 }
 
+// What a writer may put among a request's lines, without forwarding anything.
+table Aside | text: Str {
+  start     | "From: 03:00 UT"
+  end       | "To: 05:00 UT"
+  survey    | "From: the ZTF\nteam"
+  date      | "Date: 2027-01-07"
+  contact   | "Contact: ztf@example.org"
+  colleague | "Cc: bo@example.org"
+  answers   | "Reply-To: ztf@example.org"
+  prose     | "It's fading."
+  blank     | ""
+  quotation | "> Subject: ToO"
+}
+
+// The headers that mail programs copy above a forwarded text.
+table CopiedHeader | text: Str {
+  address          | "From: ann@example.org\nDate: today"
+  wrapped_address  | "From: Ann\nSmith\n[mailto:ann@example.org]\nTo: Bo"
+  sent             | "From: Ann\nSent: today"
+  subject          | "From: Ann\nSubject: ToO"
+  late_sent        | "From: Ann\nTo: Bo\nSent: today"
+  late_subject     | "From: Ann\nDate: today\nTo: Bo; Cy;\nDi; Ed;\nFlo;\nGus\nImportance: High\nSubject: ToO"
+}
+
+test "a writer's lines stay their own, and only those below a real header are older mail" (
+  asides: [List<Aside>; 5],
+  header: CopiedHeader,
+  layout: Layout,
+) {
+  own = ["Target: A", "Status: retracted", "Target: B", "Expires: 6h", "Equinox: B1950"]
+  var text = ""
+  for at, line in own {
+    text.add("{line}\n{asides[at].map(aside => "{aside.text}\n").join("")}")
+  }
+
+  mail = read(1, laid_out("{text}{header.text}\n\nTarget: C\nRA: 2h", layout))
+  expect mail.drafts == read(1, "\n{own.join("\n")}").drafts
+  expect mail.quoted.map(draft => draft.lines.map(line => line.value)) == [["C", "2h"]]
+}
+
 test "a line that the sender's program wrapped is read whole" {
   expect values(read(1, "Content-Type: text/plain; format=flowed\n\nDec: +22 \n30 00\n"))
     == ["+22 30 00"]
