@@ -46,7 +46,7 @@
 - A reply can correct a refused request. The correction is judged as a request, and the faulty mail stays in the refused list.
 - A mail whose Date is missing or has no known zone counts as older than the dated ones, even if it answers them. A mail that's marked as deleted but is still in the file is read.
 - "Digests" and "indigestion" don't have the word "digest". A line of hyphens with a space before or after it doesn't begin a mail. A digest's closing lines are part of its last mail.
-- Forwarded text starts at a copied header, which is only recognized in English.
+- A copied header is only recognized in English. Its From line needs a Sent, Date, To, Cc, Subject or Reply-To line among the next three that aren't blank. It reaches up and down to another From, to one of a request's labels, or to a blank line, unless it's double-spaced. A line with a label of its own, such as `Contact: ann@example.org`, isn't a wrapped part of the From line.
 - Quoted and forwarded text counts as older than any mail, and is ignored if it only repeats its thread. A `Status` line there is a repeat only if the thread gave the same word for the same target. An expiry such as `6 hours` is refused there, or in a mail whose Date has no known zone, since there's nothing to count from.
 - A mail's Content-Length decides where it ends, as in mutt and Dovecot. Since a sender can forge it, any mails that start inside that length are read too, and listed as attached to it.
 - A mailbox has to end with a line break, or its last mail counts as cut short. A plain mail that's cut exactly between two lines can't be told from a whole one.

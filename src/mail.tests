@@ -123,8 +123,9 @@ test "what's below a copied header is older mail, and nothing above it is, in an
     "alerts@example.net On Behalf\nOf Ann\nSmith",
   )
   next = each("Sent", "Date", "To", "Cc", "Subject", "Reply-To")
+  last = if sender.has('@') { "" } else { each("Sent: x\n", "Subject: x\n") }
   own = "Target: A\nFrom: the Swift team\nRA = 1h\nDate: today\nDec: +1"
-  mail = read(1, laid_out("{own}\nFrom: {sender}\n{next}: x\nRA: 2h", each(Layout.all)))
+  mail = read(1, laid_out("{own}\nFrom: {sender}\n{next}: x\n{last}RA: 2h", each(Layout.all)))
   expect values(mail) == ["A", "1h", "+1"]
   expect mail.quoted.flat_map(draft => draft.values(:right_ascension)) == ["2h"]
 }
@@ -149,6 +150,7 @@ table CopiedHeader | text: Str {
   wrapped_address  | "From: Ann\nSmith\n[mailto:ann@example.org]\nTo: Bo"
   sent             | "From: Ann\nSent: today"
   subject          | "From: Ann\nSubject: ToO"
+  subject_first    | "Subject: ToO\nDate: today\nFrom: Ann\nTo: Bo"
   late_sent        | "From: Ann\nTo: Bo\nSent: today"
   late_subject     | "From: Ann\nDate: today\nTo: Bo; Cy;\nDi; Ed;\nFlo;\nGus\nImportance: High\nSubject: ToO"
 }

@@ -1135,7 +1135,10 @@ test "an equinox refuses its own writer's requests and no other's, wherever it s
   stated = (both[..at] + ["Equinox: B1950"] + both[at..]).join("\n")
   with_tool(() => {
     for (upper, lower) in [(stated, Text(crab)), (Text(crab), stated)] {
-      for text in ["{upper}\n> {lower.replace("\n", "\n> ")}", "{upper}\nFrom: A\nTo: B\n{lower}"] {
+      for text in [
+        "{upper}\n> {lower.replace("\n", "\n> ")}",
+        "{upper}\nFrom: a@x\nTo: B\n{lower}",
+      ] {
         expect lists(message(text)).starts_with("ACCEPTED (1)\nSN 2027a ")
         expect reasons(message(text)) == List.filled(2, Text("equinox \"B1950\" isn't J2000"))
       }
