@@ -2015,3 +2015,26 @@ test "a writer's own From and Date lines don't move a retraction to the next tar
       """
   })
 }
+
+test "a Status and a Priority above a Target are that target's" with scenarios {
+  text =
+    "Status: confirmed\nPriority: low\n{until_noon}\n\nStatus: withdrawn\nPriority: urgent\n{sn_cd}"
+  with_tool(() => {
+    expect lists(posted(1, text)) == """
+      ACCEPTED (1)
+      SN 2027ab  05:34:31.94 +22:00:52.2  priority low
+        best     2027-01-08 05:52, airmass 1.01, 152.6° from a 0% moon (needs 10.1°)
+        usable   2027-01-08 02:00 to 2027-01-08 10:21
+        expires  2027-01-08 12:00
+        mail     1
+
+      REFUSED (0)
+
+      SET ASIDE (1)
+      SN 2027cd
+        reason   withdrawn by mail 1
+        mail     1
+
+      """
+  })
+}
