@@ -36,6 +36,7 @@
 - For each name, the newest withdrawal or revision decides. A withdrawal sets aside all the name's requests. A revision sets aside the older ones, and a newer one with exactly the position and expiry of one of those, unless the revision has both too.
 - A `Status` line's first word ends at a space or any punctuation, so `Retracted—a flare star` is a withdrawal and `un-cancelled` isn't. The line is never passed along a thread.
 - A withdrawal isn't a request, and needs only a name. Its other lines aren't checked or passed along its thread, and a quotation of just those isn't a repeat. An equinox among them still refuses the same writer's requests.
+- Only known labels count when a paragraph's first labeled lines are looked for. So `Status`, `Reason` and `Target` lines, in that order, are all about that target.
 - If one text gives a name twice, the lower is the newer. So a mail can withdraw a target and revise it below.
 - The `see also` note of an entry under SET ASIDE goes by the threads of the mails that it lists, withdrawals included.
 - There's no limit on the requests for one name. Each is compared with all the earlier ones, so 20,000 take half a minute.

@@ -53,7 +53,8 @@ pub fn Draft.values(self, field: Field) -> List<Text> { @lines_for(field).map(li
 pub fn Draft.name(self) -> Text? { @values(:target).first() }
 pub fn Draft.is_withdrawal(self) -> Bool { @status?.withdraws else false }
 
-// Takes one writer's text. Each target line after the first begins another draft.
+// Takes one writer's text. Each target line after the first begins another draft, along with any
+// Status and Priority lines that open its paragraph.
 pub fn drafts(mail: MailNumber, sent: Moment?, text: Str) -> List<Draft> {
   claim every draft in result { draft.mail == mail }
   claim every a in result {
@@ -65,20 +66,28 @@ pub fn drafts(mail: MailNumber, sent: Moment?, text: Str) -> List<Draft> {
   var found = List<Draft>()
   var current = Draft { mail, lines: [], sent }
   var other_equinox: Equinox? = none
-  for written in text.lines() {
-    line = split_line(written) else continue
-    if other_equinox is none and states_other_equinox(line) {
-      other_equinox = Frozen.of(line.written)
+  for paragraph in text.lines().split_where(line => unicode.trim(line).is_empty()) {
+    lines = paragraph.filter_map(split_line)
+    if current.has(:target) and opens_with_target(lines) {
+      found.push(replace(edit current, Draft { mail, lines: [], sent }))
     }
 
-    if not current.is_withdrawal() and read_status(line) is some(status) { current.status = status }
-
-    for (field, value) in read_line(line) {
-      if field is :target and current.has(:target) {
-        found.push(replace(edit current, Draft { mail, lines: [], sent }))
+    for line in lines {
+      if other_equinox is none and states_other_equinox(line) {
+        other_equinox = Frozen.of(line.written)
       }
 
-      current.lines.push(Line { field, value, sent })
+      if not current.is_withdrawal() and read_status(line) is some(status) {
+        current.status = status
+      }
+
+      for (field, value) in read_line(line) {
+        if field is :target and current.has(:target) {
+          found.push(replace(edit current, Draft { mail, lines: [], sent }))
+        }
+
+        current.lines.push(Line { field, value, sent })
+      }
     }
   }
 
@@ -111,6 +120,15 @@ fn split_line(line: Str) -> Labeled? {
   (label, remark) = split_label(line[..at])
   written = unicode.words(without_emphasis(line[..at], line[at + 1..])).join(" ")
   if written.is_empty() { none } else { Labeled { label, remark, written } }
+}
+
+// Whether a paragraph's first known label, other than Status and Priority, is a target's.
+fn opens_with_target(paragraph: [Labeled]) -> Bool {
+  first = paragraph.first_where(line => {
+    kind_labeled(line.label) is not none and line.label is not "status" | "priority"
+  })
+
+  first is some(line) and field_labeled(line.label) is some(:target)
 }
 
 // An epoch is usually the date of an observation.
@@ -172,16 +190,17 @@ pub type ValueKind = quantity | word
 // text, from the : or = on.
 pub fn leading_label(text: Str) -> (ValueKind, Str)? {
   at = try text.find_in(label_ends)
-  label = split_label(text[..at]).0
-  kind: ValueKind = match field_labeled(label) {
+  (try kind_labeled(split_label(text[..at]).0), text[at..])
+}
+
+fn kind_labeled(label: Str) -> ValueKind? {
+  match field_labeled(label) {
     some(:right_ascension | :declination | :expiry) => :quantity
     some(:target | :priority) => :word
     none if label == "position" or is_pair_label(label) => :quantity
     none if label is "equinox" | "epoch" | "status" => :word
-    none => return none
+    none => none
   }
-
-  (kind, text[at..])
 }
 
 fn is_pair_label(label: Str) -> Bool { label is "coordinates" | "coords" | "ra/dec" | "ra,dec" }

@@ -156,11 +156,11 @@ table CopiedHeader | text: Str {
 }
 
 test "a writer's lines stay their own, and only those below a real header are older mail" (
-  asides: [List<Aside>; 5],
+  asides: [List<Aside>; 6],
   header: CopiedHeader,
   layout: Layout,
 ) {
-  own = ["Target: A", "Status: retracted", "Target: B", "Expires: 6h", "Equinox: B1950"]
+  own = ["Target: A", "Status: retracted", "RA: 1h", "Target: B", "Expires: 6h", "Equinox: B1950"]
   var text = ""
   for at, line in own {
     text.add("{line}\n{asides[at].map(aside => "{aside.text}\n").join("")}")

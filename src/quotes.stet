@@ -6,7 +6,7 @@ pub data Layers { own: Text, quoted: List<Text> }  // The quoted texts are oldes
 
 pub fn split(text: Str) -> Layers {
   // A layer is known by its count of > marks, and of the copied headers above it at that depth.
-  var layers = Map<(Int, Int), Text>(), headers_seen = Map<Int, Int>()
+  var layers = Map<(Int, Int), List<Line>>(), headers_seen = Map<Int, Int>()
   lines = read_lines(text)
   for index, line in lines {
     if line.label() == "From" and begins_copied_header(lines, index) {
@@ -14,12 +14,12 @@ pub fn split(text: Str) -> Layers {
     }
 
     key = (line.depth, headers_seen.get(line.depth) else 0)
-    layers.get_or_insert(key, "").add("{line.text}\n")
+    layers.get_or_insert(key, []).push(line)
   }
 
-  own = layers.swap_remove((0, 0)) else ""
+  own = join_lines(layers.swap_remove((0, 0)) else [])
   oldest_first = layers.entry_list().sorted_by(layer => layer.key).reversed()
-  Layers { own, quoted: oldest_first.map(layer => layer.value) }
+  Layers { own, quoted: oldest_first.map(layer => join_lines(layer.value)) }
 }
 
 // A line that isn't blank, without its > marks. Those with no blank between them share a paragraph.
@@ -37,6 +37,17 @@ fn read_lines(text: Str) -> List<Line> {
   }
 
   lines
+}
+
+// A blank line is left between paragraphs.
+fn join_lines(lines: [Line]) -> Text {
+  var text = ""
+  for index, line in lines {
+    if index > 0 and line.paragraph != lines[index - 1].paragraph { text.push('\n') }
+    text.add("{line.text}\n")
+  }
+
+  text
 }
 
 fn Line.label(self) -> Str { @text.cut(':').0.trim_chars("*") }
