@@ -2038,3 +2038,62 @@ test "a Status and a Priority above a Target are that target's" with scenarios {
       """
   })
 }
+
+fn as_text_forward(text: Str) -> Text {
+  "From: ann@example.org\nDate: Thu, 7 Jan 2027 10:00 +0000\n\n{text}"
+}
+
+test "forwarding a renewal, or the alert that it renewed, doesn't get it refused" with scenarios {
+  first = until_noon.replace("08 12:00", "07 09:30")
+  mailbox = posted(1, first)
+    + posted(2, until_noon)
+    + posted(3, as_text_forward(until_noon))
+    + posted(4, as_text_forward(first))
+  with_tool(() => {
+    expect lists(mailbox) == """
+      ACCEPTED (1)
+      {sn_ab_entry.replace("01-09", "01-08")}
+        mail     2, 3
+        note     replaces mail 1, 4
+
+      REFUSED (0)
+
+      SET ASIDE (1)
+      SN 2027ab
+        reason   replaced by mail 2
+        mail     1, 4
+
+      """
+  })
+}
+
+test "forwarding or quoting a request that shortens a revision doesn't set it aside"
+    with scenarios {
+  revised =
+    posted(1, until_noon) + posted(2, "Status: revised\nExpires: 2027-01-09 12:00", answers: 1)
+  sooner = until_noon.replace("12:00", "04:00")
+  reply = "Expires: 2027-01-08 04:00\nPriority: high, as it's fading fast"
+  later = each(
+    posted(3, sooner) + posted(4, as_text_forward(sooner)),
+    posted(3, reply, answers: 2) + posted(4, quoting(reply.replace("s f", "s\nf")), answers: 3),
+  )
+  with_tool(() => {
+    expect lists(revised + later) == """
+      ACCEPTED (1)
+      SN 2027ab  05:34:31.94 +22:00:52.2  priority urgent
+        best     2027-01-08 03:59, airmass 1.12, 153.8° from a 0% moon (needs 10.0°)
+        usable   2027-01-08 02:00 to 2027-01-08 03:59
+        expires  2027-01-08 04:00, the earliest given (mail 2 has 2027-01-09 12:00)
+        mail     2, 3, 4
+        note     replaces mail 1
+
+      REFUSED (0)
+
+      SET ASIDE (1)
+      SN 2027ab
+        reason   replaced by mail 2
+        mail     1
+
+      """
+  })
+}
