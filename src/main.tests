@@ -430,6 +430,16 @@ fn draw_follow_ups(edit rng: random.Rng, edit alerts: List<Alert>) {
   }
 }
 
+// The request that a quoted alert is a copy of.
+fn original_by_hand(alert: Alert, alerts: [Alert]) -> Alert? {
+  if alert.source is not :quoted or alert.status == "withdrawn" { return none }
+  alerts
+    .filter(each => each.source is not :quoted and each.status != "withdrawn")
+    .filter(each => each.has_name_of(alert) and each.has_terms_of(alert))
+    .filter(each => alert.status == "new" or alert.status == each.status)
+    .min_by(each => each.age())
+}
+
 fn older_requests(alert: Alert, alerts: [Alert]) -> List<Alert> {
   alerts.filter(each => {
     each.has_name_of(alert) and each.status != "withdrawn" and each.age() < alert.age()
@@ -458,16 +468,18 @@ fn is_set_aside_by_hand(alert: Alert, alerts: [Alert]) -> Bool {
     or (is_copy and not alert.has_terms_of(decider))
 }
 
-fn mail_list(alerts: [Alert]) -> Text {
-  alerts.map(alert => alert.mail).sorted().map(each => "{each}").join(", ")
+// The mails of these alerts, and of the copies of them among `sent`.
+fn mail_list(alerts: [Alert], sent: [Alert]) -> Text {
+  listed = sent.filter(each => alerts.has(original_by_hand(each, sent) else each))
+  listed.map(alert => "{alert.mail}").join(", ")
 }
 
 // Each decider that has an entry, oldest first, with the list of mails in that entry.
-fn set_aside_by_hand(alerts: [Alert]) -> List<(Alert, Text)> {
+fn set_aside_by_hand(alerts: [Alert], sent: [Alert]) -> List<(Alert, Text)> {
   alerts.sorted_by(alert => alert.age()).filter_map(alert => {
     lost = alerts.filter(each => each.has_name_of(alert) and is_set_aside_by_hand(each, alerts))
     has_entry = decider_by_hand(alert, alerts) == alert and not lost.is_empty()
-    if has_entry { (alert, mail_list(lost)) } else { none }
+    if has_entry { (alert, mail_list(lost, sent)) } else { none }
   })
 }
 
@@ -552,26 +564,27 @@ fn expect_as_modeled(
   start = new_year + 1m * rng.below(365 * 1440)
   window = Window { start, end: start + 1h * (1 + rng.below(24)) }
   tolerance = rng.below(8)
-  var alerts = draw_alerts(edit rng, window)
-  if has_follow_ups { draw_follow_ups(edit rng, edit alerts) }
+  var sent = draw_alerts(edit rng, window)
+  if has_follow_ups { draw_follow_ups(edit rng, edit sent) }
   distances = chosen else Distances { at_new: 10, at_full: 60 }
   moon_options = chosen.map(each => " --moon-new {each.at_new} --moon-full {each.at_full}") else ""
 
   run = run_command(
     "- --latitude {site.latitude} --longitude {site.longitude} --tolerance {tolerance} "
       + "--start {time.format(window.start)} --end {time.format(window.end)}{moon_options}",
-    input: alerts.map(alert => alert.message()).join(""),
+    input: sent.map(alert => alert.message()).join(""),
   )
   expect run.exit_code == 0 and run.stderr == ""
   entries = printed.entries(run.stdout.cut_text("\n\n").1 else "")
 
-  set_aside = set_aside_by_hand(alerts)
+  alerts = sent.filter(each => original_by_hand(each, sent) is none)
+  set_aside = set_aside_by_hand(alerts, sent)
   expect_set_aside(entries, set_aside)
 
   groups = merged_by_hand(alerts.filter(each => not is_set_aside_by_hand(each, alerts)), tolerance)
   expect entries.size == groups.size + set_aside.size
   for group in groups {
-    mails = mail_list(group)
+    mails = mail_list(group, sent)
     [entry] = entries.filter(each => each.values("mail") == [mails])
       else panic("mails {mails} share one entry")
 
@@ -2096,4 +2109,65 @@ test "forwarding or quoting a request that shortens a revision doesn't set it as
 
       """
   })
+}
+
+// A mail about SN 2027ab. One that begins a thread gives a whole request.
+data Turn { parent: Parent, place: Place?, expiry: Expiry?, says: Says }
+
+table Place | text: Str {
+  first     | "05:34:31.94 +22:00:52.2"
+  refined   | "05:34:31.94 +22:00:53.2"
+  far       | "08:00:00.00 +10:00:00.0"
+}
+
+// The mails are sent from 09:00 on the 7th.
+table Expiry | text: Str {
+  at_once    | "2027-01-07 09:30"
+  by_day     | "2027-01-07 11:30"
+  by_night   | "2027-01-08 04:00"
+  later      | "2027-01-09 12:00"
+}
+
+table Says  | text: Str {
+  nothing   | ""
+  confirmed | "Status: confirmed"
+  revised   | "Status: revised"
+  retracted | "Status: retracted"
+}
+
+fn Turn.answers(self, number: Int) -> Int? {
+  if 0 < @parent < number { @parent } else { none }
+}
+
+// Its first line can be wrapped, so that a quotation of it isn't dropped as a repeat.
+fn Turn.text(self, number: Int) -> Text {
+  is_whole = @answers(number) is none
+  var text = "Priority: soon, please\nPriority: urgent"
+  if is_whole { text.add("\nTarget: SN 2027ab") }
+  if is_whole or @place is not none { text.add("\nCoords: {(@place else :first).text}") }
+  if is_whole or @expiry is not none { text.add("\nExpires: {(@expiry else :at_once).text}") }
+  if not is_whole or @says is not :retracted { text.add("\n{@says.text}") }
+  text
+}
+
+fn expect_copies_change_nothing(turns: [Turn]) {
+  texts = List.filled_by(turns.size, at => turns[at].text(at + 1))
+  stored = List.filled_by(turns.size, at => posted(at + 1, texts[at], turns[at].answers(at + 1)))
+  number = turns.size + 1
+  window = "--start 2027-01-08T03:55 --end 2027-01-08T04:05"
+  before = lists(stored.join(""), window)
+  for at, text in texts {
+    if text.contains("retracted") { continue }
+    var copies: List<Text> = [posted(number, quoting(text.replace(", ", ",\n")), answers: at + 1)]
+    if text.contains("Target") { copies.push(posted(number, as_text_forward(text))) }
+    for added in copies {
+      after = lists(stored.join("") + added, window)
+      expect after.contains(", {number}\n") and after.replace(", {number}\n", "\n") == before
+    }
+  }
+}
+
+test "forwarding or quoting any request only adds a mail to the report's lists" (turns: [Turn; 5])
+    with scenarios {
+  with_tool(() => expect_copies_change_nothing(turns))
 }
