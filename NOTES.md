@@ -15,6 +15,7 @@
 12. A request that's set aside is never merged or judged, and its mail is still named in the report.
 13. A withdrawal or revision never sets aside a request for another name.
 14. With neither `--moon-new` nor `--moon-full`, the distances are 10° and 60°, and the report has no `Moon` line.
+15. A request is never set aside or refused because someone forwarded it.
 
 ## Other rules
 - The window includes both its ends, and is at most 24 hours, so that a mistyped date is caught. The sun isn't a reason to refuse, but the report says if it's up during the window.
@@ -48,7 +49,8 @@
 - A mail whose Date is missing or has no known zone counts as older than the dated ones, even if it answers them. A mail that's marked as deleted but is still in the file is read.
 - "Digests" and "indigestion" don't have the word "digest". A line of hyphens with a space before or after it doesn't begin a mail. A digest's closing lines are part of its last mail.
 - A copied header is only recognized in English. Its From line needs a Sent, Date, To, Cc, Subject or Reply-To line among the next three that aren't blank. It reaches up and down to another From, to one of a request's labels, or to a blank line, unless it's double-spaced. A line with a label of its own, such as `Contact: ann@example.org`, isn't a wrapped part of the From line.
-- Quoted and forwarded text counts as older than any mail, and is ignored if it only repeats its thread. A `Status` line there is a repeat only if the thread gave the same word for the same target. An expiry such as `6 hours` is refused there, or in a mail whose Date has no known zone, since there's nothing to count from.
+- A copy is found once the threads have filled its gaps and its request's. Its name may differ in case and spaces, and `revised`, `corrected` and `renewed` count as one Status. Its own priority doesn't count, though its thread may pass that on to a mail that has none.
+- Quoted and forwarded text is ignored, and isn't listed as a copy, if it only repeats its thread. A `Status` line there is a repeat only if the thread gave the same word for the same target. An expiry such as `6 hours` is refused there, or in a mail whose Date has no known zone, since there's nothing to count from.
 - A mail's Content-Length decides where it ends, as in mutt and Dovecot. Since a sender can forge it, any mails that start inside that length are read too, and listed as attached to it.
 - A mailbox has to end with a line break, or its last mail counts as cut short. A plain mail that's cut exactly between two lines can't be told from a whole one.
 - A mail that's cut short or badly encoded is refused whole, as is attached mail that's nested more than 10 deep. An attached mail that's badly encoded takes its cover note with it, but not the mails attached beside it. Attachments that aren't mail, and struck-out HTML, aren't read.

@@ -37,7 +37,8 @@ pub data Draft {
   thread: ThreadNumber = 0,
   other_equinox: Equinox? = none,  // one that isn't J2000
   status: Status? = none,
-  sent: Moment? = none,  // its own mail's date, which quoted text doesn't have
+  sent: Moment? = none,     // its own mail's date, which quoted text doesn't have
+  is_quoted: Bool = false,  // or forwarded as text
 }
 
 // As it was written. It's shared, since it reaches many drafts however long it is.

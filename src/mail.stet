@@ -148,6 +148,7 @@ fn with_drafts(take mail: Mail, text: Str) -> Mail {
   layers = quotes.split(text)
   mail.drafts = fields.drafts(mail.number, mail.sent, layers.own)
   mail.quoted = layers.quoted.flat_map(older => fields.drafts(mail.number, none, older))
+  for edit draft in mail.quoted { draft.is_quoted = true }
   mail
 }
 

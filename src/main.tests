@@ -2082,8 +2082,8 @@ test "forwarding a renewal, or the alert that it renewed, doesn't get it refused
 
 test "forwarding or quoting a request that shortens a revision doesn't set it aside"
     with scenarios {
-  revised =
-    posted(1, until_noon) + posted(2, "Status: revised\nExpires: 2027-01-09 12:00", answers: 1)
+  revised = posted(1, "{until_noon}\nPriority: urgent")
+    + posted(2, "Status: revised\nExpires: 2027-01-09 12:00", answers: 1)
   sooner = until_noon.replace("12:00", "04:00")
   reply = "Expires: 2027-01-08 04:00\nPriority: high, as it's fading fast"
   later = each(
@@ -2170,4 +2170,31 @@ fn expect_copies_change_nothing(turns: [Turn]) {
 test "forwarding or quoting any request only adds a mail to the report's lists" (turns: [Turn; 5])
     with scenarios {
   with_tool(() => expect_copies_change_nothing(turns))
+}
+
+test "a copy has its request's name, position and expiry, and no other Status" with scenarios {
+  revised = posted(1, sn_ab) + posted(2, "{until_noon}\nStatus: revised")
+  (text, is_copy) = each(
+    (until_noon.replace("SN 2027ab", "sn2027AB").replace("12:00", "05:00 -0700"), true),
+    ("{until_noon}\nStatus: corrected\nPriority: urgent", true),
+    (until_noon.replace("52.2", "52.3"), false),
+    (until_noon.replace("12:00", "12:01"), false),
+    ("{until_noon}\nStatus: retracted", false),
+  )
+  with_tool(() => {
+    [kept, aside] =
+      printed.entries(lists(revised + posted(3, as_text_forward(text)))) else panic("there are two")
+    expect kept.heading == "SN 2027ab  05:34:31.94 +22:00:52.2"
+    expect (mails_of(kept), mails_of(aside)) == if is_copy { ([2, 3], [1]) } else { ([2], [1, 3]) }
+  })
+}
+
+test "a target's entry points to a damaged reply to its copy" with scenarios {
+  mailbox = posted(1, sn_ab)
+    + posted(2, as_text_forward(sn_ab))
+    + wrapped("Thanks!", :badly_encoded, ids_and_date(3, answers: 2))
+    + posted(4, each("Thanks!", "Status: withdrawn"), answers: 1)
+  with_tool(() => {
+    expect lists(mailbox).contains("  note     see also refused mail 3\n")
+  })
 }

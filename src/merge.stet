@@ -1,7 +1,7 @@
 // Merges the requests that are for one target.
 import ./fields { MailNumber, name_key }
 import ./position { Position }
-import ./request { Request, rank }
+import ./request { Origin, Request, rank }
 import ./sky
 
 // In arcseconds.
@@ -43,7 +43,8 @@ pub fn Target.priority(self) -> Text? {
   @parts.filter_map(part => part.priority).min_by(word => rank(word))
 }
 
-pub fn Target.mails(self) -> List<MailNumber> { @parts.map(part => part.mail) }
+pub fn Target.origins(self) -> List<Origin> { @parts.flat_map(part => part.origins()) }
+pub fn Target.mails(self) -> List<MailNumber> { @origins().map(origin => origin.mail) }
 
 // Whether a request has another name than a target, or is too far from one of its parts.
 spec fn is_apart(target: Target, wanted: Request) -> Bool {

@@ -1,4 +1,5 @@
 // Sorts everything in the mailbox into what's accepted and what isn't.
+import ./copies
 import ./fields { Draft, Line, MailNumber }
 import ./mail { Mail }
 import ./merge { Target, Tolerance }
@@ -111,7 +112,8 @@ pub fn make(mails: [Mail], night: Night, tolerance: Tolerance) -> Plan {
     every draft in each.drafts + each.quoted { result.lists(draft.mail) }
   }
 
-  (notices, flawed) = read_drafts(threads.complete(mails))
+  (found, flawed) = read_drafts(threads.complete(mails))
+  notices = copies.fold(found)
   outcome = revisions.apply(notices)
   requests = outcome.kept
   var plan = Plan { flawed, set_aside: outcome.set_aside }

@@ -63,11 +63,11 @@ pub fn Refusals.about(self, target: Target) -> Set<MailNumber> {
   claim every number: MailNumber {
     result.has(number)
       == (@has(:name(target.key), number)
-        or any part in target.parts { @has(:thread(part.thread), number) })
+        or any origin in target.origins() { @has(:thread(origin.thread), number) })
   }
 
-  threads = Set.of(target.parts.map(part => part.thread)).keys()
-  prove every part in target.parts { threads.has(part.thread) }
+  threads = Set.of(target.origins().map(origin => origin.thread)).keys()
+  prove every origin in target.origins() { threads.has(origin.thread) }
   @filed_under(target.key, threads)
 }
 
@@ -75,10 +75,10 @@ pub fn Refusals.about_set_aside(self, aside: SetAside) -> Set<MailNumber> {
   claim every number: MailNumber {
     result.has(number)
       == (@has(:name(aside.decider.key), number)
-        or any notice in aside.notices { @has(:thread(notice.thread), number) })
+        or any origin in aside.origins() { @has(:thread(origin.thread), number) })
   }
 
-  threads = Set.of(aside.notices.map(notice => notice.thread)).keys()
+  threads = Set.of(aside.origins().map(origin => origin.thread)).keys()
   @filed_under(aside.decider.key, threads)
 }
 

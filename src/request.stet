@@ -13,7 +13,13 @@ pub data Request {
   expiry: Moment,
   priority: Text?,
   says_revised: Bool = false,  // by a Status line
+  copies: List<Origin> = [],   // where it's quoted or forwarded
 }
+
+pub data Origin { mail: MailNumber, thread: ThreadNumber }
+
+// Its own mail, and then its copies'.
+pub fn Request.origins(self) -> List<Origin> { [Origin { mail: @mail, thread: @thread }] + @copies }
 
 pub type Flaw =
   | missing(Field)

@@ -2,7 +2,7 @@
 // judged.
 import ./fields { Draft, MailNumber, ThreadNumber, name_key }
 import ./position { Position }
-import ./request { Flaw, Request }
+import ./request { Flaw, Origin, Request }
 
 // What a draft says, unless it's refused for how it's written.
 pub type Notice {
@@ -11,11 +11,18 @@ pub type Notice {
   pub readonly name: Text,
   pub readonly key: Text,          // the name, without case or spacing
   pub readonly request: Request?,  // A withdrawal has none.
+  pub readonly is_quoted: Bool,
 }
   claim @key == name_key(@name)
   claim if @request is some(wanted) { wanted.mail == @mail and wanted.name == @name }
 
 pub fn Notice.is_withdrawal(self) -> Bool { @request is none }
+pub fn Notice.origin(self) -> Origin { Origin { mail: @mail, thread: @thread } }
+pub fn Notice.origins(self) -> List<Origin> { [@origin()] + (@request?.copies else []) }
+
+pub fn Notice.with_copies(self, copies: [Origin]) -> Notice {
+  Notice { ..self, request: @request.map(wanted => Request { ..wanted, copies }) }
+}
 
 pub fn read(draft: Draft) -> Notice {
   claim if succeeds { result.mail == draft.mail and result.thread == draft.thread }
@@ -33,13 +40,21 @@ pub fn read(draft: Draft) -> Notice {
 
   wanted: Request? = if draft.is_withdrawal() { none } else { request.read(draft) }
   name = (wanted?.name else draft.name()) else fail Flaw.missing(:target)
-  Notice { mail: draft.mail, thread: draft.thread, key: name_key(name), name, request: wanted }
+  Notice {
+    mail: draft.mail,
+    thread: draft.thread,
+    key: name_key(name),
+    name,
+    request: wanted,
+    is_quoted: draft.is_quoted,
+  }
 }
 
 // One name's withdrawals and the requests that it has lost, and the notice that decided so.
 pub data SetAside { decider: Notice, notices: List<Notice> }
 
-pub fn SetAside.mails(self) -> List<MailNumber> { @notices.map(notice => notice.mail) }
+pub fn SetAside.origins(self) -> List<Origin> { @notices.flat_map(notice => notice.origins()) }
+pub fn SetAside.mails(self) -> List<MailNumber> { @origins().map(origin => origin.mail) }
 
 // The requests are oldest first, and the entries are in the order of their deciders.
 pub data Outcome { kept: List<Request>, set_aside: List<SetAside> }
@@ -188,10 +203,10 @@ pub fn apply(notices: [Notice]) -> Outcome {
   Outcome { kept, set_aside }
 }
 
-// What a late copy of a request has in common with it.
-data Terms { key: Text, position: Position, expiry: Moment }
+// What a copy of a request has in common with it.
+pub data Terms { key: Text, position: Position, expiry: Moment }
 
-fn Notice.terms(self) -> Terms? {
+pub fn Notice.terms(self) -> Terms? {
   wanted = try @request
   Terms { key: @key, position: wanted.position, expiry: wanted.expiry }
 }

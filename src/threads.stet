@@ -104,6 +104,7 @@ pub spec fn completes(draft: Draft, original: Draft) -> Bool {
     and draft.thread == original.thread
     and draft.status == original.status
     and draft.sent == original.sent
+    and draft.is_quoted == original.is_quoted
     and (original.other_equinox is none or draft.other_equinox == original.other_equinox)
     and original.lines.is_prefix_of(draft.lines)
     and every at in original.lines.size..draft.lines.size {
