@@ -43,6 +43,7 @@
 - There's no limit on the requests for one name. Each is compared with all the earlier ones, so 20,000 take half a minute.
 - Requests are merged oldest first, each into the first target that it fits. If one name ends up at several positions, each is judged by itself, and has a note that says so.
 - A thread is found by Message-ID, In-Reply-To and References, and never by subject. A missing field comes from the thread's latest earlier mail about that target, or else from the next one. A value of over 200 bytes isn't passed on, so that a long thread can't fill memory with copies. An equinox goes with its coordinates however long it is.
+- If a quotation has just the coordinates, expiry and Status that a mail in its thread wrote for that target, it gets the rest of its position and expiry from that mail, or from the oldest of several. So quoting a reply makes a copy of it.
 - A reply that names no target is about its thread's only target. If the thread has several, the reply is refused.
 - A refused follow-up, such as `Expires: now`, doesn't change its target's verdict. It only adds the note that README.md describes.
 - A reply can correct a refused request. The correction is judged as a request, and the faulty mail stays in the refused list.

@@ -2198,3 +2198,15 @@ test "a target's entry points to a damaged reply to its copy" with scenarios {
     expect lists(mailbox).contains("  note     see also refused mail 3\n")
   })
 }
+
+test "quoting a reply that has gaps doesn't undo the renewal before it" with scenarios {
+  reply = "Expires: 2027-01-08 04:00\nPriority: high, as it's fading fast"
+  mailbox = posted(1, until_noon.replace("08 12:00", "07 09:30"))
+    + posted(2, "Dec: +22:00:53.2\nExpires: 2027-01-08 12:00", answers: 1)
+    + posted(3, reply, answers: 2)
+    + posted(4, quoting(reply.replace("s f", "s\nf")), answers: 3)
+  with_tool(() => {
+    expect printed.entries(lists(mailbox)).map(entry => (entry.section, mails_of(entry)))
+      == [(Text("ACCEPTED"), [2, 3, 4]), (Text("SET ASIDE"), [1])]
+  })
+}

@@ -183,7 +183,7 @@ pub fn complete(mails: [Mail]) -> List<Draft> {
   }
 
   for _, thread in threads {
-    for about_one in split_by_target(drafts, thread) { share_details(edit drafts, about_one) }
+    for about_one in split_by_target(drafts, thread) { fill_gaps(edit drafts, about_one) }
   }
 
   drafts
@@ -200,8 +200,50 @@ fn split_by_target(drafts: [Draft], thread: [Size]) -> List<List<Size>> {
   if by_name.size == 1 { [copy thread] } else { by_name.values() }
 }
 
+// A quotation of a reply gets the position and expiry that the reply got. As the oldest draft, it
+// would otherwise mix the reply's lines with the first mail's, into a request that nobody sent.
+fn fill_gaps(edit drafts: List<Draft>, order: [Size]) {
+  claim completes_each(drafts, old drafts)
+  claim every mails: [Mail] {
+    if every draft in old drafts { hides_no_equinox(draft, mails) } {
+      every draft in drafts { hides_no_equinox(draft, mails) }
+    }
+  }
+
+  sources = find_sources(drafts, order)
+  if not sources.is_empty() {
+    share_details(edit drafts, order.filter(at => not sources.has(at)), terms)
+    for at, source in sources {
+      lender = drafts[source]
+      for field in terms { borrow(edit drafts[at], lender, field) }
+    }
+  }
+
+  share_details(edit drafts, order, Field.all)
+}
+
+// Maps each quotation to the oldest first-hand draft that has the same wording, if there is one.
+fn find_sources(drafts: [Draft], order: [Size]) -> Map<Size, Size> {
+  quotations = order.filter(at => drafts[at].is_quoted)
+  if quotations.is_empty() { return Map() }
+
+  var oldest = Map<Wording, Size>()
+  for at in order {
+    if not drafts[at].is_quoted { _ = oldest.get_or_insert(wording(drafts[at]), at) }
+  }
+
+  Map.of_pairs(quotations.filter_map(at => (at, try oldest.get(wording(drafts[at])))))
+}
+
+// What a draft itself says of its target's position, expiry and status.
+data Wording { values: List<List<Text>>, status: Status? }
+
+fn wording(draft: Draft) -> Wording {
+  Wording { values: terms.map(field => draft.values(field)), status: draft.status }
+}
+
 // A missing field comes from the latest earlier draft that has it, or else from the next one.
-fn share_details(edit drafts: List<Draft>, order: [Size]) {
+fn share_details(edit drafts: List<Draft>, order: [Size], wanted: [Field]) {
   claim completes_each(drafts, old drafts)
   claim every mails: [Mail] {
     if every draft in old drafts { hides_no_equinox(draft, mails) } {
@@ -211,7 +253,7 @@ fn share_details(edit drafts: List<Draft>, order: [Size]) {
 
   for step in 1..order.size {
     earlier = drafts[order[step - 1]]
-    for field in Field.all { borrow(edit drafts[order[step]], earlier, field) }
+    for field in wanted { borrow(edit drafts[order[step]], earlier, field) }
   }
 
   for step in reverse 1..order.size {
@@ -220,13 +262,14 @@ fn share_details(edit drafts: List<Draft>, order: [Size]) {
 
     // Half of an old position and half of a new one would make a place that nobody asked for.
     has_moved = coordinates.any(field => draft.has(field) and disagree(draft, later, field))
-    for field in Field.all {
+    for field in wanted {
       if not (has_moved and coordinates.has(field)) { borrow(edit draft, later, field) }
     }
   }
 }
 
 const coordinates: List<Field> = [:right_ascension, :declination]
+const terms: List<Field> = [:right_ascension, :declination, :expiry]
 
 fn borrow(edit draft: Draft, lender: Draft, field: Field) {
   claim every original: Draft {

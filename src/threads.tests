@@ -190,3 +190,18 @@ test "a coordinate that's repeated hasn't moved" {
   expect completed([sent(1, "Target: A\nRA: 1h\nRA: 1h"), sent(2, "Dec: +2", answers: 1)])[0]
     == "1: A 1h 1h +2"
 }
+
+test "a quotation of a reply gets what the reply got, and changes no other mail's terms" {
+  mails = [
+    sent(1, alert),
+    sent(2, "Dec: +2\nExpires: 2027-01-08", answers: 1),
+    sent(3, "Expires: 2027-01-09", answers: 2),
+    sent(4, "> Expires: 2027-01-09\n> Priority: 1", answers: 3),
+  ]
+  expect completed(mails) == [
+    "4: A 1h +2 2027-01-09 1",
+    "1: A 1h +1 2027-01-08 1",
+    "2: A 1h +2 2027-01-08 1",
+    "3: A 1h +2 2027-01-09 1",
+  ]
+}
