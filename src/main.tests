@@ -2210,3 +2210,46 @@ test "quoting a reply that has gaps doesn't undo the renewal before it" with sce
       == [(Text("ACCEPTED"), [2, 3, 4]), (Text("SET ASIDE"), [1])]
   })
 }
+
+test "a target whose name was withdrawn points to every withdrawal" with scenarios {
+  mailbox = posted(1, until_noon)
+    + posted(2, "Status: revised\nExpires: 2027-01-09 12:00", answers: 1)
+    + posted(3, "Status: retracted", answers: 2)
+    + posted(4, "Status: revised\n{sn_ab}")
+    + posted(5, as_text_forward("Target: SN 2027ab\nStatus: retracted"))
+    + posted(6, "Expires: soon", answers: 4)
+    + posted(7, sn_cd)
+    + posted(8, "Status: cancelled", answers: 7)
+    + posted(9, "Status: renewed\nExpires: 2027-01-08 01:00", answers: 8)
+  with_tool(() => {
+    expect lists(mailbox) == """
+      ACCEPTED (1)
+      {sn_ab_entry}
+        mail     4
+        note     replaces mail 1, 2, 3, 5
+        note     see also the withdrawal in mail 3, 5
+        note     see also refused mail 6
+
+      REFUSED (2)
+      SN 2027cd  08:00:00.00 +10:00:00.0
+        reason   it expires before the window opens
+        expires  2027-01-08 01:00
+        mail     9
+        note     replaces mail 7, 8
+        note     see also the withdrawal in mail 8
+      SN 2027ab
+        reason   expiry "soon" can't be read
+        mail     6
+
+      SET ASIDE (2)
+      SN 2027ab
+        reason   replaced by mail 4
+        mail     1, 2, 3, 5
+        note     see also refused mail 6
+      SN 2027cd
+        reason   replaced by mail 9
+        mail     7, 8
+
+      """
+  })
+}
