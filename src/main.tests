@@ -591,8 +591,20 @@ fn expect_as_modeled(
     newest = group[group.size - 1]
     expect entry.heading == "{newest.name}  {newest.coordinates()}"
     expect entry.time("expires") == group.map(alert => alert.expiry).min()
-    expect entry.values("note").filter(note => note.starts_with("replaces"))
-      == set_aside.filter(each => group.has(each.0)).map(each => "replaces mail {each.1}")
+    withdrawals = sent.filter(each => each.has_name_of(newest) and each.status == "withdrawn")
+    elsewhere = groups.count(other => other[0].has_name_of(newest)) - 1
+    var notes = set_aside.filter(each => group.has(each.0)).map(each => "replaces mail {each.1}")
+    if elsewhere > 0 {
+      notes.push(
+        "this name is also listed at {elsewhere.with_noun("other position", "other positions")}"
+      )
+    }
+
+    if not withdrawals.is_empty() {
+      notes.push("see also the withdrawal in mail {mail_list(withdrawals, sent)}")
+    }
+
+    expect entry.values("note") == notes
     expect_true_to_the_sky(entry, site, window, distances, newest.position())
   }
 
@@ -639,6 +651,7 @@ test "the model's follow-ups have every kind of outcome" with scenarios {
     for section in ["ACCEPTED", "REFUSED"] {
       notes = seen.filter(entry => entry.section == section).flat_map(entry => entry.values("note"))
       expect notes.any(note => note.starts_with("replaces"))
+      expect notes.any(note => note.starts_with("see also the withdrawal"))
     }
   })
 }
