@@ -16,6 +16,7 @@
 13. A withdrawal or revision never sets aside a request for another name.
 14. With neither `--moon-new` nor `--moon-full`, the distances are 10° and 60°, and the report has no `Moon` line.
 15. A request is never set aside or refused because someone forwarded it.
+16. If a mail withdrew a listed target's name, the target's entry points to it.
 
 ## Other rules
 - The window includes both its ends, and is at most 24 hours, so that a mistyped date is caught. The sun isn't a reason to refuse, but the report says if it's up during the window.

@@ -1007,7 +1007,9 @@ fn refused_about(target: printed.Entry, entries: [printed.Entry], parents: [Int]
 
 fn expect_pointers(entry: printed.Entry, mails: [Int]) {
   listed = Set.of(mails).keys().sorted().map(each => "{each}").join(", ")
-  expect entry.values("note").count(note => note.starts_with("see also")) == min(mails.size, 1)
+  expect entry.values("note").count(note => note.starts_with("see also refused"))
+    == min(mails.size, 1)
+  expect has_position(entry) or entry.values("note").size == min(mails.size, 1)
   if not mails.is_empty() {
     expect entry.details.last() == (Text("note"), "see also refused mail {listed}")
   }
@@ -1548,6 +1550,7 @@ test "a revision undoes a withdrawal, and keeps a copy that agrees with it" with
       {sn_ab_entry}
         mail     3, 4
         note     replaces mail 1, 2
+        note     see also the withdrawal in mail 2
 
       REFUSED (0)
 

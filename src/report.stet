@@ -48,6 +48,7 @@ pub fn write(
   others = Others {
     namesakes: count_names(plan),
     set_aside: Map.of(plan.set_aside, each => (each.decider.key, each)),
+    withdrawals: find_withdrawals(plan),
     refused,
   }
 
@@ -94,13 +95,30 @@ fn add_section(edit out: Text, name: Str, entries: [Entry]) {
 type Namesakes = Map<Text, Int>
 
 // What a target's notes tell of. The maps go by the keys of names.
-data Others { namesakes: Namesakes, set_aside: Map<Text, SetAside>, refused: Refusals }
+data Others {
+  namesakes: Namesakes,
+  set_aside: Map<Text, SetAside>,
+  withdrawals: Map<Text, List<MailNumber>>,
+  refused: Refusals,
+}
 
 fn count_names(plan: Plan) -> Namesakes {
   var counts = Map<Text, Int>()
   for each in plan.accepted { counts.increment(each.target.key) }
   for each in plan.unobservable { counts.increment(each.target.key) }
   counts
+}
+
+// Every withdrawal is listed under SET ASIDE, even one that a revision has undone.
+fn find_withdrawals(plan: Plan) -> Map<Text, List<MailNumber>> {
+  var mails = Map<Text, List<MailNumber>>()
+  for aside in plan.set_aside {
+    for notice in aside.notices {
+      if notice.is_withdrawal() { mails.get_or_insert(notice.key, []).push(notice.mail) }
+    }
+  }
+
+  mails
 }
 
 // The newest part's position is the one that `plan.make` judges.
@@ -167,6 +185,10 @@ fn target_entry(target: Target, others: Others, take details: List<(Text, Text)>
         "this name is also listed at {elsewhere.with_noun("other position", "other positions")}",
       )
     )
+  }
+
+  if others.withdrawals.get(target.key) is some(mails) {
+    details.push(("note", "see also the withdrawal in mail {numbers(mails)}"))
   }
 
   add_see_also(edit details, others.refused.about(target))
