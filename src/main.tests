@@ -2269,3 +2269,33 @@ test "a target whose name was withdrawn points to every withdrawal" with scenari
       """
   })
 }
+
+fn posted_as_html(number: Int, page: Str) -> Text {
+  message(page, "{ids_and_date(number)}Content-Type: text/html\n")
+}
+
+test "a superscript with a digit gets a coordinate refused, and one without is read"
+    with scenarios {
+  pages = [
+    sn_ab.replace("05:34:31.94", "05<sup>h</sup>34<sup>m</sup>31.94<sup>s</sup>"),
+    sn_ab.replace("2027ab", "2027cd").replace("+22:00:52.2", "+05<sup>0</sup> 30' 52\""),
+    sn_ab.replace("2027ab", "2027ef").replace("+22:00:52.2", "+5<sup>1</sup>"),
+  ]
+  mailbox = List.filled_by(3, at => posted_as_html(at + 1, pages[at].replace("\n", "<br>\n")))
+  with_tool(() => {
+    expect lists(mailbox.join("")) == """
+      ACCEPTED (1)
+      {sn_ab_entry}
+        mail     1
+
+      REFUSED (2)
+      SN 2027cd
+        reason   declination "+05^0 30' 52"" can't be read
+        mail     2
+      SN 2027ef
+        reason   declination "+5^1" can't be read
+        mail     3
+
+      """
+  })
+}
