@@ -1,3 +1,4 @@
+import ./request
 import ./times
 
 fn read(number: MailNumber, bytes: [u8]) -> Mail { read_all(number, bytes)[0] }
@@ -466,4 +467,50 @@ test "in any other layout, a Status line goes to the target before it" {
   expect drafts_in("Target: A{rest}".split_text("\n\n").map(part => Text(part)), each(Setting.all))
       .map(draft => draft.is_withdrawal())
     == [true, false]
+}
+
+// Ways to raise the text X.
+table Superscript | html: Str {
+  plain           | "<sup>X</sup>"
+  formatted       | "<SUP><b>X</b></SUP>"
+  spaced          | "<sup> <!-- -->X</sup>"
+  nested          | "<sup><sup></sup>X</sup>"
+  unclosed        | "<sup>X"
+  styled          | "<span style='font-size:70%; Vertical-Align: Super'><span>X</span></span>"
+}
+
+test "a raised digit anywhere in a coordinate or an expiry is refused, or changes nothing" {
+  (line, value) = each(
+    (0, "5h 3m"),
+    (0, "83.6 deg"),
+    (1, "+5° 3' 5\""),
+    (1, "-2.5"),
+    (2, "2027-01-08 04:00 UT"),
+    (2, "8 Jan 2027 4:00 -0700"),
+    (2, "1.5 hours"),
+  )
+  raised = each(Superscript.all).html.replace("X", each("0", "1", "(1)", "1h"))
+  (start, gap, end) = each(("", " ", "<br>"), ("<tr><td><p>", "</p></td><td><p>", "</p></td></tr>"))
+  labels = ["RA:", "Dec:", "Expires:"]
+  var written: List<Text> = ["5h", "+2", "2027-01-09"]
+  chars = value.char_list().map(char => "{char}")
+  var requests = List<request.Request?>()
+  for at in -1..=chars.size {
+    written[line] = if at < 0 {
+      value
+    } else {
+      "{chars[..at].join("")}{raised}{chars[at..].join("")}"
+    }
+
+    rows = List.filled_by(3, row => "{start}{labels[row]}{gap}{written[row]}{end}")
+    page = "Target: A<table>{rows.join("")}</table>"
+    mail = read(1, "Date: 7 Jan 2027 09:00 +0000\nContent-Type: text/html; charset=utf-8\n\n{page}")
+    requests.push(request_in(mail))
+  }
+
+  expect requests[0] is not none and requests.all(each => each is none or each == requests[0])
+}
+
+fn request_in(mail: Mail) -> request.Request? {
+  request.read(mail.drafts[0]) catch _ { return none }
 }
