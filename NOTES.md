@@ -17,6 +17,7 @@
 14. With neither `--moon-new` nor `--moon-full`, the distances are 10° and 60°, and the report has no `Moon` line.
 15. A request is never set aside or refused because someone forwarded it.
 16. If a mail withdrew a listed target's name, the target's entry points to it.
+17. A superscript never becomes part of a number.
 
 ## Other rules
 - The window includes both its ends, and is at most 24 hours, so that a mistyped date is caught. The sun isn't a reason to refuse, but the report says if it's up during the window.
@@ -56,6 +57,7 @@
 - A mail's Content-Length decides where it ends, as in mutt and Dovecot. Since a sender can forge it, any mails that start inside that length are read too, and listed as attached to it.
 - A mailbox has to end with a line break, or its last mail counts as cut short. A plain mail that's cut exactly between two lines can't be told from a whole one.
 - A mail that's cut short or badly encoded is refused whole, as is attached mail that's nested more than 10 deep. An attached mail that's badly encoded takes its cover note with it, but not the mails attached beside it. Attachments that aren't mail, and struck-out HTML, aren't read.
+- A superscript is a `sup`, or an element whose own `style` raises it with `super`. A `^` before a label is ignored, so a whole line that's set as a superscript is still read.
 - In an HTML table, a value may run on past its cell, as in `Dec: | +90 | 30` or `Expires: | 8 Jan 2027 04:00 | +0900`. After a coordinate or an expiry, a cell with no `p` or `div` runs on if it has no label, and at most one word without a digit. A one-word remark there gets the request refused.
 - In an HTML table, a cell that begins with a known label isn't taken as the value of the label before it. So `Position: | RA: 5h` gives a right ascension.
 - If a mail has a plain version and an HTML one, only the plain one is read, even if it keeps words that the HTML strikes out. Its `*bold*` and `_underline_` marks are dropped.

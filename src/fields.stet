@@ -215,10 +215,10 @@ table field_labeled(label: Str) -> Field? {
   else                             => none
 }
 
-// Splits "* R.A. (deg)" into "ra" and "deg".
+// Splits "* R.A. (deg)" into "ra" and "deg". A whole line of HTML superscript has a ^ before it.
 fn split_label(written: Str) -> (Text, Text) {
   (label, remark) = written.cut('(')
-  plain = unicode.words(label).join("").trim_chars(ascii_set("-*_")).replace(".", "").lower_ascii()
+  plain = unicode.words(label).join("").trim_chars(ascii_set("-*_^")).replace(".", "").lower_ascii()
   (plain, (remark else "").trim_chars(ascii_set(") \t*_")))
 }
 

@@ -3,36 +3,64 @@ import html
 import ./html_rows { Row }
 
 pub fn convert(source: Str) -> Text {
-  var out = "", open = Nesting {}, struck = Struck {}, row = Row.new()
+  var out = "", open = Nesting {}, struck = Marked {}, raised = Marked {}, row = Row.new()
+
+  // A superscript is held back until it or its line ends, to see whether it has a digit.
+  var superscript = ""
   for token in html.tokenizer(source) {
     match token {
       :start(tag) => {
+        if gap_at(tag.name) is not none {
+          write_superscript(edit out, edit row, edit superscript, open)
+        }
+
         row.start_tag(edit out, tag.name, open.new_line())
         open.count(tag.name, 1)
-        struck.start(tag)
+        style = (tag.get("style") else "").lower_ascii()
+        struck.start(tag.name, style.contains("line-through"))
+        raised.start(tag.name, tag.name == "sup" or style.replace(" ", "").contains(":super"))
         separate(edit out, tag.name, open)
       }
       :end(name) => {
+        raised.end(name)
+        if gap_at(name) is not none or not raised.is_open() {
+          write_superscript(edit out, edit row, edit superscript, open)
+        }
+
         row.end_tag(edit out, name, open.new_line())
         open.count(name, -1)
         struck.end(name)
         separate(edit out, name, open)
       }
-      :text(_) if open.hidden > 0 or not struck.elements.is_empty() => {}
-      :text(text) if open.preformatted > 0 => for index, line in text.split('\n').list() {
-        if index > 0 { out.add(open.new_line()) }
-        row.write(edit out, line)
-      }
-      :text(text) => {
-        shown = if out.ends_with("\n") { text.trim_start() } else { text }
-        row.write(edit out, shown.replace("\n", " "))
-      }
+      :text(_) if open.hidden > 0 or struck.is_open() => {}
+      :text(text) if raised.is_open() => superscript.add(text)
+      :text(text) => write(edit out, edit row, text, open)
       :comment(_) => {}
     }
   }
 
+  write_superscript(edit out, edit row, edit superscript, open)
   row.end_tag(edit out, "table", open.new_line())  // The last one may have been left open.
   out
+}
+
+fn write(edit out: Text, edit row: Row, text: Str, open: Nesting) {
+  if open.preformatted > 0 {
+    for index, line in text.split('\n').list() {
+      if index > 0 { out.add(open.new_line()) }
+      row.write(edit out, line)
+    }
+  } else {
+    shown = if out.ends_with("\n") { text.trim_start() } else { text }
+    row.write(edit out, shown.replace("\n", " "))
+  }
+}
+
+// The ^ keeps a raised digit from becoming part of a number.
+fn write_superscript(edit out: Text, edit row: Row, edit held: Text, open: Nesting) {
+  has_digit = held.bytes.any(byte => byte.is_digit())
+  write(edit out, edit row, if has_digit { "^{held}" } else { held }, open)
+  held.clear()
 }
 
 // How many elements of each kind are open.
@@ -50,28 +78,28 @@ fn Nesting.count(edit self, tag: Str, change: Int) {
   }
 }
 
-// An open element whose style strikes it out, followed by those that are open inside it.
-data Struck { elements: List<Text> = [] }
+// An open element that marks its text in some way, followed by those that are open inside it.
+data Marked { elements: List<Text> = [] }
 
-fn Struck.start(edit self, tag: html.Tag) {
-  if tag.name is "br" | "hr" | "img" | "input" | "wbr" { return }  // These hold nothing.
+fn Marked.is_open(self) -> Bool { not @elements.is_empty() }
 
-  if @is_ended_by(tag.name) { @elements.clear() }
+fn Marked.start(edit self, tag: Str, marks: Bool) {
+  if tag is "br" | "hr" | "img" | "input" | "wbr" { return }  // These hold nothing.
 
-  style = (tag.get("style") else "").lower_ascii()
-  if style.contains("line-through") or not @elements.is_empty() { @elements.push(tag.name) }
+  if @is_ended_by(tag) { @elements.clear() }
+  if marks or @is_open() { @elements.push(tag) }
 }
 
 // Some elements need no end tag. The next of their kind ends them, unless it's in an inner list or
 // table.
-fn Struck.is_ended_by(self, next: Str) -> Bool {
+fn Marked.is_ended_by(self, next: Str) -> Bool {
   [outer, ..] = @elements else return false
   is_inner = @elements[1..].last() is some("ul" | "ol" | "dl" | "table" | "thead" | "tbody" | "tr")
   outer == next and next is "p" | "li" | "dt" | "dd" | "tr" | "td" | "th" and not is_inner
 }
 
 // An end tag that matches none of them belongs to an element around them all.
-fn Struck.end(edit self, name: Str) {
+fn Marked.end(edit self, name: Str) {
   @elements.truncate(@elements.find_last_where(element => element == name) else 0)
 }
 
@@ -80,13 +108,24 @@ const max_quote_marks = 100
 
 fn Nesting.new_line(self) -> Text { "\n" + ">".repeat(min(@quotes, max_quote_marks)) }
 
-fn separate(edit out: Text, tag: Str, open: Nesting) {
+// What a tag puts between the texts on either side of it.
+type Gap = space | line_break
+
+fn gap_at(tag: Str) -> Gap? {
   match tag {
     "br" | "p" | "div" | "pre" | "blockquote" | "hr" | "table" | "tr" | "ul" | "ol" | "li" | "dl"
       | "dt" | "h1" | "h2" | "h3" | "h4" | "h5" | "h6" | "address" | "article" | "aside" | "caption"
       | "center" | "details" | "fieldset" | "figcaption" | "figure" | "footer" | "form" | "header"
-      | "legend" | "main" | "menu" | "nav" | "section" | "summary" => out.add(open.new_line())
-    "td" | "th" | "dd" => out.add(" ")
-    else => {}
+      | "legend" | "main" | "menu" | "nav" | "section" | "summary" => :line_break
+    "td" | "th" | "dd" => :space
+    else => none
+  }
+}
+
+fn separate(edit out: Text, tag: Str, open: Nesting) {
+  match gap_at(tag) {
+    some(:line_break) => out.add(open.new_line())
+    some(:space) => out.add(" ")
+    none => {}
   }
 }

@@ -65,3 +65,16 @@ test "however a table's tags are mixed up, only line breaks and spaces move" (pi
   expect convert(chosen.join("")).replace(">", "").words().list().join("")
     == chosen.filter(piece => not piece.starts_with("<") and piece != "\n").join("")
 }
+
+test "a superscript gets a ^ just if it shows a digit" {
+  (page, text) = each(
+    ("5<sup>(1)</sup>2", "5^(1)2"),
+    ("5<sup>a<b>1</b></sup>", "5^a1"),
+    ("5<sup>h</sup>3<sup>m</sup>", "5h3m"),
+    ("5<sup>h<s>1</s></sup>3", "5h3"),
+    ("<b>5<sup>1</b>3", "5^13"),
+    ("<pre>5<sup>1</sup></pre>", "5^1"),
+    (`5<span style="vertical-align: baseline">1</span>`, "51"),
+  )
+  expect lines(page) == [text]
+}

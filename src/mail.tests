@@ -514,3 +514,8 @@ test "a raised digit anywhere in a coordinate or an expiry is refused, or change
 fn request_in(mail: Mail) -> request.Request? {
   request.read(mail.drafts[0]) catch _ { return none }
 }
+
+test "a whole line that's set as a superscript is still read" {
+  line = each("Equinox: B1950", "Expires: 2027-01-08 04:00")
+  expect read_html("RA: 5h<br><sup>{line}</sup>") == read(1, "\nRA: 5h\n{line}")
+}
