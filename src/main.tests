@@ -2299,3 +2299,27 @@ test "a superscript with a digit gets a coordinate refused, and one without is r
       """
   })
 }
+
+test "a coordinate and an expiry run on over cells that each hold a paragraph" with scenarios {
+  page = """
+    <table>
+    <tr><td><p>Target:</p></td><td><p>SN 2027ab</p></td></tr>
+    <tr><td><p>RA:</p></td><td><p>05h</p></td><td><p>34m</p></td><td><p>31.94s</p></td></tr>
+    <tr><td><p>Dec:</p></td><td><p>+22:00:52.2</p></td></tr>
+    <tr><td><p>Expires:</p></td><td><p>8 Jan 2027 13:00</p></td><td><p>+0900</p></td></tr>
+    </table>
+    """
+  with_tool(() => {
+    expect lists(posted_as_html(1, page)) == """
+      ACCEPTED (1)
+      SN 2027ab  05:34:31.94 +22:00:52.2
+        best     2027-01-08 03:59, airmass 1.12, 153.8° from a 0% moon (needs 10.0°)
+        usable   2027-01-08 02:00 to 2027-01-08 03:59
+        expires  2027-01-08 04:00
+        mail     1
+
+      REFUSED (0)
+
+      """
+  })
+}
