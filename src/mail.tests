@@ -519,3 +519,81 @@ test "a whole line that's set as a superscript is still read" {
   line = each("Equinox: B1950", "Expires: 2027-01-08 04:00")
   expect read_html("RA: 5h<br><sup>{line}</sup>") == read(1, "\nRA: 5h\n{line}")
 }
+
+// How a row begins, with a | between its cells.
+table RowStart | cells: Str {
+  label        | "RA:"
+  begun        | "RA: 05h"
+  expiry       | "Expires:|8 Jan 2027 13:00"
+  name         | "Target:|A"
+  parted_label | "Dec|:"
+  two_lines    | "Note<br>Dec: +22"
+}
+
+table NextCell | html: Str {
+  minutes      | "34m"
+  zone         | "<b>+0900</b>"
+  unit         | "deg"
+  remark       | "5 images so far"
+  two_lines    | "30<br>by eye"
+  below        | "<br>30"
+  above        | "30<br>"
+  empty        | ""
+  blank        | "&nbsp;"
+}
+
+// What a cell's text is in.
+table Block | start: Str       | end: Str {
+  bare      | ""               | ""
+  paragraph | "\n<p class=x>"  | "<o:p></o:p></p>\n"
+  unclosed  | "<p>"            | ""
+  division  | "<div>"          | "</div>"
+  nested    | "<div><p><span>" | "</span></p></div>"
+}
+
+test "a cell that holds one p or div runs on just as it would without it" (
+  rows: List<(RowStart, [Block; 2], List<(NextCell, Block)>)>,
+  has_end_tags: Bool,
+  is_quoted: Bool,
+) {
+  start = if is_quoted { "<blockquote><table>" } else { "<table>" }
+  end_tag = if has_end_tags { "</td>\n" } else { "" }
+  var page = Text(start), bare = Text(start)
+  for (first, blocks, rest) in rows {
+    leading = first.cells.split('|').list()
+    cells = List.filled_by(leading.size, at => (leading[at], blocks[at]))
+      + rest.map(((cell, block)) => (cell.html, block))
+    page.add("<tr>")
+    bare.add("<tr>")
+    for (html, block) in cells {
+      page.add("<td>{block.start}{html}{block.end}{end_tag}")
+      bare.add("<td>{html}{end_tag}")
+    }
+  }
+
+  expect read_html(page) == read_html(bare)
+}
+
+test "a cell of several paragraphs doesn't run on" {
+  expect values(read_html("<table><tr><td>Dec:<td><p>+22<td><p>5<p>images")) == ["+22"]
+  expect values(read_html("<table><tr><td><p>Note<p>Dec: +22</p><td>5")) == ["+22"]
+}
+
+test "nor does a paragraph that has a label, or that follows a name, a priority or an equinox" {
+  (first, second) = each(
+    ("RA: 5h", "Dec: +22"),
+    ("RA: 5h", "Dec=+22"),
+    ("RA: 5h", "Peak mag: 18"),
+    ("Target: A", "Status: retracted"),
+    ("Target: A", "a flare star"),
+    ("Priority: 1", "2"),
+    ("Epoch: B1950", "FK4"),
+  )
+  row = each(
+    "<td><p>{first}</p><td><p>{second}</p>",
+    "<td><p>{first}</p><td>{second}",
+    "<td>{first}<td><div>{second}</div>",
+    "<td>{first}<td><p>&nbsp;</p><td>{second}",
+  )
+  expect read_html("<table><tr>{row}") == read(1, "\n{first}\n{second}")
+}
