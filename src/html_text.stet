@@ -19,7 +19,7 @@ pub fn convert(source: Str) -> Text {
         style = (tag.get("style") else "").lower_ascii()
         struck.start(tag.name, style.contains("line-through"))
         raised.start(tag.name, tag.name == "sup" or style.replace(" ", "").contains(":super"))
-        separate(edit out, tag.name, open)
+        separate(edit out, edit row, tag.name, open)
       }
       :end(name) => {
         raised.end(name)
@@ -30,7 +30,7 @@ pub fn convert(source: Str) -> Text {
         row.end_tag(edit out, name, open.new_line())
         open.count(name, -1)
         struck.end(name)
-        separate(edit out, name, open)
+        separate(edit out, edit row, name, open)
       }
       :text(_) if open.hidden > 0 or struck.is_open() => {}
       :text(text) if raised.is_open() => superscript.add(text)
@@ -47,7 +47,7 @@ pub fn convert(source: Str) -> Text {
 fn write(edit out: Text, edit row: Row, text: Str, open: Nesting) {
   if open.preformatted > 0 {
     for index, line in text.split('\n').list() {
-      if index > 0 { out.add(open.new_line()) }
+      if index > 0 { row.break_line(edit out, "pre", open.new_line()) }
       row.write(edit out, line)
     }
   } else {
@@ -122,9 +122,9 @@ fn gap_at(tag: Str) -> Gap? {
   }
 }
 
-fn separate(edit out: Text, tag: Str, open: Nesting) {
+fn separate(edit out: Text, edit row: Row, tag: Str, open: Nesting) {
   match gap_at(tag) {
-    some(:line_break) => out.add(open.new_line())
+    some(:line_break) => row.break_line(edit out, tag, open.new_line())
     some(:space) => out.add(" ")
     none => {}
   }

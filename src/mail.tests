@@ -374,7 +374,7 @@ test "a label takes nothing from beyond its row's next cell" {
         "</table>5",
         "</table><table><tr><td>5",
         "<td><tr><td>5",
-        "<td><p>&nbsp;</p></td><td><p>5</p>",
+        "<td><p>&nbsp;</p></td><td><p>5</p><p>images</p>",
         "<td><s>4</s></table>5",
         "<td><table></table></td><td>5",
         "<p>5</p><td>",
@@ -403,11 +403,12 @@ test "a name, a priority or an equinox ends with its cell" {
   }
 }
 
-test "a coordinate or an expiry keeps the rest of itself from bare cells after it" {
+test "a coordinate or an expiry keeps the rest of itself from the cells after it" {
   (cells, whole) = each(
     ("RA:<td>20 30<td>deg", "20 30 deg"),
     ("RA:<td>05:31<td>B1950", "05:31 B1950"),
     ("RA:<td><td>5h", "5h"),
+    ("Dec:<td><p>&nbsp;</p></td><td><p>5</p>", "5"),
     ("Dec:<td>+90<td>30<td>00", "+90 30 00"),
     ("Expires:<td>2027-01-08<td>04:00 UT", "2027-01-08 04:00 UT"),
     ("Expires:<td>8 Jan 2027 04:00<td>+0900", "8 Jan 2027 04:00 +0900"),
