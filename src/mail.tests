@@ -434,14 +434,18 @@ fn Paragraph.text(self, name: Str) -> Text {
 }
 
 // How a mail sets out its paragraphs, and the lines inside one.
-table Setting | start: Str                 | next_line: Str | next_paragraph: Str | type_name: Str {
-  plain       | ""                         | "\n"           | "\n\n"              | "plain"
-  spaces      | ""                         | "\r\n"         | "\r\n \u{a0}\r\n"   | "plain"
-  quoted      | "> "                       | "\n> "         | "\n>\n> "           | "plain"
-  quoted_each | "> "                       | "\n> "         | "\n\n> "            | "plain"
-  forwarded   | "From: a@x\nDate: now\n\n" | "\n"           | "\n\n"              | "plain"
-  breaks      | ""                         | "<br>\n"       | "<br><br>\n"        | "html"
-  paragraphs  | "<p>"                      | "<br>\n"       | "</p>\n<p>"         | "html"
+table Setting | start: Str                 | next_line: Str                | next_paragraph: Str            | type_name: Str {
+  plain       | ""                         | "\n"                          | "\n\n"                         | "plain"
+  spaces      | ""                         | "\r\n"                        | "\r\n \u{a0}\r\n"              | "plain"
+  quoted      | "> "                       | "\n> "                        | "\n>\n> "                      | "plain"
+  quoted_each | "> "                       | "\n> "                        | "\n\n> "                       | "plain"
+  forwarded   | "From: a@x\nDate: now\n\n" | "\n"                          | "\n\n"                         | "plain"
+  breaks      | ""                         | "<br>\n"                      | "<br><br>\n"                   | "html"
+  paragraphs  | "<p>"                      | "<br>\n"                      | "</p>\n<p>"                    | "html"
+  divisions   | "<div>"                    | "</div>\n<div>"               | "</div><div><br></div><div>"   | "html"
+  cited       | "<blockquote><div>"        | "</div> <div>"                | "</div><div>&nbsp;</div><div>" | "html"
+  lists       | "<ul><li>"                 | "</li><li>"                   | "</li></ul><ul><li>"           | "html"
+  tables      | "<table><tr><td><p>"       | "</p></td></tr>\n<tr><td><p>" | "</table><table><tr><td>"      | "html"
 }
 
 fn drafts_in(paragraphs: [Text], setting: Setting) -> List<Draft> {
@@ -597,4 +601,14 @@ test "nor does a paragraph that has a label, or that follows a name, a priority 
     "<td>{first}<td><p>&nbsp;</p><td>{second}",
   )
   expect read_html("<table><tr>{row}") == read(1, "\n{first}\n{second}")
+}
+
+test "the rows of a table of labels and values are one paragraph" {
+  block = each(Block.all)
+  rows = ["Status:|withdrawn", "Target:|B"].map(row => {
+    "<tr>\n<td>{block.start}{row.replace("|", "{block.end}</td><td>{block.start}")}{block.end}</tr>"
+  })
+
+  expect read_html("<p>Target: A</p><table>{rows.join("")}</table>")
+    == read(1, "\nTarget: A\n\nStatus: withdrawn\nTarget: B")
 }
