@@ -57,6 +57,7 @@
 - A mail's Content-Length decides where it ends, as in mutt and Dovecot. Since a sender can forge it, any mails that start inside that length are read too, and listed as attached to it.
 - A mailbox has to end with a line break, or its last mail counts as cut short. A plain mail that's cut exactly between two lines can't be told from a whole one.
 - A mail that's cut short or badly encoded is refused whole, as is attached mail that's nested more than 10 deep. An attached mail that's badly encoded takes its cover note with it, but not the mails attached beside it. Attachments that aren't mail, and struck-out HTML, aren't read.
+- In HTML, a `p`, a heading, a list, a table or a quotation is a paragraph of its own, unless it's a `p` that has a cell to itself. Each `div`, row or list item is only a line. So a `Status` line in one `p` isn't about the Target line in the next.
 - A superscript is a `sup`, or an element whose own `style` raises it with `super`. A `^` before a label is ignored, so a whole line that's set as a superscript is still read.
 - In an HTML table, a value may run on past its cell, as in `Dec: | +90 | 30` or `Expires: | 8 Jan 2027 04:00 | +0900`. After a coordinate or an expiry that has a cell to itself, a cell runs on if it has no label, and at most one word without a digit. A one-word remark there gets the request refused. After a cell that has both label and value, or an empty one where the value should be, any cell runs on. A `<br>` between the two texts ends the value.
 - A cell whose text is all in one `p` or `div` runs on as it would without it, and one with several doesn't. But the `p` or `div` still begins a new line for a cell that has a label, and still ends a line such as `Target: A` or `Epoch: B1950`. Otherwise a retraction or an equinox could be lost.

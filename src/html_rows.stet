@@ -39,14 +39,15 @@ pub fn Row.write(edit self, edit out: Text, text: Str) {
   }
 }
 
-// `new_line` is a line break, with the > marks of the quotation that the table is in.
-pub fn Row.break_line(edit self, edit out: Text, tag: Str, new_line: Str) {
-  out.add(new_line)
+// `added` is empty if the line has been broken already.
+pub fn Row.break_line(edit self, edit out: Text, tag: Str, added: Str) {
+  out.add(added)
   edit cell = @cell else return
   edit breaks = if cell.shown is none { cell.before } else { cell.after }
   if tag is "p" | "div" { breaks.by_block = true } else { breaks.by_other = true }
 }
 
+// `new_line` is a line break, with the > marks of the quotation that the table is in.
 pub fn Row.start_tag(edit self, edit out: Text, tag: Str, new_line: Str) {
   // A cell that begins with a table has that table's first cell as its first line.
   if edit @cell is some(cell) and cell.shown is none and (cell.holds_table or tag == "table") {
@@ -85,11 +86,12 @@ fn Row.join(self, edit out: Text, cell: Cell, new_line: Str) -> Previous {
   (first, last) = cell.shown else return if @previous is :label(_, _) { :other } else { @previous }
   text = out[first..last].replace(new_line, "\n")
   leading = fields.leading_label(text)
+  own_line = if out[..cell.start].ends_with(new_line) { "" } else { new_line }
   if leading is some((kind, rest)) and unicode.trim(rest) == ":" {
     label = text.replace("\n", " ")
     out.replace_range(first, last, label)
-    out.insert(cell.start, new_line)
-    return :label(kind, first + new_line.size + label.size)
+    out.insert(cell.start, own_line)
+    return :label(kind, first + own_line.size + label.size)
   }
 
   // A block's line break comes back where a label would be hidden without it, or a word changed.
@@ -102,8 +104,8 @@ fn Row.join(self, edit out: Text, cell: Cell, new_line: Str) -> Previous {
       return :value(kind)
     }
     :value(:quantity) if may_end_a_quantity(first_line) and not keeps_break => return @previous
-    :label(_, _) | :value(_) => out.insert(cell.start, new_line)
-    :labeled_word | :other => if keeps_break { out.insert(cell.start, new_line) }
+    :label(_, _) | :value(_) => out.insert(cell.start, own_line)
+    :labeled_word | :other => if keeps_break { out.insert(cell.start, own_line) }
   }
 
   last_line = text.cut_last('\n').1 else text

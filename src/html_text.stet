@@ -51,7 +51,7 @@ fn write(edit out: Text, edit row: Row, text: Str, open: Nesting) {
       row.write(edit out, line)
     }
   } else {
-    shown = if out.ends_with("\n") { text.trim_start() } else { text }
+    shown = if out.ends_with(open.new_line()) { text.trim_start() } else { text }
     row.write(edit out, shown.replace("\n", " "))
   }
 }
@@ -108,24 +108,34 @@ const max_quote_marks = 100
 
 fn Nesting.new_line(self) -> Text { "\n" + ">".repeat(min(@quotes, max_quote_marks)) }
 
-// What a tag puts between the texts on either side of it.
-type Gap = space | line_break
+// What a tag puts between the texts on either side of it. Blank lines divide paragraphs, so there's
+// none between two divs or two rows.
+type Gap = space | line_break | end_of_line | blank_line
 
 fn gap_at(tag: Str) -> Gap? {
   match tag {
-    "br" | "p" | "div" | "pre" | "blockquote" | "hr" | "table" | "tr" | "ul" | "ol" | "li" | "dl"
-      | "dt" | "h1" | "h2" | "h3" | "h4" | "h5" | "h6" | "address" | "article" | "aside" | "caption"
-      | "center" | "details" | "fieldset" | "figcaption" | "figure" | "footer" | "form" | "header"
-      | "legend" | "main" | "menu" | "nav" | "section" | "summary" => :line_break
     "td" | "th" | "dd" => :space
+    "br" => :line_break
+    "div" | "tr" | "li" | "dt" | "address" | "article" | "aside" | "caption" | "center" | "details"
+      | "figcaption" | "footer" | "form" | "header" | "legend" | "main" | "nav" | "section"
+      | "summary" => :end_of_line
+    "p" | "pre" | "blockquote" | "hr" | "table" | "ul" | "ol" | "dl" | "menu" | "fieldset"
+      | "figure" | "h1" | "h2" | "h3" | "h4" | "h5" | "h6" => :blank_line
     else => none
   }
 }
 
 fn separate(edit out: Text, edit row: Row, tag: Str, open: Nesting) {
-  match gap_at(tag) {
-    some(:line_break) => row.break_line(edit out, tag, open.new_line())
-    some(:space) => out.add(" ")
-    none => {}
+  gap = gap_at(tag) else return
+  new_line = open.new_line()
+  starts_line = out.ends_with(new_line)
+  match gap {
+    :space => if not starts_line { out.add(" ") }
+    :line_break => row.break_line(edit out, tag, new_line)
+    :end_of_line => row.break_line(edit out, tag, if starts_line { "" } else { new_line })
+    :blank_line => {
+      missing = if out.ends_with(new_line.repeat(2)) { 0 } else if starts_line { 1 } else { 2 }
+      row.break_line(edit out, tag, new_line.repeat(missing))
+    }
   }
 }

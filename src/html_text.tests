@@ -9,7 +9,7 @@ expect lines("<style>a \{ position: fixed }</style>Dec: <del>12</del>13<!-- RA: 
   == ["Dec: 13"]
 
 expect lines("a<blockquote><pre>b\nc</pre></blockquote></blockquote>d")
-  == ["a", ">", ">b", ">c", ">", "d"]
+  == ["a", ">", ">b", ">c", ">", ">", "d"]
 
 test "nested quotations don't take quadratic memory" {
   source = "<blockquote>".repeat(30_000)
