@@ -3,16 +3,95 @@
 import ./request { Origin }
 import ./revisions { Notice, Terms }
 
+spec fn repeats(quoted: Notice, own: Notice) -> Bool {
+  quoted.is_quoted
+    and not own.is_quoted
+    and quoted.request is some(again)
+    and own.request is some(wanted)
+    and quoted.key == own.key
+    and again.position == wanted.position
+    and again.expiry == wanted.expiry
+    and (wanted.says_revised or not again.says_revised)
+}
+
+// These terms take the notices oldest first, and indexes into them.
+spec fn is_copy(notices: [Notice], at: Int) -> Bool {
+  0 <= at < notices.size and any own in 0..notices.size { repeats(notices[at], notices[own]) }
+}
+
+spec fn is_copy_of(notices: [Notice], at: Int, original: Int) -> Bool {
+  0 <= at < notices.size
+    and 0 <= original < notices.size
+    and repeats(notices[at], notices[original])
+    and every older in 0..original { not repeats(notices[at], notices[older]) }
+}
+
+// The copies of `original` among the first `count` notices.
+spec fn copies_of(notices: [Notice], original: Int, count: Int) -> [Origin] {
+  if count <= 0 or count > notices.size { return [] }
+  before = copies_of(notices, original, count - 1)
+  if not is_copy_of(notices, count - 1, original) { return before }
+  before + [Origin { mail: notices[count - 1].mail, thread: notices[count - 1].thread }]
+}
+
+// Whether these are those among the first `count` notices that aren't copies, with their copies.
+spec fn are_folded(folded: [Notice], notices: [Notice], count: Int) -> Bool {
+  if count <= 0 or count > notices.size { return folded.size == 0 }
+  if is_copy(notices, count - 1) { return are_folded(folded, notices, count - 1) }
+  folded.last() is some(last)
+    and last.says_the_same_as(notices[count - 1])
+    and (if last.request is some(wanted) {
+      wanted.copies == copies_of(notices, count - 1, notices.size)
+    })
+    and are_folded(folded[..folded.size - 1], notices, count - 1)
+}
+
 // Takes the notices oldest first, and returns those that aren't copies.
 pub fn fold(notices: [Notice]) -> List<Notice> {
+  claim are_folded(result, notices, notices.size)
+
+  // Nothing is made up. No mail goes missing, and no withdrawal or mail's own request is a copy.
+  claim every notice in result {
+    any source in notices { notice.says_the_same_as(source) }
+  }
+
+  claim every source in notices {
+    any notice in result { notice.lists(source.mail) }
+  }
+
+  claim every source in notices {
+    if source.is_withdrawal() or not source.is_quoted {
+      any notice in result { notice.says_the_same_as(source) }
+    }
+  }
+
   originals = find_originals(notices)
   var copies = List.filled(notices.size, List<Origin>())
   for at, notice in notices {
+    invariant every original, found in copies { found == copies_of(notices, original, at) }
+    invariant every done in 0..at {
+      if originals[done] is some(original) { copies[original].has(notices[done].origin()) }
+    }
+
     if originals[at] is some(original) { copies[original].push(notice.origin()) }
   }
 
   var folded = List<Notice>()
   for at, notice in notices {
+    invariant are_folded(folded, notices, at)
+    invariant every each in folded {
+      any source in notices { each.says_the_same_as(source) }
+    }
+
+    invariant every done in 0..at {
+      if originals[done] is none {
+        any each in folded {
+          each.says_the_same_as(notices[done])
+            and if each.request is some(wanted) { wanted.copies == copies[done] }
+        }
+      }
+    }
+
     if originals[at] is none { folded.push(notice.with_copies(copies[at])) }
   }
 
@@ -21,17 +100,49 @@ pub fn fold(notices: [Notice]) -> List<Notice> {
 
 // For each notice that's a copy, returns the index of the oldest request that it repeats.
 fn find_originals(notices: [Notice]) -> List<Size?> {
-  // A key's Bool is whether a copy says that it's revised.
-  var oldest = Map<(Terms?, Bool), Size>()
-  for at, notice in notices {
-    if not notice.is_quoted and notice.request is some(wanted) {
-      _ = oldest.get_or_insert((notice.terms(), false), at)
-      _ = oldest.get_or_insert((notice.terms(), wanted.says_revised), at)
+  claim result.size == notices.size
+  claim every at, found in result {
+    if found is some(original) {
+      is_copy_of(notices, at, original)
+    } else {
+      not is_copy(notices, at)
     }
   }
 
-  notices.map(notice => {
-    wanted = try notice.request
-    if notice.is_quoted { oldest.get((notice.terms(), wanted.says_revised)) } else { none }
-  })
+  var oldest = Map<Likeness, Size>()
+  for at, notice in notices {
+    invariant every likeness, own in oldest {
+      own < at
+        and has_likeness(notices[own], likeness)
+        and every older in 0..own { not has_likeness(notices[older], likeness) }
+    }
+
+    invariant every done in 0..at {
+      every likeness: Likeness {
+        if has_likeness(notices[done], likeness) { oldest.has(likeness) }
+      }
+    }
+
+    if not notice.is_quoted and likeness_of(notice) is some(likeness) {
+      _ = oldest.get_or_insert(likeness, at)
+      _ = oldest.get_or_insert(Likeness { ..likeness, says_revised: false }, at)
+    }
+  }
+
+  notices.map(notice => if notice.is_quoted { oldest.get(try likeness_of(notice)) } else { none })
+}
+
+// What a copy is known by.
+data Likeness { terms: Terms, says_revised: Bool }
+
+fn likeness_of(notice: Notice) -> Likeness? {
+  Likeness { terms: try notice.terms(), says_revised: try notice.request?.says_revised }
+}
+
+// Whether a quoted text with this likeness would repeat a notice.
+spec fn has_likeness(own: Notice, likeness: Likeness) -> Bool {
+  not own.is_quoted
+    and likeness_of(own) is some(its)
+    and its.terms == likeness.terms
+    and (its.says_revised or not likeness.says_revised)
 }

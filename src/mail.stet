@@ -145,6 +145,8 @@ fn read_message(
 }
 
 fn with_drafts(take mail: Mail, text: Str) -> Mail {
+  claim if (old mail).damage is none { is_sound(result, (old mail).number) }
+
   layers = quotes.split(text)
   mail.drafts = fields.drafts(mail.number, mail.sent, layers.own)
   mail.quoted = layers.quoted.flat_map(older => fields.drafts(mail.number, none, older))

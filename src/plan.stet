@@ -29,10 +29,10 @@ spec fn Plan.targets(self) -> [Target] {
 spec fn Plan.lists(self, mail: MailNumber) -> Bool {
   (any each in @flawed { each.draft.mail == mail })
     or (any each in @set_aside {
-      any notice in each.notices { notice.mail == mail }
+      any notice in each.notices { notice.lists(mail) }
     })
     or any target in @targets() {
-      any part in target.parts { part.mail == mail }
+      any part in target.parts { part.lists(mail) }
     }
 }
 
@@ -77,17 +77,16 @@ pub fn make(mails: [Mail], night: Night, tolerance: Tolerance) -> Plan {
   }
 
   // The targets are just those that merging the kept requests gives at this tolerance, each listed
-  // once. Every other draft is set aside, or is listed with its flaw.
+  // once. Every other draft is a copy, is set aside, or is listed with its flaw.
   spec drafts = threads.complete(mails)
-  spec sorted = revisions.apply(drafts.filter_map(as_notice))
+  spec standing = copies.fold(drafts.filter_map(as_notice))
+  spec sorted = revisions.apply(standing)
   claim is_permutation(result.targets(), merge.merge(sorted.kept, tolerance))
   claim result.set_aside == sorted.set_aside
   claim result.flawed == drafts.filter_map(as_flawed)
 
   // A target isn't accepted, or even judged, while its name is withdrawn.
-  claim every target in result.targets() {
-    not revisions.is_withdrawn(drafts.filter_map(as_notice), target.key)
-  }
+  claim every target in result.targets() { not revisions.is_withdrawn(standing, target.key) }
 
   claim every later in 1..result.accepted.size {
     result.accepted[later - 1].best.at <= result.accepted[later].best.at
@@ -119,6 +118,15 @@ pub fn make(mails: [Mail], night: Night, tolerance: Tolerance) -> Plan {
   var plan = Plan { flawed, set_aside: outcome.set_aside }
 
   spec merged = merge.merge(requests, tolerance)
+
+  // A request keeps its position when its copies are filed under it.
+  prove every notice in found {
+    if notice.request is some(wanted) { is_in_j2000(wanted.position, mails) }
+  }
+
+  prove every notice in notices {
+    if notice.request is some(wanted) { is_in_j2000(wanted.position, mails) }
+  }
 
   // What's true of each kept request is true of the target that it's merged into.
   prove every target in merged {
@@ -153,8 +161,19 @@ pub fn make(mails: [Mail], night: Night, tolerance: Tolerance) -> Plan {
 
   // So each merged target is listed. Merging lost no request, so every draft's mail is too.
   prove every target in merged { plan.targets().has(target) }
-  prove every wanted in requests { plan.lists(wanted.mail) }
-  prove every notice in notices { plan.lists(notice.mail) }
+  prove every wanted in requests {
+    every number: MailNumber {
+      if wanted.lists(number) { plan.lists(number) }
+    }
+  }
+
+  prove every notice in notices {
+    every number: MailNumber {
+      if notice.lists(number) { plan.lists(number) }
+    }
+  }
+
+  prove every notice in found { plan.lists(notice.mail) }
   prove every target in plan.targets() { merged.has(target) }
   plan
 }

@@ -1,5 +1,6 @@
 // Words the plan for the duty astronomer.
 import printf
+import ./copies
 import ./fields { Field, MailNumber }
 import ./mail { Mail }
 import ./merge { Target, Tolerance }
@@ -9,7 +10,7 @@ import ./plan { Accepted, Flawed, Plan }
 import ./position { AngleError }
 import ./refusals { Refusals }
 import ./request { Flaw }
-import ./revisions { SetAside }
+import ./revisions { Notice, SetAside }
 import ./sky { Site }
 import ./times
 import ./verdict { Obstacle }
@@ -48,7 +49,7 @@ pub fn write(
   others = Others {
     namesakes: count_names(plan),
     set_aside: Map.of(plan.set_aside, each => (each.decider.key, each)),
-    withdrawals: find_withdrawals(plan),
+    withdrawals: find_withdrawals(plan.set_aside),
     refused,
   }
 
@@ -98,7 +99,7 @@ type Namesakes = Map<Text, Int>
 data Others {
   namesakes: Namesakes,
   set_aside: Map<Text, SetAside>,
-  withdrawals: Map<Text, List<MailNumber>>,
+  withdrawals: Withdrawals,
   refused: Refusals,
 }
 
@@ -109,16 +110,65 @@ fn count_names(plan: Plan) -> Namesakes {
   counts
 }
 
-// Every withdrawal is listed under SET ASIDE, even one that a revision has undone.
-fn find_withdrawals(plan: Plan) -> Map<Text, List<MailNumber>> {
+// The mails that withdrew each name.
+type Withdrawals = Map<Text, List<MailNumber>>
+
+spec fn points_to(withdrawals: Withdrawals, key: Text, number: MailNumber) -> Bool {
+  withdrawals.get(key) is some(mails) and mails.has(number)
+}
+
+spec fn has_withdrawal(notices: [Notice], key: Text, number: MailNumber) -> Bool {
+  any notice in notices {
+    notice.is_withdrawal() and notice.key == key and notice.mail == number
+  }
+}
+
+fn find_withdrawals(set_aside: [SetAside]) -> Withdrawals {
+  claim every key: Text, number: MailNumber {
+    points_to(result, key, number)
+      == any aside in set_aside { has_withdrawal(aside.notices, key, number) }
+  }
+
   var mails = Map<Text, List<MailNumber>>()
-  for aside in plan.set_aside {
-    for notice in aside.notices {
+  for done, aside in set_aside {
+    invariant every key: Text, number: MailNumber {
+      points_to(mails, key, number)
+        == any earlier in set_aside[..done] { has_withdrawal(earlier.notices, key, number) }
+    }
+
+    spec before = mails
+    for at, notice in aside.notices {
+      invariant every key: Text, number: MailNumber {
+        points_to(mails, key, number)
+          == (points_to(before, key, number) or has_withdrawal(aside.notices[..at], key, number))
+      }
+
       if notice.is_withdrawal() { mails.get_or_insert(notice.key, []).push(notice.mail) }
     }
   }
 
   mails
+}
+
+// Every withdrawal is among what `plan.make` sets aside, even one that a revision has undone.
+pub proof fn no_withdrawal_is_missed(notices: [Notice]) {
+  spec standing = copies.fold(notices)
+  spec set_aside = revisions.apply(standing).set_aside
+  claim every notice in notices {
+    if notice.is_withdrawal() {
+      points_to(find_withdrawals(set_aside), notice.key, notice.mail)
+    }
+  }
+
+  prove every notice in notices {
+    if notice.is_withdrawal() { has_withdrawal(standing, notice.key, notice.mail) }
+  }
+
+  prove every notice in standing {
+    if notice.is_withdrawal() {
+      any aside in set_aside { has_withdrawal(aside.notices, notice.key, notice.mail) }
+    }
+  }
 }
 
 // The newest part's position is the one that `plan.make` judges.
@@ -134,7 +184,15 @@ spec fn ends_with_refusals(entry: Entry, related: Set<MailNumber>) -> Bool {
       and note == "see also refused mail {numbers(mails)}")
 }
 
+spec fn tells_of_withdrawals(entry: Entry, target: Target, others: Others) -> Bool {
+  mails = others.withdrawals.get(target.key) else return true
+  any (label, note) in entry.details {
+    label == "note" and note == "see also the withdrawal in mail {numbers(mails)}"
+  }
+}
+
 fn accepted_entry(accepted: Accepted, others: Others) -> Entry {
+  claim tells_of_withdrawals(result, accepted.target, others)
   claim is_headed_by(result, accepted.target)
   claim ends_with_refusals(result, others.refused.about(accepted.target))
 
@@ -162,6 +220,7 @@ fn accepted_entry(accepted: Accepted, others: Others) -> Entry {
 
 fn target_entry(target: Target, others: Others, take details: List<(Text, Text)>) -> Entry {
   claim is_headed_by(result, target) and ends_with_refusals(result, others.refused.about(target))
+  claim tells_of_withdrawals(result, target, others)
   claim (old details).is_prefix_of(result.details)
   claim every added in result.details[(old details).size..] {
     added.0 is "expires" | "mail" | "note"

@@ -21,6 +21,10 @@ pub data Origin { mail: MailNumber, thread: ThreadNumber }
 // Its own mail, and then its copies'.
 pub fn Request.origins(self) -> List<Origin> { [Origin { mail: @mail, thread: @thread }] + @copies }
 
+pub spec fn Request.lists(self, mail: MailNumber) -> Bool {
+  @mail == mail or any origin in @copies { origin.mail == mail }
+}
+
 pub type Flaw =
   | missing(Field)
   | conflicting(Field)

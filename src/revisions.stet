@@ -20,12 +20,27 @@ pub fn Notice.is_withdrawal(self) -> Bool { @request is none }
 pub fn Notice.origin(self) -> Origin { Origin { mail: @mail, thread: @thread } }
 pub fn Notice.origins(self) -> List<Origin> { [@origin()] + (@request?.copies else []) }
 
+pub spec fn Notice.lists(self, mail: MailNumber) -> Bool {
+  @mail == mail or (@request is some(wanted) and wanted.lists(mail))
+}
+
+// Whether two notices differ only in their copies.
+pub spec fn Notice.says_the_same_as(self, other: Notice) -> Bool {
+  (@mail, @thread, @name, @is_quoted) == (other.mail, other.thread, other.name, other.is_quoted)
+    and match (@request, other.request) {
+      (some(one), some(another)) => one == Request { ..another, copies: one.copies }
+      (none, none) => true
+      else => false
+    }
+}
+
 pub fn Notice.with_copies(self, copies: [Origin]) -> Notice {
   Notice { ..self, request: @request.map(wanted => Request { ..wanted, copies }) }
 }
 
 pub fn read(draft: Draft) -> Notice {
   claim if succeeds { result.mail == draft.mail and result.thread == draft.thread }
+  claim if succeeds { result.is_quoted == draft.is_quoted }
   claim if draft.status is some(:withdrawn | :retracted | :cancelled | :canceled) {
     if draft.name() is some(name) {
       succeeds and result.is_withdrawal() and result.name == name
