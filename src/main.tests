@@ -2175,9 +2175,10 @@ fn expect_copies_change_nothing(turns: [Turn]) {
   for at, text in texts {
     if text.contains("retracted") { continue }
     var copies: List<Text> = [posted(number, quoting(text.replace(", ", ",\n")), answers: at + 1)]
+    copies.push(attaching("", [stored[at]], ids_and_date(number)))
     if text.contains("Target") { copies.push(posted(number, as_text_forward(text))) }
     for added in copies {
-      after = lists(stored.join("") + added, window)
+      after = lists(stored.join("") + added, window).cut_text("\nNO REQUEST FOUND").0
       expect after.contains(", {number}\n") and after.replace(", {number}\n", "\n") == before
     }
   }
@@ -2321,5 +2322,16 @@ test "a coordinate and an expiry run on over cells that each hold a paragraph" w
       REFUSED (0)
 
       """
+  })
+}
+
+test "a revision that's forwarded as an attachment doesn't replace its original" with scenarios {
+  text = each("Status: revised\nExpires: 20 hours", "Status: withdrawn\n{sn_ab}\nStatus: revised")
+  revision = posted(2, "Target: SN 2027ab\n{text}", answers: 1)
+  original = each(revision, attaching("", [revision, posted(9, "Thanks!")]))
+  with_tool(() => {
+    report = lists(posted(1, until_noon) + original + attaching("", [revision], ids_and_date(3)))
+    expect mails_of(printed.entries(report)[0]) == [2, 3]
+    expect report.contains("  reason   replaced by mail 2\n")
   })
 }
