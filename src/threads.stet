@@ -70,6 +70,24 @@ pub fn drop_echoes(edit mails: List<Mail>) {
   }
 }
 
+// An attached duplicate of a mail with a revision would replace that mail's own request. So it's
+// taken as quoted, which makes it a copy. Call this after `drop_echoes`, so that it stays listed.
+pub fn quote_attached_revisions(edit mails: List<Mail>) {
+  var seen = Set<(List<Text>, List<Draft>)>()
+  for is_attached in [false, true] {
+    for edit each in mails {
+      has_revision = each.drafts.any(draft => draft.status is some(status) and not status.withdraws)
+      if not has_revision or is_attached != (each.role is :attached) { continue }
+
+      is_new = seen.add((each.ids, each.drafts.map(draft => Draft { ..draft, mail: 0 })))
+      if is_attached and not is_new {
+        each.quoted.append(each.drafts.map(draft => Draft { ..draft, is_quoted: true }))
+        each.drafts.clear()
+      }
+    }
+  }
+}
+
 // The keys of the names that are given in each thread that has a Status line.
 type Names = Map<ThreadNumber, Set<Text>>
 
