@@ -94,3 +94,36 @@ awk 'BEGIN {
 
 grep -qx 'ACCEPTED (1)' report
 grep -qx '  reason   replaced by mail 50000' report
+
+# A revision that's quoted 25,000 times and forwarded as often, after 25,000 withdrawals.
+awk 'BEGIN {
+  from = "From alerts@example.org Thu Jan  7 12:00:00 2027"
+  alert = "Target: A\nRA: 5h\nDec: +40\nExpires: 2027-01-09\nStatus: revised"
+  for (n = 0; n < 25000; n++) printf "%s\n\nTarget: A\nStatus: withdrawn\n\n", from
+  printf "%s\nMessage-ID: <0@one>\n\n%s\n\n", from, alert
+  for (n = 0; n < 25000; n++) {
+    printf "%s\nReferences: <0@one>\n\n> Status: revised\n> Priority: %d\n\n", from, n
+    printf "%s\n\nFrom: ann@example.org\nDate: today\n\n%s\n\n", from, alert
+  }
+}' > copies.mbox
+
+"$PROGRAM" copies.mbox --latitude 31.96 --longitude -111.6 \
+  --start 2027-01-08T02:00 --end 2027-01-08T13:00 > report
+
+grep -qx 'ACCEPTED (1)' report
+grep -qx '  mail     25001, 25002, .*, 75001' report
+grep -qx '  note     see also the withdrawal in mail 1, 2, .*, 25000' report
+
+# A request below 100,000 of a writer's own From lines, and a row of as many superscripts.
+awk 'BEGIN {
+  print "From alerts@example.org Thu Jan  7 12:00:00 2027\nContent-Type: text/html\n"
+  for (n = 0; n < 100000; n++) print "<div>From: 03:00 UT</div><div>To: 05:00 UT</div>"
+  print "<table><tr>"
+  for (n = 0; n < 100000; n++) print "<td><p>5<sup>1</sup></p></td>"
+  print "</table>Target: Last<br>RA: 5h<br>Dec: +40<br>Expires: 2027-01-09"
+}' > own.mbox
+
+"$PROGRAM" own.mbox --latitude 31.96 --longitude -111.6 \
+  --start 2027-01-08T02:00 --end 2027-01-08T13:00 > report
+
+grep -qx 'ACCEPTED (1)' report
