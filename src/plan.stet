@@ -124,10 +124,6 @@ pub fn make(mails: [Mail], night: Night, tolerance: Tolerance) -> Plan {
     if notice.request is some(wanted) { is_in_j2000(wanted.position, mails) }
   }
 
-  prove every notice in notices {
-    if notice.request is some(wanted) { is_in_j2000(wanted.position, mails) }
-  }
-
   // What's true of each kept request is true of the target that it's merged into.
   prove every target in merged {
     every part in target.parts { is_in_j2000(part.position, mails) }

@@ -130,12 +130,7 @@ fn find_withdrawals(set_aside: [SetAside]) -> Withdrawals {
   }
 
   var mails = Map<Text, List<MailNumber>>()
-  for done, aside in set_aside {
-    invariant every key: Text, number: MailNumber {
-      points_to(mails, key, number)
-        == any earlier in set_aside[..done] { has_withdrawal(earlier.notices, key, number) }
-    }
-
+  for aside in set_aside {
     spec before = mails
     for at, notice in aside.notices {
       invariant every key: Text, number: MailNumber {
@@ -157,16 +152,6 @@ pub proof fn no_withdrawal_is_missed(notices: [Notice]) {
   claim every notice in notices {
     if notice.is_withdrawal() {
       points_to(find_withdrawals(set_aside), notice.key, notice.mail)
-    }
-  }
-
-  prove every notice in notices {
-    if notice.is_withdrawal() { has_withdrawal(standing, notice.key, notice.mail) }
-  }
-
-  prove every notice in standing {
-    if notice.is_withdrawal() {
-      any aside in set_aside { has_withdrawal(aside.notices, notice.key, notice.mail) }
     }
   }
 }
