@@ -1,8 +1,5 @@
 # Notes
 
-## Open questions
-- **Should a quotation that's nearly a copy be able to undo a request?** One whose expiry is wrapped or cut, or that quotes only part of a reply, can have other terms than the request. It's then no copy, and counts as the oldest request, since it may stand for mail that isn't in the mailbox. So it can still shorten an expiry, or keep a new alert from renewing an expired one. Rule 15 only covers a request that's forwarded as it was written.
-
 ## Rules that always hold
 1. An accepted target is below airmass 2, and at least the required distance from the moon, at every time that I'm told to observe it. Those times are inside the night's window and before the request expires.
 2. A target that I could observe in some minute of the night isn't refused for its airmass, its expiry or the moon.
@@ -56,6 +53,7 @@
 - "Digests" and "indigestion" don't have the word "digest". A line of hyphens with a space before or after it doesn't begin a mail. A digest's closing lines are part of its last mail.
 - A copied header is only recognized in English. Its From line needs a Sent, Date, To, Cc, Subject or Reply-To line among the next three that aren't blank. The header reaches up and down to another From, to one of a request's labels, or to a blank line, unless it's double-spaced. A line with a label of its own, such as `Contact: ann@example.org`, isn't a wrapped part of the From line.
 - A copy is found once the threads have filled its gaps and its request's. Its name may differ in case and spaces, and `revised`, `corrected` and `renewed` count as one Status. Its own priority doesn't count, though its thread may pass that on to a mail that has none.
+- A quotation that's only nearly a copy, as when its expiry is wrapped or cut, counts as the oldest request, since it may stand for mail that isn't in the mailbox. So it can shorten an expiry or block a renewal.
 - An attached mail's text is its own. But if it has a revision, and another mail has the same ids and Date and says the same, it counts as quoted. So a revision isn't replaced by its own forward, as long as it has a Message-ID.
 - Quoted and forwarded text is ignored, and isn't listed as a copy, if it only repeats its thread. A `Status` line there is a repeat only if the thread gave the same word for the same target. An expiry such as `6 hours` is refused there, or in a mail whose Date has no known zone, since there's nothing to count from.
 - A mail's Content-Length decides where it ends, as in mutt and Dovecot. Since a sender can forge it, any mails that start inside that length are read too, and listed as attached to it.
