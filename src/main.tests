@@ -1,36 +1,16 @@
 // These tests run the real main on a simulated machine.
 import random
 import time
-import server/scenarios { CommandResult, run_command }
+import server/scenarios { run_command }
 import ./almanac
+import ./command { complaint, dark_night, kitt_peak, lists, reasons, with_tool }
+import ./mailboxes {
+  Body, FarParent, Parent, Wrapping, as_text_forward, at_cd, at_cd_entry, attaching, crab,
+  forwarding, ids_and_date, message, posted, posted_as_html, quoting, sn_ab, sn_ab_entry, wrapped,
+}
 import ./moon { Distances }
 import ./position { Position, arcsecond, degree, hour }
-import ./printed
-
-const kitt_peak = "--latitude 31.96 --longitude -111.6"
-const dark_night = "--start 2027-01-08T02:00 --end 2027-01-08T13:00"
-const crab = "Target: SN 2027a\nRA: 05:34:31.94\nDec: +22:00:52.2\nExpires: 2027-01-09 00:00"
-
-fn with_tool(scene: fn()) {
-  scenarios.run(main, autostart: false, files: [("notes", "Hello\n")], scene)
-}
-
-fn message(body: Str, headers: Str = "") -> Text {
-  "From alerts@example.org Thu Jan  7 12:00:00 2027\n{headers}Subject: Alert\n\n{body}\n\n"
-}
-
-// Returns the report from its first list on.
-fn lists(mailbox: Str, options: Str = dark_night) -> Text {
-  run = run_command("- {kitt_peak} {options}", input: mailbox)
-  expect run.exit_code == 0 and run.stderr == ""
-  run.stdout.cut_text("\n\n").1 else panic("a report has a heading")
-}
-
-fn reasons(mailbox: Str, options: Str = dark_night) -> List<Text> {
-  lists(mailbox, options)
-    .lines()
-    .filter_map(line => line.strip_prefix("  reason   ").map(reason => Text(reason)))
-}
+import ./printed { has_position, listed_mails, mails_of, number }
 
 test "duplicates are merged, and every mail is listed" with scenarios {
   mailbox = message(crab)
@@ -180,12 +160,6 @@ test "a mail can't send codes to the terminal" with scenarios {
   })
 }
 
-fn complaint(arguments: Str) -> Text {
-  run = run_command(arguments)
-  expect run.exit_code == 2 and run.stdout == ""
-  run.stderr.lines()[0]
-}
-
 test "a bad mailbox or option is an error" with scenarios {
   with_tool(() => {
     expect complaint("x {kitt_peak} {dark_night}") == "urgent: \"x\": no such file or folder"
@@ -197,53 +171,6 @@ test "a bad mailbox or option is an error" with scenarios {
     expect complaint("- {kitt_peak} --start 2027-01-08 --end 2028-01-08").contains("24 hours")
     expect complaint("- {kitt_peak} --start 2027-01-08 --end 2027-01-09T00:01").contains("24 hours")
   })
-}
-
-table Body         | text: Str {
-  alert            | crab
-  other_target     | "Target: B\nRA: 6h\nDec: +30\nExpires: 2027-01-08 09:00"
-  name_only        | "Target: SN 2027a"
-  priority         | "Priority: high"
-  sooner           | "Expires: 2027-01-08 03:00"
-  moved            | "RA: 7h"
-  out_of_range     | "Dec: +95"
-  quotation        | "> Target: SN 2027a\n> RA: 05:34:31.94"
-  prose            | "Thanks!"
-  new_quotation    | "> Priority: low"
-  withdrawal       | "Status: withdrawn"
-  other_withdrawal | "> Target: B\n> Status: retracted"
-  revision         | "Status: revised"
-}
-
-// How a body is sent.
-type Wrapping = plain | badly_encoded | forwarded | forwarded_badly_encoded
-
-fn wrapped(body: Str, wrapping: Wrapping, headers: Str) -> Text {
-  bad = "Content-Transfer-Encoding: rot13\n"
-  forward = "{headers}Content-Type: message/rfc822\n"
-  match wrapping {
-    :plain => message(body, headers)
-    :badly_encoded => message(body, "{headers}{bad}")
-    :forwarded => message("Subject: Inner\n\n{body}", forward)
-    :forwarded_badly_encoded => message("{bad}\n{body}", forward)
-  }
-}
-
-type Parent = Int where 0 <= it <= 4  // There's no mail 0.
-
-fn listed_mails(report: Str) -> Set<Int> {
-  var found = Set<Int>()
-  for line in report.lines() {
-    numbers = line.trim().strip_prefix("mail ") else continue
-    for number in numbers.cut(':').0
-        .trim_suffix(", cover note")
-        .trim_suffix(", attached")
-        .split(',') {
-      found.add(number.trim().to_int() else panic("a mail is listed by its number"))
-    }
-  }
-
-  found
 }
 
 test "every mail is in the report, and no bad coordinate is accepted" (
@@ -547,10 +474,6 @@ fn expect_true_to_the_sky(
   expect (number(distance) + 0.05 - look.separation).abs() <= almanac.separation_error + 0.05
   expect (number(lit) / 100.0 - look.lit).abs() <= almanac.lit_error + 0.005
   expect (number(needs) - look.required(distances)).abs() <= almanac.required_error(distances) + 0.1
-}
-
-fn number(word: Str) -> F64 {
-  word.replace("°", "").trim_chars(ascii_set(",%)")).to_float() else panic("it's a number")
 }
 
 // Returns the report's entries. If `chosen` is none, neither of the moon's options is given.
@@ -871,33 +794,6 @@ test "a cover note can shorten the expiry of a forward that has no Message-ID" w
   })
 }
 
-// Mail n is sent at n hours past eight.
-fn ids_and_date(number: Int, answers: Int? = none) -> Text {
-  parent = if answers is some(other) { "In-Reply-To: <{other}@x>\n" } else { "" }
-  "Message-ID: <{number}@x>\n{parent}Date: 7 Jan 2027 {(8 + number).zero_pad(2)}:00 +0000\n"
-}
-
-fn posted(number: Int, body: Str, answers: Int? = none) -> Text {
-  message(body, ids_and_date(number, answers))
-}
-
-const sn_ab = "Target: SN 2027ab\nRA: 05:34:31.94\nDec: +22:00:52.2\nExpires: 2027-01-09 12:00 UT"
-const at_cd = "Target: AT 2027cd\nRA: 08:00:00\nDec: +10:00:00\nExpires: 2027-01-09 12:00 UT"
-
-// Their entries, as far as the list of mails.
-const sn_ab_entry = """
-  SN 2027ab  05:34:31.94 +22:00:52.2
-    best     2027-01-08 05:52, airmass 1.01, 152.6° from a 0% moon (needs 10.1°)
-    usable   2027-01-08 02:00 to 2027-01-08 10:21
-    expires  2027-01-09 12:00
-  """
-const at_cd_entry = """
-  AT 2027cd  08:00:00.00 +10:00:00.0
-    best     2027-01-08 08:17, airmass 1.07, 165.2° from a 0% moon (needs 10.1°)
-    usable   2027-01-08 04:16 to 2027-01-08 12:19
-    expires  2027-01-09 12:00
-  """
-
 test "a target's entry points to its refused follow-ups" with scenarios {
   mailbox = posted(1, sn_ab)
     + posted(2, "Expires: now", answers: 1)
@@ -977,13 +873,6 @@ fn thread_by_hand(start: Int, parents: [Int]) -> Set<Int> {
   ids
 }
 
-fn mails_of(entry: printed.Entry) -> List<Int> {
-  line = entry.values("mail").first().map(numbers => "mail {numbers}") else entry.heading
-  listed_mails(line).keys()
-}
-
-fn has_position(entry: printed.Entry) -> Bool { not entry.values("expires").is_empty() }
-
 fn name_of(entry: printed.Entry) -> Text {
   entry.heading.cut_text("  ").0.replace(" ", "").lower_ascii()
 }
@@ -1015,16 +904,6 @@ fn expect_pointers(entry: printed.Entry, mails: [Int]) {
   }
 }
 
-// Takes messages as they're stored in a mailbox.
-fn attaching(note: Str, stored: [Text], headers: Str = "") -> Text {
-  parts = stored.map(each => "--m\nContent-Type: message/rfc822\n\n{each.cut('\n').1 else ""}")
-  message(
-    "--m\n\n{note}\n{parts.join("")}--m--",
-    "{headers}Content-Type: multipart/mixed; boundary=m\n",
-  )
-}
-
-type FarParent = Int where 0 <= it <= 11
 type Bundle = Int where 2 <= it <= 4
 
 test "each target points to just the refused mails that may be about it" (
@@ -1315,10 +1194,6 @@ fn transferred(text: Str, headers: Str, transfer: Transfer) -> Text {
   }
 }
 
-fn forwarding(stored: Str) -> Text {
-  message(stored.cut('\n').1 else "", "Content-Type: message/rfc822\n")
-}
-
 data Digested { body: Body, parent: FarParent?, has_id: Bool, adds_length: Bool, is_spaced: Bool }
 
 test "a plain digest gets the same report as the same mails attached" (
@@ -1394,8 +1269,6 @@ test "a request in an HTML table is found, with paragraphs in its cells" with sc
       """
   })
 }
-
-fn quoting(text: Str) -> Text { "> {text.replace("\n", "\n> ")}" }
 
 test "a withdrawal sets aside its target's requests, even a copy that comes later" with scenarios {
   retraction = "Status: RETRACTED, do not observe"
@@ -2068,10 +1941,6 @@ test "a Status and a Priority above a Target are that target's" with scenarios {
   })
 }
 
-fn as_text_forward(text: Str) -> Text {
-  "From: ann@example.org\nDate: Thu, 7 Jan 2027 10:00 +0000\n\n{text}"
-}
-
 test "forwarding a renewal, or the alert that it renewed, doesn't get it refused" with scenarios {
   first = until_noon.replace("08 12:00", "07 09:30")
   mailbox = posted(1, first)
@@ -2269,10 +2138,6 @@ test "a target whose name was withdrawn points to every withdrawal" with scenari
 
       """
   })
-}
-
-fn posted_as_html(number: Int, page: Str) -> Text {
-  message(page, "{ids_and_date(number)}Content-Type: text/html\n")
 }
 
 test "a superscript with a digit gets a coordinate refused, and one without is read"

@@ -41,3 +41,29 @@ pub fn Entry.spans(self) -> List<(Moment, Moment)> {
 fn minute(text: Str) -> Moment {
   time.parse("{text[..10]}T{text[11..16]}:00Z") else panic("it starts with a time")
 }
+
+pub fn has_position(entry: Entry) -> Bool { not entry.values("expires").is_empty() }
+
+pub fn mails_of(entry: Entry) -> List<Int> {
+  line = entry.values("mail").first().map(numbers => "mail {numbers}") else entry.heading
+  listed_mails(line).keys()
+}
+
+pub fn listed_mails(report: Str) -> Set<Int> {
+  var found = Set<Int>()
+  for line in report.lines() {
+    numbers = line.trim().strip_prefix("mail ") else continue
+    for number in numbers.cut(':').0
+        .trim_suffix(", cover note")
+        .trim_suffix(", attached")
+        .split(',') {
+      found.add(number.trim().to_int() else panic("a mail is listed by its number"))
+    }
+  }
+
+  found
+}
+
+pub fn number(word: Str) -> F64 {
+  word.replace("°", "").trim_chars(ascii_set(",%)")).to_float() else panic("it's a number")
+}
