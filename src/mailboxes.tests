@@ -1,7 +1,5 @@
 // The alerts and the mails that the tests are made of.
 
-pub const crab = "Target: SN 2027a\nRA: 05:34:31.94\nDec: +22:00:52.2\nExpires: 2027-01-09 00:00"
-
 pub const sn_ab =
   "Target: SN 2027ab\nRA: 05:34:31.94\nDec: +22:00:52.2\nExpires: 2027-01-09 12:00 UT"
 
@@ -20,6 +18,12 @@ pub const at_cd_entry = """
     usable   2027-01-08 04:16 to 2027-01-08 12:19
     expires  2027-01-09 12:00
   """
+
+// Takes a request whose last line is its expiry.
+pub fn expiring(request: Str, expiry: Str) -> Text {
+  (before, some(_)) = request.cut_text("\nExpires: ") else panic("the request has an expiry")
+  "{before}\nExpires: {expiry}"
+}
 
 pub fn message(body: Str, headers: Str = "") -> Text {
   "From alerts@example.org Thu Jan  7 12:00:00 2027\n{headers}Subject: Alert\n\n{body}\n\n"
@@ -73,14 +77,14 @@ pub fn wrapped(body: Str, wrapping: Wrapping, headers: Str) -> Text {
 }
 
 pub table Body     | text: Str {
-  alert            | crab
+  alert            | sn_ab
   other_target     | "Target: B\nRA: 6h\nDec: +30\nExpires: 2027-01-08 09:00"
-  name_only        | "Target: SN 2027a"
+  name_only        | "Target: SN 2027ab"
   priority         | "Priority: high"
   sooner           | "Expires: 2027-01-08 03:00"
   moved            | "RA: 7h"
   out_of_range     | "Dec: +95"
-  quotation        | "> Target: SN 2027a\n> RA: 05:34:31.94"
+  quotation        | "> Target: SN 2027ab\n> RA: 05:34:31.94"
   prose            | "Thanks!"
   new_quotation    | "> Priority: low"
   withdrawal       | "Status: withdrawn"

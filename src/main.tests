@@ -5,7 +5,7 @@ import server/scenarios { run_command }
 import ./almanac
 import ./command { complaint, dark_night, kitt_peak, lists, reasons, with_tool }
 import ./mailboxes {
-  Body, FarParent, Parent, Wrapping, as_text_forward, at_cd, at_cd_entry, attaching, crab,
+  Body, FarParent, Parent, Wrapping, as_text_forward, at_cd, at_cd_entry, attaching, expiring,
   forwarding, ids_and_date, message, posted, posted_as_html, quoting, sn_ab, sn_ab_entry, wrapped,
 }
 import ./moon { Distances }
@@ -13,24 +13,24 @@ import ./position { Position, arcsecond, degree, hour }
 import ./printed { has_position, listed_mails, mails_of, number }
 
 test "duplicates are merged, and every mail is listed" with scenarios {
-  mailbox = message(crab)
-    + message(crab.replace("01-09 00:00", "01-08 04:00") + "\nPriority: high")
-    + message(crab.replace("05:34", "25:34"))
-    + message(crab.replace("05:34", "25:34"))
+  mailbox = message(sn_ab)
+    + message(expiring(sn_ab, "2027-01-08 04:00") + "\nPriority: high")
+    + message(sn_ab.replace("05:34", "25:34"))
+    + message(sn_ab.replace("05:34", "25:34"))
     + message("Clear skies!")
 
   with_tool(() => {
     expect lists(mailbox) == """
       ACCEPTED (1)
-      SN 2027a  05:34:31.94 +22:00:52.2  priority high
+      SN 2027ab  05:34:31.94 +22:00:52.2  priority high
         best     2027-01-08 03:59, airmass 1.12, 153.8° from a 0% moon (needs 10.0°)
         usable   2027-01-08 02:00 to 2027-01-08 03:59
-        expires  2027-01-08 04:00, the earliest given (mail 1 has 2027-01-09 00:00)
+        expires  2027-01-08 04:00, the earliest given (mail 1 has 2027-01-09 12:00)
         mail     1, 2
         note     see also refused mail 3, 4
 
       REFUSED (1)
-      SN 2027a
+      SN 2027ab
         reason   right ascension "25:34:31.94" is outside 0 to 24 hours
         mail     3, 4
 
@@ -43,33 +43,33 @@ test "duplicates are merged, and every mail is listed" with scenarios {
 
 test "each reason is put into words" with scenarios {
   with_tool(() => {
-    expect reasons(message(crab.replace("01-09", "01-07")))
+    expect reasons(message(expiring(sn_ab, "2027-01-07 00:00")))
       == ["it expires before the window opens"]
-    expect reasons(message(crab.replace("+22", "-70")))
+    expect reasons(message(sn_ab.replace("+22", "-70")))
       == ["it's below the horizon for the whole window"]
-    expect reasons(message(crab.replace("+22", "-30")))
+    expect reasons(message(sn_ab.replace("+22", "-30")))
       == ["it's never below airmass 2: at best airmass 2.12, at 2027-01-08 05:52"]
-    expect reasons(message(crab.replace("05:34", "12:00").replace("01-09 00", "01-08 05")))
+    expect reasons(message(expiring(sn_ab, "2027-01-08 05:00").replace("05:34", "12:00")))
       == ["it expires before it gets below airmass 2, at 2027-01-08 07:49"]
-    expect reasons(message(crab.replace("01-09", "01-23")), dark_night.replace("01-08", "01-22"))[0]
-      .ends_with("from a 100% moon (needs 60.0°)")
-    expect reasons(message(crab.replace("+22", "+92")))
+    expect reasons(
+      message(expiring(sn_ab, "2027-01-23 00:00")),
+      dark_night.replace("01-08", "01-22"),
+    )[0].ends_with("from a 100% moon (needs 60.0°)")
+    expect reasons(message(sn_ab.replace("+22", "+92")))
       == ["declination \"+92:00:52.2\" is outside -90 to +90 degrees"]
-    expect reasons(message(crab.replace("05:34:31.94", "5.57")))
+    expect reasons(message(sn_ab.replace("05:34:31.94", "5.57")))
       == ["right ascension \"5.57\" doesn't say whether it's in hours or degrees"]
-    expect reasons(message(crab.replace("Expires", "Seen"))) == ["no expiry is given"]
-    expect reasons(message("{crab}\nRA: 6h")) == ["more than one right ascension is given"]
-    expect reasons(message(crab.replace("2027-01-09 00:00", "soon")))
-      == ["expiry \"soon\" can't be read"]
-    expect reasons(message(crab.replace("2027-01-09 00:00", "6h")))
-      == ["expiry \"6h\" has no date to count from"]
-    expect reasons(message(crab, "Content-Transfer-Encoding: rot13\n"))
+    expect reasons(message(sn_ab.replace("Expires", "Seen"))) == ["no expiry is given"]
+    expect reasons(message("{sn_ab}\nRA: 6h")) == ["more than one right ascension is given"]
+    expect reasons(message(expiring(sn_ab, "soon"))) == ["expiry \"soon\" can't be read"]
+    expect reasons(message(expiring(sn_ab, "6h"))) == ["expiry \"6h\" has no date to count from"]
+    expect reasons(message(sn_ab, "Content-Transfer-Encoding: rot13\n"))
       == ["it's damaged: a part's Content-Transfer-Encoding isn't known"]
   })
 }
 
 test "a reply that shortens the expiry can get the alert refused" with scenarios {
-  mailbox = message(crab, "Message-ID: <1@a>\n")
+  mailbox = message(sn_ab, "Message-ID: <1@a>\n")
     + message("Expires: 2027-01-08 01:00", "References: <1@a>\n")
   with_tool(() => {
     expect lists(mailbox).starts_with("ACCEPTED (0)")
@@ -78,16 +78,16 @@ test "a reply that shortens the expiry can get the alert refused" with scenarios
 }
 
 test "a reply that only quotes the alert is listed as having no request" with scenarios {
-  quoted = crab.lines().map(line => "> {line}").join("\n")
+  quoted = sn_ab.lines().map(line => "> {line}").join("\n")
   mailbox =
-    message(crab, "Message-ID: <1@a>\n") + message("Never mind.\n{quoted}", "References: <1@a>\n")
+    message(sn_ab, "Message-ID: <1@a>\n") + message("Never mind.\n{quoted}", "References: <1@a>\n")
   with_tool(() => {
     expect lists(mailbox).ends_with("NO REQUEST FOUND (1)\nmail 2: Alert\n")
   })
 }
 
 test "--tolerance decides what's merged" with scenarios {
-  mailbox = message(crab) + message(crab.replace("52.2", "59.2"))
+  mailbox = message(sn_ab) + message(sn_ab.replace("52.2", "59.2"))
   with_tool(() => {
     expect lists(mailbox).starts_with("ACCEPTED (2)")
     expect lists(mailbox, "{dark_night} --tolerance 7").starts_with("ACCEPTED (1)")
@@ -96,7 +96,7 @@ test "--tolerance decides what's merged" with scenarios {
 
 test "a name that's listed at two positions is pointed out, even if one is refused" with scenarios {
   with_tool(() => {
-    report = lists(message(crab) + message(crab.replace("+22", "-70")))
+    report = lists(message(sn_ab) + message(sn_ab.replace("+22", "-70")))
     expect report.count("  note     this name is also listed at 1 other position\n") == 2
   })
 }
@@ -124,7 +124,7 @@ test "the heading states the site, the window in UTC, the messages and the toler
   with_tool(() => {
     run = run_command(
       "- {kitt_peak} {local_night}",
-      input: message(crab) + wrapped(crab, :forwarded, ""),
+      input: message(sn_ab) + wrapped(sn_ab, :forwarded, ""),
     )
     expect run.stdout.cut_text("\n\n").0 == """
       Site   latitude 31.96°, longitude -111.6° east
@@ -135,7 +135,8 @@ test "the heading states the site, the window in UTC, the messages and the toler
 }
 
 test "the mail with the latest expiry is named" with scenarios {
-  mailbox = ["01-10", "01-11", "01-09"].map(day => message(crab.replace("01-09", day))).join("")
+  mailbox =
+    ["01-10", "01-11", "01-09"].map(day => message(expiring(sn_ab, "2027-{day} 00:00"))).join("")
   with_tool(() => {
     expect printed.entries(lists(mailbox))[0].values("expires")
       == ["2027-01-09 00:00, the earliest given (mail 2 has 2027-01-11 00:00)"]
@@ -144,9 +145,9 @@ test "the mail with the latest expiry is named" with scenarios {
 
 test "a mail with a Content-Length isn't split at a sentence that looks like a separator"
     with scenarios {
-  body = "From 03:00:00 on 8 Jan 2027 it's well placed.\n{crab}"
+  body = "From 03:00:00 on 8 Jan 2027 it's well placed.\n{sn_ab}"
   with_tool(() => {
-    expect lists(message(body, "Content-Length: {body.size + 1}\n")) == lists(message(crab))
+    expect lists(message(body, "Content-Length: {body.size + 1}\n")) == lists(message(sn_ab))
   })
 }
 
@@ -194,8 +195,8 @@ test "every mail is in the report, and no bad coordinate is accepted" (
 
 test "a cover note and its attached mail are each listed" with scenarios {
   mailbox = wrapped("Thanks!", :forwarded, "")
-    + wrapped(crab, :forwarded_badly_encoded, "")
-    + wrapped(crab, :badly_encoded, "")
+    + wrapped(sn_ab, :forwarded_badly_encoded, "")
+    + wrapped(sn_ab, :badly_encoded, "")
   with_tool(() => {
     expect lists(mailbox) == """
       ACCEPTED (0)
@@ -224,16 +225,16 @@ test "two targets with the same flaw are each listed" with scenarios {
 
 test "a merged target is printed at the position of its newest mail, wherever that's filed"
     with scenarios {
-  older = message(crab, "Date: 7 Jan 2027 10:00 +0000\n")
+  older = message(sn_ab, "Date: 7 Jan 2027 10:00 +0000\n")
   newer = message(
-    crab.replace("SN 2027a", "sn2027A").replace("52.2", "55.5"),
+    sn_ab.replace("SN 2027ab", "sn2027AB").replace("52.2", "55.5"),
     "Date: 7 Jan 2027 11:00 +0000\n",
   )
   with_tool(() => {
     for mailbox in [older + newer, newer + older] {
-      expect lists(mailbox).starts_with("ACCEPTED (1)\nsn2027A  05:34:31.94 +22:00:55.5\n")
+      expect lists(mailbox).starts_with("ACCEPTED (1)\nsn2027AB  05:34:31.94 +22:00:55.5\n")
       expect lists(mailbox.replace("+22", "-70"))
-        .contains("REFUSED (1)\nsn2027A  05:34:31.94 -70:00:55.5\n")
+        .contains("REFUSED (1)\nsn2027AB  05:34:31.94 -70:00:55.5\n")
     }
   })
 }
@@ -709,8 +710,8 @@ test "a coordinate in range is printed as it was given, however it's written" (
 }
 
 test "a reply can shorten the expiry above an alert that it copies in HTML" with scenarios {
-  reply = "Expires: 2027-01-08 01:00\nFrom: Ann\nSent: today\n{crab}"
-  mailbox = message(crab, "Message-ID: <1@a>\n") + message(
+  reply = "Expires: 2027-01-08 01:00\nFrom: Ann\nSent: today\n{sn_ab}"
+  mailbox = message(sn_ab, "Message-ID: <1@a>\n") + message(
     reply.lines().map(line => "<div>{line}</div>").join(""),
     "References: <1@a>\nContent-Type: text/html\n",
   )
@@ -730,7 +731,7 @@ test "a mailbox that ends in the middle of a number doesn't send me to another p
 
 test "wherever a mailbox is cut, what's accepted is as it was sent" with scenarios {
   first = message("Target: B\nCoords: 6h +30\nExpires: 2027-01-08 09:30")
-  lines = crab.replace("00:00", "06:30").lines()
+  lines = expiring(sn_ab, "2027-01-09 06:30").lines()
   last = each(0..lines.size)
   body = (lines[..last] + lines[last + 1..] + [lines[last]]).join("\n")
   mailbox = first + wrapped(body, each(Wrapping.plain, Wrapping.forwarded), "")
@@ -754,8 +755,8 @@ fn swallowing(body: Str, headers: Str, victims: Str) -> Text {
 
 test "a false Content-Length doesn't hide the next mail" with scenarios {
   mailbox =
-    swallowing("--b\n\nHello\n--b--", "Content-Type: multipart/mixed; boundary=b\n", message(crab))
-  with_tool(() => { expect lists(mailbox).starts_with("ACCEPTED (1)\nSN 2027a") })
+    swallowing("--b\n\nHello\n--b--", "Content-Type: multipart/mixed; boundary=b\n", message(sn_ab))
+  with_tool(() => { expect lists(mailbox).starts_with("ACCEPTED (1)\nSN 2027ab") })
 }
 
 test "whatever Content-Length a mail gives, the mails after it are read" with scenarios {
@@ -765,7 +766,7 @@ test "whatever Content-Length a mail gives, the mails after it are read" with sc
     ("<s>", "Content-Type: text/html\n"),
     ("Hello", "Content-Type: image/png\n"),
   )
-  later = message(crab)
+  later = message(sn_ab)
     + message(
       "Target: B=0ARA: 6h=0ADec: +30=0AExpires: 2027-01-09",
       "Content-Transfer-Encoding: quoted-printable\n",
@@ -780,14 +781,14 @@ test "whatever Content-Length a mail gives, the mails after it are read" with sc
 }
 
 test "a duplicate with its name in bold is merged, and gives its earlier expiry" with scenarios {
-  bold = crab.replace("Target:", "*Target:*").replace("01-09", "01-07")
+  bold = expiring(sn_ab, "2027-01-07 00:00").replace("Target:", "*Target:*")
   with_tool(() => {
-    expect lists(message(crab) + message(bold)).starts_with("ACCEPTED (0)")
+    expect lists(message(sn_ab) + message(bold)).starts_with("ACCEPTED (0)")
   })
 }
 
 test "a cover note can shorten the expiry of a forward that has no Message-ID" with scenarios {
-  body = "--m\n\nExpires: 2027-01-08 01:00\n--m\nContent-Type: message/rfc822\n\n\n{crab}\n--m--"
+  body = "--m\n\nExpires: 2027-01-08 01:00\n--m\nContent-Type: message/rfc822\n\n\n{sn_ab}\n--m--"
   with_tool(() => {
     expect reasons(message(body, "Content-Type: multipart/mixed; boundary=m\n"))
       == ["it expires before the window opens"]
@@ -822,7 +823,7 @@ test "a target's entry points to its refused follow-ups" with scenarios {
 
 test "a follow-up that's damaged or has no name is noted on all its thread's targets"
     with scenarios {
-  mailbox = posted(1, "{sn_ab}\n\n{at_cd.replace("01-09 12", "01-08 01")}")
+  mailbox = posted(1, "{sn_ab}\n\n{expiring(at_cd, "2027-01-08 01:00 UT")}")
     + posted(2, "Expires: 2027-01-08 03:00 UT", answers: 1)
     + message(
       "RXhwaXJlczogMjAy!!",
@@ -911,10 +912,10 @@ test "each target points to just the refused mails that may be about it" (
   bundle: Bundle,
 ) with scenarios {
   // The first two give the others something to be about.
-  var stored: List<Text> = [posted(1, crab), posted(2, Body.other_target.text)]
+  var stored: List<Text> = [posted(1, sn_ab), posted(2, Body.other_target.text)]
   var parents: List<Int> = [1, 2]
   for (body, parent, wrapping, is_respelled) in drawn.first_items(9) {
-    text = if is_respelled { body.text.replace("SN 2027a", "sn2027A") } else { body.text }
+    text = if is_respelled { body.text.replace("SN 2027ab", "sn2027AB") } else { body.text }
     stored.push(wrapped(text, wrapping, ids_and_date(stored.size + 1, answers: parent)))
     parents.push(parent)
   }
@@ -1002,20 +1003,20 @@ test "only J2000 passes as an equinox, and only 1950 fails as an epoch" with sce
   with_tool(() => {
     for value in ["J2000", "j2000.0", "2000", "2000.0", "ICRS", "icrs", "*J2000*"] {
       for label in ["Equinox", "Epoch"] {
-        expect lists(message("{crab}\n{label}: {value}")) == lists(message(crab))
+        expect lists(message("{sn_ab}\n{label}: {value}")) == lists(message(sn_ab))
         expect lists(message("{label}: {value}")) == lists(message("Thanks!"))
       }
     }
 
     for value in ["B1950", "b1950.0", "1950", "1950.0"] {
       for label in ["Equinox:", "EPOCH:", "* *Epoch* =", "Equinox (FK4):"] {
-        expect reasons(message("{crab}\n{label} {value}")) == ["equinox \"{value}\" isn't J2000"]
+        expect reasons(message("{sn_ab}\n{label} {value}")) == ["equinox \"{value}\" isn't J2000"]
       }
     }
 
     for value in ["J2015.5", "B2000", "2000.5", "(J2000)", "B1950 not J2000", "2027-01-07"] {
-      expect reasons(message("{crab}\nEquinox: {value}")) == ["equinox \"{value}\" isn't J2000"]
-      expect lists(message("{crab}\nEpoch: {value}")) == lists(message(crab))
+      expect reasons(message("{sn_ab}\nEquinox: {value}")) == ["equinox \"{value}\" isn't J2000"]
+      expect lists(message("{sn_ab}\nEpoch: {value}")) == lists(message(sn_ab))
     }
   })
 }
@@ -1030,7 +1031,7 @@ test "a coordinate's fault comes before the equinox, and other faults after it" 
       ("Target", "Seen", "equinox \"B1950\" isn't J2000"),
       ("Expires", "Seen", "equinox \"B1950\" isn't J2000"),
     ] {
-      expect reasons(message("Equinox: B1950\n{crab.replace(part, replacement)}")) == [reason]
+      expect reasons(message("Equinox: B1950\n{sn_ab.replace(part, replacement)}")) == [reason]
     }
   })
 }
@@ -1040,13 +1041,14 @@ test "an equinox refuses its own writer's requests and no other's, wherever it s
   both = "{sn_ab}\n{at_cd}".lines()
   at = each(0..=both.size)
   stated = (both[..at] + ["Equinox: B1950"] + both[at..]).join("\n")
+  other = sn_ab.replace("SN 2027ab", "A")
   with_tool(() => {
-    for (upper, lower) in [(stated, Text(crab)), (Text(crab), stated)] {
+    for (upper, lower) in [(stated, other), (other, stated)] {
       for text in [
         "{upper}\n> {lower.replace("\n", "\n> ")}",
         "{upper}\nFrom: a@x\nTo: B\n{lower}",
       ] {
-        expect lists(message(text)).starts_with("ACCEPTED (1)\nSN 2027a ")
+        expect lists(message(text)).starts_with("ACCEPTED (1)\nA ")
         expect reasons(message(text)) == List.filled(2, Text("equinox \"B1950\" isn't J2000"))
       }
     }
@@ -1054,11 +1056,11 @@ test "an equinox refuses its own writer's requests and no other's, wherever it s
 }
 
 test "a quoted equinox is an echo only if its thread has stated it" with scenarios {
-  stated = "{crab}\nEquinox: B1950"
+  stated = "{sn_ab}\nEquinox: B1950"
   reply = posted(2, "> {each(stated, Text("Equinox: B1950")).replace("\n", "\n> ")}", answers: 1)
   with_tool(() => {
     expect lists(posted(1, stated) + reply).ends_with("NO REQUEST FOUND (1)\nmail 2: Alert\n")
-    expect lists(posted(1, crab) + reply).contains("  note     see also refused mail 2\n")
+    expect lists(posted(1, sn_ab) + reply).contains("  note     see also refused mail 2\n")
   })
 }
 
@@ -1128,7 +1130,7 @@ test "each mail of a plain digest has its own expiry and date" with scenarios {
   mailbox = issue_seven([
     digested(1, "ToO", sn_ab.cut_text("\nExpires").0),
     digested(2, "Call for proposals", "Proposals for 2027B are invited.\nDeadline: 2027-03-31"),
-    digested(3, "Another ToO", at_cd.replace("2027-01-09 12:00 UT", "20 hours")),
+    digested(3, "Another ToO", expiring(at_cd, "20 hours")),
   ])
   with_tool(() => {
     expect lists(mailbox) == """
@@ -1468,7 +1470,7 @@ test "a revision that's refused for how it's written changes nothing" with scena
 }
 
 test "the newest by Date decides, wherever it's filed" with scenarios {
-  newest = "Target: SN 2027ab\nStatus: withdrawn\n\n{at_cd.replace("09 12", "08 01")}"
+  newest = "Target: SN 2027ab\nStatus: withdrawn\n\n{expiring(at_cd, "2027-01-08 01:00 UT")}"
   mailbox = posted(7, "{newest}\nStatus: revised")
     + posted(4, "{sn_ab}\nStatus: revised")
     + posted(1, sn_ab.replace("SN 2027ab", "AT 2027cd"))
@@ -1509,7 +1511,7 @@ test "a forwarded retraction counts, and a revision can extend an expiry" with s
     """
   mailbox = posted(1, sn_ab)
     + posted(2, forward)
-    + posted(3, at_cd.replace("09 12", "07 20"))
+    + posted(3, expiring(at_cd, "2027-01-07 20:00 UT"))
     + posted(4, "Status: revised\nExpires: 2027-01-09 12:00 UT", answers: 3)
     + posted(5, "Expires: soon", answers: 4)
   with_tool(() => {
@@ -1552,13 +1554,13 @@ test "only the entry that holds the revision says what it replaces, in its first
 
 test "a revision with nothing before it is an ordinary request" with scenarios {
   with_tool(() => {
-    expect lists(message("{crab}\nStatus: revised")) == lists(message(crab))
+    expect lists(message("{sn_ab}\nStatus: revised")) == lists(message(sn_ab))
   })
 }
 
 test "a request that's sent once the older ones have expired replaces them" with scenarios {
-  mailbox = message(sn_ab.replace("09 12:00", "07 11:00"), "Date: 1 Jan 2027 09:00 +0000\n")
-    + message(at_cd.replace("09 12:00", "07 12:01"), "Date: 1 Jan 2027 10:00 +0000\n")
+  mailbox = message(expiring(sn_ab, "2027-01-07 11:00 UT"), "Date: 1 Jan 2027 09:00 +0000\n")
+    + message(expiring(at_cd, "2027-01-07 12:01 UT"), "Date: 1 Jan 2027 10:00 +0000\n")
     + posted(3, sn_ab)
     + posted(4, at_cd)
   with_tool(() => {
@@ -1583,23 +1585,26 @@ test "a request that's sent once the older ones have expired replaces them" with
   })
 }
 
-const expired = "Target: SN 2027ab\nRA: 05:34:31.94\nDec: +22:00:52.2\nExpires: 2027-01-02"
-
 test "quoted, undated or expired text renews nothing" with scenarios {
-  later =
-    each(posted(2, quoting(sn_ab)), message(sn_ab), posted(2, sn_ab.replace("09 12", "07 10")))
+  later = each(
+    posted(2, quoting(sn_ab)),
+    message(sn_ab),
+    posted(2, expiring(sn_ab, "2027-01-07 10:00 UT")),
+  )
   with_tool(() => {
-    expect reasons(message(quoting(expired)) + later) == ["it expires before the window opens"]
+    expect reasons(message(quoting(expiring(sn_ab, "2027-01-02"))) + later)
+      == ["it expires before the window opens"]
   })
 }
 
 test "a new request undoes a withdrawal only if there are older ones, and all have expired"
     with scenarios {
+  first = expiring(sn_ab, "2027-01-02")
   later = posted(2, "Target: SN 2027ab\nStatus: withdrawn") + posted(3, sn_ab)
   with_tool(() => {
-    expect reasons(posted(1, expired) + later) == ["replaced by mail 3"]
+    expect reasons(posted(1, first) + later) == ["replaced by mail 3"]
     expect reasons(posted(1, "Thanks!") + later) == ["withdrawn by mail 2"]
-    expect reasons(posted(1, "{sn_ab}\n{expired}") + later) == ["withdrawn by mail 2"]
+    expect reasons(posted(1, "{sn_ab}\n{first}") + later) == ["withdrawn by mail 2"]
   })
 }
 
@@ -1629,7 +1634,7 @@ test "after a correction in another thread, a reply has to give the whole positi
 }
 
 test "a copy whose expiry is a length of time can pass for a new request" with scenarios {
-  alert = sn_ab.replace("2027-01-09 12:00 UT", "12 hours")
+  alert = expiring(sn_ab, "12 hours")
   corrected = posted(1, alert) + posted(2, "Status: corrected\nDec: +23:00:52.2", answers: 1)
   withdrawn = posted(1, alert) + posted(2, "Status: withdrawn", answers: 1)
   with_tool(() => {
@@ -1641,14 +1646,14 @@ test "a copy whose expiry is a length of time can pass for a new request" with s
 
 const quarter_night = "--start 2027-01-16T02:00 --end 2027-01-16T13:00"
 const full_night = "--start 2027-01-22T02:00 --end 2027-01-22T13:00"
-const at_ef = "Target: AT 2027ef\nRA: 03:30:00.00\nDec: +20:00:00.0\nExpires: 2027-01-09 12:00 UT"
 
-// The whole report on a mail for each request. An expiry on 9 January moves past the full moon.
-fn report_on(requests: [Str], options: Str) -> Text {
+// Puts off a request's expiry until after the full moon.
+fn lasting(request: Str) -> Text { expiring(request, "2027-01-25 12:00 UT") }
+
+// The whole report on a mail for each request.
+fn report_on(requests: [Text], options: Str) -> Text {
   var mailbox = ""
-  for index, request in requests {
-    mailbox.add(posted(index + 1, request.replace("01-09", "01-25")))
-  }
+  for index, request in requests { mailbox.add(posted(index + 1, request)) }
 
   run = run_command("- {kitt_peak} {options}", input: mailbox)
   expect run.exit_code == 0 and run.stderr == ""
@@ -1657,7 +1662,7 @@ fn report_on(requests: [Str], options: Str) -> Text {
 
 test "with neither option, a full moon needs 60°, and there's no Moon line" with scenarios {
   with_tool(() => {
-    expect report_on([sn_ab, at_cd], full_night) == """
+    expect report_on([lasting(sn_ab), lasting(at_cd)], full_night) == """
       Site   latitude 31.96°, longitude -111.6° east
       Night  2027-01-22 02:00 to 2027-01-22 13:00 (all times are UTC)
       Mail   2 messages, merged by name within 5 arcsec
@@ -1680,7 +1685,7 @@ test "with neither option, a full moon needs 60°, and there's no Moon line" wit
 
 test "--moon-full can be given alone" with scenarios {
   with_tool(() => {
-    expect report_on([sn_ab, at_cd], "{full_night} --moon-full 30") == """
+    expect report_on([lasting(sn_ab), lasting(at_cd)], "{full_night} --moon-full 30") == """
       Site   latitude 31.96°, longitude -111.6° east
       Night  2027-01-22 02:00 to 2027-01-22 13:00 (all times are UTC)
       Mail   2 messages, merged by name within 5 arcsec
@@ -1705,7 +1710,7 @@ test "--moon-full can be given alone" with scenarios {
 
 test "--moon-new can be given alone" with scenarios {
   with_tool(() => {
-    expect report_on([sn_ab], "{dark_night} --moon-new 25") == """
+    expect report_on([lasting(sn_ab)], "{dark_night} --moon-new 25") == """
       Site   latitude 31.96°, longitude -111.6° east
       Night  2027-01-08 02:00 to 2027-01-08 13:00 (all times are UTC)
       Mail   1 message, merged by name within 5 arcsec
@@ -1725,9 +1730,10 @@ test "--moon-new can be given alone" with scenarios {
 }
 
 test "the distance runs from the one option to the other with the lit fraction" with scenarios {
+  at_ef = "Target: AT 2027ef\nRA: 03:30:00.00\nDec: +20:00:00.0\nExpires: 2027-01-25 12:00 UT"
   options = "{quarter_night} --moon-new 40 --moon-full 70"
   with_tool(() => {
-    expect report_on([sn_ab, at_ef, at_cd], options) == """
+    expect report_on([lasting(sn_ab), at_ef, lasting(at_cd)], options) == """
       Site   latitude 31.96°, longitude -111.6° east
       Night  2027-01-16 02:00 to 2027-01-16 13:00 (all times are UTC)
       Mail   3 messages, merged by name within 5 arcsec
@@ -1757,26 +1763,27 @@ test "the distance runs from the one option to the other with the lit fraction" 
 
 test "the distances may be equal, and they decide the spans and the best time" with scenarios {
   with_tool(() => {
-    expect report_on([sn_ab, at_cd], "{full_night} --moon-new 34 --moon-full 34") == """
-      Site   latitude 31.96°, longitude -111.6° east
-      Night  2027-01-22 02:00 to 2027-01-22 13:00 (all times are UTC)
-      Mail   2 messages, merged by name within 5 arcsec
-      Moon   34° away when new, 34° when full
+    expect report_on([lasting(sn_ab), lasting(at_cd)], "{full_night} --moon-new 34 --moon-full 34")
+      == """
+        Site   latitude 31.96°, longitude -111.6° east
+        Night  2027-01-22 02:00 to 2027-01-22 13:00 (all times are UTC)
+        Mail   2 messages, merged by name within 5 arcsec
+        Moon   34° away when new, 34° when full
 
-      ACCEPTED (1)
-      SN 2027ab  05:34:31.94 +22:00:52.2
-        best     2027-01-22 05:26, airmass 1.02, 34.0° from a 100% moon (needs 34.0°)
-        usable   2027-01-22 05:26 to 2027-01-22 09:26
-        expires  2027-01-25 12:00
-        mail     1
+        ACCEPTED (1)
+        SN 2027ab  05:34:31.94 +22:00:52.2
+          best     2027-01-22 05:26, airmass 1.02, 34.0° from a 100% moon (needs 34.0°)
+          usable   2027-01-22 05:26 to 2027-01-22 09:26
+          expires  2027-01-25 12:00
+          mail     1
 
-      REFUSED (1)
-      AT 2027cd  08:00:00.00 +10:00:00.0
-        reason   it's too near the moon: at best 12.7° from a 100% moon (needs 34.0°)
-        expires  2027-01-25 12:00
-        mail     2
+        REFUSED (1)
+        AT 2027cd  08:00:00.00 +10:00:00.0
+          reason   it's too near the moon: at best 12.7° from a 100% moon (needs 34.0°)
+          expires  2027-01-25 12:00
+          mail     2
 
-      """
+        """
   })
 }
 
@@ -1784,7 +1791,7 @@ test "the distances may be zero, and the Moon line comes before Check" with scen
   burst = "Target: GRB 270107A\nRA: 12:10:05.00\nDec: +10:15:00.0\nExpires: 2027-01-22 05:00 UT"
   options = "{full_night.replace("02:00", "00:00")} --moon-new 0 --moon-full 0"
   with_tool(() => {
-    expect report_on([at_cd, burst], options) == """
+    expect report_on([lasting(at_cd), burst], options) == """
       Site   latitude 31.96°, longitude -111.6° east
       Night  2027-01-22 00:00 to 2027-01-22 13:00 (all times are UTC)
       Mail   2 messages, merged by name within 5 arcsec
@@ -1811,8 +1818,8 @@ test "the distances may be zero, and the Moon line comes before Check" with scen
 test "an option at its default only adds the Moon line" with scenarios {
   options = each("--moon-new 10", "--moon-full 60", "--moon-full 60 --moon-new 10")
   with_tool(() => {
-    expect report_on([sn_ab, at_cd], "{quarter_night} {options}")
-      == report_on([sn_ab, at_cd], quarter_night)
+    expect report_on([lasting(sn_ab), lasting(at_cd)], "{quarter_night} {options}")
+      == report_on([lasting(sn_ab), lasting(at_cd)], quarter_night)
         .replace("arcsec\n", "arcsec\nMoon   10° away when new, 60° when full\n")
   })
 }
@@ -1824,7 +1831,7 @@ test "a distance has to be a whole number from 0 to 180" with scenarios {
       expect complaint("- {kitt_peak} {full_night} {option} {bad}").contains(option)
     }
 
-    widest = report_on([sn_ab], "{full_night} --moon-new 180 --moon-full 180")
+    widest = report_on([lasting(sn_ab)], "{full_night} --moon-new 180 --moon-full 180")
     expect widest.contains("too near the moon: at best 35.6° from a 100% moon (needs 180.0°)")
   })
 }
@@ -1855,42 +1862,40 @@ test "--help gives both distances, with their defaults" with scenarios {
   })
 }
 
-const until_noon = "Target: SN 2027ab\nRA: 05:34:31.94\nDec: +22:00:52.2\nExpires: 2027-01-08 12:00"
-const sn_cd = "Target: SN 2027cd\nRA: 08:00:00.00\nDec: +10:00:00.0\nExpires: 2027-01-08 06:00"
-
 test "a writer's own From and To lines don't lose the expiry below them" with scenarios {
   reply = "Status: revised\nFrom: 03:00 UT\nTo: 05:00 UT\nExpires: 2027-01-08 05:00"
   with_tool(() => {
-    expect lists(posted(1, until_noon) + posted(2, reply, answers: 1)) == """
-      ACCEPTED (1)
-      SN 2027ab  05:34:31.94 +22:00:52.2
-        best     2027-01-08 04:59, airmass 1.03, 153.2° from a 0% moon (needs 10.1°)
-        usable   2027-01-08 02:00 to 2027-01-08 04:59
-        expires  2027-01-08 05:00
-        mail     2
-        note     replaces mail 1
+    expect lists(posted(1, expiring(sn_ab, "2027-01-08 12:00")) + posted(2, reply, answers: 1))
+      == """
+        ACCEPTED (1)
+        SN 2027ab  05:34:31.94 +22:00:52.2
+          best     2027-01-08 04:59, airmass 1.03, 153.2° from a 0% moon (needs 10.1°)
+          usable   2027-01-08 02:00 to 2027-01-08 04:59
+          expires  2027-01-08 05:00
+          mail     2
+          note     replaces mail 1
 
-      REFUSED (0)
+        REFUSED (0)
 
-      SET ASIDE (1)
-      SN 2027ab
-        reason   replaced by mail 2
-        mail     1
+        SET ASIDE (1)
+        SN 2027ab
+          reason   replaced by mail 2
+          mail     1
 
-      """
+        """
   })
 }
 
 test "a writer's own From and Date lines don't move a retraction to the next target"
     with scenarios {
-  both = "{until_noon}\n\n{sn_cd}"
+  both = "{expiring(sn_ab, "2027-01-08 12:00")}\n\n{expiring(at_cd, "2027-01-08 06:00")}"
   reply = """
     Target: SN 2027ab
     From: ZTF
     Date: 2027-01-07
     Status: retracted
 
-    Target: SN 2027cd
+    Target: AT 2027cd
     Priority: high
 
     From: Duty desk
@@ -1901,7 +1906,7 @@ test "a writer's own From and Date lines don't move a retraction to the next tar
   with_tool(() => {
     expect lists(posted(1, both) + posted(2, reply, answers: 1)) == """
       ACCEPTED (1)
-      SN 2027cd  08:00:00.00 +10:00:00.0  priority high
+      AT 2027cd  08:00:00.00 +10:00:00.0  priority high
         best     2027-01-08 05:59, airmass 1.28, 164.3° from a 0% moon (needs 10.1°)
         usable   2027-01-08 04:16 to 2027-01-08 05:59
         expires  2027-01-08 06:00
@@ -1919,8 +1924,10 @@ test "a writer's own From and Date lines don't move a retraction to the next tar
 }
 
 test "a Status and a Priority above a Target are that target's" with scenarios {
+  first = expiring(sn_ab, "2027-01-08 12:00")
+  second = expiring(at_cd, "2027-01-08 06:00")
   text =
-    "Status: confirmed\nPriority: low\n{until_noon}\n\nStatus: withdrawn\nPriority: urgent\n{sn_cd}"
+    "Status: confirmed\nPriority: low\n{first}\n\nStatus: withdrawn\nPriority: urgent\n{second}"
   with_tool(() => {
     expect lists(posted(1, text)) == """
       ACCEPTED (1)
@@ -1933,7 +1940,7 @@ test "a Status and a Priority above a Target are that target's" with scenarios {
       REFUSED (0)
 
       SET ASIDE (1)
-      SN 2027cd
+      AT 2027cd
         reason   withdrawn by mail 1
         mail     1
 
@@ -1942,10 +1949,11 @@ test "a Status and a Priority above a Target are that target's" with scenarios {
 }
 
 test "forwarding a renewal, or the alert that it renewed, doesn't get it refused" with scenarios {
-  first = until_noon.replace("08 12:00", "07 09:30")
+  renewal = expiring(sn_ab, "2027-01-08 12:00")
+  first = expiring(sn_ab, "2027-01-07 09:30")
   mailbox = posted(1, first)
-    + posted(2, until_noon)
-    + posted(3, as_text_forward(until_noon))
+    + posted(2, renewal)
+    + posted(3, as_text_forward(renewal))
     + posted(4, as_text_forward(first))
   with_tool(() => {
     expect lists(mailbox) == """
@@ -1967,9 +1975,9 @@ test "forwarding a renewal, or the alert that it renewed, doesn't get it refused
 
 test "forwarding or quoting a request that shortens a revision doesn't set it aside"
     with scenarios {
-  revised = posted(1, "{until_noon}\nPriority: urgent")
+  revised = posted(1, "{expiring(sn_ab, "2027-01-08 12:00")}\nPriority: urgent")
     + posted(2, "Status: revised\nExpires: 2027-01-09 12:00", answers: 1)
-  sooner = until_noon.replace("12:00", "04:00")
+  sooner = expiring(sn_ab, "2027-01-08 04:00")
   reply = "Expires: 2027-01-08 04:00\nPriority: high, as it's fading fast"
   later = each(
     posted(3, sooner) + posted(4, as_text_forward(sooner)),
@@ -2059,13 +2067,14 @@ test "forwarding or quoting any request only adds a mail to the report's lists" 
 }
 
 test "a copy has its request's name, position and expiry, and no other Status" with scenarios {
-  revised = posted(1, sn_ab) + posted(2, "{until_noon}\nStatus: revised")
+  revision = expiring(sn_ab, "2027-01-08 12:00")
+  revised = posted(1, sn_ab) + posted(2, "{revision}\nStatus: revised")
   (text, is_copy) = each(
-    (until_noon.replace("SN 2027ab", "sn2027AB").replace("12:00", "05:00 -0700"), true),
-    ("{until_noon}\nStatus: corrected\nPriority: urgent", true),
-    (until_noon.replace("52.2", "52.3"), false),
-    (until_noon.replace("12:00", "12:01"), false),
-    ("{until_noon}\nStatus: retracted", false),
+    (expiring(sn_ab, "2027-01-08 05:00 -0700").replace("SN 2027ab", "sn2027AB"), true),
+    ("{revision}\nStatus: corrected\nPriority: urgent", true),
+    (revision.replace("52.2", "52.3"), false),
+    (expiring(sn_ab, "2027-01-08 12:01"), false),
+    ("{revision}\nStatus: retracted", false),
   )
   with_tool(() => {
     [kept, aside] =
@@ -2087,7 +2096,7 @@ test "a target's entry points to a damaged reply to its copy" with scenarios {
 
 test "quoting a reply that has gaps doesn't undo the renewal before it" with scenarios {
   reply = "Expires: 2027-01-08 04:00\nPriority: high, as it's fading fast"
-  mailbox = posted(1, until_noon.replace("08 12:00", "07 09:30"))
+  mailbox = posted(1, expiring(sn_ab, "2027-01-07 09:30"))
     + posted(2, "Dec: +22:00:53.2\nExpires: 2027-01-08 12:00", answers: 1)
     + posted(3, reply, answers: 2)
     + posted(4, quoting(reply.replace("s f", "s\nf")), answers: 3)
@@ -2098,13 +2107,13 @@ test "quoting a reply that has gaps doesn't undo the renewal before it" with sce
 }
 
 test "a target whose name was withdrawn points to every withdrawal" with scenarios {
-  mailbox = posted(1, until_noon)
+  mailbox = posted(1, expiring(sn_ab, "2027-01-08 12:00"))
     + posted(2, "Status: revised\nExpires: 2027-01-09 12:00", answers: 1)
     + posted(3, "Status: retracted", answers: 2)
     + posted(4, "Status: revised\n{sn_ab}")
     + posted(5, as_text_forward("Target: SN 2027ab\nStatus: retracted"))
     + posted(6, "Expires: soon", answers: 4)
-    + posted(7, sn_cd)
+    + posted(7, expiring(at_cd, "2027-01-08 06:00"))
     + posted(8, "Status: cancelled", answers: 7)
     + posted(9, "Status: renewed\nExpires: 2027-01-08 01:00", answers: 8)
   with_tool(() => {
@@ -2117,7 +2126,7 @@ test "a target whose name was withdrawn points to every withdrawal" with scenari
         note     see also refused mail 6
 
       REFUSED (2)
-      SN 2027cd  08:00:00.00 +10:00:00.0
+      AT 2027cd  08:00:00.00 +10:00:00.0
         reason   it expires before the window opens
         expires  2027-01-08 01:00
         mail     9
@@ -2132,7 +2141,7 @@ test "a target whose name was withdrawn points to every withdrawal" with scenari
         reason   replaced by mail 4
         mail     1, 2, 3, 5
         note     see also refused mail 6
-      SN 2027cd
+      AT 2027cd
         reason   replaced by mail 9
         mail     7, 8
 
@@ -2195,7 +2204,11 @@ test "a revision that's forwarded as an attachment doesn't replace its original"
   revision = posted(2, "Target: SN 2027ab\n{text}", answers: 1)
   original = each(revision, attaching("", [revision, posted(9, "Thanks!")]))
   with_tool(() => {
-    report = lists(posted(1, until_noon) + original + attaching("", [revision], ids_and_date(3)))
+    report = lists(
+      posted(1, expiring(sn_ab, "2027-01-08 12:00"))
+        + original
+        + attaching("", [revision], ids_and_date(3))
+    )
     expect mails_of(printed.entries(report)[0]) == [2, 3]
     expect report.contains("  reason   replaced by mail 2\n")
   })
