@@ -1,3 +1,4 @@
+import ./mailboxes { as_sent, attaching, attachment, with_parts }
 import ./request
 import ./times
 
@@ -44,32 +45,26 @@ test "nothing is read from a mail that's cut short or badly encoded" {
 }
 
 test "no damage makes the reader panic" (position: u16, new_byte: u8?) {
-  var bytes = with_attachments("> RA: 1h", ["\n{multipart}"]).into_bytes()
+  var bytes = as_sent(attaching("> RA: 1h", [multipart])).into_bytes()
   index = Int(position) % bytes.size
   if new_byte is some(byte) { bytes[index] = byte } else { bytes.truncate(index) }
   _ = read_all(1, bytes)
 }
 
-fn with_attachments(note: Str, attached: [Text]) -> Text {
-  parts = attached.map(each => "--m\nContent-Type: message/rfc822\n{each}\n").join("")
-  "Content-Type: multipart/mixed; boundary=m\n\n--m\n\n{note}\n{parts}--m--\n"
-}
-
 test "a forwarded mail keeps its own date, and shares a thread with its cover note" {
-  [cover, alert] = read_all(1, with_attachments("Priority: 1", [
-    "\nMessage-ID: <1@a>\n{multipart}",
-  ])) else panic("there are two")
+  forward = attaching("Priority: 1", ["Message-ID: <1@a>\n{multipart}"])
+  [cover, alert] = read_all(1, as_sent(forward)) else panic("there are two")
   expect cover.role == :cover_note and values(cover) == ["1"]
   expect alert.role == :attached and values(alert) == ["+22°30'"]
   expect alert.sent.map(times.format) == "2027-01-07 12:00"
   expect cover.ids == ["1@a"]
 }
 
+const in_base64 = "Content-Transfer-Encoding: base64\n"
+
 test "a digest's mails are read, even if encoded, and don't share a thread" {
-  mails = read_all(1, with_attachments("", [
-    "\nMessage-ID: <1@a>\n\nRA: 1h",
-    "Content-Transfer-Encoding: base64\n\nClJBOiA1aA==",
-  ]))
+  parts = [attachment("Message-ID: <1@a>\n\nRA: 1h"), attachment("ClJBOiA1aA==", in_base64)]
+  mails = read_all(1, as_sent(with_parts("", parts)))
   expect mails.flat_map(values) == ["1h", "5h"]
   expect mails[0].ids == []
 }
@@ -85,17 +80,16 @@ test "mail that's nested too deeply is reported" {
   expect read_all(1, wrapper.repeat(11) + "\nRA: 1h").any(each => each.damage is not none)
 }
 
-const bad_attachment = "Content-Transfer-Encoding: base64\n\nClJBOiA1a"
-
 test "a badly encoded attached mail damages its cover note, but not the mails beside it" {
-  [cover, other] = read_all(1, with_attachments("RA: 2h\n> RA: 3h", [bad_attachment, "\n\nRA: 1h"]))
-    else panic("there are two")
+  parts = [attachment("ClJBOiA1a", in_base64), attachment("\nRA: 1h")]
+  [cover, other] =
+    read_all(1, as_sent(with_parts("RA: 2h\n> RA: 3h", parts))) else panic("there are two")
   expect cover.damage is not none and cover.drafts == [] and cover.quoted == []
   expect values(other) == ["1h"]
 }
 
 test "a forward that's cut short is refused with the mail that it carries" {
-  [cover] = read_all(1, with_attachments("RA: 5h", ["\n\nDec: +22"]).cut_text("2\n--m--").0)
+  [cover] = read_all(1, as_sent(attaching("RA: 5h", ["\nDec: +22"])).cut_text("2\n--").0)
     else panic("the attached mail isn't read")
   expect cover.damage is not none and cover.drafts == []
 }
@@ -279,7 +273,7 @@ test "a digest's mail is taken as it stands, whatever its header says" {
 
 test "a plain digest's mails count as attached, beside others and in depth" {
   text = "RA: 1h\n{rule}\nFrom: Ann\n\nRA: 2h"
-  mails = read_all(1, "Subject: Digest\n" + with_attachments(text, ["\n\nRA: 3h"]))
+  mails = read_all(1, as_sent(attaching(text, ["\nRA: 3h"], "Subject: Digest\n")))
   expect mails.flat_map(values) == ["1h", "2h", "3h"] and mails[0].ids == []
 
   (wrapper, digest) = ("Content-Type: message/rfc822\n\n", "Subject: Digest\n\n{text}")

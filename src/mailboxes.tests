@@ -25,9 +25,15 @@ pub fn expiring(request: Str, expiry: Str) -> Text {
   "{before}\nExpires: {expiry}"
 }
 
+const separator = "From alerts@example.org Thu Jan  7 12:00:00 2027\n"
+
+// A mail as it's stored in a mailbox, so that several can be joined with +.
 pub fn message(body: Str, headers: Str = "") -> Text {
-  "From alerts@example.org Thu Jan  7 12:00:00 2027\n{headers}Subject: Alert\n\n{body}\n\n"
+  "{separator}{headers}Subject: Alert\n\n{body}\n\n"
 }
+
+// A mail without the line that begins it in a mailbox, if it has one.
+pub fn as_sent(mail: Str) -> Text { mail.trim_prefix(separator) }
 
 // Mail n is sent at n hours past eight.
 pub fn ids_and_date(number: Int, answers: Int? = none) -> Text {
@@ -49,16 +55,23 @@ pub fn as_text_forward(text: Str) -> Text {
   "From: ann@example.org\nDate: Thu, 7 Jan 2027 10:00 +0000\n\n{text}"
 }
 
-pub fn forwarding(stored: Str) -> Text {
-  message(stored.cut('\n').1 else "", "Content-Type: message/rfc822\n")
+pub fn forwarding(mail: Str) -> Text { message(as_sent(mail), "Content-Type: message/rfc822\n") }
+
+pub fn attaching(note: Str, mails: [Text], headers: Str = "") -> Text {
+  with_parts(note, mails.map(mail => attachment(mail)), headers)
 }
 
-// Takes messages as they're stored in a mailbox.
-pub fn attaching(note: Str, stored: [Text], headers: Str = "") -> Text {
-  parts = stored.map(each => "--m\nContent-Type: message/rfc822\n\n{each.cut('\n').1 else ""}")
+pub fn attachment(mail: Str, headers: Str = "") -> Text {
+  "Content-Type: message/rfc822\n{headers}\n{as_sent(mail)}"
+}
+
+// The boundary goes by the parts' size, so it differs from any that's inside them.
+pub fn with_parts(note: Str, parts: [Text], headers: Str = "") -> Text {
+  boundary = "b{parts.sum(part => part.size)}b"
+  enclosed = parts.map(part => "--{boundary}\n{part}\n").join("")
   message(
-    "--m\n\n{note}\n{parts.join("")}--m--",
-    "{headers}Content-Type: multipart/mixed; boundary=m\n",
+    "--{boundary}\n\n{note}\n{enclosed}--{boundary}--",
+    "{headers}Content-Type: multipart/mixed; boundary={boundary}\n",
   )
 }
 

@@ -5,8 +5,9 @@ import server/scenarios { run_command }
 import ./almanac
 import ./command { complaint, dark_night, kitt_peak, lists, reasons, with_tool }
 import ./mailboxes {
-  Body, FarParent, Parent, Wrapping, as_text_forward, at_cd, at_cd_entry, attaching, expiring,
-  forwarding, ids_and_date, message, posted, posted_as_html, quoting, sn_ab, sn_ab_entry, wrapped,
+  Body, FarParent, Parent, Wrapping, as_sent, as_text_forward, at_cd, at_cd_entry, attaching,
+  expiring, forwarding, ids_and_date, message, posted, posted_as_html, quoting, sn_ab, sn_ab_entry,
+  wrapped,
 }
 import ./moon { Distances }
 import ./position { Position, arcsecond, degree, hour }
@@ -788,9 +789,8 @@ test "a duplicate with its name in bold is merged, and gives its earlier expiry"
 }
 
 test "a cover note can shorten the expiry of a forward that has no Message-ID" with scenarios {
-  body = "--m\n\nExpires: 2027-01-08 01:00\n--m\nContent-Type: message/rfc822\n\n\n{sn_ab}\n--m--"
   with_tool(() => {
-    expect reasons(message(body, "Content-Type: multipart/mixed; boundary=m\n"))
+    expect reasons(attaching("Expires: 2027-01-08 01:00", ["\n{sn_ab}"]))
       == ["it expires before the window opens"]
   })
 }
@@ -1215,7 +1215,7 @@ test "a plain digest gets the same report as the same mails attached" (
       ).replace("Alert", "Number {index}")
     )
     text.add("{"-".repeat(30 + index)}\n{if each.is_spaced { "\n\n" } else { "" }}")
-    text.add(stored[index].cut('\n').1 else "")
+    text.add(as_sent(stored[index]))
   }
 
   headers = "{ids_and_date(1)}Subject: Daily digest\n"
