@@ -2,9 +2,11 @@ import ./mailboxes { as_sent, attaching, attachment, with_parts }
 import ./request
 import ./times
 
-fn read(number: MailNumber, bytes: [u8]) -> Mail { read_all(number, bytes)[0] }
+pub fn read(number: MailNumber, bytes: [u8]) -> Mail { read_all(number, bytes)[0] }
 
-fn values(mail: Mail) -> List<Text> {
+pub fn read_html(page: Str) -> Mail { read(1, "Content-Type: text/html; charset=utf-8\n\n{page}") }
+
+pub fn values(mail: Mail) -> List<Text> {
   mail.drafts.flat_map(draft => draft.lines.map(line => line.value))
 }
 
@@ -208,80 +210,6 @@ test "only flowed text is joined, and never to a quotation or a signature" {
   expect values(read(1, "{flowed}Dec: +22 \n{each("> 30", "-- \nAnn")}")) == ["+22"]
   expect values(read(1, "{flowed}-- \nDec: +22")) == ["+22"]
 }
-
-const rule = "------------------------------"
-
-fn split_count(subject: Str, between: Str) -> Int {
-  read_all(1, "Subject: {subject}\n\nRA: 1h\n{between}\n\nRA: 2h").size - 1
-}
-
-test "only a subject with the word digest makes a digest" {
-  for subject in ["digest", "ToO DIGEST, Vol 3", "[too-Digest] 7", "=?utf-8?b?RGlnZXN0?="] {
-    expect split_count(subject, "{rule}\nFrom: Ann") == 1
-  }
-
-  for subject in ["", "Alerts", "Indigestion", "Digests", "Digestão"] {
-    expect split_count(subject, "{rule}\nFrom: Ann") == 0
-  }
-}
-
-test "only a line of 30 hyphens, and then a header with a From, begins a digest's mail" {
-  for between in [
-    "{rule}-\n \n\t\nfrom: Ann",
-    "{rule}\nSubject: A long\n\tone\nFrom: Ann",
-    "{rule}\n\n{rule}\n\nFrom: Ann",
-  ] {
-    expect split_count("Digest", between) == 1
-  }
-
-  for between in [
-    "{rule[1..]}\nFrom: Ann",
-    "{rule} cut here\nFrom: Ann",
-    " {rule}\nFrom: Ann",
-    "> {rule}\n> From: Ann",
-    "{rule}\n> From: Ann",
-    "{rule}\nSubject: A\nDate: today",
-    "{rule}\nSubject: A\n \nFrom: Ann",
-    "{rule}\nSee below\nFrom: Ann",
-  ] {
-    text = "\n\nRA: 1h\n{between}\n\nRA: 2h"
-    [whole] = read_all(1, "Subject: Digest{text}") else panic("it isn't split")
-    expect Mail { ..whole, subject: "Other" } == read(1, "Subject: Other{text}")
-  }
-}
-
-test "a line of hyphens inside a digest's mail doesn't end it" {
-  mails = read_all(1, "Subject: Digest\n\n{rule}\nFrom: Ann\n \nRA: 1h\n{rule}\nDec: +1\n{rule}")
-  expect mails.map(values) == [[], ["1h", "+1"]]
-}
-
-test "a digest's mail is taken as it stands, whatever its header says" {
-  header = each(
-    "Content-Transfer-Encoding: base64",
-    "Content-Transfer-Encoding: quoted-printable",
-    "Content-Transfer-Encoding: rot13",
-    "Content-Type: text/html",
-    "Content-Type: text/plain; charset=iso-8859-1; format=flowed",
-    "Content-Type: multipart/mixed; boundary=b",
-    "Content-Type: message/rfc822",
-  )
-  text = "Target: <b>A=42 \nDec: +22°"
-  [_, inner] = read_all(1, "Subject: Digest\n\n{rule}\nFrom: Ann\n{header}\n\n{text}")
-    else panic("there are two")
-  expect inner.damage is none and values(inner) == ["<b>A=42", "+22°"]
-}
-
-test "a plain digest's mails count as attached, beside others and in depth" {
-  text = "RA: 1h\n{rule}\nFrom: Ann\n\nRA: 2h"
-  mails = read_all(1, as_sent(attaching(text, ["\nRA: 3h"], "Subject: Digest\n")))
-  expect mails.flat_map(values) == ["1h", "2h", "3h"] and mails[0].ids == []
-
-  (wrapper, digest) = ("Content-Type: message/rfc822\n\n", "Subject: Digest\n\n{text}")
-  expect read_all(1, wrapper.repeat(9) + digest).flat_map(values) == ["1h", "2h"]
-  expect read_all(1, wrapper.repeat(10) + digest).last()?.damage == "it's nested too deeply"
-}
-
-fn read_html(page: Str) -> Mail { read(1, "Content-Type: text/html; charset=utf-8\n\n{page}") }
 
 // What a program puts around a cell's text.
 table Filling  | start: Str                       | end: Str {

@@ -1,9 +1,9 @@
 // These tests run the real main on a simulated machine.
-import server/scenarios { run_command }
+import server/scenarios
 import ./command { complaint, dark_night, kitt_peak, lists, reasons, with_tool }
 import ./mailboxes {
-  Body, FarParent, Parent, Wrapping, as_sent, at_cd, at_cd_entry, attaching, expiring, forwarding,
-  ids_and_date, message, posted, posted_as_html, sn_ab, sn_ab_entry, wrapped,
+  Wrapping, at_cd, at_cd_entry, attaching, expiring, message, posted, posted_as_html, sn_ab,
+  sn_ab_entry, wrapped,
 }
 import ./printed
 
@@ -127,134 +127,6 @@ test "a cover note can shorten the expiry of a forward that has no Message-ID" w
   with_tool(() => {
     expect reasons(attaching("Expires: 2027-01-08 01:00", ["\n{sn_ab}"]))
       == ["it expires before the window opens"]
-  })
-}
-
-// A mail as Mailman puts it in a plain digest. Mail n is sent at n hours past noon.
-fn digested(number: Int, subject: Str, body: Str, headers: Str = "") -> Text {
-  """
-    {"-".repeat(if number == 1 { 70 } else { 30 })}
-
-    Message: {number}
-    Date: Thu, 7 Jan 2027 {12 + number}:00:00 +0000
-    From: a@example.org
-    To: too@example.org
-    Subject: {subject}
-    Message-ID: <d{number}@x>
-    {headers}
-    {body}
-
-
-    """
-}
-
-fn issue_seven(mails: [Text]) -> Text {
-  message(
-    "Today's topics are below.\n\n{mails.join("")}{"-".repeat(30)}\n\nEnd of ToO Digest",
-    "Date: 7 Jan 2027 20:00:00 +0000\nSubject: ToO Digest, Vol 3, Issue 7\n",
-  )
-}
-
-test "each mail of a plain digest has its own expiry and date" with scenarios {
-  mailbox = issue_seven([
-    digested(1, "ToO", sn_ab.cut_text("\nExpires").0),
-    digested(2, "Call for proposals", "Proposals for 2027B are invited.\nDeadline: 2027-03-31"),
-    digested(3, "Another ToO", expiring(at_cd, "20 hours")),
-  ])
-  with_tool(() => {
-    expect lists(mailbox) == """
-      ACCEPTED (1)
-      {at_cd_entry.replace("12:19", "10:59").replace("01-09 12:00", "01-08 11:00")}
-        mail     1
-
-      REFUSED (2)
-      SN 2027ab
-        reason   no expiry is given
-        mail     1
-      (no name)
-        reason   no target is given
-        mail     1
-
-      NO REQUEST FOUND (1)
-      mail 1, cover note: ToO Digest, Vol 3, Issue 7
-
-      """
-  })
-}
-
-test "each mail of a plain digest has its own subject and ids" with scenarios {
-  mailbox = issue_seven([
-    digested(1, "ToO", sn_ab),
-    digested(2, "Dome repairs", "The dome is closed on Monday."),
-    digested(3, "Re: ToO", "Priority: urgent", "In-Reply-To: <d1@x>\n"),
-  ])
-  with_tool(() => {
-    expect lists(mailbox) == """
-      ACCEPTED (1)
-      {sn_ab_entry.replace("52.2\n", "52.2  priority urgent\n")}
-        mail     1
-
-      REFUSED (0)
-
-      NO REQUEST FOUND (2)
-      mail 1, cover note: ToO Digest, Vol 3, Issue 7
-      mail 1, attached: Dome repairs
-
-      """
-  })
-}
-
-// How a digest's one text is sent.
-type Transfer = as_it_is | with_crlf | quoted_printable | flowed | html | in_a_forward
-
-fn transferred(text: Str, headers: Str, transfer: Transfer) -> Text {
-  match transfer {
-    :as_it_is => message(text, headers)
-    :with_crlf => message(text, headers).replace("\n", "\r\n")
-    :quoted_printable =>
-      message(text.replace("-", "=2D"), "{headers}Content-Transfer-Encoding: quoted-printable\n")
-    :flowed => message(
-      text.replace("Subject: ", "Subject: \n"),
-      "{headers}Content-Type: text/plain; format=flowed\n",
-    )
-    :html => message(
-      text.replace("<", "&lt;").replace("\n", "<br>\n"),
-      "{headers}Content-Type: text/html\n",
-    )
-    :in_a_forward => forwarding(message(text, headers))
-  }
-}
-
-data Digested { body: Body, parent: FarParent?, has_id: Bool, adds_length: Bool, is_spaced: Bool }
-
-test "a plain digest gets the same report as the same mails attached" (
-  note: Body,
-  first: Digested,
-  others: List<Digested>,
-  transfer: Transfer,
-  reply: (Body, Parent),
-) with scenarios {
-  var text = "{note.text}\n", stored = List<Text>()
-  for index, each in [first] + others.first_items(6) {
-    ids = ids_and_date(index + 2, each.parent)
-    stored.push(
-      message(
-        if each.adds_length { "{each.body.text}\nExpires: 20 hours" } else { each.body.text },
-        "From: Ann\n{if each.has_id { ids } else { ids.replace("Message-ID", "Other-ID") }}",
-      ).replace("Alert", "Number {index}")
-    )
-    text.add("{"-".repeat(30 + index)}\n{if each.is_spaced { "\n\n" } else { "" }}")
-    text.add(as_sent(stored[index]))
-  }
-
-  headers = "{ids_and_date(1)}Subject: Daily digest\n"
-  var attached = attaching(note.text, stored, headers)
-  if transfer is :in_a_forward { attached = forwarding(attached) }
-  later = posted(12, reply.0.text, answers: reply.1)
-  with_tool(() => {
-    options = "- {kitt_peak} {dark_night}"
-    expect run_command(options, input: transferred(text, headers, transfer) + later)
-      == run_command(options, input: attached + later)
   })
 }
 
