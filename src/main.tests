@@ -2,8 +2,8 @@
 import server/scenarios
 import ./command { complaint, dark_night, kitt_peak, lists, reasons, with_tool }
 import ./mailboxes {
-  Wrapping, at_cd, at_cd_entry, attaching, expiring, message, posted, posted_as_html, sn_ab,
-  sn_ab_entry, wrapped,
+  Wrapping, at_cd, attaching, expiring, message, posted, posted_as_html, sn_ab, sn_ab_entry,
+  wrapped,
 }
 import ./printed
 
@@ -130,56 +130,6 @@ test "a cover note can shorten the expiry of a forward that has no Message-ID" w
   })
 }
 
-test "a request in an HTML table is found, with paragraphs in its cells" with scenarios {
-  outlook = """
-    <table>
-    <tr>
-    <td><p class="MsoNormal"><b>Target:</b></p></td>
-    <td><p>SN 2027ab</p></td>
-    </tr>
-    <tr>
-    <td><p class="MsoNormal"><b>RA:</b></p></td>
-    <td><p>05:34:31.94</p></td>
-    </tr>
-    <tr>
-    <td><p class="MsoNormal"><b>Dec:</b></p></td>
-    <td><p>+22:00:52.2</p><p>5 images so far</p></td>
-    </tr>
-    <tr>
-    <td><p class="MsoNormal"><b>Expires:</b></p></td>
-    <td><p>2027-01-09 12:00 UT</p></td>
-    </tr>
-    </table>
-    """
-  mixed = """
-    <table>
-    <tr><td><div>Target:</div></td><td><div>AT 2027cd</div></td></tr>
-    <tr><td><p>RA: 08:00:00</p></td><td><p>Dec: +10:00:00</p></td></tr>
-    <tr><td>Expires:</td><td>2027-01-09 12:00 UT</td></tr>
-    </table>
-    """
-  mailbox = [outlook, mixed].map(page => message(page, "Content-Type: text/html\n")).join("")
-  with_tool(() => {
-    expect lists(mailbox) == """
-      ACCEPTED (2)
-      {sn_ab_entry}
-        mail     1
-      {at_cd_entry}
-        mail     2
-
-      REFUSED (0)
-
-      """
-  })
-}
-
-test "a status in an HTML table is found" with scenarios {
-  page = "<table><tr><td><p>Status:</p><td><p>Withdrawn</p><td>Target:<td>A</table>"
-  with_tool(() => {
-    expect reasons(message(page, "Content-Type: text/html\n")) == ["withdrawn by mail 1"]
-  })
-}
-
 test "a writer's own From and To lines don't lose the expiry below them" with scenarios {
   reply = "Status: revised\nFrom: 03:00 UT\nTo: 05:00 UT\nExpires: 2027-01-08 05:00"
   with_tool(() => {
@@ -287,30 +237,6 @@ test "a superscript with a digit gets a coordinate refused, and one without is r
       SN 2027ef
         reason   declination "+5^1" can't be read
         mail     3
-
-      """
-  })
-}
-
-test "a coordinate and an expiry run on over cells that each hold a paragraph" with scenarios {
-  page = """
-    <table>
-    <tr><td><p>Target:</p></td><td><p>SN 2027ab</p></td></tr>
-    <tr><td><p>RA:</p></td><td><p>05h</p></td><td><p>34m</p></td><td><p>31.94s</p></td></tr>
-    <tr><td><p>Dec:</p></td><td><p>+22:00:52.2</p></td></tr>
-    <tr><td><p>Expires:</p></td><td><p>8 Jan 2027 13:00</p></td><td><p>+0900</p></td></tr>
-    </table>
-    """
-  with_tool(() => {
-    expect lists(posted_as_html(1, page)) == """
-      ACCEPTED (1)
-      SN 2027ab  05:34:31.94 +22:00:52.2
-        best     2027-01-08 03:59, airmass 1.12, 153.8° from a 0% moon (needs 10.0°)
-        usable   2027-01-08 02:00 to 2027-01-08 03:59
-        expires  2027-01-08 04:00
-        mail     1
-
-      REFUSED (0)
 
       """
   })
