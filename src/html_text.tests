@@ -1,3 +1,9 @@
+import server/scenarios
+import ./command { lists, with_tool }
+import ./mail { Mail, read, read_html }
+import ./mailboxes { posted_as_html, sn_ab, sn_ab_entry }
+import ./request
+
 fn lines(source: Str) -> List<Text> {
   convert(source).lines().map(line => Text(line.trim())).filter(line => not line.is_empty())
 }
@@ -77,4 +83,81 @@ test "a superscript gets a ^ just if it shows a digit" {
     (`5<span style="vertical-align: baseline">1</span>`, "51"),
   )
   expect lines(page) == [text]
+}
+
+// Ways to raise the text X.
+table Superscript | html: Str {
+  plain           | "<sup>X</sup>"
+  formatted       | "<SUP><b>X</b></SUP>"
+  spaced          | "<sup> <!-- -->X</sup>"
+  nested          | "<sup><sup></sup>X</sup>"
+  unclosed        | "<sup>X"
+  styled          | "<span style='font-size:70%; Vertical-Align: Super'><span>X</span></span>"
+}
+
+test "a raised digit anywhere in a coordinate or an expiry is refused, or changes nothing" {
+  (line, value) = each(
+    (0, "5h 3m"),
+    (0, "83.6 deg"),
+    (1, "+5° 3' 5\""),
+    (1, "-2.5"),
+    (2, "2027-01-08 04:00 UT"),
+    (2, "8 Jan 2027 4:00 -0700"),
+    (2, "1.5 hours"),
+  )
+  raised = each(Superscript.all).html.replace("X", each("0", "1", "(1)", "1h"))
+  (start, gap, end) = each(("", " ", "<br>"), ("<tr><td><p>", "</p></td><td><p>", "</p></td></tr>"))
+  labels = ["RA:", "Dec:", "Expires:"]
+  var written: List<Text> = ["5h", "+2", "2027-01-09"]
+  chars = value.char_list().map(char => "{char}")
+  var requests = List<request.Request?>()
+  for at in -1..=chars.size {
+    written[line] = if at < 0 {
+      value
+    } else {
+      "{chars[..at].join("")}{raised}{chars[at..].join("")}"
+    }
+
+    rows = List.filled_by(3, row => "{start}{labels[row]}{gap}{written[row]}{end}")
+    page = "Target: A<table>{rows.join("")}</table>"
+    mail = read(1, "Date: 7 Jan 2027 09:00 +0000\nContent-Type: text/html; charset=utf-8\n\n{page}")
+    requests.push(request_in(mail))
+  }
+
+  expect requests[0] is not none and requests.all(each => each is none or each == requests[0])
+}
+
+fn request_in(mail: Mail) -> request.Request? {
+  request.read(mail.drafts[0]) catch _ { return none }
+}
+
+test "a whole line that's set as a superscript is still read" {
+  line = each("Equinox: B1950", "Expires: 2027-01-08 04:00")
+  expect read_html("RA: 5h<br><sup>{line}</sup>") == read(1, "\nRA: 5h\n{line}")
+}
+
+test "a superscript with a digit gets a coordinate refused, and one without is read"
+    with scenarios {
+  pages = [
+    sn_ab.replace("05:34:31.94", "05<sup>h</sup>34<sup>m</sup>31.94<sup>s</sup>"),
+    sn_ab.replace("2027ab", "2027cd").replace("+22:00:52.2", "+05<sup>0</sup> 30' 52\""),
+    sn_ab.replace("2027ab", "2027ef").replace("+22:00:52.2", "+5<sup>1</sup>"),
+  ]
+  mailbox = List.filled_by(3, at => posted_as_html(at + 1, pages[at].replace("\n", "<br>\n")))
+  with_tool(() => {
+    expect lists(mailbox.join("")) == """
+      ACCEPTED (1)
+      {sn_ab_entry}
+        mail     1
+
+      REFUSED (2)
+      SN 2027cd
+        reason   declination "+05^0 30' 52"" can't be read
+        mail     2
+      SN 2027ef
+        reason   declination "+5^1" can't be read
+        mail     3
+
+      """
+  })
 }

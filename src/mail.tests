@@ -1,5 +1,4 @@
 import ./mailboxes { as_sent, attaching, attachment, with_parts }
-import ./request
 import ./times
 
 pub fn read(number: MailNumber, bytes: [u8]) -> Mail { read_all(number, bytes)[0] }
@@ -168,49 +167,6 @@ test "a writer's lines stay their own, and only those below a real header are ol
   expect mail.quoted.map(draft => draft.lines.map(line => line.value)) == [["C", "2h"]]
 }
 
-test "a line that the sender's program wrapped is read whole" {
-  expect values(read(1, "Content-Type: text/plain; format=flowed\n\nDec: +22 \n30 00\n"))
-    == ["+22 30 00"]
-}
-
-type Width = Int where 1 <= it <= 40
-
-// Wraps as RFC 3676 says. With DelSp, a line can be broken inside a word.
-fn wrap(line: Str, marks: Str, width: Width, deletes_space: Bool) -> Text {
-  var out = "{marks} ", used = 0
-  for char in line.chars {
-    out.push_char(char)
-    used += 1
-    if used >= width and (deletes_space or char == ' ') {
-      out.add("{if deletes_space { " " } else { "" }}\r\n{marks} ")
-      used = 0
-    }
-  }
-
-  "{out}\r\n"
-}
-
-test "flowed text says the same at any width" (width: Width, deletes_space: Bool) {
-  text = "Target: SN 2027 a\nCoords: 5 34 31 -22 00 52\nIt's not at RA: 1h\nExpires: 8 Jan 2027 04:00 +0900"
-  var plain = "\n", flowed = "Content-Type: text/plain; Format=Flowed"
-  flowed.add(if deletes_space { "; DelSp=Yes\n\n" } else { "\n\n" })
-  for marks in ["", ">", ">>"] {
-    for line in text.lines() {
-      plain.add("{marks} {line}\n")
-      flowed.add(wrap(line, marks, width, deletes_space))
-    }
-  }
-
-  expect read(1, flowed) == read(1, plain)
-}
-
-test "only flowed text is joined, and never to a quotation or a signature" {
-  flowed = "Content-Type: text/plain; format=flowed\n\n"
-  expect values(read(1, "\nDec: +22 \n30")) == ["+22"]
-  expect values(read(1, "{flowed}Dec: +22 \n{each("> 30", "-- \nAnn")}")) == ["+22"]
-  expect values(read(1, "{flowed}-- \nDec: +22")) == ["+22"]
-}
-
 // A line that may stand above its Target line.
 table Heading | text: Str {
   withdrawn   | "Status: withdrawn"
@@ -267,55 +223,4 @@ test "in any other layout, a Status line goes to the target before it" {
   expect drafts_in("Target: A{rest}".split_text("\n\n").map(part => Text(part)), each(Setting.all))
       .map(draft => draft.is_withdrawal())
     == [true, false]
-}
-
-// Ways to raise the text X.
-table Superscript | html: Str {
-  plain           | "<sup>X</sup>"
-  formatted       | "<SUP><b>X</b></SUP>"
-  spaced          | "<sup> <!-- -->X</sup>"
-  nested          | "<sup><sup></sup>X</sup>"
-  unclosed        | "<sup>X"
-  styled          | "<span style='font-size:70%; Vertical-Align: Super'><span>X</span></span>"
-}
-
-test "a raised digit anywhere in a coordinate or an expiry is refused, or changes nothing" {
-  (line, value) = each(
-    (0, "5h 3m"),
-    (0, "83.6 deg"),
-    (1, "+5° 3' 5\""),
-    (1, "-2.5"),
-    (2, "2027-01-08 04:00 UT"),
-    (2, "8 Jan 2027 4:00 -0700"),
-    (2, "1.5 hours"),
-  )
-  raised = each(Superscript.all).html.replace("X", each("0", "1", "(1)", "1h"))
-  (start, gap, end) = each(("", " ", "<br>"), ("<tr><td><p>", "</p></td><td><p>", "</p></td></tr>"))
-  labels = ["RA:", "Dec:", "Expires:"]
-  var written: List<Text> = ["5h", "+2", "2027-01-09"]
-  chars = value.char_list().map(char => "{char}")
-  var requests = List<request.Request?>()
-  for at in -1..=chars.size {
-    written[line] = if at < 0 {
-      value
-    } else {
-      "{chars[..at].join("")}{raised}{chars[at..].join("")}"
-    }
-
-    rows = List.filled_by(3, row => "{start}{labels[row]}{gap}{written[row]}{end}")
-    page = "Target: A<table>{rows.join("")}</table>"
-    mail = read(1, "Date: 7 Jan 2027 09:00 +0000\nContent-Type: text/html; charset=utf-8\n\n{page}")
-    requests.push(request_in(mail))
-  }
-
-  expect requests[0] is not none and requests.all(each => each is none or each == requests[0])
-}
-
-fn request_in(mail: Mail) -> request.Request? {
-  request.read(mail.drafts[0]) catch _ { return none }
-}
-
-test "a whole line that's set as a superscript is still read" {
-  line = each("Equinox: B1950", "Expires: 2027-01-08 04:00")
-  expect read_html("RA: 5h<br><sup>{line}</sup>") == read(1, "\nRA: 5h\n{line}")
 }

@@ -1,10 +1,7 @@
 // These tests run the real main on a simulated machine.
 import server/scenarios
 import ./command { complaint, dark_night, kitt_peak, lists, reasons, with_tool }
-import ./mailboxes {
-  Wrapping, at_cd, attaching, expiring, message, posted, posted_as_html, sn_ab, sn_ab_entry,
-  wrapped,
-}
+import ./mailboxes { Wrapping, at_cd, attaching, expiring, message, posted, sn_ab, wrapped }
 import ./printed
 
 test "a reply that shortens the expiry can get the alert refused" with scenarios {
@@ -211,32 +208,6 @@ test "a Status and a Priority above a Target are that target's" with scenarios {
       AT 2027cd
         reason   withdrawn by mail 1
         mail     1
-
-      """
-  })
-}
-
-test "a superscript with a digit gets a coordinate refused, and one without is read"
-    with scenarios {
-  pages = [
-    sn_ab.replace("05:34:31.94", "05<sup>h</sup>34<sup>m</sup>31.94<sup>s</sup>"),
-    sn_ab.replace("2027ab", "2027cd").replace("+22:00:52.2", "+05<sup>0</sup> 30' 52\""),
-    sn_ab.replace("2027ab", "2027ef").replace("+22:00:52.2", "+5<sup>1</sup>"),
-  ]
-  mailbox = List.filled_by(3, at => posted_as_html(at + 1, pages[at].replace("\n", "<br>\n")))
-  with_tool(() => {
-    expect lists(mailbox.join("")) == """
-      ACCEPTED (1)
-      {sn_ab_entry}
-        mail     1
-
-      REFUSED (2)
-      SN 2027cd
-        reason   declination "+05^0 30' 52"" can't be read
-        mail     2
-      SN 2027ef
-        reason   declination "+5^1" can't be read
-        mail     3
 
       """
   })
