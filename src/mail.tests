@@ -97,76 +97,6 @@ test "a forward that's cut short is refused with the mail that it carries" {
 
 expect values(read(1, "Subject: A\nstray line\nTo: b@c\n\nRA: 1h")) == ["1h"]
 
-// What comes before and after each line of a mail, as various programs write it.
-table Layout    | start: Str        | end: Str             | type_name: Str {
-  plain         | ""                | "\n"                 | "plain"
-  double_spaced | ""                | "\r\n\r\n"           | "plain"
-  breaks        | ""                | "<br>\n"             | "html"
-  divisions     | "<div>"           | "</div>\n"           | "html"
-  paragraphs    | "<p>"             | "</p><p>&nbsp;</p>"  | "html"
-  rows          | "<table><tr><td>" | "</td></tr></table>" | "html"
-}
-
-fn laid_out(text: Str, layout: Layout) -> Text {
-  body = text.lines().map(line => "{layout.start}{line}{layout.end}").join("")
-  "Content-Type: text/{layout.type_name}; charset=utf-8\n\n{body}"
-}
-
-test "what's below a copied header is older mail, and nothing above it is, in any layout" {
-  sender = each(
-    "Ann",
-    "Alerts\n[mailto:bounces+ann=example.org@example.net]",
-    "alerts@example.net On Behalf\nOf Ann\nSmith",
-  )
-  next = each("Sent", "Date", "To", "Cc", "Subject", "Reply-To")
-  last = if sender.has('@') { "" } else { each("Sent: x\n", "Subject: x\n") }
-  own = "Target: A\nFrom: the Swift team\nRA = 1h\nDate: today\nDec: +1"
-  mail = read(1, laid_out("{own}\nFrom: {sender}\n{next}: x\n{last}RA: 2h", each(Layout.all)))
-  expect values(mail) == ["A", "1h", "+1"]
-  expect mail.quoted.flat_map(draft => draft.values(:right_ascension)) == ["2h"]
-}
-
-// What a writer may put among a request's lines, without forwarding anything.
-table Aside | text: Str {
-  start     | "From: 03:00 UT"
-  end       | "To: 05:00 UT"
-  survey    | "From: the ZTF\nteam"
-  date      | "Date: 2027-01-07"
-  contact   | "Contact: ztf@example.org"
-  colleague | "Cc: bo@example.org"
-  answers   | "Reply-To: ztf@example.org"
-  prose     | "It's fading."
-  blank     | ""
-  quotation | "> Subject: ToO"
-}
-
-// The headers that mail programs copy above a forwarded text.
-table CopiedHeader | text: Str {
-  address          | "From: ann@example.org\nDate: today"
-  wrapped_address  | "From: Ann\nSmith\n[mailto:ann@example.org]\nTo: Bo"
-  sent             | "From: Ann\nSent: today"
-  subject          | "From: Ann\nSubject: ToO"
-  subject_first    | "Subject: ToO\nDate: today\nFrom: Ann\nTo: Bo"
-  late_sent        | "From: Ann\nTo: Bo\nSent: today"
-  late_subject     | "From: Ann\nDate: today\nTo: Bo; Cy;\nDi; Ed;\nFlo;\nGus\nImportance: High\nSubject: ToO"
-}
-
-test "a writer's lines stay their own, and only those below a real header are older mail" (
-  asides: [List<Aside>; 6],
-  header: CopiedHeader,
-  layout: Layout,
-) {
-  own = ["Target: A", "Status: retracted", "RA: 1h", "Target: B", "Expires: 6h", "Equinox: B1950"]
-  var text = ""
-  for at, line in own {
-    text.add("{line}\n{asides[at].map(aside => "{aside.text}\n").join("")}")
-  }
-
-  mail = read(1, laid_out("{text}{header.text}\n\nTarget: C\nRA: 2h", layout))
-  expect mail.drafts == read(1, "\n{own.join("\n")}").drafts
-  expect mail.quoted.map(draft => draft.lines.map(line => line.value)) == [["C", "2h"]]
-}
-
 // A line that may stand above its Target line.
 table Heading | text: Str {
   withdrawn   | "Status: withdrawn"

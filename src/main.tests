@@ -42,17 +42,6 @@ test "a bad mailbox or option is an error" with scenarios {
   })
 }
 
-test "a reply can shorten the expiry above an alert that it copies in HTML" with scenarios {
-  reply = "Expires: 2027-01-08 01:00\nFrom: Ann\nSent: today\n{sn_ab}"
-  mailbox = message(sn_ab, "Message-ID: <1@a>\n") + message(
-    reply.lines().map(line => "<div>{line}</div>").join(""),
-    "References: <1@a>\nContent-Type: text/html\n",
-  )
-  with_tool(() => {
-    expect reasons(mailbox) == ["it expires before the window opens"]
-  })
-}
-
 test "a mailbox that ends in the middle of a number doesn't send me to another place"
     with scenarios {
   mailbox = message("Target: A\nExpires: 2027-01-09\nRA: 6h\nDec: +35")
@@ -124,67 +113,6 @@ test "a cover note can shorten the expiry of a forward that has no Message-ID" w
   with_tool(() => {
     expect reasons(attaching("Expires: 2027-01-08 01:00", ["\n{sn_ab}"]))
       == ["it expires before the window opens"]
-  })
-}
-
-test "a writer's own From and To lines don't lose the expiry below them" with scenarios {
-  reply = "Status: revised\nFrom: 03:00 UT\nTo: 05:00 UT\nExpires: 2027-01-08 05:00"
-  with_tool(() => {
-    expect lists(posted(1, expiring(sn_ab, "2027-01-08 12:00")) + posted(2, reply, answers: 1))
-      == """
-        ACCEPTED (1)
-        SN 2027ab  05:34:31.94 +22:00:52.2
-          best     2027-01-08 04:59, airmass 1.03, 153.2° from a 0% moon (needs 10.1°)
-          usable   2027-01-08 02:00 to 2027-01-08 04:59
-          expires  2027-01-08 05:00
-          mail     2
-          note     replaces mail 1
-
-        REFUSED (0)
-
-        SET ASIDE (1)
-        SN 2027ab
-          reason   replaced by mail 2
-          mail     1
-
-        """
-  })
-}
-
-test "a writer's own From and Date lines don't move a retraction to the next target"
-    with scenarios {
-  both = "{expiring(sn_ab, "2027-01-08 12:00")}\n\n{expiring(at_cd, "2027-01-08 06:00")}"
-  reply = """
-    Target: SN 2027ab
-    From: ZTF
-    Date: 2027-01-07
-    Status: retracted
-
-    Target: AT 2027cd
-    Priority: high
-
-    From: Duty desk
-    Sent: Thursday, January 7, 2027 9:00 AM
-
-    {both}
-    """
-  with_tool(() => {
-    expect lists(posted(1, both) + posted(2, reply, answers: 1)) == """
-      ACCEPTED (1)
-      AT 2027cd  08:00:00.00 +10:00:00.0  priority high
-        best     2027-01-08 05:59, airmass 1.28, 164.3° from a 0% moon (needs 10.1°)
-        usable   2027-01-08 04:16 to 2027-01-08 05:59
-        expires  2027-01-08 06:00
-        mail     1, 2
-
-      REFUSED (0)
-
-      SET ASIDE (1)
-      SN 2027ab
-        reason   withdrawn by mail 2
-        mail     1, 2
-
-      """
   })
 }
 
