@@ -1,3 +1,8 @@
+import server/scenarios
+import ./command { lists, with_tool }
+import ./mail { read }
+import ./mailboxes { at_cd, expiring, message, posted, sn_ab }
+
 fn summary(text: Str) -> List<Text> {
   drafts(1, none, text)
     .map(draft => draft.lines.map(line => "{line.field.name}={line.value}").join("; "))
@@ -120,4 +125,94 @@ test "a status belongs to a target as a priority does" {
 test "where a target has both kinds of status, the withdrawal wins" {
   text = each("Status: revised\nStatus: retracted", "Status: retracted\nStatus: revised")
   expect status_of(text) == :retracted
+}
+
+// A line that may stand above its Target line.
+table Heading | text: Str {
+  withdrawn   | "Status: withdrawn"
+  revised     | "*Status:* revised"
+  confirmed   | "Status: confirmed"
+  urgent      | "Priority: urgent"
+  prose       | "Note: it's fading."
+}
+
+data Paragraph { above: List<Heading>, has_position: Bool, below: List<Heading> }
+
+fn Paragraph.text(self, name: Str) -> Text {
+  above = @above.map(line => "{line.text}\n").join("")
+  below = @below.map(line => "\n{line.text}").join("")
+  "{above}Target: {name}{if @has_position { "\nCoords: 5h +2" } else { "" }}{below}"
+}
+
+// How a mail sets out its paragraphs, and the lines inside one.
+table Setting | start: Str                 | next_line: Str                | next_paragraph: Str            | type_name: Str {
+  plain       | ""                         | "\n"                          | "\n\n"                         | "plain"
+  spaces      | ""                         | "\r\n"                        | "\r\n \u{a0}\r\n"              | "plain"
+  quoted      | "> "                       | "\n> "                        | "\n>\n> "                      | "plain"
+  quoted_each | "> "                       | "\n> "                        | "\n\n> "                       | "plain"
+  forwarded   | "From: a@x\nDate: now\n\n" | "\n"                          | "\n\n"                         | "plain"
+  breaks      | ""                         | "<br>\n"                      | "<br><br>\n"                   | "html"
+  paragraphs  | "<p>"                      | "<br>\n"                      | "</p>\n<p>"                    | "html"
+  divisions   | "<div>"                    | "</div>\n<div>"               | "</div><div><br></div><div>"   | "html"
+  cited       | "<blockquote><div>"        | "</div> <div>"                | "</div><div>&nbsp;</div><div>" | "html"
+  lists       | "<ul><li>"                 | "</li><li>"                   | "</li></ul><ul><li>"           | "html"
+  tables      | "<table><tr><td><p>"       | "</p></td></tr>\n<tr><td><p>" | "</table><table><tr><td>"      | "html"
+}
+
+fn drafts_in(paragraphs: [Text], setting: Setting) -> List<Draft> {
+  body = paragraphs.map(each => each.replace("\n", setting.next_line)).join(setting.next_paragraph)
+  mail = read(1, "Content-Type: text/{setting.type_name}; charset=utf-8\n\n{setting.start}{body}")
+  mail.drafts + mail.quoted
+}
+
+test "a target's paragraph says beside others what it says alone" (drawn: List<Paragraph>) {
+  paragraphs = List.filled_by(drawn.size, at => drawn[at].text("T{at}"))
+  for setting in Setting.all {
+    expect drafts_in(paragraphs, setting) == paragraphs.flat_map(one => drafts_in([one], setting))
+  }
+}
+
+test "in any other layout, a Status line goes to the target before it" {
+  rest = each(
+    "\nStatus: withdrawn\nTarget: B",
+    "\n\nStatus: withdrawn\n\nTarget: B",
+    "\n\nStatus: withdrawn\nRA: 1h\nTarget: B",
+    "\n\nExpires: 6h\nStatus: withdrawn\nTarget: B",
+    "\n\nEquinox: J2000\nStatus: withdrawn\nTarget: B",
+  )
+  expect drafts_in("Target: A{rest}".split_text("\n\n").map(part => Text(part)), each(Setting.all))
+      .map(draft => draft.is_withdrawal())
+    == [true, false]
+}
+
+test "a Status and a Priority above a Target are that target's" with scenarios {
+  first = expiring(sn_ab, "2027-01-08 12:00")
+  second = expiring(at_cd, "2027-01-08 06:00")
+  text =
+    "Status: confirmed\nPriority: low\n{first}\n\nStatus: withdrawn\nPriority: urgent\n{second}"
+  with_tool(() => {
+    expect lists(posted(1, text)) == """
+      ACCEPTED (1)
+      SN 2027ab  05:34:31.94 +22:00:52.2  priority low
+        best     2027-01-08 05:52, airmass 1.01, 152.6° from a 0% moon (needs 10.1°)
+        usable   2027-01-08 02:00 to 2027-01-08 10:21
+        expires  2027-01-08 12:00
+        mail     1
+
+      REFUSED (0)
+
+      SET ASIDE (1)
+      AT 2027cd
+        reason   withdrawn by mail 1
+        mail     1
+
+      """
+  })
+}
+
+test "a duplicate with its name in bold is merged, and gives its earlier expiry" with scenarios {
+  bold = expiring(sn_ab, "2027-01-07 00:00").replace("Target:", "*Target:*")
+  with_tool(() => {
+    expect lists(message(sn_ab) + message(bold)).starts_with("ACCEPTED (0)")
+  })
 }

@@ -96,61 +96,3 @@ test "a forward that's cut short is refused with the mail that it carries" {
 }
 
 expect values(read(1, "Subject: A\nstray line\nTo: b@c\n\nRA: 1h")) == ["1h"]
-
-// A line that may stand above its Target line.
-table Heading | text: Str {
-  withdrawn   | "Status: withdrawn"
-  revised     | "*Status:* revised"
-  confirmed   | "Status: confirmed"
-  urgent      | "Priority: urgent"
-  prose       | "Note: it's fading."
-}
-
-data Paragraph { above: List<Heading>, has_position: Bool, below: List<Heading> }
-
-fn Paragraph.text(self, name: Str) -> Text {
-  above = @above.map(line => "{line.text}\n").join("")
-  below = @below.map(line => "\n{line.text}").join("")
-  "{above}Target: {name}{if @has_position { "\nCoords: 5h +2" } else { "" }}{below}"
-}
-
-// How a mail sets out its paragraphs, and the lines inside one.
-table Setting | start: Str                 | next_line: Str                | next_paragraph: Str            | type_name: Str {
-  plain       | ""                         | "\n"                          | "\n\n"                         | "plain"
-  spaces      | ""                         | "\r\n"                        | "\r\n \u{a0}\r\n"              | "plain"
-  quoted      | "> "                       | "\n> "                        | "\n>\n> "                      | "plain"
-  quoted_each | "> "                       | "\n> "                        | "\n\n> "                       | "plain"
-  forwarded   | "From: a@x\nDate: now\n\n" | "\n"                          | "\n\n"                         | "plain"
-  breaks      | ""                         | "<br>\n"                      | "<br><br>\n"                   | "html"
-  paragraphs  | "<p>"                      | "<br>\n"                      | "</p>\n<p>"                    | "html"
-  divisions   | "<div>"                    | "</div>\n<div>"               | "</div><div><br></div><div>"   | "html"
-  cited       | "<blockquote><div>"        | "</div> <div>"                | "</div><div>&nbsp;</div><div>" | "html"
-  lists       | "<ul><li>"                 | "</li><li>"                   | "</li></ul><ul><li>"           | "html"
-  tables      | "<table><tr><td><p>"       | "</p></td></tr>\n<tr><td><p>" | "</table><table><tr><td>"      | "html"
-}
-
-fn drafts_in(paragraphs: [Text], setting: Setting) -> List<Draft> {
-  body = paragraphs.map(each => each.replace("\n", setting.next_line)).join(setting.next_paragraph)
-  mail = read(1, "Content-Type: text/{setting.type_name}; charset=utf-8\n\n{setting.start}{body}")
-  mail.drafts + mail.quoted
-}
-
-test "a target's paragraph says beside others what it says alone" (drawn: List<Paragraph>) {
-  paragraphs = List.filled_by(drawn.size, at => drawn[at].text("T{at}"))
-  for setting in Setting.all {
-    expect drafts_in(paragraphs, setting) == paragraphs.flat_map(one => drafts_in([one], setting))
-  }
-}
-
-test "in any other layout, a Status line goes to the target before it" {
-  rest = each(
-    "\nStatus: withdrawn\nTarget: B",
-    "\n\nStatus: withdrawn\n\nTarget: B",
-    "\n\nStatus: withdrawn\nRA: 1h\nTarget: B",
-    "\n\nExpires: 6h\nStatus: withdrawn\nTarget: B",
-    "\n\nEquinox: J2000\nStatus: withdrawn\nTarget: B",
-  )
-  expect drafts_in("Target: A{rest}".split_text("\n\n").map(part => Text(part)), each(Setting.all))
-      .map(draft => draft.is_withdrawal())
-    == [true, false]
-}

@@ -1,4 +1,6 @@
-import ./mailboxes { as_sent, attaching, posted }
+import server/scenarios
+import ./command { lists, reasons, with_tool }
+import ./mailboxes { as_sent, attaching, message, posted, sn_ab }
 import ./request
 
 // Each mail gets the number that it was posted with, so a thread can have one missing.
@@ -210,4 +212,20 @@ test "a quotation of a reply gets what the reply got, and changes no other mail'
     "2: A 1h +2 2027-01-08 1",
     "3: A 1h +2 2027-01-09 1",
   ]
+}
+
+test "a reply that shortens the expiry can get the alert refused" with scenarios {
+  mailbox = message(sn_ab, "Message-ID: <1@a>\n")
+    + message("Expires: 2027-01-08 01:00", "References: <1@a>\n")
+  with_tool(() => {
+    expect lists(mailbox).starts_with("ACCEPTED (0)")
+    expect reasons(mailbox) == ["it expires before the window opens"]
+  })
+}
+
+test "a cover note can shorten the expiry of a forward that has no Message-ID" with scenarios {
+  with_tool(() => {
+    expect reasons(attaching("Expires: 2027-01-08 01:00", ["\n{sn_ab}"]))
+      == ["it expires before the window opens"]
+  })
 }
