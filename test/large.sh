@@ -1,7 +1,14 @@
 #!/bin/sh
-# Plans a night from 30,000 mails: 10,000 alerts, each with a copy and a reply.
+# Runs the built program, $PROGRAM, on large mailboxes.
 set -eu
 
+# Writes a mailbox's report to the file `report`.
+plan() {
+  "$PROGRAM" "$1" --latitude 31.96 --longitude -111.6 \
+    --start 2027-01-08T02:00 --end 2027-01-08T13:00 > report
+}
+
+# 30,000 mails: 10,000 alerts, each with a duplicate and a reply.
 awk 'BEGIN {
   from = "From alerts@example.org Thu Jan  7 12:00:00 2027"
   for (n = 0; n < 10000; n++) {
@@ -12,8 +19,7 @@ awk 'BEGIN {
   }
 }' > large.mbox
 
-"$PROGRAM" large.mbox --latitude 31.96 --longitude -111.6 \
-  --start 2027-01-08T02:00 --end 2027-01-08T13:00 > report
+plan large.mbox
 
 # Every other reply moves the expiry to before the night.
 grep -qx 'ACCEPTED (5000)' report
@@ -27,9 +33,7 @@ awk 'BEGIN {
   print "Target: Last\nRA: 5h\nDec: +40\nExpires: 2027-01-09"
 }' > long.mbox
 
-"$PROGRAM" long.mbox --latitude 31.96 --longitude -111.6 \
-  --start 2027-01-08T02:00 --end 2027-01-08T13:00 > report
-
+plan long.mbox
 grep -qx 'ACCEPTED (1)' report
 
 # A plain digest of 10,000 alerts, each with a reply that's refused for its equinox.
@@ -42,9 +46,7 @@ awk 'BEGIN {
   }
 }' > digest.mbox
 
-"$PROGRAM" digest.mbox --latitude 31.96 --longitude -111.6 \
-  --start 2027-01-08T02:00 --end 2027-01-08T13:00 > report
-
+plan digest.mbox
 grep -qx 'ACCEPTED (10000)' report
 grep -qx 'REFUSED (10000)' report
 test "$(grep -cx '  note     see also refused mail 1' report)" = 10000
@@ -56,12 +58,10 @@ awk 'BEGIN {
   print "<p>5h +40</p><tr><td><p>Target:</p><td>Last<tr><td><p>Expires:</p><td>2027-01-09"
 }' > tables.mbox
 
-"$PROGRAM" tables.mbox --latitude 31.96 --longitude -111.6 \
-  --start 2027-01-08T02:00 --end 2027-01-08T13:00 > report
-
+plan tables.mbox
 grep -qx 'ACCEPTED (1)' report
 
-# 10,000 alerts, each with a reply that withdraws or corrects it, and a late copy.
+# 10,000 alerts, each with a reply that withdraws or corrects it, and a late duplicate.
 awk 'BEGIN {
   from = "From alerts@example.org Thu Jan  7 12:00:00 2027"
   for (n = 0; n < 10000; n++) {
@@ -72,9 +72,7 @@ awk 'BEGIN {
   }
 }' > revised.mbox
 
-"$PROGRAM" revised.mbox --latitude 31.96 --longitude -111.6 \
-  --start 2027-01-08T02:00 --end 2027-01-08T13:00 > report
-
+plan revised.mbox
 grep -qx 'ACCEPTED (5000)' report
 grep -qx 'REFUSED (0)' report
 grep -qx 'SET ASIDE (10000)' report
@@ -89,9 +87,7 @@ awk 'BEGIN {
   }
 }' > one.mbox
 
-"$PROGRAM" one.mbox --latitude 31.96 --longitude -111.6 \
-  --start 2027-01-08T02:00 --end 2027-01-08T13:00 > report
-
+plan one.mbox
 grep -qx 'ACCEPTED (1)' report
 grep -qx '  reason   replaced by mail 50000' report
 
@@ -107,9 +103,7 @@ awk 'BEGIN {
   }
 }' > copies.mbox
 
-"$PROGRAM" copies.mbox --latitude 31.96 --longitude -111.6 \
-  --start 2027-01-08T02:00 --end 2027-01-08T13:00 > report
-
+plan copies.mbox
 grep -qx 'ACCEPTED (1)' report
 grep -qx '  mail     25001, 25002, .*, 75001' report
 grep -qx '  note     see also the withdrawal in mail 1, 2, .*, 25000' report
@@ -123,7 +117,5 @@ awk 'BEGIN {
   print "</table>Target: Last<br>RA: 5h<br>Dec: +40<br>Expires: 2027-01-09"
 }' > own.mbox
 
-"$PROGRAM" own.mbox --latitude 31.96 --longitude -111.6 \
-  --start 2027-01-08T02:00 --end 2027-01-08T13:00 > report
-
+plan own.mbox
 grep -qx 'ACCEPTED (1)' report
