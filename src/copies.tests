@@ -170,12 +170,70 @@ test "a revision that's forwarded as an attachment doesn't replace its original"
   })
 }
 
+test "the attached revision is listed with its original, and its cover note apart" with scenarios {
+  revision = posted(2, "Status: revised\nExpires: 2027-01-09 12:00", answers: 1)
+  mailbox = posted(1, expiring(sn_ab, "2027-01-08 12:00"))
+    + revision
+    + attaching("See the attached.", [revision], ids_and_date(3))
+  with_tool(() => {
+    expect lists(mailbox) == """
+      ACCEPTED (1)
+      {sn_ab_entry}
+        mail     2, 3
+        note     replaces mail 1
+
+      REFUSED (0)
+
+      SET ASIDE (1)
+      SN 2027ab
+        reason   replaced by mail 2
+        mail     1
+
+      NO REQUEST FOUND (1)
+      mail 3, cover note: Alert
+
+      """
+  })
+}
+
 test "a reply that only quotes the alert is listed as having no request" with scenarios {
   quoted = sn_ab.lines().map(line => "> {line}").join("\n")
   mailbox =
     message(sn_ab, "Message-ID: <1@a>\n") + message("Never mind.\n{quoted}", "References: <1@a>\n")
   with_tool(() => {
     expect lists(mailbox).ends_with("NO REQUEST FOUND (1)\nmail 2: Alert\n")
+  })
+}
+
+test "a quotation that wraps a line is a copy, and an exact one is a repeat" with scenarios {
+  first = expiring(sn_ab, "2027-01-07 09:30").replace("52.2", "40.0")
+  reply = "Expires: 2027-01-08 04:00\nPriority: high, as it's fading fast"
+  mailbox = posted(1, "{first}\nPriority: urgent")
+    + posted(2, "Dec: +22:00:52.2\nExpires: 2027-01-08 12:00", answers: 1)
+    + posted(3, reply, answers: 2)
+    + posted(4, "Noted.\n\n{quoting(reply.replace("s f", "s\nf"))}", answers: 3)
+    + posted(5, "Thanks.\n\n{quoting(reply)}", answers: 3)
+  with_tool(() => {
+    expect lists(mailbox) == """
+      ACCEPTED (1)
+      SN 2027ab  05:34:31.94 +22:00:52.2  priority urgent
+        best     2027-01-08 03:59, airmass 1.12, 153.8° from a 0% moon (needs 10.0°)
+        usable   2027-01-08 02:00 to 2027-01-08 03:59
+        expires  2027-01-08 04:00, the earliest given (mail 2 has 2027-01-08 12:00)
+        mail     2, 3, 4
+        note     replaces mail 1
+
+      REFUSED (0)
+
+      SET ASIDE (1)
+      SN 2027ab
+        reason   replaced by mail 2
+        mail     1
+
+      NO REQUEST FOUND (1)
+      mail 5: Alert
+
+      """
   })
 }
 

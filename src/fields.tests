@@ -1,7 +1,7 @@
 import server/scenarios
 import ./command { lists, with_tool }
 import ./mail { read }
-import ./mailboxes { at_cd, expiring, message, posted, sn_ab }
+import ./mailboxes { at_cd, at_cd_entry, expiring, message, posted, sn_ab, sn_ab_entry }
 
 fn summary(text: Str) -> List<Text> {
   drafts(1, none, text)
@@ -214,5 +214,41 @@ test "a duplicate with its name in bold is merged, and gives its earlier expiry"
   bold = expiring(sn_ab, "2027-01-07 00:00").replace("Target:", "*Target:*")
   with_tool(() => {
     expect lists(message(sn_ab) + message(bold)).starts_with("ACCEPTED (0)")
+  })
+}
+
+test "one mail can give its targets in several notations, up to the ranges' ends" with scenarios {
+  targets: List<Text> = [
+    "Transient: SN 2027ab\nCoordinates: 5h34m31.94s +22d00m52.2s\nValid until: 27 hours",
+    "Object = AT 2027cd\nR.A. (deg) = 120\nDeclination (J2000) = 10\nDeadline = 2027-01-09 12:00",
+    "Target: Pole\nRA: 24:00:00\nDec: -90\nExpires: 2027-01-09 12:00 UT",
+    sn_ab.replace("SN 2027ab", "Past midnight").replace("05:34:31.94", "24:00:01"),
+    sn_ab.replace("SN 2027ab", "Past the pole").replace("+22:00:52.2", "-90:00:01"),
+    sn_ab.replace("SN 2027ab", "No unit").replace("05:34:31.94", "5.57"),
+  ]
+  with_tool(() => {
+    expect lists(posted(1, targets.join("\n\n"))) == """
+      ACCEPTED (2)
+      {sn_ab_entry.replace("01-09", "01-08")}
+        mail     1
+      {at_cd_entry}
+        mail     1
+
+      REFUSED (4)
+      Pole  24:00:00.00 -90:00:00.0
+        reason   it's below the horizon for the whole window
+        expires  2027-01-09 12:00
+        mail     1
+      Past midnight
+        reason   right ascension "24:00:01" is outside 0 to 24 hours
+        mail     1
+      Past the pole
+        reason   declination "-90:00:01" is outside -90 to +90 degrees
+        mail     1
+      No unit
+        reason   right ascension "5.57" doesn't say whether it's in hours or degrees
+        mail     1
+
+      """
   })
 }

@@ -1,7 +1,7 @@
 import server/scenarios
 import ./command { lists, with_tool }
 import ./mail { Mail, read, read_html }
-import ./mailboxes { posted_as_html, sn_ab, sn_ab_entry }
+import ./mailboxes { at_cd, expiring, posted, posted_as_html, sn_ab, sn_ab_entry }
 import ./request
 
 fn lines(source: Str) -> List<Text> {
@@ -157,6 +157,39 @@ test "a superscript with a digit gets a coordinate refused, and one without is r
       SN 2027ef
         reason   declination "+5^1" can't be read
         mail     3
+
+      """
+  })
+}
+
+test "struck-out text, a raised digit and a row of paragraphs each reach the report"
+    with scenarios {
+  struck = sn_ab
+    .replace("RA: ", "RA: <del>06:00:00</del>")
+    .replace("+", `<span style="text-decoration: line-through">-</span>`)
+  raised = sn_ab
+    .replace("2027ab", "2027ef")
+    .replace("+22:00:52.2", `+5<span style="vertical-align: super">1</span>`)
+  row = "<table><tr><td><p>Target: AT 2027cd</p></td><td><p>Status: retracted</p></td></tr></table>"
+  mailbox = posted_as_html(1, struck.replace("\n", "<br>\n"))
+    + posted_as_html(2, raised.replace("\n", "<br>\n"))
+    + posted(3, expiring(at_cd, "2027-01-08 06:00"))
+    + posted_as_html(4, row)
+  with_tool(() => {
+    expect lists(mailbox) == """
+      ACCEPTED (1)
+      {sn_ab_entry}
+        mail     1
+
+      REFUSED (1)
+      SN 2027ef
+        reason   declination "+5^1" can't be read
+        mail     2
+
+      SET ASIDE (1)
+      AT 2027cd
+        reason   withdrawn by mail 4
+        mail     3, 4
 
       """
   })

@@ -1,7 +1,7 @@
 // Tries the command's options, and how it splits the mailbox.
-import server/scenarios
+import server/scenarios { run_command }
 import ./command { complaint, dark_night, kitt_peak, lists, reasons, with_tool }
-import ./mailboxes { Wrapping, expiring, message, sn_ab, wrapped }
+import ./mailboxes { Wrapping, at_cd_entry, expiring, message, posted, sn_ab, sn_ab_entry, wrapped }
 import ./printed
 
 test "a bad mailbox or option is an error" with scenarios {
@@ -25,6 +25,45 @@ test "--tolerance decides what's merged" with scenarios {
   })
 }
 
+test "a mailbox in a folder is merged within the tolerance that's given" with scenarios {
+  first = sn_ab.replace("SN 2027ab", "sn2027AB").replace("52.2", "45.2")
+  mailbox = posted(1, "{first}\nPriority: high")
+    + posted(2, "{expiring(sn_ab, "8 Jan 2027 01:00 -0700")}\nPriority: low")
+    + posted(3, sn_ab.replace("+22:00:52.2", "-70:00:00"))
+  with_tool(() => {
+    scenarios.write_file("mail/tonight.mbox", mailbox)
+    run = run_command("mail/tonight.mbox {kitt_peak} {dark_night} --tolerance 7")
+    expect run.exit_code == 0 and run.stdout == """
+      Site   latitude 31.96°, longitude -111.6° east
+      Night  2027-01-08 02:00 to 2027-01-08 13:00 (all times are UTC)
+      Mail   3 messages, merged by name within 7 arcsec
+
+      ACCEPTED (1)
+      SN 2027ab  05:34:31.94 +22:00:52.2  priority high
+        best     2027-01-08 05:52, airmass 1.01, 152.6° from a 0% moon (needs 10.1°)
+        usable   2027-01-08 02:00 to 2027-01-08 07:59
+        expires  2027-01-08 08:00, the earliest given (mail 1 has 2027-01-09 12:00)
+        mail     1, 2
+        note     this name is also listed at 1 other position
+
+      REFUSED (1)
+      SN 2027ab  05:34:31.94 -70:00:00.0
+        reason   it's below the horizon for the whole window
+        expires  2027-01-09 12:00
+        mail     3
+        note     this name is also listed at 1 other position
+
+      """
+  })
+}
+
+test "a request that isn't in a mailbox is an error" with scenarios {
+  with_tool(() => {
+    run = run_command("- {kitt_peak} {dark_night}", input: "{sn_ab}\n")
+    expect run.exit_code == 2 and run.stdout == "" and run.stderr.contains("mbox")
+  })
+}
+
 test "a mail with a Content-Length isn't split at a sentence that looks like a separator"
     with scenarios {
   body = "From 03:00:00 on 8 Jan 2027 it's well placed.\n{sn_ab}"
@@ -39,6 +78,39 @@ test "a mailbox that ends in the middle of a number doesn't send me to another p
   with_tool(() => {
     expect reasons(mailbox.cut_text("5\n").0)
       == ["it's damaged: the mailbox ends in the middle of a line"]
+  })
+}
+
+test "encoded and flowed mails are read before one that's cut short" with scenarios {
+  alternatives = """
+    --b
+    Content-Type: text/plain; charset=utf-8
+    Content-Transfer-Encoding: quoted-printable
+
+    {sn_ab.replace("+22:00:52.2", "+22=C2=B000'=\n52.2\"")}
+    --b
+    Content-Type: text/html
+
+    {sn_ab.replace("+22", "-22").replace("\n", "<br>\n")}
+    --b--
+    """
+  flowed = "Target: AT 2027cd\nRA: 08 00 00\nDec: +10 \n00 00\nExpires: 2027-01-09 \n12:00"
+  mailbox = message(alternatives, "Content-Type: multipart/alternative; boundary=b\n")
+    + message(flowed, "Content-Type: text/plain; format=flowed\n")
+    + message("Target: SN 2027ef\nExpires: 2027-01-09 12:00\nRA: 06:00:00\nDec: +3").trim_end()
+  with_tool(() => {
+    expect lists(mailbox) == """
+      ACCEPTED (2)
+      {sn_ab_entry}
+        mail     1
+      {at_cd_entry}
+        mail     2
+
+      REFUSED (1)
+      mail 3: Alert
+        reason   it's damaged: the mailbox ends in the middle of a line
+
+      """
   })
 }
 

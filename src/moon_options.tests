@@ -203,6 +203,7 @@ test "a distance that would fall as the moon brightens is refused, even beside a
       == "urgent: --moon-new (31) can't be more than --moon-full (30) (see --help)"
     expect complaint("{command} --moon-new 61")
       == "urgent: --moon-new (61) can't be more than --moon-full (60) (see --help)"
+    expect complaint("{command} --moon-full 5").contains("--moon-new")
     expect complaint("{command} --moon-full 9")
       == "urgent: --moon-new (10) can't be more than --moon-full (9) (see --help)"
     expect report_on([], "{full_night} --moon-new 60").contains("60° away when new, 60° when full")
