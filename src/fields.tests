@@ -161,8 +161,7 @@ table Setting | start: Str                 | next_line: Str                | nex
 
 fn drafts_in(paragraphs: [Text], setting: Setting) -> List<Draft> {
   body = paragraphs.map(each => each.replace("\n", setting.next_line)).join(setting.next_paragraph)
-  mail = read(1, "Content-Type: text/{setting.type_name}; charset=utf-8\n\n{setting.start}{body}")
-  mail.drafts + mail.quoted
+  read(1, "Content-Type: text/{setting.type_name}; charset=utf-8\n\n{setting.start}{body}").drafts
 }
 
 test "a target's paragraph says beside others what it says alone" (drawn: List<Paragraph>) {

@@ -22,8 +22,7 @@ pub data Mail {
   sent: Moment?,
   ids: List<Text>,  // its own, and those of the mails that it answers
   thread: ThreadNumber = 0,
-  drafts: List<Draft> = [],
-  quoted: List<Draft> = [],  // from the older mail that it quotes or forwards
+  drafts: List<Draft> = [],  // those of the mail that it quotes or forwards, and then its own
   damage: Text? = none,      // A damaged mail has no drafts, since a number may have lost its end.
 }
 
@@ -34,8 +33,7 @@ const max_nesting = 10
 spec fn is_sound(mail: Mail, number: MailNumber) -> Bool {
   mail.number == number
     and (every draft in mail.drafts { draft.mail == number })
-    and (every draft in mail.quoted { draft.mail == number })
-    and (mail.damage is none or mail.drafts.size + mail.quoted.size == 0)
+    and (mail.damage is none or mail.drafts.size == 0)
 }
 
 // Reads a message of the mailbox. Its Content-Length may be true, and keep a sentence such as "From
@@ -119,7 +117,6 @@ pub fn Mail.mark_damaged(edit self, reason: Str) {
 
   @damage = reason
   @drafts.clear()
-  @quoted.clear()
 }
 
 // If it's a plain digest, this also returns the mails in its text.
@@ -148,15 +145,17 @@ fn with_drafts(take mail: Mail, text: Str) -> Mail {
   claim if (old mail).damage is none { is_sound(result, (old mail).number) }
 
   layers = quotes.split(text)
-  mail.drafts = fields.drafts(mail.number, mail.sent, layers.own)
-  mail.quoted = layers.quoted.flat_map(older => fields.drafts(mail.number, none, older))
-  for edit draft in mail.quoted { draft.is_quoted = true }
+  mail.drafts = layers.quoted.flat_map(older => fields.drafts(mail.number, none, older))
+  mail.mark_quoted()
+  mail.drafts.append(fields.drafts(mail.number, mail.sent, layers.own))
   mail
 }
 
-pub fn Mail.is_silent(self) -> Bool {
-  @drafts.is_empty() and @quoted.is_empty() and @damage is none
+pub fn Mail.mark_quoted(edit self) {
+  for edit draft in @drafts { draft.is_quoted = true }
 }
+
+pub fn Mail.is_silent(self) -> Bool { @drafts.is_empty() and @damage is none }
 
 fn from_headers(number: MailNumber, headers: mime.Headers) -> Mail {
   ids = ["message-id", "in-reply-to", "references"].flat_map(

@@ -5,8 +5,11 @@ pub fn read(number: MailNumber, bytes: [u8]) -> Mail { read_all(number, bytes)[0
 
 pub fn read_html(page: Str) -> Mail { read(1, "Content-Type: text/html; charset=utf-8\n\n{page}") }
 
+pub fn own_drafts(mail: Mail) -> List<Draft> { mail.drafts.filter(draft => not draft.is_quoted) }
+pub fn quoted_drafts(mail: Mail) -> List<Draft> { mail.drafts.filter(draft => draft.is_quoted) }
+
 pub fn values(mail: Mail) -> List<Text> {
-  mail.drafts.flat_map(draft => draft.lines.map(line => line.value))
+  own_drafts(mail).flat_map(draft => draft.lines.map(line => line.value))
 }
 
 const multipart = """
@@ -85,7 +88,7 @@ test "a badly encoded attached mail damages its cover note, but not the mails be
   parts = [attachment("ClJBOiA1a", in_base64), attachment("\nRA: 1h")]
   [cover, other] =
     read_all(1, as_sent(with_parts("RA: 2h\n> RA: 3h", parts))) else panic("there are two")
-  expect cover.damage is not none and cover.drafts == [] and cover.quoted == []
+  expect cover.damage is not none and cover.drafts == []
   expect values(other) == ["1h"]
 }
 

@@ -94,7 +94,7 @@ pub fn make(mails: [Mail], night: Night, tolerance: Tolerance) -> Plan {
 
   // Whatever else its thread says, a request that's out of range ends up in the refused list.
   claim every each in mails {
-    every draft in each.drafts + each.quoted {
+    every draft in each.drafts {
       if request.is_out_of_range(draft) and not draft.is_withdrawal() {
         any flawed in result.flawed { threads.completes(flawed.draft, draft) }
       }
@@ -108,7 +108,7 @@ pub fn make(mails: [Mail], night: Night, tolerance: Tolerance) -> Plan {
 
   // No mail that says anything about a target goes missing.
   claim every each in mails {
-    every draft in each.drafts + each.quoted { result.lists(draft.mail) }
+    every draft in each.drafts { result.lists(draft.mail) }
   }
 
   (found, flawed) = read_drafts(threads.complete(mails))

@@ -1,6 +1,6 @@
 import server/scenarios
 import ./command { lists, reasons, with_tool }
-import ./mail { read, values }
+import ./mail { own_drafts, quoted_drafts, read, values }
 import ./mailboxes { at_cd, expiring, message, posted, sn_ab }
 
 expect split("a\n> b\n> > c\n>> d\ne\n>f") == Layers { own: "a\ne\n", quoted: ["c\nd\n", "b\nf\n"] }
@@ -45,7 +45,7 @@ test "what's below a copied header is older mail, and nothing above it is, in an
   own = "Target: A\nFrom: the Swift team\nRA = 1h\nDate: today\nDec: +1"
   mail = read(1, laid_out("{own}\nFrom: {sender}\n{next}: x\n{last}RA: 2h", each(Layout.all)))
   expect values(mail) == ["A", "1h", "+1"]
-  expect mail.quoted.flat_map(draft => draft.values(:right_ascension)) == ["2h"]
+  expect quoted_drafts(mail).flat_map(draft => draft.values(:right_ascension)) == ["2h"]
 }
 
 // What a writer may put among a request's lines, without forwarding anything.
@@ -85,8 +85,8 @@ test "a writer's lines stay their own, and only those below a real header are ol
   }
 
   mail = read(1, laid_out("{text}{header.text}\n\nTarget: C\nRA: 2h", layout))
-  expect mail.drafts == read(1, "\n{own.join("\n")}").drafts
-  expect mail.quoted.map(draft => draft.lines.map(line => line.value)) == [["C", "2h"]]
+  expect own_drafts(mail) == read(1, "\n{own.join("\n")}").drafts
+  expect quoted_drafts(mail).map(draft => draft.lines.map(line => line.value)) == [["C", "2h"]]
 }
 
 test "a reply can shorten the expiry above an alert that it copies in HTML" with scenarios {

@@ -9,7 +9,7 @@ import ./request { rank }
 // even if the mail that had that id isn't in the mailbox.
 pub fn link(edit mails: List<Mail>) {
   claim every each in mails {
-    every draft in each.drafts + each.quoted { draft.thread == each.thread }
+    every draft in each.drafts { draft.thread == each.thread }
   }
 
   var threads = graph.UnionFind(), first_mention = Map<Text, Size>()
@@ -23,7 +23,6 @@ pub fn link(edit mails: List<Mail>) {
   for index, edit each in mails {
     each.thread = thread_of[index]
     put_in_thread(edit each.drafts, each.thread)
-    put_in_thread(edit each.quoted, each.thread)
   }
 }
 
@@ -34,18 +33,24 @@ fn put_in_thread(edit drafts: List<Draft>, thread: ThreadNumber) {
   for edit draft in drafts { draft.thread = thread }
 }
 
+spec fn own_drafts(mail: Mail) -> [Draft] { mail.drafts.filter(draft => not draft.is_quoted) }
+
 // Drops each quotation that only repeats what its thread says first hand. What's left stands in for
 // mail that isn't in the mailbox.
 pub fn drop_echoes(edit mails: List<Mail>) {
   // Nothing but quotations is dropped.
   claim mails.size == (old mails).size
-  claim every index, each in mails { each == Mail { ..(old mails)[index], quoted: each.quoted } }
+  claim every index, each in mails {
+    each == Mail { ..(old mails)[index], drafts: each.drafts }
+      and own_drafts(each) == own_drafts((old mails)[index])
+  }
 
   var said = Set<(ThreadNumber, Field, Text)>(), equinoxes = Set<(ThreadNumber, Text)>()
   var statuses = Set<(ThreadNumber, Text?, Status)>()
   names = names_by_thread(mails)
   for each in mails {
     for draft in each.drafts {
+      if draft.is_quoted { continue }
       for line in draft.lines { said.add((draft.thread, line.field, line.value)) }
       if draft.status is some(status) {
         statuses.add((draft.thread, none, status))
@@ -54,14 +59,14 @@ pub fn drop_echoes(edit mails: List<Mail>) {
     }
 
     // They have one writer, so the first request has the equinox of them all.
-    if each.drafts.first_where(draft => not draft.is_withdrawal())?.other_equinox is some(written) {
-      equinoxes.add((each.thread, written.value))
-    }
+    first = each.drafts.first_where(draft => not draft.is_quoted and not draft.is_withdrawal())
+    if first?.other_equinox is some(written) { equinoxes.add((each.thread, written.value)) }
   }
 
   for edit each in mails {
-    each.quoted.retain(draft => {
-      draft.lines.any(line => not said.has((draft.thread, line.field, line.value)))
+    each.drafts.retain(draft => {
+      not draft.is_quoted
+        or draft.lines.any(line => not said.has((draft.thread, line.field, line.value)))
         or (draft.other_equinox is some(written)
           and not equinoxes.has((draft.thread, written.value)))
         or (draft.status is some(status)
@@ -76,14 +81,20 @@ pub fn quote_attached_revisions(edit mails: List<Mail>) {
   var seen = Set<(List<Text>, List<Draft>)>()
   for is_attached in [false, true] {
     for edit each in mails {
-      has_revision = each.drafts.any(draft => draft.status is some(status) and not status.withdraws)
+      has_revision = each.drafts.any(draft => {
+        not draft.is_quoted and draft.status is some(status) and not status.withdraws
+      })
+
       if not has_revision or is_attached != (each.role is :attached) { continue }
 
-      is_new = seen.add((each.ids, each.drafts.map(draft => Draft { ..draft, mail: 0 })))
-      if is_attached and not is_new {
-        each.quoted.append(each.drafts.map(draft => Draft { ..draft, is_quoted: true }))
-        each.drafts.clear()
-      }
+      own = each.drafts.filter_map(draft => if draft.is_quoted {
+        none
+      } else {
+        Draft { ..draft, mail: 0 }
+      })
+
+      is_new = seen.add((each.ids, own))
+      if is_attached and not is_new { each.mark_quoted() }
     }
   }
 }
@@ -94,14 +105,12 @@ type Names = Map<ThreadNumber, Set<Text>>
 fn names_by_thread(mails: [Mail]) -> Names {
   var names = Map<ThreadNumber, Set<Text>>()
   for each in mails {
-    has_status = each.drafts.any(draft => draft.status is not none)
-      or each.quoted.any(draft => draft.status is not none)
-    if has_status { names[each.thread] = Set() }
+    if each.drafts.any(draft => draft.status is not none) { names[each.thread] = Set() }
   }
 
   for each in mails {
     edit keys = names.get(each.thread) else continue
-    for draft in each.drafts + each.quoted {
+    for draft in each.drafts {
       if draft.name() is some(name) { keys.add(name_key(name)) }
     }
   }
@@ -134,14 +143,17 @@ spec fn completes_each(drafts: [Draft], originals: [Draft]) -> Bool {
   drafts.size == originals.size and every at, draft in drafts { completes(draft, originals[at]) }
 }
 
-spec fn holds_all(drafts: [Draft], wanted: [Draft]) -> Bool {
-  every draft in wanted { drafts.has(draft) }
+// Whether these include all of a mail's quoted drafts, or else all of its own.
+spec fn holds_all(drafts: [Draft], mail: Mail, is_quoted: Bool) -> Bool {
+  every draft in mail.drafts {
+    if draft.is_quoted == is_quoted { drafts.has(draft) }
+  }
 }
 
 // Whether a mail has this line in a text that states no other equinox.
 pub spec fn is_said_in_j2000(mails: [Mail], line: Line) -> Bool {
   any each in mails {
-    any draft in each.drafts + each.quoted { draft.other_equinox is none and draft.lines.has(line) }
+    any draft in each.drafts { draft.other_equinox is none and draft.lines.has(line) }
   }
 }
 
@@ -157,7 +169,7 @@ pub spec fn hides_no_equinox(draft: Draft, mails: [Mail]) -> Bool {
 pub fn complete(mails: [Mail]) -> List<Draft> {
   // No draft is lost, and none has a value of its own replaced or contradicted.
   claim every each in mails {
-    every draft in each.drafts + each.quoted {
+    every draft in each.drafts {
       any completed in result { completes(completed, draft) }
     }
   }
@@ -165,7 +177,7 @@ pub fn complete(mails: [Mail]) -> List<Draft> {
   // Nor is there any other draft, such as a copy with another value.
   claim every completed in result {
     any each in mails {
-      any draft in each.drafts + each.quoted { completes(completed, draft) }
+      any draft in each.drafts { completes(completed, draft) }
     }
   }
 
@@ -176,19 +188,20 @@ pub fn complete(mails: [Mail]) -> List<Draft> {
   var drafts = List<Draft>(), threads = Map<ThreadNumber, List<Size>>()
   for round, is_quoted in [true, false] {
     invariant if round > 0 {
-      every each in ordered { holds_all(drafts, each.quoted) }
+      every each in ordered { holds_all(drafts, each, true) }
     }
 
     invariant if round > 1 {
-      every each in ordered { holds_all(drafts, each.drafts) }
+      every each in ordered { holds_all(drafts, each, false) }
     }
 
     for each in ordered {
       invariant if not is_quoted {
-        every other in ordered { holds_all(drafts, other.quoted) }
+        every other in ordered { holds_all(drafts, other, true) }
       }
 
-      for draft in if is_quoted { each.quoted } else { each.drafts } {
+      for draft in each.drafts {
+        if draft.is_quoted != is_quoted { continue }
         threads.get_or_insert(draft.thread, []).push(drafts.size)
         drafts.push(draft)
       }
@@ -197,7 +210,7 @@ pub fn complete(mails: [Mail]) -> List<Draft> {
 
   spec written = drafts
   prove every each in mails {
-    holds_all(written, each.drafts) and holds_all(written, each.quoted)
+    holds_all(written, each, true) and holds_all(written, each, false)
   }
 
   for _, thread in threads {
