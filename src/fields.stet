@@ -9,6 +9,8 @@ pub table Field   | title: Str {
   priority        | "priority"
 }
 
+pub const position_and_expiry: List<Field> = [:right_ascension, :declination, :expiry]
+
 // The words that a Status line may begin with. It isn't a Field, since a thread never passes it on.
 pub table Status | withdraws: Bool {
   withdrawn      | true
@@ -23,8 +25,8 @@ pub table Status | withdraws: Bool {
 // A mail's place in the mailbox, counting from 1.
 pub type MailNumber = Int
 
-// It's 0 until `threads.link` has seen the whole mailbox. The mails of a digest share a MailNumber,
-// but needn't share a thread.
+// It's 0 until `threads.relate` has seen the whole mailbox. The mails of a digest share a
+// MailNumber, but needn't share a thread.
 pub type ThreadNumber = Int
 
 // A line keeps its mail's date, since an expiry such as "6 hours" counts from then.
@@ -53,6 +55,7 @@ pub fn Draft.lines_for(self, field: Field) -> List<Line> {
 pub fn Draft.values(self, field: Field) -> List<Text> { @lines_for(field).map(line => line.value) }
 pub fn Draft.name(self) -> Text? { @values(:target).first() }
 pub fn Draft.is_withdrawal(self) -> Bool { @status?.withdraws else false }
+pub fn Draft.says_revised(self) -> Bool { @status is some(status) and not status.withdraws }
 
 // Takes one writer's text. Each target line after the first begins another draft, along with any
 // Status and Priority lines that open its paragraph.

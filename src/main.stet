@@ -96,9 +96,7 @@ fn read_mailbox(file: cli.FileOrDash) -> List<Mail> {
     }
   }
 
-  threads.link(edit mails)
-  threads.drop_echoes(edit mails)
-  threads.quote_attached_revisions(edit mails)
+  threads.relate(edit mails)
   mails
 }
 

@@ -87,7 +87,7 @@ pub fn read(draft: Draft) -> Request {
     position,
     expiry: read_expiry(only_line(draft, :expiry)),
     priority: draft.values(:priority).min_by(word => rank(word)),
-    says_revised: draft.status is some(status) and not status.withdraws,
+    says_revised: draft.says_revised(),
   }
 }
 

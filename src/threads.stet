@@ -1,13 +1,20 @@
 // Completes each draft with what the rest of its thread says about the same target. So a reply can
 // give just a priority or a better position, and an alert can get its expiry from a reply.
 import graph
-import ./fields { Draft, Field, Line, Status, ThreadNumber, name_key }
+import ./fields { Draft, Field, Line, ThreadNumber, name_key, position_and_expiry }
 import ./mail { Mail }
 import ./request { rank }
+import ./said_again
+
+// Does all that needs the whole mailbox before `complete` can take it.
+pub fn relate(edit mails: List<Mail>) {
+  link(edit mails)
+  said_again.sort_out(edit mails)
+}
 
 // Numbers the thread of each mail, and of its drafts. Mails that mention the same id are in one,
 // even if the mail that had that id isn't in the mailbox.
-pub fn link(edit mails: List<Mail>) {
+fn link(edit mails: List<Mail>) {
   claim every each in mails {
     every draft in each.drafts { draft.thread == each.thread }
   }
@@ -31,98 +38,6 @@ fn put_in_thread(edit drafts: List<Draft>, thread: ThreadNumber) {
   claim every at, draft in drafts { draft == Draft { ..(old drafts)[at], thread } }
 
   for edit draft in drafts { draft.thread = thread }
-}
-
-spec fn own_drafts(mail: Mail) -> [Draft] { mail.drafts.filter(draft => not draft.is_quoted) }
-
-// Drops each quotation that only repeats what its thread says first hand. What's left stands in for
-// mail that isn't in the mailbox.
-pub fn drop_echoes(edit mails: List<Mail>) {
-  // Nothing but quotations is dropped.
-  claim mails.size == (old mails).size
-  claim every index, each in mails {
-    each == Mail { ..(old mails)[index], drafts: each.drafts }
-      and own_drafts(each) == own_drafts((old mails)[index])
-  }
-
-  var said = Set<(ThreadNumber, Field, Text)>(), equinoxes = Set<(ThreadNumber, Text)>()
-  var statuses = Set<(ThreadNumber, Text?, Status)>()
-  names = names_by_thread(mails)
-  for each in mails {
-    for draft in each.drafts {
-      if draft.is_quoted { continue }
-      for line in draft.lines { said.add((draft.thread, line.field, line.value)) }
-      if draft.status is some(status) {
-        statuses.add((draft.thread, none, status))
-        statuses.add((draft.thread, subject_of(draft, names), status))
-      }
-    }
-
-    // They have one writer, so the first request has the equinox of them all.
-    first = each.drafts.first_where(draft => not draft.is_quoted and not draft.is_withdrawal())
-    if first?.other_equinox is some(written) { equinoxes.add((each.thread, written.value)) }
-  }
-
-  for edit each in mails {
-    each.drafts.retain(draft => {
-      not draft.is_quoted
-        or draft.lines.any(line => not said.has((draft.thread, line.field, line.value)))
-        or (draft.other_equinox is some(written)
-          and not equinoxes.has((draft.thread, written.value)))
-        or (draft.status is some(status)
-          and not statuses.has((draft.thread, subject_of(draft, names), status)))
-    })
-  }
-}
-
-// An attached duplicate of a mail with a revision would replace that mail's own request. So it's
-// taken as quoted, which makes it a copy. Call this after `drop_echoes`, so that it stays listed.
-pub fn quote_attached_revisions(edit mails: List<Mail>) {
-  var seen = Set<(List<Text>, List<Draft>)>()
-  for is_attached in [false, true] {
-    for edit each in mails {
-      has_revision = each.drafts.any(draft => {
-        not draft.is_quoted and draft.status is some(status) and not status.withdraws
-      })
-
-      if not has_revision or is_attached != (each.role is :attached) { continue }
-
-      own = each.drafts.filter_map(draft => if draft.is_quoted {
-        none
-      } else {
-        Draft { ..draft, mail: 0 }
-      })
-
-      is_new = seen.add((each.ids, own))
-      if is_attached and not is_new { each.mark_quoted() }
-    }
-  }
-}
-
-// The keys of the names that are given in each thread that has a Status line.
-type Names = Map<ThreadNumber, Set<Text>>
-
-fn names_by_thread(mails: [Mail]) -> Names {
-  var names = Map<ThreadNumber, Set<Text>>()
-  for each in mails {
-    if each.drafts.any(draft => draft.status is not none) { names[each.thread] = Set() }
-  }
-
-  for each in mails {
-    edit keys = names.get(each.thread) else continue
-    for draft in each.drafts {
-      if draft.name() is some(name) { keys.add(name_key(name)) }
-    }
-  }
-
-  names
-}
-
-// Whose status a draft gives. It's none if the draft has no name, and its thread hasn't just one.
-fn subject_of(draft: Draft, names: Names) -> Text? {
-  if draft.name() is some(name) { return name_key(name) }
-  keys = names.get(draft.thread) else panic("the draft has a Status line")
-  if keys.size == 1 { keys.keys()[0] } else { none }
 }
 
 // Whether a draft is the original, with lines added only for the fields that it lacked.
@@ -174,7 +89,7 @@ pub fn complete(mails: [Mail]) -> List<Draft> {
     }
   }
 
-  // Nor is there any other draft, such as a copy with another value.
+  // Nor is there any other draft, such as a second one with another value.
   claim every completed in result {
     any each in mails {
       any draft in each.drafts { completes(completed, draft) }
@@ -241,36 +156,16 @@ fn fill_gaps(edit drafts: List<Draft>, order: [Size]) {
     }
   }
 
-  sources = find_sources(drafts, order)
+  sources = said_again.find_sources(drafts, order)
   if not sources.is_empty() {
-    share_details(edit drafts, order.filter(at => not sources.has(at)), terms)
+    share_details(edit drafts, order.filter(at => not sources.has(at)), position_and_expiry)
     for at, source in sources {
       lender = drafts[source]
-      for field in terms { borrow(edit drafts[at], lender, field) }
+      for field in position_and_expiry { borrow(edit drafts[at], lender, field) }
     }
   }
 
   share_details(edit drafts, order, Field.all)
-}
-
-// Maps each quotation to the oldest first-hand draft that has the same wording, if there is one.
-fn find_sources(drafts: [Draft], order: [Size]) -> Map<Size, Size> {
-  quotations = order.filter(at => drafts[at].is_quoted)
-  if quotations.is_empty() { return Map() }
-
-  var oldest = Map<Wording, Size>()
-  for at in order {
-    if not drafts[at].is_quoted { _ = oldest.get_or_insert(wording(drafts[at]), at) }
-  }
-
-  Map.of_pairs(quotations.filter_map(at => (at, try oldest.get(wording(drafts[at])))))
-}
-
-// What a draft itself says of its target's position, expiry and status.
-data Wording { values: List<List<Text>>, status: Status? }
-
-fn wording(draft: Draft) -> Wording {
-  Wording { values: terms.map(field => draft.values(field)), status: draft.status }
 }
 
 // A missing field comes from the latest earlier draft that has it, or else from the next one.
@@ -300,7 +195,6 @@ fn share_details(edit drafts: List<Draft>, order: [Size], wanted: [Field]) {
 }
 
 const coordinates: List<Field> = [:right_ascension, :declination]
-const terms: List<Field> = [:right_ascension, :declination, :expiry]
 
 fn borrow(edit draft: Draft, lender: Draft, field: Field) {
   claim every original: Draft {
@@ -329,7 +223,7 @@ fn disagree(a: Draft, b: Draft, field: Field) -> Bool {
 // No real name, coordinate or time comes near this.
 const max_lent_bytes = 200
 
-// Every draft of a thread may get a copy, so these are only the lines that decide the request: the
+// Every draft of a thread may get them, so these are only the lines that decide the request: the
 // most urgent priority, or else the first value and one that contradicts it.
 fn lines_to_lend(lender: Draft, field: Field) -> List<Line> {
   claim result.size <= 2

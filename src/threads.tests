@@ -14,8 +14,7 @@ fn read(stored: [Text]) -> List<Mail> {
 // Each draft as its mail's number, and then its values in the order of the fields.
 fn summary(mails: [Mail]) -> List<Text> {
   var kept = copy mails
-  link(edit kept)
-  drop_echoes(edit kept)
+  relate(edit kept)
   complete(kept).map(draft => {
     "{draft.mail}: {Field.all.flat_map(field => draft.values(field)).join(" ")}"
   })
