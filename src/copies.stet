@@ -1,9 +1,11 @@
 // Files each quoted or forwarded copy of a request under that request. From then on it's only a
-// mail to list, so it can't decide anything.
+// mail to list, so it can't decide anything. said_again.stet tells a copy from a repeat or a
+// duplicate.
 import ./request { Origin }
 import ./revisions { Notice, Terms }
 
-spec fn repeats(quoted: Notice, own: Notice) -> Bool {
+// Whether a quotation says again what a first-hand request says.
+spec fn matches(quoted: Notice, own: Notice) -> Bool {
   quoted.is_quoted
     and not own.is_quoted
     and quoted.request is some(again)
@@ -14,16 +16,16 @@ spec fn repeats(quoted: Notice, own: Notice) -> Bool {
     and (wanted.says_revised or not again.says_revised)
 }
 
-// These terms take the notices oldest first, and indexes into them.
+// These functions take the notices oldest first, and indexes into them.
 spec fn is_copy(notices: [Notice], at: Int) -> Bool {
-  0 <= at < notices.size and any own in 0..notices.size { repeats(notices[at], notices[own]) }
+  0 <= at < notices.size and any own in 0..notices.size { matches(notices[at], notices[own]) }
 }
 
 spec fn is_copy_of(notices: [Notice], at: Int, original: Int) -> Bool {
   0 <= at < notices.size
     and 0 <= original < notices.size
-    and repeats(notices[at], notices[original])
-    and every older in 0..original { not repeats(notices[at], notices[older]) }
+    and matches(notices[at], notices[original])
+    and every older in 0..original { not matches(notices[at], notices[older]) }
 }
 
 // The copies of `original` among the first `count` notices.
@@ -98,7 +100,7 @@ pub fn fold(notices: [Notice]) -> List<Notice> {
   folded
 }
 
-// For each notice that's a copy, returns the index of the oldest request that it repeats.
+// For each notice that's a copy, returns the index of the oldest request that it matches.
 fn find_originals(notices: [Notice]) -> List<Size?> {
   claim result.size == notices.size
   claim every at, found in result {
@@ -139,7 +141,7 @@ fn likeness_of(notice: Notice) -> Likeness? {
   Likeness { terms: try notice.terms(), says_revised: try notice.request?.says_revised }
 }
 
-// Whether a quoted text with this likeness would repeat a notice.
+// Whether a quoted text with this likeness would match a notice.
 spec fn has_likeness(own: Notice, likeness: Likeness) -> Bool {
   not own.is_quoted
     and likeness_of(own) is some(its)

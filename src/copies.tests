@@ -237,7 +237,7 @@ test "a quotation that wraps a line is a copy, and an exact one is a repeat" wit
   })
 }
 
-test "a quoted withdrawal isn't an echo of another target's" with scenarios {
+test "a quoted withdrawal isn't a repeat of another target's" with scenarios {
   first = each("Target: SN 2027ab\nStatus: withdrawn", "Status: withdrawn")
   mailbox = posted(1, "{sn_ab}\n{at_cd}")
     + posted(2, first, answers: 1)
@@ -247,7 +247,7 @@ test "a quoted withdrawal isn't an echo of another target's" with scenarios {
   })
 }
 
-test "a quoted withdrawal is an echo of its own target's, named or not" with scenarios {
+test "a quoted withdrawal is a repeat of its own target's, named or not" with scenarios {
   forms = ["Target: SN 2027ab\nStatus: withdrawn", "Status: Withdrawn, sorry"]
   mailbox = posted(1, sn_ab)
     + posted(2, each(forms), answers: 1)

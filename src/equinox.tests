@@ -119,7 +119,7 @@ test "an equinox refuses its own writer's requests and no other's, wherever it s
   })
 }
 
-test "a quoted equinox is an echo only if its thread has stated it" with scenarios {
+test "a quoted equinox is a repeat only if its thread has stated it" with scenarios {
   stated = "{sn_ab}\nEquinox: B1950"
   reply = posted(2, "> {each(stated, Text("Equinox: B1950")).replace("\n", "\n> ")}", answers: 1)
   with_tool(() => {

@@ -81,7 +81,8 @@ fn draw_alerts(edit rng: random.Rng, window: Window) -> List<Alert> {
   })
 }
 
-// Turns some alerts into withdrawals, revisions or copies, and has some expire while mail is sent.
+// Turns some alerts into withdrawals, revisions, duplicates or copies, and has some expire while
+// mail is sent.
 fn draw_follow_ups(edit rng: random.Rng, edit alerts: List<Alert>) {
   for at in 0..alerts.size {
     other = alerts[rng.below(at + 1)]
@@ -137,10 +138,10 @@ fn decider_by_hand(alert: Alert, alerts: [Alert]) -> Alert? {
 
 fn is_set_aside_by_hand(alert: Alert, alerts: [Alert]) -> Bool {
   decider = decider_by_hand(alert, alerts) else return false
-  is_copy = older_requests(decider, alerts).any(older => alert.has_terms_of(older))
+  is_duplicate = older_requests(decider, alerts).any(older => alert.has_terms_of(older))
   decider.status == "withdrawn"
     or alert.age() < decider.age()
-    or (is_copy and not alert.has_terms_of(decider))
+    or (is_duplicate and not alert.has_terms_of(decider))
 }
 
 // The mails of these alerts, and of the copies of them among `sent`.

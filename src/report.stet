@@ -268,7 +268,7 @@ fn expiry(target: Target) -> Text {
   "{earliest}, the earliest given (mail {latest.mail} has {times.format(latest.expiry)})"
 }
 
-// The copies of a flawed alert share an entry.
+// The duplicates of a flawed alert share an entry.
 fn flawed_entries(flawed: [Flawed]) -> List<Entry> {
   var mails = Map<(Text, Text), List<MailNumber>>()
   for each in flawed {

@@ -74,7 +74,7 @@ pub fn SetAside.mails(self) -> List<MailNumber> { @origins().map(origin => origi
 // The requests are oldest first, and the entries are in the order of their deciders.
 pub data Outcome { kept: List<Request>, set_aside: List<SetAside> }
 
-// These terms take the notices oldest first, and indexes into them.
+// These functions take the notices oldest first, and indexes into them.
 spec fn is_request_for(notice: Notice, key: Text) -> Bool {
   notice.request is not none and notice.key == key
 }
@@ -105,12 +105,20 @@ spec fn decides(notices: [Notice], at: Int) -> Bool {
   }
 }
 
-spec fn is_copy(a: Notice, b: Notice) -> Bool {
+spec fn has_same_terms(a: Notice, b: Notice) -> Bool {
   a.request is some(one)
     and b.request is some(other)
     and a.key == b.key
     and one.position == other.position
     and one.expiry == other.expiry
+}
+
+// Whether a notice has the terms of a request that the decider replaced, and not the decider's.
+spec fn is_late_duplicate(notices: [Notice], decider: Int, at: Int) -> Bool {
+  0 <= at < notices.size
+    and 0 <= decider < notices.size
+    and not has_same_terms(notices[at], notices[decider])
+    and any older in 0..decider { has_same_terms(notices[at], notices[older]) }
 }
 
 spec fn sets_aside(notices: [Notice], decider: Int, at: Int) -> Bool {
@@ -119,8 +127,7 @@ spec fn sets_aside(notices: [Notice], decider: Int, at: Int) -> Bool {
     and notices[decider].key == notices[at].key
     and (notices[decider].is_withdrawal()
       or at < decider
-      or (not is_copy(notices[at], notices[decider])
-        and any older in 0..decider { is_copy(notices[at], notices[older]) }))
+      or is_late_duplicate(notices, decider, at))
 }
 
 // The requests among the first `count` notices that nothing sets aside.
@@ -218,7 +225,7 @@ pub fn apply(notices: [Notice]) -> Outcome {
   Outcome { kept, set_aside }
 }
 
-// What a copy of a request has in common with it.
+// What a copy or a duplicate of a request has in common with it.
 pub data Terms { key: Text, position: Position, expiry: Moment }
 
 pub fn Notice.terms(self) -> Terms? {
@@ -274,12 +281,13 @@ fn find_fates(notices: [Notice]) -> List<Size?> {
 
     terms = notice.terms()
     if at < decider { replaced.add(terms) }
-    prove if at >= decider and (any older in 0..decider { is_copy(notice, notices[older]) }) {
+    prove if at >= decider
+        and (any older in 0..decider { has_same_terms(notice, notices[older]) }) {
       replaced.has(terms)
     }
 
-    is_stale = replaced.has(terms) and terms != notices[decider].terms()
-    is_lost = notices[decider].is_withdrawal() or at < decider or is_stale
+    is_late = replaced.has(terms) and terms != notices[decider].terms()
+    is_lost = notices[decider].is_withdrawal() or at < decider or is_late
     prove every other in 0..notices.size {
       if sets_aside(notices, other, at) { other == decider }
     }

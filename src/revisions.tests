@@ -6,7 +6,8 @@ import ./mailboxes {
 }
 import ./printed { has_position, mails_of }
 
-test "a withdrawal sets aside its target's requests, even a copy that comes later" with scenarios {
+test "a withdrawal sets aside its target's requests, even a duplicate that comes later"
+    with scenarios {
   retraction = "Status: RETRACTED, do not observe"
   mailbox = posted(1, sn_ab)
     + posted(2, "{at_cd}\nStatus: not cancelled")
@@ -74,7 +75,7 @@ test "a withdrawal's other lines are neither checked nor passed on" with scenari
   })
 }
 
-test "a correction replaces the alert and its late copy, and later replies merge with it"
+test "a correction replaces the alert and its late duplicate, and later replies merge with it"
     with scenarios {
   wrong = "{sn_ab.replace("+22", "-22")}\nPriority: urgent"
   correction = "Sorry, a sign error.\nStatus: Corrected\nDec: +22:00:52.2\nPriority: low"
@@ -103,7 +104,7 @@ test "a correction replaces the alert and its late copy, and later replies merge
   })
 }
 
-test "a revision undoes a withdrawal, and keeps a copy that agrees with it" with scenarios {
+test "a revision undoes a withdrawal, and keeps a duplicate that agrees with it" with scenarios {
   mailbox = posted(1, sn_ab)
     + posted(2, "Status: cancelled\nExpires: now\nPriority: low", answers: 1)
     + posted(3, "It has brightened again.\nStatus: renewed.", answers: 2)
@@ -322,7 +323,7 @@ test "after a correction in another thread, a reply has to give the whole positi
   })
 }
 
-test "a copy whose expiry is a length of time can pass for a new request" with scenarios {
+test "a duplicate whose expiry is a length of time can pass for a new request" with scenarios {
   alert = expiring(sn_ab, "12 hours")
   corrected = posted(1, alert) + posted(2, "Status: corrected\nDec: +23:00:52.2", answers: 1)
   withdrawn = posted(1, alert) + posted(2, "Status: withdrawn", answers: 1)

@@ -4,7 +4,8 @@
 // - A copy is any other quotation that turns out to be a first-hand request again. `copies.fold`
 //   files it under that request, once its gaps are filled. This module gets it ready for that.
 // - A duplicate is first-hand text, as when two lists carry one alert. It's a request like any
-//   other, unless it's an attached revision, which counts as a quotation from here on.
+//   other, so it's merged, or `revisions` sets it aside for being late. Only an attached duplicate
+//   of a revision counts as a quotation from here on.
 import ./fields { Draft, Field, Status, ThreadNumber, name_key, position_and_expiry }
 import ./mail { Mail }
 
@@ -121,7 +122,7 @@ fn find_duplicate_revisions(mails: [Mail]) -> Set<Size> {
         if draft.is_quoted { none } else { Draft { ..draft, mail: 0 } }
       })
 
-      if not seen.add((each.ids, unnumbered)) { duplicates.add(at) }
+      if not seen.add((copy each.ids, unnumbered)) { duplicates.add(at) }
     }
   }
 

@@ -193,7 +193,7 @@ test "a reply that adds nothing is read just as its alert is" (details: List<Det
   }
 }
 
-test "a coordinate that's repeated hasn't moved" {
+test "a coordinate that's given twice hasn't moved" {
   expect completed([posted(1, "Target: A\nRA: 1h\nRA: 1h"), posted(2, "Dec: +2", answers: 1)])[0]
     == "1: A 1h 1h +2"
 }
