@@ -1,7 +1,7 @@
 // Files each quoted or forwarded copy of a request under that request. From then on it's only a
 // mail to list, so it can't decide anything. said_again.stet tells a copy from a repeat or a
 // duplicate.
-import ./request { Origin }
+import ./fields { Origin }
 import ./revisions { Notice, Terms }
 
 // Whether a quotation says again what a first-hand request says.
@@ -33,7 +33,7 @@ spec fn copies_of(notices: [Notice], original: Int, count: Int) -> [Origin] {
   if count <= 0 or count > notices.size { return [] }
   before = copies_of(notices, original, count - 1)
   if not is_copy_of(notices, count - 1, original) { return before }
-  before + [Origin { mail: notices[count - 1].mail, thread: notices[count - 1].thread }]
+  before + [notices[count - 1].origin]
 }
 
 // Whether these are those among the first `count` notices that aren't copies, with their copies.
@@ -58,7 +58,7 @@ pub fn fold(notices: [Notice]) -> List<Notice> {
   }
 
   claim every source in notices {
-    any notice in result { notice.lists(source.mail) }
+    any notice in result { notice.lists(source.origin.mail) }
   }
 
   claim every source in notices {
@@ -72,10 +72,10 @@ pub fn fold(notices: [Notice]) -> List<Notice> {
   for at, notice in notices {
     invariant every original, found in copies { found == copies_of(notices, original, at) }
     invariant every done in 0..at {
-      if originals[done] is some(original) { copies[original].has(notices[done].origin()) }
+      if originals[done] is some(original) { copies[original].has(notices[done].origin) }
     }
 
-    if originals[at] is some(original) { copies[original].push(notice.origin()) }
+    if originals[at] is some(original) { copies[original].push(notice.origin) }
   }
 
   var folded = List<Notice>()

@@ -29,14 +29,16 @@ pub type MailNumber = Int
 // MailNumber, but needn't share a thread.
 pub type ThreadNumber = Int
 
+// Where something was said.
+pub data Origin { mail: MailNumber, thread: ThreadNumber = 0 }
+
 // A line keeps its mail's date, since an expiry such as "6 hours" counts from then.
 pub data Line { field: Field, value: Text, sent: Moment? }
 
 // What one mail says about one target. It may be incomplete or wrong.
 pub data Draft {
-  mail: MailNumber,
+  origin: Origin,
   lines: List<Line>,
-  thread: ThreadNumber = 0,
   other_equinox: Equinox? = none,  // one that isn't J2000
   status: Status? = none,
   sent: Moment? = none,     // its own mail's date, which quoted text doesn't have
@@ -60,7 +62,7 @@ pub fn Draft.says_revised(self) -> Bool { @status is some(status) and not status
 // Takes one writer's text. Each target line after the first begins another draft, along with any
 // Status and Priority lines that open its paragraph.
 pub fn drafts(mail: MailNumber, sent: Moment?, text: Str) -> List<Draft> {
-  claim every draft in result { draft.mail == mail }
+  claim every draft in result { draft.origin.mail == mail }
   claim every a in result {
     every b in result {
       a.is_withdrawal() or b.is_withdrawal() or a.other_equinox == b.other_equinox
@@ -68,12 +70,12 @@ pub fn drafts(mail: MailNumber, sent: Moment?, text: Str) -> List<Draft> {
   }
 
   var found = List<Draft>()
-  var current = Draft { mail, lines: [], sent }
+  var current = Draft { origin: Origin { mail }, lines: [], sent }
   var other_equinox: Equinox? = none
   for paragraph in text.lines().split_where(line => unicode.trim(line).is_empty()) {
     lines = paragraph.filter_map(split_line)
     if current.has(:target) and opens_with_target(lines) {
-      found.push(replace(edit current, Draft { mail, lines: [], sent }))
+      found.push(replace(edit current, Draft { origin: Origin { mail }, lines: [], sent }))
     }
 
     for line in lines {
@@ -87,7 +89,7 @@ pub fn drafts(mail: MailNumber, sent: Moment?, text: Str) -> List<Draft> {
 
       for (field, value) in read_line(line) {
         if field is :target and current.has(:target) {
-          found.push(replace(edit current, Draft { mail, lines: [], sent }))
+          found.push(replace(edit current, Draft { origin: Origin { mail }, lines: [], sent }))
         }
 
         current.lines.push(Line { field, value, sent })

@@ -32,7 +32,7 @@ const max_nesting = 10
 // The report names a mail by its own number or its drafts'. Nothing is read from a damaged one.
 spec fn is_sound(mail: Mail, number: MailNumber) -> Bool {
   mail.number == number
-    and (every draft in mail.drafts { draft.mail == number })
+    and (every draft in mail.drafts { draft.origin.mail == number })
     and (mail.damage is none or mail.drafts.size == 0)
 }
 

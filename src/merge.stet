@@ -1,7 +1,7 @@
 // Merges the requests that are for one target.
-import ./fields { MailNumber, name_key }
+import ./fields { MailNumber, Origin, name_key }
 import ./position { Position }
-import ./request { Origin, Request, rank }
+import ./request { Request, rank }
 import ./sky
 
 // In arcseconds.

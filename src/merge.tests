@@ -5,7 +5,7 @@ fn at(hours: Int) -> Moment { Moment.epoch() + 1h * hours }
 // A request for a place that's this many arcseconds north of the equator.
 fn asking(mail: Int, name: Str, north: Int, expires: Int = 0, priority: Text? = none) -> Request {
   position = Position { right_ascension: hour, declination: north * arcsecond }
-  Request { mail, name, position, expiry: at(expires), priority }
+  Request { origin: Origin { mail }, name, position, expiry: at(expires), priority }
 }
 
 fn groups(requests: [Request]) -> List<List<Int>> {

@@ -27,7 +27,7 @@ spec fn Plan.targets(self) -> [Target] {
 }
 
 spec fn Plan.lists(self, mail: MailNumber) -> Bool {
-  (any each in @flawed { each.draft.mail == mail })
+  (any each in @flawed { each.draft.origin.mail == mail })
     or (any each in @set_aside {
       any notice in each.notices { notice.lists(mail) }
     })
@@ -108,7 +108,7 @@ pub fn make(mails: [Mail], night: Night, tolerance: Tolerance) -> Plan {
 
   // No mail that says anything about a target goes missing.
   claim every each in mails {
-    every draft in each.drafts { result.lists(draft.mail) }
+    every draft in each.drafts { result.lists(draft.origin.mail) }
   }
 
   (found, flawed) = read_drafts(threads.complete(mails))
@@ -169,7 +169,7 @@ pub fn make(mails: [Mail], night: Night, tolerance: Tolerance) -> Plan {
     }
   }
 
-  prove every notice in found { plan.lists(notice.mail) }
+  prove every notice in found { plan.lists(notice.origin.mail) }
   prove every target in plan.targets() { merged.has(target) }
   plan
 }
@@ -217,5 +217,5 @@ spec fn gives(draft: Draft, place: Position) -> Bool {
 spec fn is_read(draft: Draft, notices: [Notice], flawed: [Flawed]) -> Bool {
   (any each in flawed { each.draft == draft })
     or ((draft.is_withdrawal() or not request.is_out_of_range(draft))
-      and any notice in notices { notice.mail == draft.mail })
+      and any notice in notices { notice.origin.mail == draft.origin.mail })
 }

@@ -16,7 +16,7 @@ spec fn Refusals.has(self, topic: Topic, number: MailNumber) -> Bool {
 spec fn is_on(flawed: Flawed, topic: Topic) -> Bool {
   match topic {
     :name(key) => flawed.draft.name() is some(name) and name_key(name) == key
-    :thread(thread) => flawed.draft.name() is none and flawed.draft.thread == thread
+    :thread(thread) => flawed.draft.name() is none and flawed.draft.origin.thread == thread
   }
 }
 
@@ -24,7 +24,7 @@ spec fn is_on(flawed: Flawed, topic: Topic) -> Bool {
 pub proof fn none_is_missed(mails: [Mail], flawed: [Flawed], target: Target) {
   claim every each in flawed {
     if each.draft.name() is some(name) and name_key(name) == target.key {
-      collect(mails, flawed).about(target).has(each.draft.mail)
+      collect(mails, flawed).about(target).has(each.draft.origin.mail)
     }
   }
 }
@@ -32,14 +32,14 @@ pub proof fn none_is_missed(mails: [Mail], flawed: [Flawed], target: Target) {
 pub fn collect(mails: [Mail], flawed: [Flawed]) -> Refusals {
   claim every topic: Topic, number: MailNumber {
     result.has(topic, number)
-      == ((any each in flawed { each.draft.mail == number and is_on(each, topic) })
+      == ((any each in flawed { each.draft.origin.mail == number and is_on(each, topic) })
         or any each in mails {
           each.number == number and each.damage is not none and topic == :thread(each.thread)
         })
   }
 
   var found = Refusals { filed: Map() }
-  for each in flawed { found.add(topic_of(each), each.draft.mail) }
+  for each in flawed { found.add(topic_of(each), each.draft.origin.mail) }
   for each in mails {
     if each.damage is not none { found.add(:thread(each.thread), each.number) }
   }
@@ -51,7 +51,7 @@ fn topic_of(flawed: Flawed) -> Topic {
   if flawed.draft.name() is some(name) {
     :name(name_key(name))
   } else {
-    :thread(flawed.draft.thread)
+    :thread(flawed.draft.origin.thread)
   }
 }
 

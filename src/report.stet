@@ -119,7 +119,7 @@ spec fn points_to(withdrawals: Withdrawals, key: Text, number: MailNumber) -> Bo
 
 spec fn has_withdrawal(notices: [Notice], key: Text, number: MailNumber) -> Bool {
   any notice in notices {
-    notice.is_withdrawal() and notice.key == key and notice.mail == number
+    notice.is_withdrawal() and notice.key == key and notice.origin.mail == number
   }
 }
 
@@ -138,7 +138,7 @@ fn find_withdrawals(set_aside: [SetAside]) -> Withdrawals {
           == (points_to(before, key, number) or has_withdrawal(aside.notices[..at], key, number))
       }
 
-      if notice.is_withdrawal() { mails.get_or_insert(notice.key, []).push(notice.mail) }
+      if notice.is_withdrawal() { mails.get_or_insert(notice.key, []).push(notice.origin.mail) }
     }
   }
 
@@ -151,7 +151,7 @@ pub proof fn no_withdrawal_is_missed(notices: [Notice]) {
   spec set_aside = revisions.apply(standing).set_aside
   claim every notice in notices {
     if notice.is_withdrawal() {
-      points_to(find_withdrawals(set_aside), notice.key, notice.mail)
+      points_to(find_withdrawals(set_aside), notice.key, notice.origin.mail)
     }
   }
 }
@@ -244,7 +244,7 @@ fn set_aside_entry(aside: SetAside, refused: Refusals) -> Entry {
 
   how = if aside.decider.is_withdrawal() { "withdrawn" } else { "replaced" }
   var details: List<(Text, Text)> = [
-    ("reason", "{how} by mail {aside.decider.mail}"),
+    ("reason", "{how} by mail {aside.decider.origin.mail}"),
     ("mail", numbers(aside.mails())),
   ]
   add_see_also(edit details, refused.about_set_aside(aside))
@@ -265,7 +265,7 @@ fn expiry(target: Target) -> Text {
   earliest = times.format(target.expiry)
   latest = target.parts.max_by(part => part.expiry) else panic("a target has a part")
   if latest.expiry == target.expiry { return earliest }
-  "{earliest}, the earliest given (mail {latest.mail} has {times.format(latest.expiry)})"
+  "{earliest}, the earliest given (mail {latest.origin.mail} has {times.format(latest.expiry)})"
 }
 
 // The duplicates of a flawed alert share an entry.
@@ -273,7 +273,7 @@ fn flawed_entries(flawed: [Flawed]) -> List<Entry> {
   var mails = Map<(Text, Text), List<MailNumber>>()
   for each in flawed {
     name = each.draft.name() else "(no name)"
-    mails.get_or_insert((name, explain_flaw(each.flaw)), []).push(each.draft.mail)
+    mails.get_or_insert((name, explain_flaw(each.flaw)), []).push(each.draft.origin.mail)
   }
 
   mails.map(((name, reason), found) => {

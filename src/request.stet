@@ -1,12 +1,11 @@
 // Turns a draft into a request, or says what's wrong with it.
-import ./fields { Draft, Equinox, Field, Line, MailNumber, ThreadNumber }
+import ./fields { Draft, Equinox, Field, Line, MailNumber, Origin }
 import ./numerals
 import ./position { AngleError, Position }
 import ./times
 
 pub data Request {
-  mail: MailNumber,
-  thread: ThreadNumber = 0,
+  origin: Origin,
   sent: Moment? = none,
   name: Text,
   position: Position,
@@ -16,13 +15,11 @@ pub data Request {
   copies: List<Origin> = [],   // where it's quoted or forwarded
 }
 
-pub data Origin { mail: MailNumber, thread: ThreadNumber }
-
 // Its own mail, and then its copies'.
-pub fn Request.origins(self) -> List<Origin> { [Origin { mail: @mail, thread: @thread }] + @copies }
+pub fn Request.origins(self) -> List<Origin> { [@origin] + @copies }
 
 pub spec fn Request.lists(self, mail: MailNumber) -> Bool {
-  @mail == mail or any origin in @copies { origin.mail == mail }
+  @origin.mail == mail or any origin in @copies { origin.mail == mail }
 }
 
 pub type Flaw =
@@ -46,14 +43,14 @@ pub fn read(draft: Draft) -> Request {
   claim if fails :bad_angle(_, _, :out_of_range) { is_out_of_range(draft) }
   claim if draft.other_equinox is not none { fails }
   claim if fails :other_equinox(written) { draft.other_equinox == written }
-  claim if succeeds { result.thread == draft.thread and result.sent == draft.sent }
+  claim if succeeds { result.origin == draft.origin and result.sent == draft.sent }
   claim if succeeds {
     result.says_revised == (draft.status is some(:revised | :corrected | :renewed))
   }
 
   // Nothing is made up, and no line that names, places or dates the target is passed over.
   claim if succeeds {
-    result.mail == draft.mail and every field: Field { field is :priority or draft.has(field) }
+    every field: Field { field is :priority or draft.has(field) }
   }
 
   claim if succeeds {
@@ -80,8 +77,7 @@ pub fn read(draft: Draft) -> Request {
   if draft.other_equinox is some(written) { fail Flaw.other_equinox(written) }
 
   Request {
-    mail: draft.mail,
-    thread: draft.thread,
+    origin: draft.origin,
     sent: draft.sent,
     name: only_line(draft, :target).value,
     position,

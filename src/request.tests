@@ -7,7 +7,7 @@ fn read_text(text: Str, sent: Moment? = noon) -> Request { read(fields.drafts(3,
 
 test "a complete draft is a request" {
   expect read_text(complete) == Request {
-    mail: 3,
+    origin: Origin { mail: 3 },
     sent: noon,
     name: "SN 2027a",
     position: Position { right_ascension: 5 * hour, declination: 22 * degree },

@@ -1,32 +1,30 @@
 // Sets aside the requests that other mail withdraws or revises, so that they're never merged or
 // judged.
-import ./fields { Draft, MailNumber, ThreadNumber, name_key }
+import ./fields { Draft, MailNumber, Origin, name_key }
 import ./position { Position }
-import ./request { Flaw, Origin, Request }
+import ./request { Flaw, Request }
 
 // What a draft says, unless it's refused for how it's written.
 pub type Notice {
-  pub readonly mail: MailNumber,
-  pub readonly thread: ThreadNumber,
+  pub readonly origin: Origin,
   pub readonly name: Text,
   pub readonly key: Text,          // the name, without case or spacing
   pub readonly request: Request?,  // A withdrawal has none.
   pub readonly is_quoted: Bool,
 }
   claim @key == name_key(@name)
-  claim if @request is some(wanted) { wanted.mail == @mail and wanted.name == @name }
+  claim if @request is some(wanted) { wanted.origin == @origin and wanted.name == @name }
 
 pub fn Notice.is_withdrawal(self) -> Bool { @request is none }
-pub fn Notice.origin(self) -> Origin { Origin { mail: @mail, thread: @thread } }
-pub fn Notice.origins(self) -> List<Origin> { [@origin()] + (@request?.copies else []) }
+pub fn Notice.origins(self) -> List<Origin> { [@origin] + (@request?.copies else []) }
 
 pub spec fn Notice.lists(self, mail: MailNumber) -> Bool {
-  @mail == mail or (@request is some(wanted) and wanted.lists(mail))
+  @origin.mail == mail or (@request is some(wanted) and wanted.lists(mail))
 }
 
 // Whether two notices differ only in their copies.
 pub spec fn Notice.says_the_same_as(self, other: Notice) -> Bool {
-  (@mail, @thread, @name, @is_quoted) == (other.mail, other.thread, other.name, other.is_quoted)
+  (@origin, @name, @is_quoted) == (other.origin, other.name, other.is_quoted)
     and match (@request, other.request) {
       (some(one), some(another)) => one == Request { ..another, copies: one.copies }
       (none, none) => true
@@ -39,7 +37,7 @@ pub fn Notice.with_copies(self, copies: [Origin]) -> Notice {
 }
 
 pub fn read(draft: Draft) -> Notice {
-  claim if succeeds { result.mail == draft.mail and result.thread == draft.thread }
+  claim if succeeds { result.origin == draft.origin }
   claim if succeeds { result.is_quoted == draft.is_quoted }
   claim if draft.status is some(:withdrawn | :retracted | :cancelled | :canceled) {
     if draft.name() is some(name) {
@@ -56,8 +54,7 @@ pub fn read(draft: Draft) -> Notice {
   wanted: Request? = if draft.is_withdrawal() { none } else { request.read(draft) }
   name = (wanted?.name else draft.name()) else fail Flaw.missing(:target)
   Notice {
-    mail: draft.mail,
-    thread: draft.thread,
+    origin: draft.origin,
     key: name_key(name),
     name,
     request: wanted,

@@ -6,7 +6,7 @@
 // - A duplicate is first-hand text, as when two lists carry one alert. It's a request like any
 //   other, so it's merged, or `revisions` sets it aside for being late. Only an attached duplicate
 //   of a revision counts as a quotation from here on.
-import ./fields { Draft, Field, Status, ThreadNumber, name_key, position_and_expiry }
+import ./fields { Draft, Field, Origin, Status, ThreadNumber, name_key, position_and_expiry }
 import ./mail { Mail }
 
 spec fn first_hand(mail: Mail) -> [Draft] { mail.drafts.filter(draft => not draft.is_quoted) }
@@ -54,10 +54,13 @@ fn Said.new(mails: [Mail]) -> Said {
   for each in mails {
     for draft in each.drafts {
       if draft.is_quoted { continue }
-      for line in draft.lines { said.lines.add((draft.thread, line.field, line.value)) }
+      for line in draft.lines {
+        said.lines.add((draft.origin.thread, line.field, line.value))
+      }
+
       if draft.status is some(status) {
-        said.statuses.add((draft.thread, none, status))
-        said.statuses.add((draft.thread, subject_of(draft, said.names), status))
+        said.statuses.add((draft.origin.thread, none, status))
+        said.statuses.add((draft.origin.thread, subject_of(draft, said.names), status))
       }
     }
 
@@ -73,7 +76,7 @@ fn Said.new(mails: [Mail]) -> Said {
 }
 
 fn Said.has_all_of(self, draft: Draft) -> Bool {
-  thread = draft.thread
+  thread = draft.origin.thread
   if draft.lines.any(line => not @lines.has((thread, line.field, line.value))) { return false }
   if draft.other_equinox is some(written) and not @equinoxes.has((thread, written.value)) {
     return false
@@ -105,7 +108,7 @@ fn names_by_thread(mails: [Mail]) -> Names {
 // Whose status a draft gives. It's none if the draft has no name, and its thread hasn't just one.
 fn subject_of(draft: Draft, names: Names) -> Text? {
   if draft.name() is some(name) { return name_key(name) }
-  keys = names.get(draft.thread) else panic("the draft has a Status line")
+  keys = names.get(draft.origin.thread) else panic("the draft has a Status line")
   if keys.size == 1 { keys.keys()[0] } else { none }
 }
 
@@ -119,7 +122,11 @@ fn find_duplicate_revisions(mails: [Mail]) -> Set<Size> {
       if not each.drafts.any(draft => not draft.is_quoted and draft.says_revised()) { continue }
 
       unnumbered = each.drafts.filter_map(draft => {
-        if draft.is_quoted { none } else { Draft { ..draft, mail: 0 } }
+        if draft.is_quoted {
+          none
+        } else {
+          Draft { ..draft, origin: Origin { ..draft.origin, mail: 0 } }
+        }
       })
 
       if not seen.add((copy each.ids, unnumbered)) { duplicates.add(at) }

@@ -1,7 +1,7 @@
 // Completes each draft with what the rest of its thread says about the same target. So a reply can
 // give just a priority or a better position, and an alert can get its expiry from a reply.
 import graph
-import ./fields { Draft, Field, Line, ThreadNumber, name_key, position_and_expiry }
+import ./fields { Draft, Field, Line, Origin, ThreadNumber, name_key, position_and_expiry }
 import ./mail { Mail }
 import ./request { rank }
 import ./said_again
@@ -16,7 +16,7 @@ pub fn relate(edit mails: List<Mail>) {
 // even if the mail that had that id isn't in the mailbox.
 fn link(edit mails: List<Mail>) {
   claim every each in mails {
-    every draft in each.drafts { draft.thread == each.thread }
+    every draft in each.drafts { draft.origin.thread == each.thread }
   }
 
   var threads = graph.UnionFind(), first_mention = Map<Text, Size>()
@@ -35,15 +35,16 @@ fn link(edit mails: List<Mail>) {
 
 fn put_in_thread(edit drafts: List<Draft>, thread: ThreadNumber) {
   claim drafts.size == (old drafts).size
-  claim every at, draft in drafts { draft == Draft { ..(old drafts)[at], thread } }
+  claim every at, draft in drafts {
+    draft == Draft { ..(old drafts)[at], origin: Origin { ..(old drafts)[at].origin, thread } }
+  }
 
-  for edit draft in drafts { draft.thread = thread }
+  for edit draft in drafts { draft.origin.thread = thread }
 }
 
 // Whether a draft is the original, with lines added only for the fields that it lacked.
 pub spec fn completes(draft: Draft, original: Draft) -> Bool {
-  draft.mail == original.mail
-    and draft.thread == original.thread
+  draft.origin == original.origin
     and draft.status == original.status
     and draft.sent == original.sent
     and draft.is_quoted == original.is_quoted
@@ -117,7 +118,7 @@ pub fn complete(mails: [Mail]) -> List<Draft> {
 
       for draft in each.drafts {
         if draft.is_quoted != is_quoted { continue }
-        threads.get_or_insert(draft.thread, []).push(drafts.size)
+        threads.get_or_insert(draft.origin.thread, []).push(drafts.size)
         drafts.push(draft)
       }
     }

@@ -16,7 +16,7 @@ fn summary(mails: [Mail]) -> List<Text> {
   var kept = copy mails
   relate(edit kept)
   complete(kept).map(draft => {
-    "{draft.mail}: {Field.all.flat_map(field => draft.values(field)).join(" ")}"
+    "{draft.origin.mail}: {Field.all.flat_map(field => draft.values(field)).join(" ")}"
   })
 }
 
@@ -161,7 +161,7 @@ test "what a draft gets from its thread is small, however much the others say" (
       posted(2, said.join("\n"), answers: 1),
       posted(3, "Priority: 1", answers: 1),
     ]
-    for draft in complete(read(mails)).filter(each => each.mail != 2) {
+    for draft in complete(read(mails)).filter(each => each.origin.mail != 2) {
       expect draft.lines.size <= 10 and draft.lines.sum(line => line.value.size) <= 2000
     }
   }
