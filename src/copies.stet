@@ -1,8 +1,18 @@
 // Files each quoted or forwarded copy of a request under that request. From then on it's only a
 // mail to list, so it can't decide anything. said_again.stet tells a copy from a repeat or a
 // duplicate.
-import ./fields { Origin }
+import ./fields { MailNumber, Origin }
 import ./revisions { Notice, Terms }
+
+// A notice or a request, and where it's quoted or forwarded.
+pub data Filed<T> { original: T, copies: List<Origin> = [] }
+
+pub spec fn originals(filed: [Filed<Notice>]) -> [Notice] { filed.map(each => each.original) }
+
+// Whether a mail is an original's or one of its copies'.
+pub spec fn is_among(mail: MailNumber, own: Origin, copies: [Origin]) -> Bool {
+  own.mail == mail or any origin in copies { origin.mail == mail }
+}
 
 // Whether a quotation says again what a first-hand request says.
 spec fn matches(quoted: Notice, own: Notice) -> Bool {
@@ -37,64 +47,58 @@ spec fn copies_of(notices: [Notice], original: Int, count: Int) -> [Origin] {
 }
 
 // Whether these are those among the first `count` notices that aren't copies, with their copies.
-spec fn are_folded(folded: [Notice], notices: [Notice], count: Int) -> Bool {
+spec fn are_folded(folded: [Filed<Notice>], notices: [Notice], count: Int) -> Bool {
   if count <= 0 or count > notices.size { return folded.size == 0 }
   if is_copy(notices, count - 1) { return are_folded(folded, notices, count - 1) }
   folded.last() is some(last)
-    and last.says_the_same_as(notices[count - 1])
-    and (if last.request is some(wanted) {
-      wanted.copies == copies_of(notices, count - 1, notices.size)
-    })
+    and last.original == notices[count - 1]
+    and last.copies == copies_of(notices, count - 1, notices.size)
     and are_folded(folded[..folded.size - 1], notices, count - 1)
 }
 
 // Takes the notices oldest first, and returns those that aren't copies.
-pub fn fold(notices: [Notice]) -> List<Notice> {
+pub fn fold(notices: [Notice]) -> List<Filed<Notice>> {
   claim are_folded(result, notices, notices.size)
 
   // Nothing is made up. No mail goes missing, and no withdrawal or mail's own request is a copy.
-  claim every notice in result {
-    any source in notices { notice.says_the_same_as(source) }
-  }
-
+  claim every each in result { notices.has(each.original) }
   claim every source in notices {
-    any notice in result { notice.lists(source.origin.mail) }
+    any each in result {
+      is_among(source.origin.mail, each.original.origin, each.copies)
+    }
   }
 
   claim every source in notices {
     if source.is_withdrawal() or not source.is_quoted {
-      any notice in result { notice.says_the_same_as(source) }
+      any each in result { each.original == source }
     }
   }
 
-  originals = find_originals(notices)
+  original_of = find_originals(notices)
   var copies = List.filled(notices.size, List<Origin>())
   for at, notice in notices {
     invariant every original, found in copies { found == copies_of(notices, original, at) }
     invariant every done in 0..at {
-      if originals[done] is some(original) { copies[original].has(notices[done].origin) }
+      if original_of[done] is some(original) { copies[original].has(notices[done].origin) }
     }
 
-    if originals[at] is some(original) { copies[original].push(notice.origin) }
+    if original_of[at] is some(original) { copies[original].push(notice.origin) }
   }
 
-  var folded = List<Notice>()
+  var folded = List<Filed<Notice>>()
   for at, notice in notices {
     invariant are_folded(folded, notices, at)
-    invariant every each in folded {
-      any source in notices { each.says_the_same_as(source) }
-    }
+    invariant every each in folded { notices.has(each.original) }
 
     invariant every done in 0..at {
-      if originals[done] is none {
+      if original_of[done] is none {
         any each in folded {
-          each.says_the_same_as(notices[done])
-            and if each.request is some(wanted) { wanted.copies == copies[done] }
+          each.original == notices[done] and each.copies == copies[done]
         }
       }
     }
 
-    if originals[at] is none { folded.push(notice.with_copies(copies[at])) }
+    if original_of[at] is none { folded.push(Filed { original: notice, copies: copies[at] }) }
   }
 
   folded

@@ -1,4 +1,5 @@
 // Merges the requests that are for one target.
+import ./copies { Filed }
 import ./fields { MailNumber, Origin, name_key }
 import ./position { Position }
 import ./request { Request, rank }
@@ -15,53 +16,58 @@ pub fn arcseconds_between(a: Position, b: Position) -> F64 {
 
 // One or more requests, oldest first.
 pub type Target {
-  pub readonly parts: List<Request>,
+  pub readonly parts: List<Filed<Request>>,
   pub readonly expiry: Moment,
   pub readonly key: Text,  // the name, without case or spacing
   tolerance: Tolerance,
 }
-  claim every part in @parts { name_key(part.name) == @key }
+  claim every part in @parts { name_key(part.original.name) == @key }
 
   // Every pair is close, so a chain of near neighbors can't join two that are far apart.
   claim every later in 0..@parts.size {
     every earlier in 0..later {
-      arcseconds_between(@parts[earlier].position, @parts[later].position) <= @tolerance
+      arcseconds_between(@parts[earlier].original.position, @parts[later].original.position)
+        <= @tolerance
     }
   }
 
-  claim every part in @parts { @expiry <= part.expiry }
-  claim any part in @parts { @expiry == part.expiry }
+  claim every part in @parts { @expiry <= part.original.expiry }
+  claim any part in @parts { @expiry == part.original.expiry }
 
 // The newest part has the name and the position to use, since follow-ups refine them.
 pub fn Target.newest(self) -> Request {
-  claim @parts.last() == result  // The claims of the plan and the report rely on this one.
+  // The claims of the plan and the report rely on this one.
+  claim @parts.last()?.original == result
 
-  @parts[@parts.size - 1]
+  @parts[@parts.size - 1].original
 }
 
 pub fn Target.priority(self) -> Text? {
-  @parts.filter_map(part => part.priority).min_by(word => rank(word))
+  @parts.filter_map(part => part.original.priority).min_by(word => rank(word))
 }
 
-pub fn Target.origins(self) -> List<Origin> { @parts.flat_map(part => part.origins()) }
+pub fn Target.origins(self) -> List<Origin> {
+  @parts.flat_map(part => [part.original.origin] + part.copies)
+}
+
 pub fn Target.mails(self) -> List<MailNumber> { @origins().map(origin => origin.mail) }
 
 // Whether a request has another name than a target, or is too far from one of its parts.
 spec fn is_apart(target: Target, wanted: Request) -> Bool {
   name_key(wanted.name) != target.key or any part in target.parts {
-    not (arcseconds_between(part.position, wanted.position) <= target.tolerance)
+    not (arcseconds_between(part.original.position, wanted.position) <= target.tolerance)
   }
 }
 
 spec fn first_fit(targets: [Target]) -> Bool {
   every later in 0..targets.size {
     every earlier in 0..later {
-      every part in targets[later].parts { is_apart(targets[earlier], part) }
+      every part in targets[later].parts { is_apart(targets[earlier], part.original) }
     }
   }
 }
 
-spec fn is_subsequence(parts: [Request], requests: [Request]) -> Bool {
+spec fn is_subsequence(parts: [Filed<Request>], requests: [Filed<Request>]) -> Bool {
   last = parts.last() else return true
   latest = requests.last() else return false
   before = requests[..requests.size - 1]
@@ -70,10 +76,10 @@ spec fn is_subsequence(parts: [Request], requests: [Request]) -> Bool {
 }
 
 // Takes the requests oldest first.
-pub fn merge(requests: [Request], tolerance: Tolerance) -> List<Target> {
+pub fn merge(requests: [Filed<Request>], tolerance: Tolerance) -> List<Target> {
   claim every target in result { identical(target.tolerance, tolerance) }
-  claim every wanted in requests {
-    any target in result { target.parts.has(wanted) }
+  claim every each in requests {
+    any target in result { target.parts.has(each) }
   }
 
   claim every target in result {
@@ -109,11 +115,12 @@ pub fn merge(requests: [Request], tolerance: Tolerance) -> List<Target> {
       }
     }
 
-    key = name_key(next.name)
+    wanted = next.original
+    key = name_key(wanted.name)
     edit namesakes = named.get_or_insert(key, [])
-    if namesakes.first_where(index => targets[index].fits(key, next.position)) is some(index) {
+    if namesakes.first_where(index => targets[index].fits(key, wanted.position)) is some(index) {
       // These steps keep the proof of `first_fit` quick.
-      prove every earlier in 0..index { is_apart(targets[earlier], next) }
+      prove every earlier in 0..index { is_apart(targets[earlier], wanted) }
       spec before = targets
       targets[index].add(next)
 
@@ -122,9 +129,9 @@ pub fn merge(requests: [Request], tolerance: Tolerance) -> List<Target> {
         if is_apart(before[index], other) { is_apart(targets[index], other) }
       }
     } else {
-      prove every target in targets { is_apart(target, next) }  // So does this one.
+      prove every target in targets { is_apart(target, wanted) }  // So does this one.
       namesakes.push(targets.size)
-      targets.push(Target { parts: [next], expiry: next.expiry, key, tolerance })
+      targets.push(Target { parts: [next], expiry: wanted.expiry, key, tolerance })
     }
   }
 
@@ -132,12 +139,13 @@ pub fn merge(requests: [Request], tolerance: Tolerance) -> List<Target> {
 }
 
 fn Target.fits(self, key: Str, position: Position) -> Bool {
-  key == @key and @parts.all(part => arcseconds_between(part.position, position) <= @tolerance)
+  key == @key
+    and @parts.all(part => arcseconds_between(part.original.position, position) <= @tolerance)
 }
 
-fn Target.add(edit self, take part: Request) {
-  proved require @fits(name_key(part.name), part.position)
+fn Target.add(edit self, take part: Filed<Request>) {
+  proved require @fits(name_key(part.original.name), part.original.position)
 
-  @expiry = min(@expiry, part.expiry)
+  @expiry = min(@expiry, part.original.expiry)
   @parts.push(part)
 }

@@ -3,12 +3,20 @@ import ./position { arcsecond, degree, hour }
 fn at(hours: Int) -> Moment { Moment.epoch() + 1h * hours }
 
 // A request for a place that's this many arcseconds north of the equator.
-fn asking(mail: Int, name: Str, north: Int, expires: Int = 0, priority: Text? = none) -> Request {
+fn asking(
+  mail: Int,
+  name: Str,
+  north: Int,
+  expires: Int = 0,
+  priority: Text? = none,
+) -> Filed<Request> {
   position = Position { right_ascension: hour, declination: north * arcsecond }
-  Request { origin: Origin { mail }, name, position, expiry: at(expires), priority }
+  Filed {
+    original: Request { origin: Origin { mail }, name, position, expiry: at(expires), priority },
+  }
 }
 
-fn groups(requests: [Request]) -> List<List<Int>> {
+fn groups(requests: [Filed<Request>]) -> List<List<Int>> {
   merge(requests, 5.0).map(target => target.mails())
 }
 
@@ -21,7 +29,7 @@ test "a merged request has the earliest expiry, the newest position and the high
 
   [target] = merge(parts, 5.0) else panic("they're one target")
   expect target.expiry == at(3)
-  expect target.newest() == parts[2]
+  expect target.newest() == parts[2].original
   expect target.priority() == "high"
 }
 

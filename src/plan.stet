@@ -1,5 +1,5 @@
 // Sorts everything in the mailbox into what's accepted and what isn't.
-import ./copies
+import ./copies { is_among, originals }
 import ./fields { Draft, Line, MailNumber }
 import ./mail { Mail }
 import ./merge { Target, Tolerance }
@@ -29,10 +29,10 @@ spec fn Plan.targets(self) -> [Target] {
 spec fn Plan.lists(self, mail: MailNumber) -> Bool {
   (any each in @flawed { each.draft.origin.mail == mail })
     or (any each in @set_aside {
-      any notice in each.notices { notice.lists(mail) }
+      any lost in each.notices { is_among(mail, lost.original.origin, lost.copies) }
     })
     or any target in @targets() {
-      any part in target.parts { part.lists(mail) }
+      any part in target.parts { is_among(mail, part.original.origin, part.copies) }
     }
 }
 
@@ -62,7 +62,7 @@ pub fn make(mails: [Mail], night: Night, tolerance: Tolerance) -> Plan {
   // expiry.
   claim every each in result.accepted {
     night.window.start <= each.best.at <= night.window.end
-      and every part in each.target.parts { each.best.at < part.expiry }
+      and every part in each.target.parts { each.best.at < part.original.expiry }
   }
 
   // Each target is judged at the position that's printed, and by its merged expiry.
@@ -86,7 +86,9 @@ pub fn make(mails: [Mail], night: Night, tolerance: Tolerance) -> Plan {
   claim result.flawed == drafts.filter_map(as_flawed)
 
   // A target isn't accepted, or even judged, while its name is withdrawn.
-  claim every target in result.targets() { not revisions.is_withdrawn(standing, target.key) }
+  claim every target in result.targets() {
+    not revisions.is_withdrawn(originals(standing), target.key)
+  }
 
   claim every later in 1..result.accepted.size {
     result.accepted[later - 1].best.at <= result.accepted[later].best.at
@@ -103,7 +105,7 @@ pub fn make(mails: [Mail], night: Night, tolerance: Tolerance) -> Plan {
 
   // Each of a listed target's coordinates was written in a text that states no other equinox.
   claim every target in result.targets() {
-    every part in target.parts { is_in_j2000(part.position, mails) }
+    every part in target.parts { is_in_j2000(part.original.position, mails) }
   }
 
   // No mail that says anything about a target goes missing.
@@ -126,16 +128,16 @@ pub fn make(mails: [Mail], night: Night, tolerance: Tolerance) -> Plan {
 
   // What's true of each kept request is true of the target that it's merged into.
   prove every target in merged {
-    every part in target.parts { is_in_j2000(part.position, mails) }
+    every part in target.parts { is_in_j2000(part.original.position, mails) }
   }
 
   // No kept request's name is withdrawn, and a target has the name of its first part.
   prove every wanted in requests {
-    not revisions.is_withdrawn(notices, fields.name_key(wanted.name))
+    not revisions.is_withdrawn(originals(notices), fields.name_key(wanted.original.name))
   }
 
   prove every target in merged {
-    requests.has(target.parts[0]) and not revisions.is_withdrawn(notices, target.key)
+    requests.has(target.parts[0]) and not revisions.is_withdrawn(originals(notices), target.key)
   }
 
   for done, target in merge.merge(requests, tolerance) {
@@ -159,13 +161,13 @@ pub fn make(mails: [Mail], night: Night, tolerance: Tolerance) -> Plan {
   prove every target in merged { plan.targets().has(target) }
   prove every wanted in requests {
     every number: MailNumber {
-      if wanted.lists(number) { plan.lists(number) }
+      if is_among(number, wanted.original.origin, wanted.copies) { plan.lists(number) }
     }
   }
 
   prove every notice in notices {
     every number: MailNumber {
-      if notice.lists(number) { plan.lists(number) }
+      if is_among(number, notice.original.origin, notice.copies) { plan.lists(number) }
     }
   }
 

@@ -1,6 +1,6 @@
 // Words the plan for the duty astronomer.
 import printf
-import ./copies
+import ./copies { Filed }
 import ./fields { Field, MailNumber }
 import ./mail { Mail }
 import ./merge { Target, Tolerance }
@@ -117,9 +117,11 @@ spec fn points_to(withdrawals: Withdrawals, key: Text, number: MailNumber) -> Bo
   withdrawals.get(key) is some(mails) and mails.has(number)
 }
 
-spec fn has_withdrawal(notices: [Notice], key: Text, number: MailNumber) -> Bool {
-  any notice in notices {
-    notice.is_withdrawal() and notice.key == key and notice.origin.mail == number
+spec fn has_withdrawal(notices: [Filed<Notice>], key: Text, number: MailNumber) -> Bool {
+  any each in notices {
+    each.original.is_withdrawal()
+      and each.original.key == key
+      and each.original.origin.mail == number
   }
 }
 
@@ -132,12 +134,13 @@ fn find_withdrawals(set_aside: [SetAside]) -> Withdrawals {
   var mails = Map<Text, List<MailNumber>>()
   for aside in set_aside {
     spec before = mails
-    for at, notice in aside.notices {
+    for at, each in aside.notices {
       invariant every key: Text, number: MailNumber {
         points_to(mails, key, number)
           == (points_to(before, key, number) or has_withdrawal(aside.notices[..at], key, number))
       }
 
+      notice = each.original
       if notice.is_withdrawal() { mails.get_or_insert(notice.key, []).push(notice.origin.mail) }
     }
   }
@@ -217,7 +220,7 @@ fn target_entry(target: Target, others: Others, take details: List<(Text, Text)>
   details.push(("mail", numbers(target.mails())))
   if others.set_aside.get(target.key) is some(aside)
       and aside.decider.request is some(revision)
-      and target.parts.has(revision) {
+      and target.parts.any(part => part.original == revision) {
     details.push(("note", "replaces mail {numbers(aside.mails())}"))
   }
 
@@ -263,7 +266,8 @@ fn expiry(target: Target) -> Text {
   claim result.starts_with(times.format(target.expiry))
 
   earliest = times.format(target.expiry)
-  latest = target.parts.max_by(part => part.expiry) else panic("a target has a part")
+  longest = target.parts.max_by(part => part.original.expiry) else panic("a target has a part")
+  latest = longest.original
   if latest.expiry == target.expiry { return earliest }
   "{earliest}, the earliest given (mail {latest.origin.mail} has {times.format(latest.expiry)})"
 }

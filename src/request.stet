@@ -1,5 +1,5 @@
 // Turns a draft into a request, or says what's wrong with it.
-import ./fields { Draft, Equinox, Field, Line, MailNumber, Origin }
+import ./fields { Draft, Equinox, Field, Line, Origin }
 import ./numerals
 import ./position { AngleError, Position }
 import ./times
@@ -12,14 +12,6 @@ pub data Request {
   expiry: Moment,
   priority: Text?,
   says_revised: Bool = false,  // by a Status line
-  copies: List<Origin> = [],   // where it's quoted or forwarded
-}
-
-// Its own mail, and then its copies'.
-pub fn Request.origins(self) -> List<Origin> { [@origin] + @copies }
-
-pub spec fn Request.lists(self, mail: MailNumber) -> Bool {
-  @origin.mail == mail or any origin in @copies { origin.mail == mail }
 }
 
 pub type Flaw =

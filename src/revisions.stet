@@ -1,5 +1,6 @@
 // Sets aside the requests that other mail withdraws or revises, so that they're never merged or
 // judged.
+import ./copies { Filed, originals }
 import ./fields { Draft, MailNumber, Origin, name_key }
 import ./position { Position }
 import ./request { Flaw, Request }
@@ -16,25 +17,6 @@ pub type Notice {
   claim if @request is some(wanted) { wanted.origin == @origin and wanted.name == @name }
 
 pub fn Notice.is_withdrawal(self) -> Bool { @request is none }
-pub fn Notice.origins(self) -> List<Origin> { [@origin] + (@request?.copies else []) }
-
-pub spec fn Notice.lists(self, mail: MailNumber) -> Bool {
-  @origin.mail == mail or (@request is some(wanted) and wanted.lists(mail))
-}
-
-// Whether two notices differ only in their copies.
-pub spec fn Notice.says_the_same_as(self, other: Notice) -> Bool {
-  (@origin, @name, @is_quoted) == (other.origin, other.name, other.is_quoted)
-    and match (@request, other.request) {
-      (some(one), some(another)) => one == Request { ..another, copies: one.copies }
-      (none, none) => true
-      else => false
-    }
-}
-
-pub fn Notice.with_copies(self, copies: [Origin]) -> Notice {
-  Notice { ..self, request: @request.map(wanted => Request { ..wanted, copies }) }
-}
 
 pub fn read(draft: Draft) -> Notice {
   claim if succeeds { result.origin == draft.origin }
@@ -63,13 +45,16 @@ pub fn read(draft: Draft) -> Notice {
 }
 
 // One name's withdrawals and the requests that it has lost, and the notice that decided so.
-pub data SetAside { decider: Notice, notices: List<Notice> }
+pub data SetAside { decider: Notice, notices: List<Filed<Notice>> }
 
-pub fn SetAside.origins(self) -> List<Origin> { @notices.flat_map(notice => notice.origins()) }
+pub fn SetAside.origins(self) -> List<Origin> {
+  @notices.flat_map(each => [each.original.origin] + each.copies)
+}
+
 pub fn SetAside.mails(self) -> List<MailNumber> { @origins().map(origin => origin.mail) }
 
 // The requests are oldest first, and the entries are in the order of their deciders.
-pub data Outcome { kept: List<Request>, set_aside: List<SetAside> }
+pub data Outcome { kept: List<Filed<Request>>, set_aside: List<SetAside> }
 
 // These functions take the notices oldest first, and indexes into them.
 spec fn is_request_for(notice: Notice, key: Text) -> Bool {
@@ -127,31 +112,39 @@ spec fn sets_aside(notices: [Notice], decider: Int, at: Int) -> Bool {
       or is_late_duplicate(notices, decider, at))
 }
 
-// The requests among the first `count` notices that nothing sets aside.
-spec fn spared(notices: [Notice], count: Int) -> [Request] {
-  if count <= 0 or count > notices.size { return [] }
-  before = spared(notices, count - 1)
-  wanted = notices[count - 1].request else return before
-  is_lost = any decider in 0..notices.size { sets_aside(notices, decider, count - 1) }
+// The requests among the first `count` notices that nothing sets aside, with their copies.
+spec fn spared(filed: [Filed<Notice>], count: Int) -> [Filed<Request>] {
+  if count <= 0 or count > filed.size { return [] }
+  before = spared(filed, count - 1)
+  wanted = as_request(filed[count - 1]) else return before
+  is_lost = any decider in 0..filed.size { sets_aside(originals(filed), decider, count - 1) }
   if is_lost { before } else { before + [wanted] }
 }
 
+pub spec fn as_request(filed: Filed<Notice>) -> Filed<Request>? {
+  Filed { original: try filed.original.request, copies: filed.copies }
+}
+
 // Those among the first `count` notices that `decider` sets aside.
-spec fn losses(notices: [Notice], decider: Int, count: Int) -> [Notice] {
-  if count <= 0 or count > notices.size { return [] }
-  before = losses(notices, decider, count - 1)
-  if sets_aside(notices, decider, count - 1) { before + [notices[count - 1]] } else { before }
+spec fn losses(filed: [Filed<Notice>], decider: Int, count: Int) -> [Filed<Notice>] {
+  if count <= 0 or count > filed.size { return [] }
+  before = losses(filed, decider, count - 1)
+  if sets_aside(originals(filed), decider, count - 1) {
+    before + [filed[count - 1]]
+  } else {
+    before
+  }
 }
 
 // Whether these are the entries of the deciders among the first `count` notices, in order.
-spec fn are_entries(entries: [SetAside], notices: [Notice], count: Int) -> Bool {
-  if count <= 0 or count > notices.size { return entries.size == 0 }
-  lost = losses(notices, count - 1, notices.size)
-  if lost.size == 0 { return are_entries(entries, notices, count - 1) }
+spec fn are_entries(entries: [SetAside], filed: [Filed<Notice>], count: Int) -> Bool {
+  if count <= 0 or count > filed.size { return entries.size == 0 }
+  lost = losses(filed, count - 1, filed.size)
+  if lost.size == 0 { return are_entries(entries, filed, count - 1) }
   entries.last() is some(last)
-    and last.decider == notices[count - 1]
+    and last.decider == filed[count - 1].original
     and last.notices == lost
-    and are_entries(entries[..entries.size - 1], notices, count - 1)
+    and are_entries(entries[..entries.size - 1], filed, count - 1)
 }
 
 // Whether a name's newest withdrawal or revision is a withdrawal.
@@ -161,61 +154,61 @@ pub spec fn is_withdrawn(notices: [Notice], key: Text) -> Bool {
   }
 }
 
-// Takes the notices oldest first.
-pub fn apply(notices: [Notice]) -> Outcome {
-  claim result.kept == spared(notices, notices.size)
-  claim are_entries(result.set_aside, notices, notices.size)
+// Takes the notices oldest first. A notice's copies decide nothing, and go where it goes.
+pub fn apply(filed: [Filed<Notice>]) -> Outcome {
+  claim result.kept == spared(filed, filed.size)
+  claim are_entries(result.set_aside, filed, filed.size)
 
   // No time goes to a withdrawn target, or to a request that nobody made.
   claim every wanted in result.kept {
-    any source in notices {
-      source.request == wanted and not is_withdrawn(notices, source.key)
+    any source in filed {
+      as_request(source) == wanted and not is_withdrawn(originals(filed), source.original.key)
     }
   }
 
   // Nothing is lost to another name's mail, or without a word.
   claim every aside in result.set_aside {
-    every notice in aside.notices { notice.key == aside.decider.key }
+    every each in aside.notices { each.original.key == aside.decider.key }
   }
 
-  claim every notice in notices {
-    (notice.request is some(wanted) and result.kept.has(wanted))
-      or any aside in result.set_aside { aside.notices.has(notice) }
+  claim every each in filed {
+    (as_request(each) is some(wanted) and result.kept.has(wanted))
+      or any aside in result.set_aside { aside.notices.has(each) }
   }
 
-  fates = find_fates(notices)
-  var kept = List<Request>(), lost_to = List.filled(notices.size, List<Notice>())
-  for at, notice in notices {
-    invariant every decider, lost in lost_to { lost == losses(notices, decider, at) }
+  fates = find_fates(filed.map(each => each.original))
+  var kept = List<Filed<Request>>(), lost_to = List.filled(filed.size, List<Filed<Notice>>())
+  for at, next in filed {
+    invariant every decider, lost in lost_to { lost == losses(filed, decider, at) }
 
     invariant every decider, lost in lost_to {
-      every each in lost { each.key == notices[decider].key }
+      every each in lost { each.original.key == filed[decider].original.key }
     }
 
     invariant every done in 0..at {
       match fates[done] {
-        some(decider) => lost_to[decider].has(notices[done])
-        none => notices[done].request is some(wanted) and kept.has(wanted)
+        some(decider) => lost_to[decider].has(filed[done])
+        none => as_request(filed[done]) is some(wanted) and kept.has(wanted)
       }
     }
 
     if fates[at] is some(decider) {
-      lost_to[decider].push(notice)
-    } else if notice.request is some(wanted) {
-      kept.push(wanted)
+      lost_to[decider].push(next)
+    } else if next.original.request is some(wanted) {
+      kept.push(Filed { original: wanted, copies: next.copies })
     }
   }
 
   var set_aside = List<SetAside>()
   for at, lost in lost_to {
-    invariant are_entries(set_aside, notices, at)
+    invariant are_entries(set_aside, filed, at)
 
     invariant every done in 0..at {
       lost_to[done].size == 0 or any aside in set_aside { aside.notices == lost_to[done] }
     }
 
     if not lost.is_empty() {
-      set_aside.push(SetAside { decider: notices[at], notices: lost })
+      set_aside.push(SetAside { decider: filed[at].original, notices: lost })
     }
   }
 
