@@ -2,7 +2,7 @@
 // mail to list, so it can't decide anything. said_again.stet tells a copy from a repeat or a
 // duplicate.
 import ./fields { MailNumber, Origin }
-import ./revisions { Notice, Terms }
+import ./notice { Notice, Terms }
 
 // A notice or a request, and where it's quoted or forwarded.
 pub data Filed<T> { original: T, copies: List<Origin> = [] }
@@ -18,8 +18,8 @@ pub spec fn is_among(mail: MailNumber, own: Origin, copies: [Origin]) -> Bool {
 spec fn matches(quoted: Notice, own: Notice) -> Bool {
   quoted.is_quoted
     and not own.is_quoted
-    and quoted.request is some(again)
-    and own.request is some(wanted)
+    and quoted.request() is some(again)
+    and own.request() is some(wanted)
     and quoted.key == own.key
     and again.position == wanted.position
     and again.expiry == wanted.expiry
@@ -43,7 +43,7 @@ spec fn copies_of(notices: [Notice], original: Int, count: Int) -> [Origin] {
   if count <= 0 or count > notices.size { return [] }
   before = copies_of(notices, original, count - 1)
   if not is_copy_of(notices, count - 1, original) { return before }
-  before + [notices[count - 1].origin]
+  before + [notices[count - 1].origin()]
 }
 
 // Whether these are those among the first `count` notices that aren't copies, with their copies.
@@ -64,7 +64,7 @@ pub fn fold(notices: [Notice]) -> List<Filed<Notice>> {
   claim every each in result { notices.has(each.original) }
   claim every source in notices {
     any each in result {
-      is_among(source.origin.mail, each.original.origin, each.copies)
+      is_among(source.origin().mail, each.original.origin(), each.copies)
     }
   }
 
@@ -79,10 +79,10 @@ pub fn fold(notices: [Notice]) -> List<Filed<Notice>> {
   for at, notice in notices {
     invariant every original, found in copies { found == copies_of(notices, original, at) }
     invariant every done in 0..at {
-      if original_of[done] is some(original) { copies[original].has(notices[done].origin) }
+      if original_of[done] is some(original) { copies[original].has(notices[done].origin()) }
     }
 
-    if original_of[at] is some(original) { copies[original].push(notice.origin) }
+    if original_of[at] is some(original) { copies[original].push(notice.origin()) }
   }
 
   var folded = List<Filed<Notice>>()
@@ -142,7 +142,7 @@ fn find_originals(notices: [Notice]) -> List<Size?> {
 data Likeness { terms: Terms, says_revised: Bool }
 
 fn likeness_of(notice: Notice) -> Likeness? {
-  Likeness { terms: try notice.terms(), says_revised: try notice.request?.says_revised }
+  Likeness { terms: try notice.terms(), says_revised: try notice.request()?.says_revised }
 }
 
 // Whether a quoted text with this likeness would match a notice.

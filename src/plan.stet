@@ -4,10 +4,11 @@ import ./fields { Draft, Line, MailNumber }
 import ./mail { Mail }
 import ./merge { Target, Tolerance }
 import ./night { Night, View }
+import ./notice { Notice }
 import ./numerals
 import ./position { Position }
 import ./request { Flaw }
-import ./revisions { Notice, SetAside }
+import ./revisions { SetAside }
 import ./threads
 import ./verdict { Obstacle, Span }
 
@@ -29,7 +30,7 @@ spec fn Plan.targets(self) -> [Target] {
 spec fn Plan.lists(self, mail: MailNumber) -> Bool {
   (any each in @flawed { each.draft.origin.mail == mail })
     or (any each in @set_aside {
-      any lost in each.notices { is_among(mail, lost.original.origin, lost.copies) }
+      any lost in each.notices { is_among(mail, lost.original.origin(), lost.copies) }
     })
     or any target in @targets() {
       any part in target.parts { is_among(mail, part.original.origin, part.copies) }
@@ -37,11 +38,11 @@ spec fn Plan.lists(self, mail: MailNumber) -> Bool {
 }
 
 spec fn as_notice(draft: Draft) -> Notice? {
-  if revisions.read(draft) returns notice { notice } else { none }
+  if Notice.read(draft) returns notice { notice } else { none }
 }
 
 spec fn as_flawed(draft: Draft) -> Flawed? {
-  if revisions.read(draft) fails flaw { Flawed { draft, flaw } } else { none }
+  if Notice.read(draft) fails flaw { Flawed { draft, flaw } } else { none }
 }
 
 spec fn is_in_j2000(place: Position, mails: [Mail]) -> Bool {
@@ -123,7 +124,7 @@ pub fn make(mails: [Mail], night: Night, tolerance: Tolerance) -> Plan {
 
   // A request keeps its position when its copies are filed under it.
   prove every notice in found {
-    if notice.request is some(wanted) { is_in_j2000(wanted.position, mails) }
+    if notice.request() is some(wanted) { is_in_j2000(wanted.position, mails) }
   }
 
   // What's true of each kept request is true of the target that it's merged into.
@@ -167,11 +168,11 @@ pub fn make(mails: [Mail], night: Night, tolerance: Tolerance) -> Plan {
 
   prove every notice in notices {
     every number: MailNumber {
-      if is_among(number, notice.original.origin, notice.copies) { plan.lists(number) }
+      if is_among(number, notice.original.origin(), notice.copies) { plan.lists(number) }
     }
   }
 
-  prove every notice in found { plan.lists(notice.origin.mail) }
+  prove every notice in found { plan.lists(notice.origin().mail) }
   prove every target in plan.targets() { merged.has(target) }
   plan
 }
@@ -181,7 +182,7 @@ fn read_drafts(drafts: [Draft]) -> (List<Notice>, List<Flawed>) {
   claim result.1 == drafts.filter_map(as_flawed)
   claim every draft in drafts { is_read(draft, result.0, result.1) }
   claim every notice in result.0 {
-    if notice.request is some(wanted) {
+    if notice.request() is some(wanted) {
       any draft in drafts { gives(draft, wanted.position) }
     }
   }
@@ -189,12 +190,12 @@ fn read_drafts(drafts: [Draft]) -> (List<Notice>, List<Flawed>) {
   var notices = List<Notice>(), flawed = List<Flawed>()
   for draft in drafts {
     invariant every notice in notices {
-      if notice.request is some(wanted) {
+      if notice.request() is some(wanted) {
         any source in drafts { gives(source, wanted.position) }
       }
     }
 
-    notices.push(revisions.read(draft) catch flaw {
+    notices.push(Notice.read(draft) catch flaw {
       flawed.push(Flawed { draft, flaw })
       continue
     })
@@ -219,5 +220,5 @@ spec fn gives(draft: Draft, place: Position) -> Bool {
 spec fn is_read(draft: Draft, notices: [Notice], flawed: [Flawed]) -> Bool {
   (any each in flawed { each.draft == draft })
     or ((draft.is_withdrawal() or not request.is_out_of_range(draft))
-      and any notice in notices { notice.origin.mail == draft.origin.mail })
+      and any notice in notices { notice.origin().mail == draft.origin.mail })
 }

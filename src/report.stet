@@ -6,11 +6,12 @@ import ./mail { Mail }
 import ./merge { Target, Tolerance }
 import ./moon
 import ./night { Night, View }
+import ./notice { Notice }
 import ./plan { Accepted, Flawed, Plan }
 import ./position { AngleError }
 import ./refusals { Refusals }
 import ./request { Flaw }
-import ./revisions { Notice, SetAside }
+import ./revisions { SetAside }
 import ./sky { Site }
 import ./times
 import ./verdict { Obstacle }
@@ -121,7 +122,7 @@ spec fn has_withdrawal(notices: [Filed<Notice>], key: Text, number: MailNumber) 
   any each in notices {
     each.original.is_withdrawal()
       and each.original.key == key
-      and each.original.origin.mail == number
+      and each.original.origin().mail == number
   }
 }
 
@@ -141,7 +142,9 @@ fn find_withdrawals(set_aside: [SetAside]) -> Withdrawals {
       }
 
       notice = each.original
-      if notice.is_withdrawal() { mails.get_or_insert(notice.key, []).push(notice.origin.mail) }
+      if notice.is_withdrawal() {
+        mails.get_or_insert(notice.key, []).push(notice.origin().mail)
+      }
     }
   }
 
@@ -154,7 +157,7 @@ pub proof fn no_withdrawal_is_missed(notices: [Notice]) {
   spec set_aside = revisions.apply(standing).set_aside
   claim every notice in notices {
     if notice.is_withdrawal() {
-      points_to(find_withdrawals(set_aside), notice.key, notice.origin.mail)
+      points_to(find_withdrawals(set_aside), notice.key, notice.origin().mail)
     }
   }
 }
@@ -219,7 +222,7 @@ fn target_entry(target: Target, others: Others, take details: List<(Text, Text)>
   details.push(("expires", expiry(target)))
   details.push(("mail", numbers(target.mails())))
   if others.set_aside.get(target.key) is some(aside)
-      and aside.decider.request is some(revision)
+      and aside.decider.request() is some(revision)
       and target.parts.any(part => part.original == revision) {
     details.push(("note", "replaces mail {numbers(aside.mails())}"))
   }
@@ -247,11 +250,11 @@ fn set_aside_entry(aside: SetAside, refused: Refusals) -> Entry {
 
   how = if aside.decider.is_withdrawal() { "withdrawn" } else { "replaced" }
   var details: List<(Text, Text)> = [
-    ("reason", "{how} by mail {aside.decider.origin.mail}"),
+    ("reason", "{how} by mail {aside.decider.origin().mail}"),
     ("mail", numbers(aside.mails())),
   ]
   add_see_also(edit details, refused.about_set_aside(aside))
-  Entry { heading: aside.decider.name, details }
+  Entry { heading: aside.decider.name(), details }
 }
 
 fn add_see_also(edit details: List<(Text, Text)>, related: Set<MailNumber>) {

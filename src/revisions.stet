@@ -1,54 +1,15 @@
 // Sets aside the requests that other mail withdraws or revises, so that they're never merged or
 // judged.
 import ./copies { Filed, originals }
-import ./fields { Draft, MailNumber, Origin, name_key }
-import ./position { Position }
-import ./request { Flaw, Request }
-
-// What a draft says, unless it's refused for how it's written.
-pub type Notice {
-  pub readonly origin: Origin,
-  pub readonly name: Text,
-  pub readonly key: Text,          // the name, without case or spacing
-  pub readonly request: Request?,  // A withdrawal has none.
-  pub readonly is_quoted: Bool,
-}
-  claim @key == name_key(@name)
-  claim if @request is some(wanted) { wanted.origin == @origin and wanted.name == @name }
-
-pub fn Notice.is_withdrawal(self) -> Bool { @request is none }
-
-pub fn read(draft: Draft) -> Notice {
-  claim if succeeds { result.origin == draft.origin }
-  claim if succeeds { result.is_quoted == draft.is_quoted }
-  claim if draft.status is some(:withdrawn | :retracted | :cancelled | :canceled) {
-    if draft.name() is some(name) {
-      succeeds and result.is_withdrawal() and result.name == name
-    } else {
-      fails :missing(:target)
-    }
-  } else if succeeds {
-    request.read(draft) returns wanted and result.request == wanted
-  } else {
-    request.read(draft) fails flaw and fails own and own == flaw
-  }
-
-  wanted: Request? = if draft.is_withdrawal() { none } else { request.read(draft) }
-  name = (wanted?.name else draft.name()) else fail Flaw.missing(:target)
-  Notice {
-    origin: draft.origin,
-    key: name_key(name),
-    name,
-    request: wanted,
-    is_quoted: draft.is_quoted,
-  }
-}
+import ./fields { MailNumber, Origin }
+import ./notice { Notice, Terms }
+import ./request { Request }
 
 // One name's withdrawals and the requests that it has lost, and the notice that decided so.
 pub data SetAside { decider: Notice, notices: List<Filed<Notice>> }
 
 pub fn SetAside.origins(self) -> List<Origin> {
-  @notices.flat_map(each => [each.original.origin] + each.copies)
+  @notices.flat_map(each => [each.original.origin()] + each.copies)
 }
 
 pub fn SetAside.mails(self) -> List<MailNumber> { @origins().map(origin => origin.mail) }
@@ -58,24 +19,24 @@ pub data Outcome { kept: List<Filed<Request>>, set_aside: List<SetAside> }
 
 // These functions take the notices oldest first, and indexes into them.
 spec fn is_request_for(notice: Notice, key: Text) -> Bool {
-  notice.request is not none and notice.key == key
+  notice.request() is not none and notice.key == key
 }
 
 spec fn is_renewal(notices: [Notice], at: Int) -> Bool {
   0 <= at < notices.size
-    and notices[at].request is some(wanted)
+    and notices[at].request() is some(wanted)
     and wanted.sent is some(sent)
     and sent < wanted.expiry
     and (any before in 0..at { is_request_for(notices[before], notices[at].key) })
     and every before in 0..at {
-      if notices[before].request is some(older) and notices[before].key == notices[at].key {
+      if notices[before].request() is some(older) and notices[before].key == notices[at].key {
         older.expiry <= sent
       }
     }
 }
 
 spec fn is_withdrawal_or_revision(notices: [Notice], at: Int) -> Bool {
-  0 <= at < notices.size and match notices[at].request {
+  0 <= at < notices.size and match notices[at].request() {
     none => true
     some(wanted) => wanted.says_revised or is_renewal(notices, at)
   }
@@ -88,8 +49,8 @@ spec fn decides(notices: [Notice], at: Int) -> Bool {
 }
 
 spec fn has_same_terms(a: Notice, b: Notice) -> Bool {
-  a.request is some(one)
-    and b.request is some(other)
+  a.request() is some(one)
+    and b.request() is some(other)
     and a.key == b.key
     and one.position == other.position
     and one.expiry == other.expiry
@@ -122,7 +83,7 @@ spec fn spared(filed: [Filed<Notice>], count: Int) -> [Filed<Request>] {
 }
 
 pub spec fn as_request(filed: Filed<Notice>) -> Filed<Request>? {
-  Filed { original: try filed.original.request, copies: filed.copies }
+  Filed { original: try filed.original.request(), copies: filed.copies }
 }
 
 // Those among the first `count` notices that `decider` sets aside.
@@ -194,7 +155,7 @@ pub fn apply(filed: [Filed<Notice>]) -> Outcome {
 
     if fates[at] is some(decider) {
       lost_to[decider].push(next)
-    } else if next.original.request is some(wanted) {
+    } else if next.original.request() is some(wanted) {
       kept.push(Filed { original: wanted, copies: next.copies })
     }
   }
@@ -215,14 +176,6 @@ pub fn apply(filed: [Filed<Notice>]) -> Outcome {
   Outcome { kept, set_aside }
 }
 
-// What a copy or a duplicate of a request has in common with it.
-pub data Terms { key: Text, position: Position, expiry: Moment }
-
-pub fn Notice.terms(self) -> Terms? {
-  wanted = try @request
-  Terms { key: @key, position: wanted.position, expiry: wanted.expiry }
-}
-
 // For each notice that's set aside, returns the index of the one that decides so.
 fn find_fates(notices: [Notice]) -> List<Size?> {
   claim result.size == notices.size
@@ -237,7 +190,7 @@ fn find_fates(notices: [Notice]) -> List<Size?> {
   }
 
   // Every withdrawal is listed.
-  claim every at, fate in result { notices[at].request is not none or fate is not none }
+  claim every at, fate in result { notices[at].request() is not none or fate is not none }
 
   deciders = find_deciders(notices)
   var fates = List<Size?>(), replaced = Set<Terms?>()
@@ -312,18 +265,18 @@ fn find_deciders(notices: [Notice]) -> Map<Text, Size> {
 
     // The map has the latest expiry of each name so far.
     invariant every done in 0..at {
-      if notices[done].request is some(older) {
+      if notices[done].request() is some(older) {
         last_expiry.get(notices[done].key) is some(last) and older.expiry <= last
       }
     }
 
     invariant every key, last in last_expiry {
       any done in 0..at {
-        notices[done].request is some(older) and notices[done].key == key and older.expiry == last
+        notices[done].request() is some(older) and notices[done].key == key and older.expiry == last
       }
     }
 
-    if notice.request is some(wanted) {
+    if notice.request() is some(wanted) {
       last = last_expiry.get(notice.key)
       if wanted.says_revised or renews(wanted, last) { deciders[notice.key] = at }
       last_expiry[notice.key] = max(last else wanted.expiry, wanted.expiry)
