@@ -1,9 +1,8 @@
 // Finds the refused mails that may be about a target, so that its entry can point to them.
-import ./fields { MailNumber, ThreadNumber, name_key }
+import ./fields { MailNumber, Origin, ThreadNumber, name_key }
 import ./mail { Mail }
 import ./merge { Target }
 import ./plan { Flawed }
-import ./revisions { SetAside }
 
 // A refused mail is filed under the name that it gives, or else under its thread.
 type Topic = name(key: Text) | thread(ThreadNumber)
@@ -24,7 +23,7 @@ spec fn is_on(flawed: Flawed, topic: Topic) -> Bool {
 pub proof fn none_is_missed(mails: [Mail], flawed: [Flawed], target: Target) {
   claim every each in flawed {
     if each.draft.name() is some(name) and name_key(name) == target.key {
-      collect(mails, flawed).about(target).has(each.draft.origin.mail)
+      collect(mails, flawed).about(target.key, target.origins()).has(each.draft.origin.mail)
     }
   }
 }
@@ -59,35 +58,16 @@ fn Refusals.add(edit self, take topic: Topic, number: MailNumber) {
   _ = @filed.get_or_insert(topic, Set()).add(number)
 }
 
-pub fn Refusals.about(self, target: Target) -> Set<MailNumber> {
+// Takes the key of an entry's name, and the origins of all that the entry lists.
+pub fn Refusals.about(self, key: Text, origins: [Origin]) -> Set<MailNumber> {
   claim every number: MailNumber {
     result.has(number)
-      == (@has(:name(target.key), number)
-        or any origin in target.origins() { @has(:thread(origin.thread), number) })
+      == (@has(:name(key), number)
+        or any origin in origins { @has(:thread(origin.thread), number) })
   }
 
-  threads = Set.of(target.origins().map(origin => origin.thread)).keys()
-  prove every origin in target.origins() { threads.has(origin.thread) }
-  @filed_under(target.key, threads)
-}
-
-pub fn Refusals.about_set_aside(self, aside: SetAside) -> Set<MailNumber> {
-  claim every number: MailNumber {
-    result.has(number)
-      == (@has(:name(aside.decider.key), number)
-        or any origin in aside.origins() { @has(:thread(origin.thread), number) })
-  }
-
-  threads = Set.of(aside.origins().map(origin => origin.thread)).keys()
-  @filed_under(aside.decider.key, threads)
-}
-
-fn Refusals.filed_under(self, key: Text, threads: [ThreadNumber]) -> Set<MailNumber> {
-  claim every number: MailNumber {
-    result.has(number)
-      == (@has(:name(key), number) or any thread in threads { @has(:thread(thread), number) })
-  }
-
+  threads = Set.of(origins.map(origin => origin.thread)).keys()
+  prove every origin in origins { threads.has(origin.thread) }
   var found = Set<MailNumber>()
   if @filed.get(:name(key)) is some(numbers) { found.add_all(numbers) }
   for done, thread in threads {

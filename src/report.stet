@@ -185,7 +185,10 @@ spec fn tells_of_withdrawals(entry: Entry, target: Target, others: Others) -> Bo
 fn accepted_entry(accepted: Accepted, others: Others) -> Entry {
   claim tells_of_withdrawals(result, accepted.target, others)
   claim is_headed_by(result, accepted.target)
-  claim ends_with_refusals(result, others.refused.about(accepted.target))
+  claim ends_with_refusals(
+    result,
+    others.refused.about(accepted.target.key, accepted.target.origins()),
+  )
 
   // The best time comes first, and then every usable span and no other.
   spec spans = accepted.usable
@@ -210,7 +213,8 @@ fn accepted_entry(accepted: Accepted, others: Others) -> Entry {
 }
 
 fn target_entry(target: Target, others: Others, take details: List<(Text, Text)>) -> Entry {
-  claim is_headed_by(result, target) and ends_with_refusals(result, others.refused.about(target))
+  claim is_headed_by(result, target)
+    and ends_with_refusals(result, others.refused.about(target.key, target.origins()))
   claim tells_of_withdrawals(result, target, others)
   claim (old details).is_prefix_of(result.details)
   claim every added in result.details[(old details).size..] {
@@ -241,19 +245,19 @@ fn target_entry(target: Target, others: Others, take details: List<(Text, Text)>
     details.push(("note", "see also the withdrawal in mail {numbers(mails)}"))
   }
 
-  add_see_also(edit details, others.refused.about(target))
+  add_see_also(edit details, others.refused.about(target.key, target.origins()))
   Entry { heading, details }
 }
 
 fn set_aside_entry(aside: SetAside, refused: Refusals) -> Entry {
-  claim ends_with_refusals(result, refused.about_set_aside(aside))
+  claim ends_with_refusals(result, refused.about(aside.decider.key, aside.origins()))
 
   how = if aside.decider.is_withdrawal() { "withdrawn" } else { "replaced" }
   var details: List<(Text, Text)> = [
     ("reason", "{how} by mail {aside.decider.origin().mail}"),
     ("mail", numbers(aside.mails())),
   ]
-  add_see_also(edit details, refused.about_set_aside(aside))
+  add_see_also(edit details, refused.about(aside.decider.key, aside.origins()))
   Entry { heading: aside.decider.name(), details }
 }
 
