@@ -1,65 +1,62 @@
 // Turns an HTML body into the plain text that a mail program would have sent beside it.
 import html
-import ./html_rows { Row }
+import ./html_rows { Page }
 
 pub fn convert(source: Str) -> Text {
-  var out = "", open = Nesting {}, struck = Marked {}, raised = Marked {}, row = Row.new()
+  var page = Page.new(), open = Nesting {}, struck = Marked {}, raised = Marked {}
 
   // A superscript is held back until it or its line ends, to see whether it has a digit.
   var superscript = ""
   for token in html.tokenizer(source) {
     match token {
       :start(tag) => {
-        if gap_at(tag.name) is not none {
-          write_superscript(edit out, edit row, edit superscript, open)
-        }
+        if gap_at(tag.name) is not none { write_superscript(edit page, edit superscript, open) }
 
-        row.start_tag(edit out, tag.name, open.new_line())
+        page.start_tag(tag.name, open.new_line())
         open.count(tag.name, 1)
         style = (tag.get("style") else "").lower_ascii()
         struck.start(tag.name, style.contains("line-through"))
         raised.start(tag.name, tag.name == "sup" or style.replace(" ", "").contains(":super"))
-        separate(edit out, edit row, tag.name, open)
+        separate(edit page, tag.name, open)
       }
       :end(name) => {
         raised.end(name)
         if gap_at(name) is not none or not raised.is_open() {
-          write_superscript(edit out, edit row, edit superscript, open)
+          write_superscript(edit page, edit superscript, open)
         }
 
-        row.end_tag(edit out, name, open.new_line())
+        page.end_tag(name, open.new_line())
         open.count(name, -1)
         struck.end(name)
-        separate(edit out, edit row, name, open)
+        separate(edit page, name, open)
       }
       :text(_) if open.hidden > 0 or struck.is_open() => {}
       :text(text) if raised.is_open() => superscript.add(text)
-      :text(text) => write(edit out, edit row, text, open)
+      :text(text) => write(edit page, text, open)
       :comment(_) => {}
     }
   }
 
-  write_superscript(edit out, edit row, edit superscript, open)
-  row.end_tag(edit out, "table", open.new_line())  // The last one may have been left open.
-  out
+  write_superscript(edit page, edit superscript, open)
+  page.finish(open.new_line())
 }
 
-fn write(edit out: Text, edit row: Row, text: Str, open: Nesting) {
+fn write(edit page: Page, text: Str, open: Nesting) {
   if open.preformatted > 0 {
     for index, line in text.split('\n').list() {
-      if index > 0 { row.break_line(edit out, "pre", open.new_line()) }
-      row.write(edit out, line)
+      if index > 0 { page.break_line("pre", open.new_line()) }
+      page.write(line)
     }
   } else {
-    shown = if out.ends_with(open.new_line()) { text.trim_start() } else { text }
-    row.write(edit out, shown.replace("\n", " "))
+    shown = if page.ends_with(open.new_line()) { text.trim_start() } else { text }
+    page.write(shown.replace("\n", " "))
   }
 }
 
 // The ^ keeps a raised digit from becoming part of a number.
-fn write_superscript(edit out: Text, edit row: Row, edit held: Text, open: Nesting) {
+fn write_superscript(edit page: Page, edit held: Text, open: Nesting) {
   has_digit = held.bytes.any(byte => byte.is_digit())
-  write(edit out, edit row, if has_digit { "^{held}" } else { held }, open)
+  write(edit page, if has_digit { "^{held}" } else { held }, open)
   held.clear()
 }
 
@@ -125,17 +122,17 @@ fn gap_at(tag: Str) -> Gap? {
   }
 }
 
-fn separate(edit out: Text, edit row: Row, tag: Str, open: Nesting) {
+fn separate(edit page: Page, tag: Str, open: Nesting) {
   gap = gap_at(tag) else return
   new_line = open.new_line()
-  starts_line = out.ends_with(new_line)
+  starts_line = page.ends_with(new_line)
   match gap {
-    :space => if not starts_line { out.add(" ") }
-    :line_break => row.break_line(edit out, tag, new_line)
-    :end_of_line => row.break_line(edit out, tag, if starts_line { "" } else { new_line })
+    :space => if not starts_line { page.write(" ") }
+    :line_break => page.break_line(tag, new_line)
+    :end_of_line => page.break_line(tag, if starts_line { "" } else { new_line })
     :blank_line => {
-      missing = if out.ends_with(new_line.repeat(2)) { 0 } else if starts_line { 1 } else { 2 }
-      row.break_line(edit out, tag, new_line.repeat(missing))
+      missing = if page.ends_with(new_line.repeat(2)) { 0 } else if starts_line { 1 } else { 2 }
+      page.break_line(tag, new_line.repeat(missing))
     }
   }
 }
