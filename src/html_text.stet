@@ -3,7 +3,7 @@ import html
 import ./html_rows { Page }
 
 pub fn convert(source: Str) -> Text {
-  var page = Page.new(), open = Nesting {}, struck = Marked {}, raised = Marked {}
+  var page = Page.new(), open = Nesting {}, hidden = Hidden {}, raised = Marked {}
 
   // A superscript is held back until it or its line ends, to see whether it has a digit.
   var superscript = ""
@@ -15,7 +15,7 @@ pub fn convert(source: Str) -> Text {
         page.start_tag(tag.name, open.new_line())
         open.count(tag.name, 1)
         style = (tag.get("style") else "").lower_ascii()
-        struck.start(tag.name, style.contains("line-through"))
+        hidden.start(tag.name, style)
         raised.start(tag.name, tag.name == "sup" or style.replace(" ", "").contains(":super"))
         separate(edit page, tag.name, open)
       }
@@ -27,10 +27,10 @@ pub fn convert(source: Str) -> Text {
 
         page.end_tag(name, open.new_line())
         open.count(name, -1)
-        struck.end(name)
+        hidden.end(name)
         separate(edit page, name, open)
       }
-      :text(_) if open.hidden > 0 or struck.is_open() => {}
+      :text(_) if hidden.is_open() => {}
       :text(text) if raised.is_open() => superscript.add(text)
       :text(text) => write(edit page, text, open)
       :comment(_) => {}
@@ -61,19 +61,34 @@ fn write_superscript(edit page: Page, edit held: Text, open: Nesting) {
 }
 
 // How many elements of each kind are open.
-data Nesting { quotes: Int = 0, preformatted: Int = 0, hidden: Int = 0 }
+data Nesting { quotes: Int = 0, preformatted: Int = 0 }
 
 // An end tag that has no start is ignored, as it is by a browser.
 fn Nesting.count(edit self, tag: Str, change: Int) {
   match tag {
     "blockquote" => @quotes = max(@quotes + change, 0)
     "pre" => @preformatted = max(@preformatted + change, 0)
-
-    // What's struck out has been withdrawn.
-    "style" | "script" | "title" | "s" | "strike" | "del" => @hidden = max(@hidden + change, 0)
     else => {}
   }
 }
+
+// The open elements whose text isn't read, since it isn't shown or is struck out. If its end tag
+// is missing, one that hides by its tag goes on, but a styled one ends with its parent.
+data Hidden { by_tag: Int = 0, by_style: Marked = Marked {} }
+
+fn Hidden.is_open(self) -> Bool { @by_tag > 0 or @by_style.is_open() }
+
+fn Hidden.start(edit self, tag: Str, style: Str) {
+  if hides_text(tag) { @by_tag += 1 }
+  @by_style.start(tag, style.contains("line-through"))
+}
+
+fn Hidden.end(edit self, tag: Str) {
+  if hides_text(tag) and @by_tag > 0 { @by_tag -= 1 }
+  @by_style.end(tag)
+}
+
+fn hides_text(tag: Str) -> Bool { tag is "style" | "script" | "title" | "s" | "strike" | "del" }
 
 // An open element that marks its text in some way, followed by those that are open inside it.
 data Marked { elements: List<Text> = [] }
