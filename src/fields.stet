@@ -9,6 +9,29 @@ pub table Field   | title: Str {
   priority        | "priority"
 }
 
+type Label =
+  | field(Field)
+  | coordinates  // both on one line
+  | position     // the same, unless it's a job in a signature
+  | status
+  | equinox
+  | epoch
+
+// Every label that's read, as `split_label` spells it.
+table known_label(spelling: Str) -> Label? {
+  "target" or "targetname" or "transient" or "object" => :field(:target)
+  "ra" or "rightascension"         => :field(:right_ascension)
+  "dec" or "decl" or "declination" => :field(:declination)
+  "expires" or "expiry" or "expiration" or "deadline" or "validuntil" => :field(:expiry)
+  "priority"                       => :field(:priority)
+  "coordinates" or "coords" or "ra/dec" or "ra,dec" => :coordinates
+  "position"                       => :position
+  "status"                         => :status
+  "equinox"                        => :equinox
+  "epoch"                          => :epoch
+  else                             => none
+}
+
 pub const position_and_expiry: List<Field> = [:right_ascension, :declination, :expiry]
 
 // The words that a Status line may begin with. It isn't a Field, since a thread never passes it on.
@@ -116,39 +139,37 @@ pub fn drafts(mail: MailNumber, sent: Moment?, text: Str) -> List<Draft> {
 // Names are the same if they differ only in case and spacing, as "AT 2027abc" and "at2027ABC" do.
 pub fn name_key(name: Str) -> Text { unicode.name_key(unicode.words(name).join("")) }
 
-// A line that has a label and a value. The label may not be a known one.
-data Labeled { label: Text, remark: Text, written: Text }
+// A line that has a known label and a value.
+data Labeled { label: Label, remark: Text, written: Text }
 
 const label_ends = ascii_set(":=")
 
 fn split_line(line: Str) -> Labeled? {
   at = try line.find_in(label_ends)
-  (label, remark) = split_label(line[..at])
+  (spelling, remark) = split_label(line[..at])
+  label = try known_label(spelling)
   written = unicode.words(without_emphasis(line[..at], line[at + 1..])).join(" ")
   if written.is_empty() { none } else { Labeled { label, remark, written } }
 }
 
-// Whether a paragraph's first known label, other than Status and Priority, is a target's.
+// Whether a paragraph's first label, other than Status and Priority, is a target's.
 fn opens_with_target(paragraph: [Labeled]) -> Bool {
-  first = paragraph.first_where(line => {
-    kind_labeled(line.label) is not none and line.label is not "status" | "priority"
-  })
-
-  first is some(line) and field_labeled(line.label) is some(:target)
+  first = paragraph.first_where(line => line.label is not :status | :field(:priority))
+  first is some(line) and line.label is :field(:target)
 }
 
 // An epoch is usually the date of an observation.
 fn states_other_equinox(line: Labeled) -> Bool {
   value = line.written.upper_ascii()
   match line.label {
-    "equinox" => value is not "J2000" | "J2000.0" | "2000" | "2000.0" | "ICRS"
-    "epoch" => value is "B1950" | "B1950.0" | "1950" | "1950.0"
+    :equinox => value is not "J2000" | "J2000.0" | "2000" | "2000.0" | "ICRS"
+    :epoch => value is "B1950" | "B1950.0" | "1950" | "1950.0"
     else => false
   }
 }
 
 fn read_status(line: Labeled) -> Status? {
-  if line.label != "status" { return none }
+  if line.label is not :status { return none }
   words =
     unicode.split_where(line.written, c => c.is_space() or unicode.is_punctuation_or_symbol(c))
   Status.from_name((try words.first_where(word => not word.is_empty())).lower_ascii())
@@ -156,19 +177,16 @@ fn read_status(line: Labeled) -> Status? {
 
 fn read_line(line: Labeled) -> List<(Field, Text)> {
   Labeled { label, remark, written } = line
-
-  // In a signature, "Position" is a job.
-  is_position = label == "position" and written.bytes.any(byte => byte.is_digit())
-  if is_position or is_pair_label(label) {
-    (first, second) = split_pair(written) else (written[..], written[..0])
-    return [
-      (:right_ascension, with_remark(first, remark)),
-      (:declination, with_remark(second, remark)),
-    ]
+  match label {
+    :field(:target) => [(:target, written)]
+    :field(field) => [(field, with_remark(written, remark))]
+    :position if not written.bytes.any(byte => byte.is_digit()) => []
+    :coordinates | :position => {
+      (first, second) = split_pair(written) else (written[..], written[..0])
+      [(:right_ascension, with_remark(first, remark)), (:declination, with_remark(second, remark))]
+    }
+    :status | :equinox | :epoch => []
   }
-
-  field = field_labeled(label) else return []
-  [(field, if field is :target { written } else { with_remark(written, remark) })]
 }
 
 const emphasis = ascii_set("*_")
@@ -196,28 +214,14 @@ pub type ValueKind = quantity | word
 // text, from the : or = on.
 pub fn leading_label(text: Str) -> (ValueKind, Str)? {
   at = try text.find_in(label_ends)
-  (try kind_labeled(split_label(text[..at]).0), text[at..])
+  (value_kind(try known_label(split_label(text[..at]).0)), text[at..])
 }
 
-fn kind_labeled(label: Str) -> ValueKind? {
-  match field_labeled(label) {
-    some(:right_ascension | :declination | :expiry) => :quantity
-    some(:target | :priority) => :word
-    none if label == "position" or is_pair_label(label) => :quantity
-    none if label is "equinox" | "epoch" | "status" => :word
-    none => none
+fn value_kind(label: Label) -> ValueKind {
+  match label {
+    :field(:right_ascension | :declination | :expiry) | :coordinates | :position => :quantity
+    :field(:target | :priority) | :status | :equinox | :epoch => :word
   }
-}
-
-fn is_pair_label(label: Str) -> Bool { label is "coordinates" | "coords" | "ra/dec" | "ra,dec" }
-
-table field_labeled(label: Str) -> Field? {
-  "target" or "targetname" or "transient" or "object" => :target
-  "ra" or "rightascension"         => :right_ascension
-  "dec" or "decl" or "declination" => :declination
-  "expires" or "expiry" or "expiration" or "deadline" or "validuntil" => :expiry
-  "priority"                       => :priority
-  else                             => none
 }
 
 // Splits "* R.A. (deg)" into "ra" and "deg". A whole line of HTML superscript has a ^ before it.
