@@ -82,8 +82,7 @@ pub fn Draft.name(self) -> Text? { @values(:target).first() }
 pub fn Draft.is_withdrawal(self) -> Bool { @status?.withdraws else false }
 pub fn Draft.says_revised(self) -> Bool { @status is some(status) and not status.withdraws }
 
-// Takes one writer's text. Each target line after the first begins another draft, along with any
-// Status and Priority lines that open its paragraph.
+// Takes one writer's text.
 pub fn drafts(mail: MailNumber, sent: Moment?, text: Str) -> List<Draft> {
   claim every draft in result { draft.origin.mail == mail }
   claim every a in result {
@@ -92,48 +91,78 @@ pub fn drafts(mail: MailNumber, sent: Moment?, text: Str) -> List<Draft> {
     }
   }
 
-  var found = List<Draft>()
-  var current = Draft { origin: Origin { mail }, lines: [], sent }
-  var other_equinox: Equinox? = none
+  sections = split_by_target(text)
+  other_equinox = find_other_equinox(sections)
+  var found = sections.map(section => read_section(section, mail, sent, other_equinox))
+  found.retain(draft => not draft.says_nothing())
+  found
+}
+
+fn Draft.says_nothing(self) -> Bool {
+  @lines.is_empty() and @other_equinox is none and @status is none
+}
+
+// The labeled lines that are about one target.
+type Section = List<Labeled>
+
+// Each target line after the first begins another section, along with any Status and Priority lines
+// that open its paragraph.
+fn split_by_target(text: Str) -> List<Section> {
+  var sections = List<Section>(), current = List<Labeled>(), has_target = false
   for paragraph in text.lines().split_where(line => unicode.trim(line).is_empty()) {
     lines = paragraph.filter_map(split_line)
-    if current.has(:target) and opens_with_target(lines) {
-      found.push(replace(edit current, Draft { origin: Origin { mail }, lines: [], sent }))
-    }
-
-    for line in lines {
-      if other_equinox is none and states_other_equinox(line) {
-        other_equinox = Frozen.of(line.written)
+    var opens_section = opens_with_target(lines)
+    for line in take lines {
+      is_target = line.label is :field(:target)
+      if has_target and (is_target or opens_section) {
+        sections.push(replace(edit current, []))
+        has_target = false
       }
 
-      if not current.is_withdrawal() and read_status(line) is some(status) {
-        current.status = status
-      }
-
-      for (field, value) in read_line(line) {
-        if field is :target and current.has(:target) {
-          found.push(replace(edit current, Draft { origin: Origin { mail }, lines: [], sent }))
-        }
-
-        current.lines.push(Line { field, value, sent })
-      }
+      opens_section = false
+      if is_target { has_target = true }
+      current.push(line)
     }
   }
 
-  if not current.lines.is_empty() or other_equinox is not none or current.status is not none {
-    found.push(current)
+  sections.push(current)
+  sections
+}
+
+// The first one that's stated goes for all of a writer's requests.
+fn find_other_equinox(sections: [Section]) -> Equinox? {
+  for section in sections {
+    if section.first_where(states_other_equinox) is some(line) { return Frozen.of(line.written) }
+  }
+
+  none
+}
+
+fn read_section(
+  section: [Labeled],
+  mail: MailNumber,
+  sent: Moment?,
+  other_equinox: Equinox?,
+) -> Draft {
+  var draft = Draft { origin: Origin { mail }, lines: [], status: deciding_status(section), sent }
+  for line in section {
+    for (field, value) in read_line(line) { draft.lines.push(Line { field, value, sent }) }
   }
 
   // A withdrawal keeps only its name, so that nothing else in it can reach its thread.
-  for edit draft in found {
-    if draft.is_withdrawal() {
-      draft.lines.retain(line => line.field is :target)
-    } else {
-      draft.other_equinox = other_equinox
-    }
+  if draft.is_withdrawal() {
+    draft.lines.retain(line => line.field is :target)
+  } else {
+    draft.other_equinox = other_equinox
   }
 
-  found
+  draft
+}
+
+// The first withdrawal wins, or else the last status.
+fn deciding_status(section: [Labeled]) -> Status? {
+  statuses = section.filter_map(read_status)
+  statuses.first_where(status => status.withdraws) else statuses.last()
 }
 
 // Names are the same if they differ only in case and spacing, as "AT 2027abc" and "at2027ABC" do.
