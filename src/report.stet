@@ -1,12 +1,11 @@
 // Words the plan for the duty astronomer.
 import printf
-import ./copies { Filed }
+import ./cross_references { CrossReferences }
 import ./fields { Field, MailNumber }
 import ./mail { Mail }
 import ./merge { Target, Tolerance }
 import ./moon
 import ./night { Night, View }
-import ./notice { Notice }
 import ./plan { Accepted, Flawed, Plan }
 import ./position { AngleError }
 import ./refusals { Refusals }
@@ -46,19 +45,12 @@ pub fn write(
     out.add("Check  the sun is up during this window. Are the times UTC, and is west negative?\n")
   }
 
-  refused = refusals.collect(mails, plan.flawed)
-  others = Others {
-    namesakes: count_names(plan),
-    set_aside: Map.of(plan.set_aside, each => (each.decider.key, each)),
-    withdrawals: find_withdrawals(plan.set_aside),
-    refused,
-  }
-
+  references = CrossReferences(mails, plan)
   unobservable = plan.unobservable.map(each => {
-    target_entry(each.target, others, [("reason", explain_obstacle(each.obstacle))])
+    target_entry(each.target, references, [("reason", explain_obstacle(each.obstacle))])
   })
 
-  accepted = plan.accepted.map(each => accepted_entry(each, others))
+  accepted = plan.accepted.map(each => accepted_entry(each, references))
   add_section(edit out, "ACCEPTED", accepted)
   add_section(
     edit out,
@@ -67,7 +59,11 @@ pub fn write(
   )
 
   if not plan.set_aside.is_empty() {
-    add_section(edit out, "SET ASIDE", plan.set_aside.map(each => set_aside_entry(each, refused)))
+    add_section(
+      edit out,
+      "SET ASIDE",
+      plan.set_aside.map(each => set_aside_entry(each, references.refused)),
+    )
   }
 
   silent = mails.filter(each => each.is_silent())
@@ -92,76 +88,6 @@ fn add_section(edit out: Text, name: Str, entries: [Entry]) {
   }
 }
 
-// How many targets have each name. There's more than one if a position has moved by more than the
-// tolerance, and then the astronomer has to choose.
-type Namesakes = Map<Text, Int>
-
-// What a target's notes tell of. The maps go by the keys of names.
-data Others {
-  namesakes: Namesakes,
-  set_aside: Map<Text, SetAside>,
-  withdrawals: Withdrawals,
-  refused: Refusals,
-}
-
-fn count_names(plan: Plan) -> Namesakes {
-  var counts = Map<Text, Int>()
-  for each in plan.accepted { counts.increment(each.target.key) }
-  for each in plan.unobservable { counts.increment(each.target.key) }
-  counts
-}
-
-// The mails that withdrew each name.
-type Withdrawals = Map<Text, List<MailNumber>>
-
-spec fn points_to(withdrawals: Withdrawals, key: Text, number: MailNumber) -> Bool {
-  withdrawals.get(key) is some(mails) and mails.has(number)
-}
-
-spec fn has_withdrawal(notices: [Filed<Notice>], key: Text, number: MailNumber) -> Bool {
-  any each in notices {
-    each.original.is_withdrawal()
-      and each.original.key == key
-      and each.original.origin().mail == number
-  }
-}
-
-fn find_withdrawals(set_aside: [SetAside]) -> Withdrawals {
-  claim every key: Text, number: MailNumber {
-    points_to(result, key, number)
-      == any aside in set_aside { has_withdrawal(aside.notices, key, number) }
-  }
-
-  var mails = Map<Text, List<MailNumber>>()
-  for aside in set_aside {
-    spec before = mails
-    for at, each in aside.notices {
-      invariant every key: Text, number: MailNumber {
-        points_to(mails, key, number)
-          == (points_to(before, key, number) or has_withdrawal(aside.notices[..at], key, number))
-      }
-
-      notice = each.original
-      if notice.is_withdrawal() {
-        mails.get_or_insert(notice.key, []).push(notice.origin().mail)
-      }
-    }
-  }
-
-  mails
-}
-
-// Every withdrawal is among what `plan.make` sets aside, even one that a revision has undone.
-pub proof fn no_withdrawal_is_missed(notices: [Notice]) {
-  spec standing = copies.fold(notices)
-  spec set_aside = revisions.apply(standing).set_aside
-  claim every notice in notices {
-    if notice.is_withdrawal() {
-      points_to(find_withdrawals(set_aside), notice.key, notice.origin().mail)
-    }
-  }
-}
-
 // The newest part's position is the one that `plan.make` judges.
 spec fn is_headed_by(entry: Entry, target: Target) -> Bool {
   entry.heading.starts_with("{target.newest().name}  {target.newest().position}")
@@ -175,19 +101,19 @@ spec fn ends_with_refusals(entry: Entry, related: Set<MailNumber>) -> Bool {
       and note == "see also refused mail {numbers(mails)}")
 }
 
-spec fn tells_of_withdrawals(entry: Entry, target: Target, others: Others) -> Bool {
-  mails = others.withdrawals.get(target.key) else return true
-  any (label, note) in entry.details {
+spec fn tells_of_withdrawals(entry: Entry, target: Target, references: CrossReferences) -> Bool {
+  mails = references.withdrawals.get(target.key) else return true
+  mails.size == 0 or any (label, note) in entry.details {
     label == "note" and note == "see also the withdrawal in mail {numbers(mails)}"
   }
 }
 
-fn accepted_entry(accepted: Accepted, others: Others) -> Entry {
-  claim tells_of_withdrawals(result, accepted.target, others)
+fn accepted_entry(accepted: Accepted, references: CrossReferences) -> Entry {
+  claim tells_of_withdrawals(result, accepted.target, references)
   claim is_headed_by(result, accepted.target)
   claim ends_with_refusals(
     result,
-    others.refused.about(accepted.target.key, accepted.target.origins()),
+    references.refused.about(accepted.target.key, accepted.target.origins()),
   )
 
   // The best time comes first, and then every usable span and no other.
@@ -209,13 +135,17 @@ fn accepted_entry(accepted: Accepted, others: Others) -> Entry {
   usable = accepted.usable.map(
     span => (Text("usable"), "{times.format(span.first)} to {times.format(span.last)}")
   )
-  target_entry(accepted.target, others, [best] + usable)
+  target_entry(accepted.target, references, [best] + usable)
 }
 
-fn target_entry(target: Target, others: Others, take details: List<(Text, Text)>) -> Entry {
+fn target_entry(
+  target: Target,
+  references: CrossReferences,
+  take details: List<(Text, Text)>,
+) -> Entry {
   claim is_headed_by(result, target)
-    and ends_with_refusals(result, others.refused.about(target.key, target.origins()))
-  claim tells_of_withdrawals(result, target, others)
+    and ends_with_refusals(result, references.refused.about(target.key, target.origins()))
+  claim tells_of_withdrawals(result, target, references)
   claim (old details).is_prefix_of(result.details)
   claim every added in result.details[(old details).size..] {
     added.0 is "expires" | "mail" | "note"
@@ -225,27 +155,22 @@ fn target_entry(target: Target, others: Others, take details: List<(Text, Text)>
   if target.priority() is some(priority) { heading.add("  priority {priority}") }
   details.push(("expires", expiry(target)))
   details.push(("mail", numbers(target.mails())))
-  if others.set_aside.get(target.key) is some(aside)
-      and aside.decider.request() is some(revision)
-      and target.parts.any(part => part.original == revision) {
-    details.push(("note", "replaces mail {numbers(aside.mails())}"))
-  }
-
-  elsewhere = (others.namesakes.get(target.key) else panic("every target is counted")) - 1
+  add_pointer(edit details, "replaces", references.replaced_by(target))
+  elsewhere = references.namesakes(target)
   if elsewhere > 0 {
-    details.push(
-      (
-        "note",
-        "this name is also listed at {elsewhere.with_noun("other position", "other positions")}",
-      )
-    )
+    positions = elsewhere.with_noun("other position", "other positions")
+    details.push(("note", "this name is also listed at {positions}"))
   }
 
-  if others.withdrawals.get(target.key) is some(mails) {
-    details.push(("note", "see also the withdrawal in mail {numbers(mails)}"))
+  if references.withdrawals.get(target.key) is some(mails) {
+    add_pointer(edit details, "see also the withdrawal in", mails)
   }
 
-  add_see_also(edit details, others.refused.about(target.key, target.origins()))
+  add_pointer(
+    edit details,
+    "see also refused",
+    references.refused.about(target.key, target.origins()).keys(),
+  )
   Entry { heading, details }
 }
 
@@ -257,15 +182,17 @@ fn set_aside_entry(aside: SetAside, refused: Refusals) -> Entry {
     ("reason", "{how} by mail {aside.decider.origin().mail}"),
     ("mail", numbers(aside.mails())),
   ]
-  add_see_also(edit details, refused.about(aside.decider.key, aside.origins()))
+  add_pointer(
+    edit details,
+    "see also refused",
+    refused.about(aside.decider.key, aside.origins()).keys(),
+  )
   Entry { heading: aside.decider.name(), details }
 }
 
-fn add_see_also(edit details: List<(Text, Text)>, related: Set<MailNumber>) {
-  mails = related.keys()
-  if not mails.is_empty() {
-    details.push(("note", "see also refused mail {numbers(mails)}"))
-  }
+// Adds a note that points to some mails, if there are any.
+fn add_pointer(edit details: List<(Text, Text)>, words: Str, mails: [MailNumber]) {
+  if not mails.is_empty() { details.push(("note", "{words} mail {numbers(mails)}")) }
 }
 
 // If the parts disagree, it says which mail to look at.
