@@ -15,6 +15,7 @@ pub type CrossReferences {
   pub readonly withdrawals: Withdrawals,
   pub readonly refused: Refusals,
 }
+  claim every _, mails in @withdrawals { mails.size > 0 }
 
 pub fn CrossReferences.new(mails: [Mail], plan: Plan) -> CrossReferences {
   CrossReferences {
@@ -61,6 +62,7 @@ spec fn has_withdrawal(notices: [Filed<Notice>], key: Text, number: MailNumber) 
 }
 
 fn find_withdrawals(set_aside: [SetAside]) -> Withdrawals {
+  claim every _, mails in result { mails.size > 0 }
   claim every key: Text, number: MailNumber {
     points_to(result, key, number)
       == any aside in set_aside { has_withdrawal(aside.notices, key, number) }

@@ -144,6 +144,9 @@ fn read_section(
   sent: Moment?,
   other_equinox: Equinox?,
 ) -> Draft {
+  claim result.origin.mail == mail
+  claim result.is_withdrawal() or result.other_equinox == other_equinox
+
   var draft = Draft { origin: Origin { mail }, lines: [], status: deciding_status(section), sent }
   for line in section {
     for (field, value) in read_line(line) { draft.lines.push(Line { field, value, sent }) }

@@ -103,7 +103,7 @@ spec fn ends_with_refusals(entry: Entry, related: Set<MailNumber>) -> Bool {
 
 spec fn tells_of_withdrawals(entry: Entry, target: Target, references: CrossReferences) -> Bool {
   mails = references.withdrawals.get(target.key) else return true
-  mails.size == 0 or any (label, note) in entry.details {
+  any (label, note) in entry.details {
     label == "note" and note == "see also the withdrawal in mail {numbers(mails)}"
   }
 }
@@ -164,6 +164,9 @@ fn target_entry(
 
   if references.withdrawals.get(target.key) is some(mails) {
     add_pointer(edit details, "see also the withdrawal in", mails)
+    prove details.last() is some((label, note))
+      and label == "note"
+      and note == "see also the withdrawal in mail {numbers(mails)}"
   }
 
   add_pointer(

@@ -38,7 +38,23 @@ fn drop_repeats(edit mail: Mail, said: Said) {
   claim mail == Mail { ..old mail, drafts: mail.drafts }
   claim first_hand(mail) == first_hand(old mail)
 
-  mail.drafts.retain(draft => not (draft.is_quoted and said.has_all_of(draft)))
+  spec before = mail.drafts
+  mail.drafts.retain(draft => not draft.is_quoted or not said.has_all_of(draft))
+  proof filter_twice(
+    before,
+    draft => not draft.is_quoted or not said.has_all_of(draft),
+    draft => not draft.is_quoted,
+  )
+}
+
+proof fn filter_twice(drafts: [Draft], wide: fn(Draft) -> Bool, narrow: fn(Draft) -> Bool) {
+  require every draft in drafts {
+    if narrow(draft) { wide(draft) }
+  }
+
+  claim drafts.filter(wide).filter(narrow) == drafts.filter(narrow)
+
+  if drafts.size > 0 { filter_twice(drafts[..drafts.size - 1], wide, narrow) }
 }
 
 // What each thread says first hand.

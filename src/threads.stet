@@ -59,13 +59,6 @@ spec fn completes_each(drafts: [Draft], originals: [Draft]) -> Bool {
   drafts.size == originals.size and every at, draft in drafts { completes(draft, originals[at]) }
 }
 
-// Whether these include all of a mail's quoted drafts, or else all of its own.
-spec fn holds_all(drafts: [Draft], mail: Mail, is_quoted: Bool) -> Bool {
-  every draft in mail.drafts {
-    if draft.is_quoted == is_quoted { drafts.has(draft) }
-  }
-}
-
 // Whether a mail has this line in a text that states no other equinox.
 pub spec fn is_said_in_j2000(mails: [Mail], line: Line) -> Bool {
   any each in mails {
@@ -80,8 +73,7 @@ pub spec fn hides_no_equinox(draft: Draft, mails: [Mail]) -> Bool {
   }
 }
 
-// Returns the drafts of all the mails, oldest first. Quotations, and then mails with no date, count
-// as the oldest, so that they override nothing.
+// Returns the drafts of all the mails, oldest first.
 pub fn complete(mails: [Mail]) -> List<Draft> {
   // No draft is lost, and none has a value of its own replaced or contradicted.
   claim every each in mails {
@@ -100,40 +92,38 @@ pub fn complete(mails: [Mail]) -> List<Draft> {
   // However far a coordinate is passed along, it doesn't shed its equinox.
   claim every completed in result { hides_no_equinox(completed, mails) }
 
-  ordered = mails.sorted_by(each => each.sent?.micros() else Int.min_value())
-  var drafts = List<Draft>(), threads = Map<ThreadNumber, List<Size>>()
-  for round, is_quoted in [true, false] {
-    invariant if round > 0 {
-      every each in ordered { holds_all(drafts, each, true) }
-    }
-
-    invariant if round > 1 {
-      every each in ordered { holds_all(drafts, each, false) }
-    }
-
-    for each in ordered {
-      invariant if not is_quoted {
-        every other in ordered { holds_all(drafts, other, true) }
-      }
-
-      for draft in each.drafts {
-        if draft.is_quoted != is_quoted { continue }
-        threads.get_or_insert(draft.origin.thread, []).push(drafts.size)
-        drafts.push(draft)
-      }
-    }
-  }
-
-  spec written = drafts
-  prove every each in mails {
-    holds_all(written, each, true) and holds_all(written, each, false)
-  }
-
+  var drafts = oldest_first(mails), threads = Map<ThreadNumber, List<Size>>()
+  for at, draft in drafts { threads.get_or_insert(draft.origin.thread, []).push(at) }
   for _, thread in threads {
     for about_one in split_by_target(drafts, thread) { fill_gaps(edit drafts, about_one) }
   }
 
   drafts
+}
+
+// Quotations, and then mails with no date, count as the oldest, so that they override nothing.
+fn oldest_first(mails: [Mail]) -> List<Draft> {
+  claim every each in mails {
+    every draft in each.drafts { result.has(draft) }
+  }
+
+  claim every draft in result {
+    any each in mails { each.drafts.has(draft) }
+  }
+
+  ordered = mails.sorted_by(each => each.sent?.micros() else Int.min_value())
+  var quoted = List<Draft>(), own = List<Draft>()
+  for done, each in ordered {
+    invariant every earlier in ordered[..done] {
+      every draft in earlier.drafts { quoted.has(draft) or own.has(draft) }
+    }
+
+    for draft in each.drafts {
+      if draft.is_quoted { quoted.push(draft) } else { own.push(draft) }
+    }
+  }
+
+  quoted + own
 }
 
 // Takes and returns indexes into `drafts`. A draft that names no target is about the thread's, if
