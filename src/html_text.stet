@@ -12,7 +12,7 @@ pub fn convert(source: Str) -> Text {
       :start(tag) => {
         if gap_at(tag.name) is not none { write_superscript(edit page, edit superscript, open) }
 
-        page.start_tag(tag.name, open.new_line())
+        page.start_tag(tag.name, open.new_line)
         open.count(tag.name, 1)
         style = (tag.get("style") else "").lower_ascii()
         hidden.start(tag.name, style)
@@ -25,7 +25,7 @@ pub fn convert(source: Str) -> Text {
           write_superscript(edit page, edit superscript, open)
         }
 
-        page.end_tag(name, open.new_line())
+        page.end_tag(name, open.new_line)
         open.count(name, -1)
         hidden.end(name)
         separate(edit page, name, open)
@@ -38,17 +38,17 @@ pub fn convert(source: Str) -> Text {
   }
 
   write_superscript(edit page, edit superscript, open)
-  page.finish(open.new_line())
+  page.finish(open.new_line)
 }
 
 fn write(edit page: Page, text: Str, open: Nesting) {
   if open.preformatted > 0 {
     for index, line in text.split('\n').list() {
-      if index > 0 { page.break_line("pre", open.new_line()) }
+      if index > 0 { page.break_line("pre", open.new_line) }
       page.write(line)
     }
   } else {
-    shown = if page.ends_with(open.new_line()) { text.trim_start() } else { text }
+    shown = if page.ends_with(open.new_line) { text.trim_start() } else { text }
     page.write(shown.replace("\n", " "))
   }
 }
@@ -60,13 +60,19 @@ fn write_superscript(edit page: Page, edit held: Text, open: Nesting) {
   held.clear()
 }
 
-// How many elements of each kind are open.
-data Nesting { quotes: Int = 0, preformatted: Int = 0 }
+// Deeper quotations are all marked alike. Otherwise a small mail of nested tags could fill memory.
+const max_quote_marks = 100
+
+// How many elements of each kind are open, and a line break with a > for each quotation.
+data Nesting { quotes: Int = 0, preformatted: Int = 0, new_line: Text = "\n" }
 
 // An end tag that has no start is ignored, as it is by a browser.
 fn Nesting.count(edit self, tag: Str, change: Int) {
   match tag {
-    "blockquote" => @quotes = max(@quotes + change, 0)
+    "blockquote" => {
+      @quotes = max(@quotes + change, 0)
+      @new_line = "\n" + ">".repeat(min(@quotes, max_quote_marks))
+    }
     "pre" => @preformatted = max(@preformatted + change, 0)
     else => {}
   }
@@ -115,11 +121,6 @@ fn Marked.end(edit self, name: Str) {
   @elements.truncate(@elements.find_last_where(element => element == name) else 0)
 }
 
-// Deeper quotations are all marked alike. Otherwise a small mail of nested tags could fill memory.
-const max_quote_marks = 100
-
-fn Nesting.new_line(self) -> Text { "\n" + ">".repeat(min(@quotes, max_quote_marks)) }
-
 // What a tag puts between the texts on either side of it. Blank lines divide paragraphs, so there's
 // none between two divs or two rows.
 type Gap = space | line_break | end_of_line | blank_line
@@ -139,7 +140,7 @@ fn gap_at(tag: Str) -> Gap? {
 
 fn separate(edit page: Page, tag: Str, open: Nesting) {
   gap = gap_at(tag) else return
-  new_line = open.new_line()
+  new_line = open.new_line
   starts_line = page.ends_with(new_line)
   match gap {
     :space => if not starts_line { page.write(" ") }
