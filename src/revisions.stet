@@ -160,12 +160,13 @@ pub fn apply(filed: [Filed<Notice>]) -> Outcome {
     }
   }
 
+  spec all_lost = lost_to
   var set_aside = List<SetAside>()
-  for at, lost in lost_to {
+  for at, lost in take lost_to {
     invariant are_entries(set_aside, filed, at)
 
     invariant every done in 0..at {
-      lost_to[done].size == 0 or any aside in set_aside { aside.notices == lost_to[done] }
+      all_lost[done].size == 0 or any aside in set_aside { aside.notices == all_lost[done] }
     }
 
     if not lost.is_empty() {

@@ -112,13 +112,14 @@ fn oldest_first(mails: [Mail]) -> List<Draft> {
   }
 
   ordered = mails.sorted_by(each => each.sent?.micros() else Int.min_value())
+  spec all_mails = ordered
   var quoted = List<Draft>(), own = List<Draft>()
-  for done, each in ordered {
-    invariant every earlier in ordered[..done] {
+  for done, each in take ordered {
+    invariant every earlier in all_mails[..done] {
       every draft in earlier.drafts { quoted.has(draft) or own.has(draft) }
     }
 
-    for draft in each.drafts {
+    for draft in take each.drafts {
       if draft.is_quoted { quoted.push(draft) } else { own.push(draft) }
     }
   }
