@@ -169,11 +169,8 @@ fn target_entry(
       and note == "see also the withdrawal in mail {numbers(mails)}"
   }
 
-  add_pointer(
-    edit details,
-    "see also refused",
-    references.refused.about(target.key, target.origins()).keys(),
-  )
+  related = references.refused.about(target.key, target.origins())
+  add_pointer(edit details, "see also refused", related.keys())
   Entry { heading, details }
 }
 
@@ -185,11 +182,8 @@ fn set_aside_entry(aside: SetAside, refused: Refusals) -> Entry {
     ("reason", "{how} by mail {aside.decider.origin().mail}"),
     ("mail", numbers(aside.mails())),
   ]
-  add_pointer(
-    edit details,
-    "see also refused",
-    refused.about(aside.decider.key, aside.origins()).keys(),
-  )
+  related = refused.about(aside.decider.key, aside.origins())
+  add_pointer(edit details, "see also refused", related.keys())
   Entry { heading: aside.decider.name(), details }
 }
 

@@ -6,7 +6,9 @@
 // - A duplicate is first-hand text, as when two lists carry one alert. It's a request like any
 //   other, so it's merged, or `revisions` sets it aside for being late. Only an attached duplicate
 //   of a revision counts as a quotation from here on.
-import ./fields { Draft, Field, Origin, Status, ThreadNumber, name_key, position_and_expiry }
+import ./fields {
+  Draft, Equinox, Field, Origin, Status, ThreadNumber, name_key, position_and_expiry,
+}
 import ./mail { Mail }
 
 spec fn first_hand(mail: Mail) -> [Draft] { mail.drafts.filter(draft => not draft.is_quoted) }
@@ -80,15 +82,15 @@ fn Said.new(mails: [Mail]) -> Said {
       }
     }
 
-    // They have one writer, so the first request has the equinox of them all.
-    if each.drafts.first_where(draft => not draft.is_quoted and not draft.is_withdrawal())
-          is some(first)
-        and first.other_equinox is some(written) {
-      said.equinoxes.add((each.thread, written.value))
-    }
+    if own_equinox(each) is some(written) { said.equinoxes.add((each.thread, written.value)) }
   }
 
   said
+}
+
+// A mail's own drafts have one writer, so the first request has the equinox of them all.
+fn own_equinox(mail: Mail) -> Equinox? {
+  mail.drafts.first_where(draft => not draft.is_quoted and not draft.is_withdrawal())?.other_equinox
 }
 
 fn Said.has_all_of(self, draft: Draft) -> Bool {
