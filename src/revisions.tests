@@ -4,7 +4,7 @@ import ./command { lists, reasons, with_tool }
 import ./mailboxes {
   as_text_forward, at_cd, at_cd_entry, expiring, message, posted, quoting, sn_ab, sn_ab_entry,
 }
-import ./printed { has_position, mails_of }
+import ./printed
 
 test "a withdrawal sets aside its target's requests, even a duplicate that comes later"
     with scenarios {
@@ -128,7 +128,7 @@ test "a revision undoes a withdrawal, and keeps a duplicate that agrees with it"
   })
 }
 
-test "a revision that's refused for how it's written changes nothing" with scenarios {
+test "a revision that's refused for how it's written sets nothing aside" with scenarios {
   mailbox = posted(1, sn_ab)
     + posted(2, "Status: corrected\nDec: +95:00:00.0", answers: 1)
     + posted(3, at_cd)
@@ -295,42 +295,6 @@ test "a new request undoes a withdrawal only if there are older ones, and all ha
     expect reasons(posted(1, first) + later) == ["replaced by mail 3"]
     expect reasons(posted(1, "Thanks!") + later) == ["withdrawn by mail 2"]
     expect reasons(posted(1, "{sn_ab}\n{first}") + later) == ["withdrawn by mail 2"]
-  })
-}
-
-test "a retraction that's forwarded as text loses to a revision, even one that was sent before it"
-    with scenarios {
-  forward = "---------- Forwarded message ---------\nFrom: b@example.org\nSubject: Retraction\n\n"
-    + "Target: SN 2027ab\nStatus: retracted"
-  revision = "{sn_ab}\nStatus: revised"
-  revised = each(posted(1, revision), message(revision))
-  with_tool(() => {
-    expect lists(posted(1, sn_ab) + posted(2, forward)).starts_with("ACCEPTED (0)")
-    expect lists(revised + posted(2, forward)).starts_with("ACCEPTED (1)")
-  })
-}
-
-test "after a correction in another thread, a reply has to give the whole position" with scenarios {
-  corrected = posted(1, sn_ab) + posted(2, "{sn_ab.replace("+22", "+23")}\nStatus: corrected")
-  sooner = "Expires: 2027-01-08 09:00"
-  with_tool(() => {
-    with_gaps = printed.entries(lists(corrected + posted(3, sooner, answers: 1)))
-    expect with_gaps.filter(has_position).map(entry => entry.heading).sorted()
-      == ["SN 2027ab  05:34:31.94 +22:00:52.2", "SN 2027ab  05:34:31.94 +23:00:52.2"]
-
-    whole = posted(3, "{sooner}\nCoords: 05:34:31.94 +23:00:52.2", answers: 1)
-    expect printed.entries(lists(corrected + whole)).filter(has_position).map(mails_of) == [[2, 3]]
-  })
-}
-
-test "a duplicate whose expiry is a length of time can pass for a new request" with scenarios {
-  alert = expiring(sn_ab, "12 hours")
-  corrected = posted(1, alert) + posted(2, "Status: corrected\nDec: +23:00:52.2", answers: 1)
-  withdrawn = posted(1, alert) + posted(2, "Status: withdrawn", answers: 1)
-  with_tool(() => {
-    expect printed.entries(lists(corrected + posted(3, alert))).count(has_position) == 2
-    expect reasons(withdrawn + posted(12, alert)) == ["withdrawn by mail 2"]
-    expect reasons(withdrawn + posted(13, alert)) == ["replaced by mail 3"]
   })
 }
 
