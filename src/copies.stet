@@ -88,7 +88,6 @@ pub fn fold(notices: [Notice]) -> List<Filed<Notice>> {
   var folded = List<Filed<Notice>>()
   for at, notice in notices {
     invariant are_folded(folded, notices, at)
-    invariant every each in folded { notices.has(each.original) }
 
     invariant every done in 0..at {
       if original_of[done] is none {

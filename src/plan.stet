@@ -132,11 +132,12 @@ pub fn make(mails: [Mail], night: Night, tolerance: Tolerance) -> Plan {
     every part in target.parts { is_in_j2000(part.original.position, mails) }
   }
 
-  // No kept request's name is withdrawn, and a target has the name of its first part.
+  // No kept request's name is withdrawn.
   prove every wanted in requests {
     not revisions.is_withdrawn(originals(notices), fields.name_key(wanted.original.name))
   }
 
+  // Nor is a target's, since it has the name of its first part.
   prove every target in merged {
     requests.has(target.parts[0]) and not revisions.is_withdrawn(originals(notices), target.key)
   }
@@ -158,7 +159,7 @@ pub fn make(mails: [Mail], night: Night, tolerance: Tolerance) -> Plan {
   prove is_permutation(plan.targets(), unsorted.targets())
   prove is_permutation(plan.targets(), merged)
 
-  // So each merged target is listed. Merging lost no request, so every draft's mail is too.
+  // So each merged target is listed. Merging lost no request, so each kept request is too.
   prove every target in merged { plan.targets().has(target) }
   prove every wanted in requests {
     every number: MailNumber {
@@ -172,6 +173,7 @@ pub fn make(mails: [Mail], night: Night, tolerance: Tolerance) -> Plan {
     }
   }
 
+  // A copy is listed with its original, so no draft's mail is left out.
   prove every notice in found { plan.lists(notice.origin().mail) }
   prove every target in plan.targets() { merged.has(target) }
   plan
