@@ -11,7 +11,7 @@ Where misread mail can still defeat one of these, README.md says so under Limits
 6. A request with a right ascension outside 0 to 24 hours, or a declination outside -90° to +90°, is refused. The coordinate is never wrapped, clamped or read in another unit.
 7. No coordinate from a text that states another equinox is ever accepted.
 8. A superscript never becomes part of a number.
-9. No mail goes missing: each one is named somewhere in the report, even if its request is set aside, and so is never merged or judged.
+9. No mail goes missing: each one is named somewhere in the report. That includes one whose request is set aside, though such a request is never merged or judged.
 10. If a refused mail names a listed target, or a mail withdrew its name, that target's entry points to the mail.
 11. A target is never accepted while its newest withdrawal or revision is a withdrawal.
 12. A withdrawal or revision never sets aside a request for another name.
